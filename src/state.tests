@@ -1,0 +1,28 @@
+// These tests break each rule in `State.rules` on purpose. The routes never do, so nothing else
+// would notice if a rule were weakened or removed.
+
+fn artwork_of(owner: Str) -> Artwork { Artwork { owner, title: "Harbor", description: "" } }
+
+// Olga owns the artwork "a".
+fn sample_state() -> State {
+  var state = State {}
+  state.artworks.put("a", artwork_of("olga"))
+  state
+}
+
+// Returns the name of the rule that `user` would break by this edit of the sample, or "".
+fn broken_by(user: Str, make_edit: fn(edit State)) -> Text {
+  before = sample_state()
+  var after = copy before, tx = saved_state.fake_tx(user, Moment.epoch())
+  make_edit(edit after)
+  saved_state.run_rules(before, after, edit tx)
+  if tx.broken_rule is some(rule) { "{rule.text()}" } else { "" }
+}
+
+test "an artwork is registered by its owner, and never changes" {
+  rule = "an artwork is registered by its owner, and never changes"
+  expect broken_by("cora", state => state.artworks.put("b", artwork_of("cora"))) == ""
+  expect broken_by("cora", state => state.artworks.put("b", artwork_of("olga"))) == rule
+  expect broken_by("cora", state => state.artworks.put("a", artwork_of("cora"))) == rule
+  expect broken_by("olga", state => state.artworks.remove("a")) == rule
+}
