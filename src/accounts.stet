@@ -1,17 +1,33 @@
-// Signing up and logging in. An account is never removed or renamed, since the record has to say
-// who decided what.
-import server/http { Anyone, NoLimit, Request, Response, SignedIn }
+// Signing up, logging in and being admitted. Anyone can make an account, but it's of no use until
+// the registrar admits it. That's what keeps one person from being both an owner and, under another
+// name, the second person who approves.
+//
+// An account is never removed or renamed, since the record has to say who decided what.
+import error
+import json
+import server/account
+import server/http { Anyone, NoLimit, Request, Response, SignedIn, Staff }
 import server/members
 import server/verbs { Verbs }
 import ./state { database }
 
+const waiting_role = 0
+pub const admitted_role = 1
+pub const registrar_role = 2
+
+// The caller of every route that's about an artwork.
+pub type Admitted = verbs.HasRole<Text, admitted_role>
+
 pub fn add_routes(edit router: http.Router<Text>) {
   router.write("POST /logout", log_out)
+  router.write("PUT /admissions/:name", admit)
+  router.write("DELETE /admissions/:name", suspend)
 
   // These hash a password, so they get a longer time limit.
   router.with(members.slow, group => {
     group.write("POST /join", join)
     group.write("POST /login", log_in)
+    group.write("PUT /password", change_password)
   })
 }
 
@@ -26,4 +42,34 @@ fn log_in(_: Anyone<NoLimit>, request: Request) -> Response {
 
 fn log_out(caller: SignedIn<Text>, request: Request) -> Response {
   members.log_out(request, caller, database)
+}
+
+data NewPassword is json.Json { old_password: account.Password, new_password: account.Password }
+
+// This ends all of the caller's sessions, and responds with a new token.
+fn change_password(caller: SignedIn<Text>, request: Request, sent: NewPassword) -> Response {
+  members.new_password(
+    request,
+    caller,
+    sent.old_password,
+    sent.new_password,
+    database,
+    (_, member) => { member.to_response() },
+  )
+}
+
+fn admit(registrar: Staff<Text>, request: Request, name: Str) -> Response {
+  set_role(registrar, request, name, admitted_role)
+}
+
+fn suspend(registrar: Staff<Text>, request: Request, name: Str) -> Response {
+  set_role(registrar, request, name, waiting_role)
+}
+
+fn set_role(registrar: Staff<Text>, request: Request, name: Str, role: Int) -> Response {
+  database.write(request, registrar, (_, tx) => {
+    member = error.found(tx.members.by_name(name))
+    members.set_role(edit tx, member.id, role, members.as_staff(registrar), database)
+    http.empty(204)
+  })
 }
