@@ -1,19 +1,84 @@
-// The routes for artworks.
+// The routes for artworks and their teams.
+import error
 import json { Json }
 import server/http { Created, Request, Response }
 import server/verbs { Verbs }
 import ./accounts { Admitted }
-import ./state { database, Description, Name }
+import ./paging { Listing, Paging }
+import ./state { Artwork, database, Description, Name, Seat, State }
 
-pub fn add_routes(edit router: http.Router<Text>) { router.write("POST /artworks", register) }
+pub fn add_routes(edit router: http.Router<Text>) {
+  router.write("POST /artworks", register)
+  router.read("GET /artworks", list)
+  router.read("GET /artworks/:artwork", show)
+  router.read("GET /artworks/:artwork/team", list_team)
+  router.write("PUT /artworks/:artwork/team/:name", appoint)
+  router.write("DELETE /artworks/:artwork/team/:name", dismiss)
+}
 
-data ArtworkReply is Json { id: Text, title: Text, description: Text }
+data ArtworkReply is Json { id: Text, title: Text, description: Text, owner: Text }
+
+fn artwork_reply(state: State, id: Str, artwork: Artwork) -> ArtworkReply {
+  Artwork { owner, title, description } = artwork
+  ArtworkReply { id, title, description, owner: state.name_of(owner) }
+}
 
 data NewArtwork is Json { title: Name, description: Description = "" }
 
 fn register(by: Admitted, request: Request, new: NewArtwork) -> Response {
   database.write(request, by.caller, (state, tx) => {
     id = state.register_artwork(edit tx, new.title, new.description)
-    Created(ArtworkReply { id, title: new.title, description: new.description }).respond()
+    Created(artwork_reply(state, id, state.artwork(state.writer(tx, id)))).respond()
+  })
+}
+
+fn list(by: Admitted, request: Request, paging: Paging) -> Listing<ArtworkReply> {
+  database.read(request, state => {
+    Listing(state.artworks_page(by.caller, paging, (id, found) => artwork_reply(state, id, found)))
+  })
+}
+
+fn show(by: Admitted, request: Request, artwork: Str) -> ArtworkReply {
+  database.read(request, state => {
+    artwork_reply(state, artwork, state.artwork(state.viewer(by.caller, artwork)))
+  })
+}
+
+// ## The team
+
+data Roles is Json { conservator: Bool = false, reviewer: Bool = false }
+data SeatReply is Json { name: Text, conservator: Bool, reviewer: Bool }
+
+fn seat_reply(state: State, person: Str, seat: Seat) -> SeatReply {
+  SeatReply {
+    name: state.name_of(person),
+    conservator: seat.is_conservator,
+    reviewer: seat.is_reviewer,
+  }
+}
+
+fn list_team(by: Admitted, request: Request, artwork: Str, paging: Paging) -> Listing<SeatReply> {
+  database.read(request, state => {
+    viewer = state.viewer(by.caller, artwork)
+    Listing(state.team_page(viewer, paging, (person, seat) => seat_reply(state, person, seat)))
+  })
+}
+
+fn appoint(by: Admitted, request: Request, artwork: Str, name: Str, roles: Roles) -> Response {
+  database.write(request, by.caller, (state, tx) => {
+    viewer = state.writer(tx, artwork)
+    member = error.found(tx.members.by_name(name))
+    seat = Seat { is_conservator: roles.conservator, is_reviewer: roles.reviewer }
+    state.appoint(viewer, member, seat)
+    http.json_of(200, seat_reply(state, member.id, seat))
+  })
+}
+
+fn dismiss(by: Admitted, request: Request, artwork: Str, name: Str) -> Response {
+  database.write(request, by.caller, (state, tx) => {
+    viewer = state.writer(tx, artwork)
+    member = error.found(tx.members.by_name(name))
+    state.dismiss(edit tx, viewer, member.id)
+    http.empty(204)
   })
 }

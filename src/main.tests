@@ -63,6 +63,50 @@ test "an artwork needs a title, and someone who is signed in" with scenarios {
   })
 }
 
+// Olga owns the artwork at `path`. Cora is its conservator, and Remy is its reviewer.
+data Studio { path: Text, olga: TestClient, cora: TestClient, remy: TestClient }
+
+// `prefix` goes before each person's name.
+fn new_studio(prefix: Str = "") -> Studio {
+  (olga, cora, remy) = (sign_up("{prefix}olga"), sign_up("{prefix}cora"), sign_up("{prefix}remy"))
+  id = olga.post("/artworks", json.object().put("title", "{prefix}Harbor").finish()).text_at("id")
+  path = "/artworks/{id}"
+  expect olga.put("{path}/team/{prefix}cora", `{"conservator":true}`).status() == 200
+  expect olga.put("{path}/team/{prefix}remy", `{"reviewer":true}`).status() == 200
+  Studio { path, olga, cora, remy }
+}
+
+test "only the team sees an artwork, and only its owner changes the team" with scenarios {
+  with_server(() => {
+    Studio { path, olga, cora, remy } = new_studio()
+    stranger = sign_up("sam")
+    expect cora.get(path).text_at("owner") == "olga"
+    expect cora.get("/artworks").text_at("items.0.title") == "Harbor"
+    expect stranger.get(path).status() == 404
+    expect stranger.get("/artworks").int_at("items.size") == 0
+    expect stranger.put("{path}/team/sam", `{"reviewer":true}`).status() == 404
+    expect cora.put("{path}/team/cora", `{"reviewer":true}`).status() == 403
+    expect cora.delete("{path}/team/remy").status() == 403
+    expect olga.put("{path}/team/nobody", `{}`).status() == 404
+    expect olga.delete("{path}/team/sam").status() == 404
+    expect olga.delete("{path}/team/olga").status() == 409
+
+    expect olga.delete("{path}/team/remy").status() == 204
+    expect remy.get(path).status() == 404
+    expect remy.get("/artworks").int_at("items.size") == 0
+  })
+}
+
+test "a list comes in pages" with scenarios {
+  with_server(() => {
+    Studio { path, olga, .. } = new_studio()
+    first = olga.get("{path}/team?limit=2")
+    expect first.json_at("items.1") == `{"name":"cora","conservator":true,"reviewer":false}`
+    expect olga.get("{path}/team?from={first.text_at("next")}").body
+      == `{"items":[{"name":"remy","conservator":false,"reviewer":true}],"next":null}`
+  })
+}
+
 // ## Every route
 // These find each route by themselves. If they can't make one work, send it a request here.
 
@@ -72,13 +116,24 @@ fn password_change(name: Str) -> Text {
 }
 
 fn set_up_customer(name: Str) -> Customer {
-  owner = as_user(name).with_login(sign_up(name).put("/password", password_change(name)))
-  Customer { people: [owner], staff: [log_in("registrar")], staff_only: ["/admissions/*"] }
+  Studio { path, olga, cora, remy } = new_studio(name)
+  spare = sign_up("{name}spare")
+  _ = olga.put("{path}/team/{name}spare", `{"conservator":true,"reviewer":true}`)
+  owner = as_user("{name}olga").with_login(olga.put("/password", password_change("{name}olga")))
+  Customer {
+    people: [owner, cora, remy],
+    staff: [log_in("registrar")],
+    staff_only: ["/admissions/*"],
+    leavers: [(spare, owner.new_request("DELETE", "{path}/team/{name}spare", ""))],
+  }
 }
 
 test "each route keeps owners apart" with scenarios {
   set_time_limit(5m)
-  access_test.run(with_server, set_up_customer)
+
+  // An owner may appoint anyone, including someone who works for another owner.
+  any_name = access_test.Exception.shared_input("PUT /artworks/:artwork/team/:name", "name")
+  access_test.run(with_server, set_up_customer, [any_name])
 }
 
 test "no sequence of requests breaks a rule" (seed: request_search.Seed) with scenarios {

@@ -1,9 +1,13 @@
 // The stored data. Rows are kept in memory, and each change is synced to disk before its response
 // is sent. The tables are private, so that handlers can't skip a check of who is asking.
-part rules
+part access, changes, rules
 
+import error
+import server/http
+import server/members
 import server/saved_state { Tx }
 import server/store
+import ./paging { Paging }
 
 pub type Name = Text
   where not it.is_blank() and it.char_count() <= 200, "must have 1 to 200 characters"
@@ -12,19 +16,23 @@ pub type Description = Text where it.char_count() <= 4_000, "must have at most 4
 
 pub data Artwork { owner: Text, title: Name, description: Description }
 
-pub type State { artworks: store.Table<Text, Artwork> = store.Table() }
+// Someone's place on an artwork's team. Everyone on it may read the record. The owner always has a
+// seat, and may give themselves either role.
+pub data Seat { is_conservator: Bool = false, is_reviewer: Bool = false }
+
+pub data SeatIndexes { person: store.Index<Text> }
+
+pub SeatIndexes is store.Indexes<(Text, Text), Seat> {
+  fn add_keys(edit self, key: (Text, Text), _seat: Seat) { @person.add(key.1) }
+}
+
+// A person is known by their account's id. A key with several parts begins with an artwork's id.
+pub type State {
+  names: store.Table<Text, Text> = store.Table(),  // of everyone who has ever had a seat
+  artworks: store.Table<Text, Artwork> = store.Table(),
+  seats: store.Table<(Text, Text), Seat, store.InMemory, SeatIndexes> = store.Table(),
+}
+
 pub State is store.Tables
 
 pub const database = saved_state.Database<State>.new()
-
-// Saves an artwork that the caller owns, and returns its id.
-pub fn State.register_artwork(
-  edit self,
-  edit tx: Tx,
-  title: Name,
-  description: Description,
-) -> Text {
-  id = tx.new_id()
-  @artworks.insert(id, Artwork { owner: tx.user_id, title, description })
-  id
-}

@@ -3,10 +3,13 @@
 
 fn artwork_of(owner: Str) -> Artwork { Artwork { owner, title: "Harbor", description: "" } }
 
-// Olga owns the artwork "a".
+// Olga owns the artwork "a". Cora is its conservator, and Remy is its reviewer.
 fn sample_state() -> State {
   var state = State {}
   state.artworks.put("a", artwork_of("olga"))
+  state.seats.put(("a", "olga"), Seat {})
+  state.seats.put(("a", "cora"), Seat { is_conservator: true })
+  state.seats.put(("a", "remy"), Seat { is_reviewer: true })
   state
 }
 
@@ -25,4 +28,12 @@ test "an artwork is registered by its owner, and never changes" {
   expect broken_by("cora", state => state.artworks.put("b", artwork_of("olga"))) == rule
   expect broken_by("cora", state => state.artworks.put("a", artwork_of("cora"))) == rule
   expect broken_by("olga", state => state.artworks.remove("a")) == rule
+}
+
+test "only the owner changes the team, and they stay on it" {
+  rule = "only the owner changes the team, and they stay on it"
+  expect broken_by("olga", state => state.seats.remove(("a", "cora"))) == ""
+  expect broken_by("olga", state => state.seats.remove(("a", "olga"))) == rule
+  expect broken_by("remy", state => state.seats.remove(("a", "cora"))) == rule
+  expect broken_by("sam", state => state.seats.put(("a", "sam"), Seat {})) == rule
 }

@@ -1,0 +1,60 @@
+// Who may see an artwork's record, and the ways to read it.
+part of state
+
+// Someone on an artwork's team. Only this module can make one, and each way to a row takes its
+// artwork from here, so a handler can't skip the check or read about another artwork.
+pub check Viewer { artwork: Text, person: Text, is_owner: Bool, seat: Seat }
+
+pub fn State.viewer(self, caller: http.SignedIn<Text>, artwork: Str) -> Viewer {
+  @viewer_as(caller.id, artwork)
+}
+
+// Use this inside a change, since the rules are about `tx.user_id`.
+pub fn State.writer(self, tx: Tx, artwork: Str) -> Viewer { @viewer_as(tx.user_id, artwork) }
+
+// Someone who isn't on the team gets 404, as if the artwork didn't exist.
+fn State.viewer_as(self, person: Str, artwork: Str) -> Viewer {
+  claim succeeds == (@artworks.has(artwork) and @seats.has((artwork, person)))
+  claim if succeeds { result.artwork == artwork and result.person == person }
+
+  seat = error.found(@seats.get((artwork, person)))
+  owner = error.found(@artworks.get(artwork)).owner
+  Viewer { artwork, person, is_owner: owner == person, seat }
+}
+
+fn Viewer.check_is_owner(self) {
+  if not @is_owner {
+    fail error.forbidden("Only the owner can do that.", code: "not_owner")
+  }
+}
+
+pub fn State.name_of(self, person: Str) -> Text {
+  @names.get(person) else panic("a name is saved with each seat")
+}
+
+// A page of the artworks whose teams the caller is on.
+pub fn State.artworks_page<T: Owned>(
+  self,
+  caller: http.SignedIn<Text>,
+  paging: Paging,
+  show: fn(Str, Artwork) -> T,
+) -> store.Page<T> {
+  seats = @seats.all_with_key(it => it.person, caller.id)
+  seats.page(paging.from, paging.limit, ((id, _), _) => {
+    show(id, @artworks.get(id) else panic("a seat's artwork is never removed"))
+  })
+}
+
+pub fn State.artwork(self, viewer: Viewer) -> Artwork {
+  @artworks.get(viewer.artwork) else panic("a viewer's artwork exists")
+}
+
+pub fn State.team_page<T: Owned>(
+  self,
+  viewer: Viewer,
+  paging: Paging,
+  show: fn(Str, Seat) -> T,
+) -> store.Page<T> {
+  seats = @seats.all().under(viewer.artwork)
+  seats.page(paging.from, paging.limit, ((_, person), seat) => show(person, seat))
+}

@@ -1,0 +1,38 @@
+// The changes that people can make. Each refuses a caller who may not make it.
+part of state
+
+// Saves an artwork that the caller owns, and returns its id.
+pub fn State.register_artwork(
+  edit self,
+  edit tx: Tx,
+  title: Name,
+  description: Description,
+) -> Text {
+  owner = tx.members.get(tx.user_id) else panic("the caller has an account")
+  id = tx.new_id()
+  @artworks.insert(id, Artwork { owner: tx.user_id, title, description })
+  @seats.insert((id, tx.user_id), Seat {})
+  @names.put(tx.user_id, owner.name)
+  id
+}
+
+// ## The team
+
+// Adds someone to the team, or changes their roles.
+pub fn State.appoint(edit self, viewer: Viewer, member: members.Member, seat: Seat) {
+  viewer.check_is_owner()
+  @seats.put((viewer.artwork, member.id), seat)
+  @names.put(member.id, member.name)
+}
+
+pub fn State.dismiss(edit self, edit tx: Tx, viewer: Viewer, person: Str) {
+  viewer.check_is_owner()
+  if person == viewer.person {
+    fail error.conflict("The owner can't leave the team.", code: "is_owner")
+  }
+
+  _ = error.found(@seats.get((viewer.artwork, person)))
+  @seats.remove((viewer.artwork, person))
+  tx.withhold_stored_responses(person)
+  tx.allow_when_full()
+}

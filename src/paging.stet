@@ -1,0 +1,16 @@
+// How a client asks for part of a list, and what it gets.
+import json { Json }
+import server/http
+import server/store
+
+pub type PageSize = Int where 1 <= it <= 100
+
+// `from` is the `next` of the page before.
+pub data Paging is http.Query { from: Text = "", limit: PageSize = 50 }
+
+pub data Listing<T> { items: List<T>, next: Text? }
+pub Listing<T: Json> is Json { writes_null = true }
+
+pub fn Listing.new<T: Owned>(take page: store.Page<T>) -> Listing<T> {
+  Listing { items: page.items, next: page.next }
+}
