@@ -58,3 +58,13 @@ pub fn State.team_page<T: Owned>(
   seats = @seats.all().under(viewer.artwork)
   seats.page(paging.from, paging.limit, ((_, person), seat) => show(person, seat))
 }
+
+pub fn State.history_page<T: Owned>(
+  self,
+  viewer: Viewer,
+  paging: Paging,
+  show: fn(Int, Entry) -> T,
+) -> store.Page<T> {
+  entries = @history.all().under(viewer.artwork)
+  entries.page(paging.from, paging.limit, ((_, number), entry) => show(number, entry))
+}

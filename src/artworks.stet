@@ -69,7 +69,7 @@ fn appoint(by: Admitted, request: Request, artwork: Str, name: Str, roles: Roles
     viewer = state.writer(tx, artwork)
     member = error.found(tx.members.by_name(name))
     seat = Seat { is_conservator: roles.conservator, is_reviewer: roles.reviewer }
-    state.appoint(viewer, member, seat)
+    state.appoint(edit tx, viewer, member, seat)
     http.json_of(200, seat_reply(state, member.id, seat))
   })
 }

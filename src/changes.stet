@@ -1,5 +1,11 @@
-// The changes that people can make. Each refuses a caller who may not make it.
+// The changes that people can make. Each refuses a caller who may not make it, and adds to
+// the history. Asking for what is already so changes nothing, and isn't recorded.
 part of state
+
+fn State.record(edit self, edit tx: Tx, artwork: Str, event: Event) {
+  number = @history.count_under(artwork) + 1
+  @history.insert((artwork, number), Entry { at: tx.now, by: tx.user_id, event })
+}
 
 // Saves an artwork that the caller owns, and returns its id.
 pub fn State.register_artwork(
@@ -13,16 +19,26 @@ pub fn State.register_artwork(
   @artworks.insert(id, Artwork { owner: tx.user_id, title, description })
   @seats.insert((id, tx.user_id), Seat {})
   @names.put(tx.user_id, owner.name)
+  @record(edit tx, id, :artwork_registered)
   id
 }
 
 // ## The team
 
 // Adds someone to the team, or changes their roles.
-pub fn State.appoint(edit self, viewer: Viewer, member: members.Member, seat: Seat) {
+pub fn State.appoint(edit self, edit tx: Tx, viewer: Viewer, member: members.Member, seat: Seat) {
   viewer.check_is_owner()
+  if @seats.get((viewer.artwork, member.id)) == seat { return }
+
   @seats.put((viewer.artwork, member.id), seat)
   @names.put(member.id, member.name)
+  appointment = Appointment {
+    name: member.name,
+    conservator: seat.is_conservator,
+    reviewer: seat.is_reviewer,
+  }
+
+  @record(edit tx, viewer.artwork, :member_appointed(appointment))
 }
 
 pub fn State.dismiss(edit self, edit tx: Tx, viewer: Viewer, person: Str) {
@@ -33,6 +49,7 @@ pub fn State.dismiss(edit self, edit tx: Tx, viewer: Viewer, person: Str) {
 
   _ = error.found(@seats.get((viewer.artwork, person)))
   @seats.remove((viewer.artwork, person))
+  @record(edit tx, viewer.artwork, :member_dismissed(Dismissal { name: @name_of(person) }))
   tx.withhold_stored_responses(person)
   tx.allow_when_full()
 }

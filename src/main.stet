@@ -10,11 +10,13 @@ import server/members
 import server/saved_state
 import ./accounts
 import ./artworks
+import ./history
 import ./state { database }
 
 fn add_routes(edit router: http.Router<Text>) {
   accounts.add_routes(edit router)
   artworks.add_routes(edit router)
+  history.add_routes(edit router)
   router.health("/healthz", () => true)
 }
 

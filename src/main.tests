@@ -107,6 +107,24 @@ test "a list comes in pages" with scenarios {
   })
 }
 
+// ## History
+
+test "the history says who did what, and leaves out a request that changed nothing" with scenarios {
+  with_server(() => {
+    Studio { path, olga, cora, .. } = new_studio()
+    expect olga.put("{path}/team/cora", `{"conservator":true}`).status() == 200
+    expect olga.delete("{path}/team/remy").status() == 204
+
+    listed = cora.get("{path}/history")
+    expect listed.int_at("items.size") == 4
+    expect listed.json_at("items.0.event") == `{"type":"artwork_registered"}`
+    expect listed.json_at("items.2.event")
+      == `{"type":"member_appointed","name":"remy","conservator":false,"reviewer":true}`
+    expect listed.json_at("items.3.event") == `{"type":"member_dismissed","name":"remy"}`
+    expect listed.int_at("items.3.number") == 4 and listed.text_at("items.3.by") == "olga"
+  })
+}
+
 // ## Every route
 // These find each route by themselves. If they can't make one work, send it a request here.
 

@@ -7,7 +7,7 @@ pub State is saved_state.Stored {
 
   fn rules(before: State, after: State, edit tx: Tx) {
     // A new table won't compile until it's listed here. Give it a rule.
-    State { names: _, artworks, seats } = after
+    State { names: _, artworks, seats, history } = after
     user = tx.user_id
 
     kept_artworks = tx.keeps_rule(
@@ -23,5 +23,24 @@ pub State is saved_state.Stored {
       }),
     )
     proved require kept_seats
+
+    kept_history = tx.keeps_rule(
+      "the history only grows, and says truly who acted and when",
+      history.all_changes(before.history, (_, was, now) => {
+        was is none and now is some(entry) and entry.by == user and entry.at == tx.now
+      }),
+    )
+    proved require kept_history
+
+    kept_recorded = tx.keeps_rule(
+      "every change is recorded",
+      artworks.all_changes(before.artworks, (id, _, _) => has_new_entry(before, after, id))
+        and seats.all_changes(before.seats, ((id, _), _, _) => has_new_entry(before, after, id)),
+    )
+    proved require kept_recorded
   }
+}
+
+fn has_new_entry(before: State, after: State, artwork: Str) -> Bool {
+  after.history.count_under(artwork) > before.history.count_under(artwork)
 }

@@ -7,6 +7,7 @@ import server/http
 import server/members
 import server/saved_state { Tx }
 import server/store
+import ./event { Appointment, Dismissal, Entry, Event }
 import ./paging { Paging }
 
 pub type Name = Text
@@ -31,6 +32,7 @@ pub type State {
   names: store.Table<Text, Text> = store.Table(),  // of everyone who has ever had a seat
   artworks: store.Table<Text, Artwork> = store.Table(),
   seats: store.Table<(Text, Text), Seat, store.InMemory, SeatIndexes> = store.Table(),
+  history: store.Table<(Text, Int), Entry> = store.Table(),  // numbered from 1
 }
 
 pub State is store.Tables

@@ -10,16 +10,30 @@ fn sample_state() -> State {
   state.seats.put(("a", "olga"), Seat {})
   state.seats.put(("a", "cora"), Seat { is_conservator: true })
   state.seats.put(("a", "remy"), Seat { is_reviewer: true })
+  add_entry(edit state, "a", "olga")
   state
 }
 
+fn add_entry(edit state: State, artwork: Str, by: Str, at: Moment = Moment.epoch()) {
+  number = state.history.count_under(artwork) + 1
+  state.history.put((artwork, number), Entry { at, by, event: :artwork_registered })
+}
+
 // Returns the name of the rule that `user` would break by this edit of the sample, or "".
-fn broken_by(user: Str, make_edit: fn(edit State)) -> Text {
+fn broken_unrecorded(user: Str, make_edit: fn(edit State)) -> Text {
   before = sample_state()
   var after = copy before, tx = saved_state.fake_tx(user, Moment.epoch())
   make_edit(edit after)
   saved_state.run_rules(before, after, edit tx)
   if tx.broken_rule is some(rule) { "{rule.text()}" } else { "" }
+}
+
+// The same, for an edit that's also recorded in the history.
+fn broken_by(user: Str, make_edit: fn(edit State)) -> Text {
+  broken_unrecorded(user, state => {
+    make_edit(edit state)
+    for artwork in ["a", "b"] { add_entry(edit state, artwork, user) }
+  })
 }
 
 test "an artwork is registered by its owner, and never changes" {
@@ -36,4 +50,21 @@ test "only the owner changes the team, and they stay on it" {
   expect broken_by("olga", state => state.seats.remove(("a", "olga"))) == rule
   expect broken_by("remy", state => state.seats.remove(("a", "cora"))) == rule
   expect broken_by("sam", state => state.seats.put(("a", "sam"), Seat {})) == rule
+}
+
+test "the history only grows, and says truly who acted and when" {
+  rule = "the history only grows, and says truly who acted and when"
+  rewritten = Entry { at: Moment.epoch(), by: "cora", event: :artwork_registered }
+  expect broken_unrecorded("cora", state => add_entry(edit state, "a", "cora")) == ""
+  expect broken_unrecorded("cora", state => add_entry(edit state, "a", "olga")) == rule
+  expect broken_unrecorded("cora", state => add_entry(edit state, "a", "cora", Moment.epoch() - 1h))
+    == rule
+  expect broken_unrecorded("cora", state => state.history.put(("a", 1), rewritten)) == rule
+  expect broken_unrecorded("olga", state => state.history.remove(("a", 1))) == rule
+}
+
+test "every change is recorded" {
+  rule = "every change is recorded"
+  expect broken_unrecorded("olga", state => state.artworks.put("b", artwork_of("olga"))) == rule
+  expect broken_unrecorded("olga", state => state.seats.remove(("a", "cora"))) == rule
 }
