@@ -59,6 +59,15 @@ pub fn State.team_page<T: Owned>(
   seats.page(paging.from, paging.limit, ((_, person), seat) => show(person, seat))
 }
 
+pub fn State.regions_page<T: Owned>(
+  self,
+  viewer: Viewer,
+  paging: Paging,
+  show: fn(Region) -> T,
+) -> store.Page<T> {
+  @regions.all().under(viewer.artwork).page(paging.from, paging.limit, (_, region) => show(region))
+}
+
 pub fn State.history_page<T: Owned>(
   self,
   viewer: Viewer,

@@ -1,11 +1,11 @@
-// The routes for artworks and their teams.
+// The routes for artworks, their teams and their regions.
 import error
 import json { Json }
 import server/http { Created, Request, Response }
 import server/verbs { Verbs }
 import ./accounts { Admitted }
 import ./paging { Listing, Paging }
-import ./state { Artwork, database, Description, Name, Seat, State }
+import ./state { Artwork, database, Description, Name, Region, Seat, State }
 
 pub fn add_routes(edit router: http.Router<Text>) {
   router.write("POST /artworks", register)
@@ -14,6 +14,8 @@ pub fn add_routes(edit router: http.Router<Text>) {
   router.read("GET /artworks/:artwork/team", list_team)
   router.write("PUT /artworks/:artwork/team/:name", appoint)
   router.write("DELETE /artworks/:artwork/team/:name", dismiss)
+  router.write("POST /artworks/:artwork/regions", add_region)
+  router.read("GET /artworks/:artwork/regions", list_regions)
 }
 
 data ArtworkReply is Json { id: Text, title: Text, description: Text, owner: Text }
@@ -80,5 +82,30 @@ fn dismiss(by: Admitted, request: Request, artwork: Str, name: Str) -> Response 
     member = error.found(tx.members.by_name(name))
     state.dismiss(edit tx, viewer, member.id)
     http.empty(204)
+  })
+}
+
+// ## Regions
+
+data RegionJson is Json { name: Name, description: Description = "" }
+
+fn add_region(by: Admitted, request: Request, artwork: Str, new: RegionJson) -> Response {
+  database.write(request, by.caller, (state, tx) => {
+    region = Region { name: new.name, description: new.description }
+    state.add_region(edit tx, state.writer(tx, artwork), region)
+    Created(new).respond()
+  })
+}
+
+fn list_regions(
+  by: Admitted,
+  request: Request,
+  artwork: Str,
+  paging: Paging,
+) -> Listing<RegionJson> {
+  database.read(request, state => {
+    Listing(state.regions_page(state.viewer(by.caller, artwork), paging, region => {
+      RegionJson { name: region.name, description: region.description }
+    }))
   })
 }

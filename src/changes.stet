@@ -53,3 +53,20 @@ pub fn State.dismiss(edit self, edit tx: Tx, viewer: Viewer, person: Str) {
   tx.withhold_stored_responses(person)
   tx.allow_when_full()
 }
+
+// ## Regions
+
+// "Sky" and "sky" are one region, or two steps on it wouldn't be seen to overlap.
+pub fn State.add_region(edit self, edit tx: Tx, viewer: Viewer, region: Region) {
+  if not (viewer.is_owner or viewer.seat.is_conservator) {
+    fail error.forbidden("Only the owner or a conservator can do that.", code: "not_conservator")
+  }
+
+  key = (viewer.artwork, unicode.name_key(region.name))
+  if @regions.has(key) {
+    fail error.conflict("The artwork already has a region of that name.", code: "region_exists")
+  }
+
+  @regions.insert(key, region)
+  @record(edit tx, viewer.artwork, :region_added(NewRegion { name: region.name }))
+}

@@ -63,7 +63,8 @@ test "an artwork needs a title, and someone who is signed in" with scenarios {
   })
 }
 
-// Olga owns the artwork at `path`. Cora is its conservator, and Remy is its reviewer.
+// Olga owns the artwork at `path`. Cora is its conservator, and Remy is its reviewer. Its regions
+// are the sky, the sea and the boat.
 data Studio { path: Text, olga: TestClient, cora: TestClient, remy: TestClient }
 
 // `prefix` goes before each person's name.
@@ -73,6 +74,10 @@ fn new_studio(prefix: Str = "") -> Studio {
   path = "/artworks/{id}"
   expect olga.put("{path}/team/{prefix}cora", `{"conservator":true}`).status() == 200
   expect olga.put("{path}/team/{prefix}remy", `{"reviewer":true}`).status() == 200
+  for name in ["sky", "sea", "boat"] {
+    expect cora.post("{path}/regions", json.object().put("name", name).finish()).status() == 201
+  }
+
   Studio { path, olga, cora, remy }
 }
 
@@ -107,6 +112,21 @@ test "a list comes in pages" with scenarios {
   })
 }
 
+test "the owner and conservators add regions, and no two have the same name" with scenarios {
+  with_server(() => {
+    Studio { path, olga, cora, remy } = new_studio()
+    expect olga.post("{path}/regions", `{"name":"Café","description":"lower left"}`).status() == 201
+    expect remy.post("{path}/regions", `{"name":"frame"}`).status() == 403
+    for same in [`{"name":"Café"}`, `{"name":" CAFÉ "}`, `{"name":"cafe\u0301"}`] {
+      expect cora.post("{path}/regions", same).text_at("error") == "region_exists"
+    }
+
+    listed = remy.get("{path}/regions")
+    expect listed.int_at("items.size") == 4
+    expect listed.json_at("items.1") == `{"name":"Café","description":"lower left"}`
+  })
+}
+
 // ## History
 
 test "the history says who did what, and leaves out a request that changed nothing" with scenarios {
@@ -116,12 +136,13 @@ test "the history says who did what, and leaves out a request that changed nothi
     expect olga.delete("{path}/team/remy").status() == 204
 
     listed = cora.get("{path}/history")
-    expect listed.int_at("items.size") == 4
+    expect listed.int_at("items.size") == 7
     expect listed.json_at("items.0.event") == `{"type":"artwork_registered"}`
     expect listed.json_at("items.2.event")
       == `{"type":"member_appointed","name":"remy","conservator":false,"reviewer":true}`
-    expect listed.json_at("items.3.event") == `{"type":"member_dismissed","name":"remy"}`
-    expect listed.int_at("items.3.number") == 4 and listed.text_at("items.3.by") == "olga"
+    expect listed.json_at("items.3.event") == `{"type":"region_added","name":"sky"}`
+    expect listed.json_at("items.6.event") == `{"type":"member_dismissed","name":"remy"}`
+    expect listed.int_at("items.6.number") == 7 and listed.text_at("items.6.by") == "olga"
   })
 }
 

@@ -7,7 +7,7 @@ pub State is saved_state.Stored {
 
   fn rules(before: State, after: State, edit tx: Tx) {
     // A new table won't compile until it's listed here. Give it a rule.
-    State { names: _, artworks, seats, history } = after
+    State { names: _, artworks, seats, regions, history } = after
     user = tx.user_id
 
     kept_artworks = tx.keeps_rule(
@@ -24,6 +24,10 @@ pub State is saved_state.Stored {
     )
     proved require kept_seats
 
+    kept_regions =
+      tx.keeps_rule("a region never changes", regions.all_old_rows(before.regions, _ => false))
+    proved require kept_regions
+
     kept_history = tx.keeps_rule(
       "the history only grows, and says truly who acted and when",
       history.all_changes(before.history, (_, was, now) => {
@@ -35,7 +39,11 @@ pub State is saved_state.Stored {
     kept_recorded = tx.keeps_rule(
       "every change is recorded",
       artworks.all_changes(before.artworks, (id, _, _) => has_new_entry(before, after, id))
-        and seats.all_changes(before.seats, ((id, _), _, _) => has_new_entry(before, after, id)),
+        and seats.all_changes(before.seats, ((id, _), _, _) => has_new_entry(before, after, id))
+        and regions.all_changes(
+          before.regions,
+          ((id, _), _, _) => has_new_entry(before, after, id),
+        ),
     )
     proved require kept_recorded
   }

@@ -3,11 +3,12 @@
 part access, changes, rules
 
 import error
+import unicode
 import server/http
 import server/members
 import server/saved_state { Tx }
 import server/store
-import ./event { Appointment, Dismissal, Entry, Event }
+import ./event { Appointment, Dismissal, Entry, Event, NewRegion }
 import ./paging { Paging }
 
 pub type Name = Text
@@ -16,6 +17,9 @@ pub type Name = Text
 pub type Description = Text where it.char_count() <= 4_000, "must have at most 4,000 characters"
 
 pub data Artwork { owner: Text, title: Name, description: Description }
+
+// A region never changes, since that would change the scope of every step that names it.
+pub data Region { name: Name, description: Description }
 
 // Someone's place on an artwork's team. Everyone on it may read the record. The owner always has a
 // seat, and may give themselves either role.
@@ -32,7 +36,8 @@ pub type State {
   names: store.Table<Text, Text> = store.Table(),  // of everyone who has ever had a seat
   artworks: store.Table<Text, Artwork> = store.Table(),
   seats: store.Table<(Text, Text), Seat, store.InMemory, SeatIndexes> = store.Table(),
-  history: store.Table<(Text, Int), Entry> = store.Table(),  // numbered from 1
+  regions: store.Table<(Text, Text), Region> = store.Table(),  // by `unicode.name_key`
+  history: store.Table<(Text, Int), Entry> = store.Table(),    // numbered from 1
 }
 
 pub State is store.Tables

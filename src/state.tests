@@ -2,6 +2,7 @@
 // would notice if a rule were weakened or removed.
 
 fn artwork_of(owner: Str) -> Artwork { Artwork { owner, title: "Harbor", description: "" } }
+fn region_named(name: Name) -> Region { Region { name, description: "" } }
 
 // Olga owns the artwork "a". Cora is its conservator, and Remy is its reviewer.
 fn sample_state() -> State {
@@ -10,6 +11,7 @@ fn sample_state() -> State {
   state.seats.put(("a", "olga"), Seat {})
   state.seats.put(("a", "cora"), Seat { is_conservator: true })
   state.seats.put(("a", "remy"), Seat { is_reviewer: true })
+  state.regions.put(("a", "sky"), region_named("Sky"))
   add_entry(edit state, "a", "olga")
   state
 }
@@ -52,6 +54,13 @@ test "only the owner changes the team, and they stay on it" {
   expect broken_by("sam", state => state.seats.put(("a", "sam"), Seat {})) == rule
 }
 
+test "a region never changes" {
+  rule = "a region never changes"
+  expect broken_by("cora", state => state.regions.put(("a", "sea"), region_named("Sea"))) == ""
+  expect broken_by("olga", state => state.regions.put(("a", "sky"), region_named("Sea"))) == rule
+  expect broken_by("olga", state => state.regions.remove(("a", "sky"))) == rule
+}
+
 test "the history only grows, and says truly who acted and when" {
   rule = "the history only grows, and says truly who acted and when"
   rewritten = Entry { at: Moment.epoch(), by: "cora", event: :artwork_registered }
@@ -67,4 +76,6 @@ test "every change is recorded" {
   rule = "every change is recorded"
   expect broken_unrecorded("olga", state => state.artworks.put("b", artwork_of("olga"))) == rule
   expect broken_unrecorded("olga", state => state.seats.remove(("a", "cora"))) == rule
+  expect broken_unrecorded("olga", state => state.regions.put(("a", "sea"), region_named("Sea")))
+    == rule
 }
