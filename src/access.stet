@@ -28,6 +28,12 @@ fn Viewer.check_is_owner(self) {
   }
 }
 
+fn Viewer.check_is_conservator(self) {
+  if not @seat.is_conservator {
+    fail error.forbidden("Only a conservator can do that.", code: "not_conservator")
+  }
+}
+
 pub fn State.name_of(self, person: Str) -> Text {
   @names.get(person) else panic("a name is saved with each seat")
 }
@@ -66,6 +72,19 @@ pub fn State.regions_page<T: Owned>(
   show: fn(Region) -> T,
 ) -> store.Page<T> {
   @regions.all().under(viewer.artwork).page(paging.from, paging.limit, (_, region) => show(region))
+}
+
+pub fn State.step(self, viewer: Viewer, id: Str) -> Step {
+  error.found(@steps.get((viewer.artwork, id)))
+}
+
+pub fn State.steps_page<T: Owned>(
+  self,
+  viewer: Viewer,
+  paging: Paging,
+  show: fn(Str) -> T fails error.Error,
+) -> store.Page<T> {
+  @steps.all().under(viewer.artwork).page(paging.from, paging.limit, ((_, id), _) => show(id))
 }
 
 pub fn State.history_page<T: Owned>(

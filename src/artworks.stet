@@ -5,7 +5,8 @@ import server/http { Created, Request, Response }
 import server/verbs { Verbs }
 import ./accounts { Admitted }
 import ./paging { Listing, Paging }
-import ./state { Artwork, database, Description, Name, Region, Seat, State }
+import ./state { Artwork, database, Region, Seat, State }
+import ./words { Description, Name }
 
 pub fn add_routes(edit router: http.Router<Text>) {
   router.write("POST /artworks", register)

@@ -70,3 +70,31 @@ pub fn State.add_region(edit self, edit tx: Tx, viewer: Viewer, region: Region) 
   @regions.insert(key, region)
   @record(edit tx, viewer.artwork, :region_added(NewRegion { name: region.name }))
 }
+
+// ## Steps
+
+// Returns the new step's id.
+pub fn State.propose(edit self, edit tx: Tx, viewer: Viewer, sent: Scope) -> Text {
+  viewer.check_is_conservator()
+  step = Step { proposer: viewer.person, scope: @with_known_regions(viewer, sent) }
+  id = tx.new_id()
+  @steps.insert((viewer.artwork, id), step)
+  @record(edit tx, viewer.artwork, :step_proposed(Proposal {
+    step: id,
+    revision: 1,
+    scope: step.scope,
+  }))
+
+  id
+}
+
+// Spells each region as the artwork does, so that steps which share one have the same text for it.
+fn State.with_known_regions(self, viewer: Viewer, sent: Scope) -> Scope {
+  names = sent.regions.map(name => {
+    region = @regions.get((viewer.artwork, unicode.name_key(name)))
+      else fail error.bad_request("Add each region to the artwork first.", code: "unknown_region")
+    region.name
+  })
+
+  Scope { ..sent, regions: Set.of(names) }
+}

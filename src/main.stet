@@ -12,10 +12,12 @@ import ./accounts
 import ./artworks
 import ./history
 import ./state { database }
+import ./steps
 
 fn add_routes(edit router: http.Router<Text>) {
   accounts.add_routes(edit router)
   artworks.add_routes(edit router)
+  steps.add_routes(edit router)
   history.add_routes(edit router)
   router.health("/healthz", () => true)
 }
@@ -30,9 +32,9 @@ fn main() {
   host = settings.host("HOST") else "127.0.0.1"
   port = settings.port("PORT") else 8080
   http_config = http.Config {
-    max_body: 65_536,
+    max_body: 512 << 10,  // The largest scope fits, even with every character escaped.
     staff_role: accounts.registrar_role,
-    logged_params: ["artwork", "name"],
+    logged_params: ["artwork", "name", "step"],
   }
 
   // Check the settings first, since opening the data may upgrade it, and that can't be undone.

@@ -127,6 +127,53 @@ test "the owner and conservators add regions, and no two have the same name" wit
   })
 }
 
+// ## Steps
+
+fn scope_json(regions: [Str], reversible: Bool = true, method: Str = "Surface clean") -> Text {
+  json.object()
+    .put("method", method)
+    .put("materials", ["water"])
+    .put("regions", regions)
+    .put("reversible", reversible)
+    .finish()
+}
+
+// Cora proposes a step. Returns its id.
+fn Studio.propose(self, regions: [Str], reversible: Bool = true) -> Text {
+  @cora.post("{@path}/steps", scope_json(regions, reversible)).text_at("id")
+}
+
+fn Studio.step_path(self, id: Str) -> Text { "{@path}/steps/{id}" }
+
+test "only a conservator proposes a step, and the team sees its scope" with scenarios {
+  with_server(() => {
+    studio = new_studio()
+    steps = "{studio.path}/steps"
+    expect studio.olga.post(steps, scope_json(["sky"])).status() == 403
+    expect studio.remy.post(steps, scope_json(["sky"])).status() == 403
+
+    id = studio.propose(["SKY", "sky ", "Sea"])
+    shown = studio.olga.get(studio.step_path(id))
+    expect shown.json_at("scope") == scope_json(["sky", "sea"])
+    expect shown.text_at("proposed_by") == "cora" and shown.int_at("revision") == 1
+    expect studio.remy.get(steps).json_at("items") == "[{shown.body}]"
+    expect studio.remy.get(studio.step_path("nothing")).status() == 404
+  })
+}
+
+test "a scope has to be complete, and name the artwork's regions" with scenarios {
+  with_server(() => {
+    Studio { path, cora, .. } = new_studio()
+    steps = "{path}/steps"
+    expect cora.post(steps, scope_json(["sky", "frame"])).text_at("error") == "unknown_region"
+    expect cora.post(steps, scope_json([])).text_at("field") == "regions"
+    expect cora.post(steps, scope_json(["sky"], method: " ")).text_at("field") == "method"
+    expect cora.post(steps, `{"method":"Wax","materials":[],"regions":["sky"]}`).text_at("field")
+      == "reversible"
+    expect cora.get(steps).int_at("items.size") == 0
+  })
+}
+
 // ## History
 
 test "the history says who did what, and leaves out a request that changed nothing" with scenarios {
@@ -155,7 +202,9 @@ fn password_change(name: Str) -> Text {
 }
 
 fn set_up_customer(name: Str) -> Customer {
-  Studio { path, olga, cora, remy } = new_studio(name)
+  studio = new_studio(name)
+  Studio { path, olga, cora, remy } = studio
+  _ = cora.post("{path}/steps", scope_json(["sky"], method: "Clean for {name}"))
   spare = sign_up("{name}spare")
   _ = olga.put("{path}/team/{name}spare", `{"conservator":true,"reviewer":true}`)
   owner = as_user("{name}olga").with_login(olga.put("/password", password_change("{name}olga")))

@@ -7,7 +7,7 @@ pub State is saved_state.Stored {
 
   fn rules(before: State, after: State, edit tx: Tx) {
     // A new table won't compile until it's listed here. Give it a rule.
-    State { names: _, artworks, seats, regions, history } = after
+    State { names: _, artworks, seats, regions, steps, history } = after
     user = tx.user_id
 
     kept_artworks = tx.keeps_rule(
@@ -28,6 +28,24 @@ pub State is saved_state.Stored {
       tx.keeps_rule("a region never changes", regions.all_old_rows(before.regions, _ => false))
     proved require kept_regions
 
+    kept_proposals = tx.keeps_rule(
+      "a conservator proposes a step in their own name, and it's never removed",
+      steps.all_changes(before.steps, ((artwork, _), was, now) => match (was, now) {
+        (_, none) => false
+        (none, some(step)) => step.proposer == user and before.is_conservator(artwork, user)
+        (some(earlier), some(step)) => step.proposer == earlier.proposer
+      }),
+    )
+    proved require kept_proposals
+
+    tx.guard_rule(
+      "a step names its regions exactly as its artwork does",
+      steps.all_changes(before.steps, ((artwork, _), _, now) => {
+        step = now else return true
+        step.scope.regions.all(name => regions.get((artwork, unicode.name_key(name)))?.name == name)
+      }),
+    )
+
     kept_history = tx.keeps_rule(
       "the history only grows, and says truly who acted and when",
       history.all_changes(before.history, (_, was, now) => {
@@ -40,6 +58,7 @@ pub State is saved_state.Stored {
       "every change is recorded",
       artworks.all_changes(before.artworks, (id, _, _) => has_new_entry(before, after, id))
         and seats.all_changes(before.seats, ((id, _), _, _) => has_new_entry(before, after, id))
+        and steps.all_changes(before.steps, ((id, _), _, _) => has_new_entry(before, after, id))
         and regions.all_changes(
           before.regions,
           ((id, _), _, _) => has_new_entry(before, after, id),
@@ -51,4 +70,8 @@ pub State is saved_state.Stored {
 
 fn has_new_entry(before: State, after: State, artwork: Str) -> Bool {
   after.history.count_under(artwork) > before.history.count_under(artwork)
+}
+
+fn State.is_conservator(self, artwork: Str, person: Str) -> Bool {
+  @seats.get((artwork, person)) is some(seat) and seat.is_conservator
 }

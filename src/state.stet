@@ -8,13 +8,10 @@ import server/http
 import server/members
 import server/saved_state { Tx }
 import server/store
-import ./event { Appointment, Dismissal, Entry, Event, NewRegion }
+import ./event { Appointment, Dismissal, Entry, Event, NewRegion, Proposal }
 import ./paging { Paging }
-
-pub type Name = Text
-  where not it.is_blank() and it.char_count() <= 200, "must have 1 to 200 characters"
-
-pub type Description = Text where it.char_count() <= 4_000, "must have at most 4,000 characters"
+import ./step { Scope, Step }
+import ./words { Description, Name }
 
 pub data Artwork { owner: Text, title: Name, description: Description }
 
@@ -37,7 +34,8 @@ pub type State {
   artworks: store.Table<Text, Artwork> = store.Table(),
   seats: store.Table<(Text, Text), Seat, store.InMemory, SeatIndexes> = store.Table(),
   regions: store.Table<(Text, Text), Region> = store.Table(),  // by `unicode.name_key`
-  history: store.Table<(Text, Int), Entry> = store.Table(),    // numbered from 1
+  steps: store.Table<(Text, Text), Step> = store.Table(),
+  history: store.Table<(Text, Int), Entry> = store.Table(),  // numbered from 1
 }
 
 pub State is store.Tables

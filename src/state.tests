@@ -4,7 +4,19 @@
 fn artwork_of(owner: Str) -> Artwork { Artwork { owner, title: "Harbor", description: "" } }
 fn region_named(name: Name) -> Region { Region { name, description: "" } }
 
-// Olga owns the artwork "a". Cora is its conservator, and Remy is its reviewer.
+fn step_by(proposer: Str, region: Name = "Sky") -> Step {
+  scope = Scope {
+    method: "Remove varnish",
+    materials: [],
+    regions: Set.of([region]),
+    is_reversible: false,
+  }
+
+  Step { proposer, scope }
+}
+
+// Olga owns the artwork "a". Cora is its conservator, and Remy is its reviewer. Cora has
+// proposed the irreversible steps "1" and "2" for its sky.
 fn sample_state() -> State {
   var state = State {}
   state.artworks.put("a", artwork_of("olga"))
@@ -12,6 +24,7 @@ fn sample_state() -> State {
   state.seats.put(("a", "cora"), Seat { is_conservator: true })
   state.seats.put(("a", "remy"), Seat { is_reviewer: true })
   state.regions.put(("a", "sky"), region_named("Sky"))
+  for id in ["1", "2"] { state.steps.put(("a", id), step_by("cora")) }
   add_entry(edit state, "a", "olga")
   state
 }
@@ -61,6 +74,21 @@ test "a region never changes" {
   expect broken_by("olga", state => state.regions.remove(("a", "sky"))) == rule
 }
 
+test "a conservator proposes a step in their own name, and it's never removed" {
+  rule = "a conservator proposes a step in their own name, and it's never removed"
+  expect broken_by("cora", state => state.steps.put(("a", "3"), step_by("cora"))) == ""
+  expect broken_by("cora", state => state.steps.put(("a", "3"), step_by("remy"))) == rule
+  expect broken_by("remy", state => state.steps.put(("a", "3"), step_by("remy"))) == rule
+  expect broken_by("olga", state => state.steps.put(("a", "1"), step_by("olga"))) == rule
+  expect broken_by("cora", state => state.steps.remove(("a", "1"))) == rule
+}
+
+test "a step names its regions exactly as its artwork does" {
+  step = step_by("cora", each("sky", "Sea"))
+  expect broken_by("cora", state => state.steps.put(("a", "3"), step))
+    == "a step names its regions exactly as its artwork does"
+}
+
 test "the history only grows, and says truly who acted and when" {
   rule = "the history only grows, and says truly who acted and when"
   rewritten = Entry { at: Moment.epoch(), by: "cora", event: :artwork_registered }
@@ -74,6 +102,7 @@ test "the history only grows, and says truly who acted and when" {
 
 test "every change is recorded" {
   rule = "every change is recorded"
+  expect broken_unrecorded("cora", state => state.steps.put(("a", "3"), step_by("cora"))) == rule
   expect broken_unrecorded("olga", state => state.artworks.put("b", artwork_of("olga"))) == rule
   expect broken_unrecorded("olga", state => state.seats.remove(("a", "cora"))) == rule
   expect broken_unrecorded("olga", state => state.regions.put(("a", "sea"), region_named("Sea")))

@@ -1,0 +1,14 @@
+// A treatment step, and what has been decided about it.
+import json { Json }
+import ./words { Description, Name }
+
+pub type Method = Description where not it.is_blank(), "can't be blank"
+pub type Materials = List<Name> where it.size <= 50, "must have at most 50 materials"
+pub type Regions = Set<Name> where 1 <= it.size <= 100, "must have 1 to 100 regions"
+
+// All that a conservator says about a step, and so all that anyone agrees to. No field has a
+// default, since a step mustn't pass for reversible because a client left that out.
+pub data Scope { method: Method, materials: Materials, regions: Regions, is_reversible: Bool }
+pub Scope is Json { is_reversible as "reversible" }
+
+pub data Step { proposer: Text, scope: Scope, revision: Int = 1 }
