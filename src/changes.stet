@@ -5,6 +5,7 @@ part of state
 fn State.record(edit self, edit tx: Tx, artwork: Str, event: Event) {
   number = @history.count_under(artwork) + 1
   @history.insert((artwork, number), Entry { at: tx.now, by: tx.user_id, event })
+  if event.is_a_stop() { tx.allow_when_full() }
 }
 
 // Saves an artwork that the caller owns, and returns its id.
@@ -51,7 +52,6 @@ pub fn State.dismiss(edit self, edit tx: Tx, viewer: Viewer, person: Str) {
   @seats.remove((viewer.artwork, person))
   @record(edit tx, viewer.artwork, :member_dismissed(Dismissal { name: @name_of(person) }))
   tx.withhold_stored_responses(person)
-  tx.allow_when_full()
 }
 
 // ## Regions

@@ -1,6 +1,6 @@
 // What an artwork's history records. The team is shown all of each event.
 import json { Json }
-import ./step { Scope }
+import ./step { Scope, Version }
 
 pub type Event =
   | artwork_registered
@@ -8,6 +8,9 @@ pub type Event =
   | member_dismissed(Dismissal)
   | region_added(NewRegion)
   | step_proposed(Proposal)
+  | consent_given(Version)
+  | consent_declined(Version)
+  | consent_withdrawn(Version)
 
 pub Event is Json { tag = :member("type") }
 
@@ -15,5 +18,17 @@ pub data Appointment { name: Text, conservator: Bool, reviewer: Bool }
 pub data Dismissal { name: Text }
 pub data NewRegion { name: Text }
 pub data Proposal { step: Text, revision: Int, scope: Scope }
+
+// Whether this says no, or takes something back. Those have to work even when the store is full.
+pub fn Event.is_a_stop(self) -> Bool {
+  match self {
+    :member_dismissed(_) | :consent_declined(_) | :consent_withdrawn(_) => true
+    :artwork_registered
+      | :member_appointed(_)
+      | :region_added(_)
+      | :step_proposed(_)
+      | :consent_given(_) => false
+  }
+}
 
 pub data Entry { at: Moment, by: Text, event: Event }

@@ -2,7 +2,7 @@
 import json
 import server/access_test { Customer }
 import server/request_search
-import server/scenarios { TestClient, anonymous, as_user }
+import server/scenarios { Reply, TestClient, anonymous, as_user }
 
 fn with_server(scenario: fn()) {
   registrar = ["REGISTRAR_NAME=registrar", "REGISTRAR_PASSWORD=registrar password"]
@@ -174,6 +174,53 @@ test "a scope has to be complete, and name the artwork's regions" with scenarios
   })
 }
 
+// ## Consent
+
+fn consent_json(consents: Bool, revision: Int = 1) -> Text {
+  json.object().put("revision", revision).put("consents", consents).finish()
+}
+
+fn Studio.consent(self, id: Str, revision: Int = 1) -> Reply {
+  @olga.put("{@step_path(id)}/consent", consent_json(true, revision))
+}
+
+fn Studio.status(self, id: Str) -> Text { @cora.get(@step_path(id)).text_at("status") }
+
+test "a reversible step is cleared while its owner consents" with scenarios {
+  with_server(() => {
+    studio = new_studio()
+    id = studio.propose(["sky"])
+    consent = "{studio.step_path(id)}/consent"
+    expect studio.status(id) == "waiting"
+    expect studio.cora.get(studio.step_path(id)).json_at("waiting_for.owner_consent") == "true"
+
+    expect studio.olga.put(consent, consent_json(false)).text_at("status") == "declined"
+    expect studio.olga.delete(consent).text_at("status") == "declined"
+    expect studio.consent(id).text_at("status") == "cleared"
+    expect studio.olga.delete(consent).text_at("consent") == "withdrawn"
+    expect studio.status(id) == "waiting"
+    expect studio.consent(id).json_at("waiting_for.owner_consent") == "false"
+    expect studio.status(id) == "cleared"
+  })
+}
+
+test "only the owner consents, in so many words, and to a revision that exists" with scenarios {
+  with_server(() => {
+    studio = new_studio()
+    id = studio.propose(["sky"])
+    consent = "{studio.step_path(id)}/consent"
+    for other in [studio.cora, studio.remy] {
+      expect other.put(consent, consent_json(true)).text_at("error") == "not_owner"
+      expect other.delete(consent).text_at("error") == "not_owner"
+    }
+
+    expect studio.olga.put(consent, `{"revision":1}`).status() == 400
+    expect studio.olga.put(consent, `{"consents":true}`).status() == 400
+    expect studio.consent(id, revision: 2).text_at("error") == "wrong_revision"
+    expect studio.status(id) == "waiting"
+  })
+}
+
 // ## History
 
 test "the history says who did what, and leaves out a request that changed nothing" with scenarios {
@@ -204,7 +251,9 @@ fn password_change(name: Str) -> Text {
 fn set_up_customer(name: Str) -> Customer {
   studio = new_studio(name)
   Studio { path, olga, cora, remy } = studio
-  _ = cora.post("{path}/steps", scope_json(["sky"], method: "Clean for {name}"))
+  cleaning =
+    cora.post("{path}/steps", scope_json(["sky", "sea"], method: "Clean for {name}")).text_at("id")
+  _ = studio.consent(cleaning)
   spare = sign_up("{name}spare")
   _ = olga.put("{path}/team/{name}spare", `{"conservator":true,"reviewer":true}`)
   owner = as_user("{name}olga").with_login(olga.put("/password", password_change("{name}olga")))

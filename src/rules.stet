@@ -46,6 +46,15 @@ pub State is saved_state.Stored {
       }),
     )
 
+    kept_consent = tx.keeps_rule(
+      "only the owner gives, declines or withdraws consent",
+      steps.all_changes(before.steps, ((artwork, _), was, now) => {
+        step = now else return true
+        step.consent == (was?.consent else :pending) or artworks.get(artwork)?.owner == user
+      }),
+    )
+    proved require kept_consent
+
     kept_history = tx.keeps_rule(
       "the history only grows, and says truly who acted and when",
       history.all_changes(before.history, (_, was, now) => {

@@ -1,6 +1,6 @@
 // The stored data. Rows are kept in memory, and each change is synced to disk before its response
 // is sent. The tables are private, so that handlers can't skip a check of who is asking.
-part access, changes, rules
+part access, changes, clearance, decisions, rules
 
 import error
 import unicode
@@ -10,7 +10,7 @@ import server/saved_state { Tx }
 import server/store
 import ./event { Appointment, Dismissal, Entry, Event, NewRegion, Proposal }
 import ./paging { Paging }
-import ./step { Scope, Step }
+import ./step { Consent, Scope, Step, Version }
 import ./words { Description, Name }
 
 pub data Artwork { owner: Text, title: Name, description: Description }

@@ -89,6 +89,21 @@ test "a step names its regions exactly as its artwork does" {
     == "a step names its regions exactly as its artwork does"
 }
 
+fn edit_step(edit state: State, make_edit: fn(edit Step)) {
+  expect state.steps.update(("a", "1"), make_edit)
+}
+
+test "only the owner gives, declines or withdraws consent" {
+  rule = "only the owner gives, declines or withdraws consent"
+  consent = each(Consent.given, :declined, :withdrawn)
+  expect broken_by("olga", state => edit_step(edit state, step => step.consent = consent)) == ""
+  expect broken_by("cora", state => edit_step(edit state, step => step.consent = consent)) == rule
+  expect broken_by("cora", state => state.steps.put(("a", "3"), Step {
+    ..step_by("cora"),
+    consent,
+  })) == rule
+}
+
 test "the history only grows, and says truly who acted and when" {
   rule = "the history only grows, and says truly who acted and when"
   rewritten = Entry { at: Moment.epoch(), by: "cora", event: :artwork_registered }

@@ -11,4 +11,9 @@ pub type Regions = Set<Name> where 1 <= it.size <= 100, "must have 1 to 100 regi
 pub data Scope { method: Method, materials: Materials, regions: Regions, is_reversible: Bool }
 pub Scope is Json { is_reversible as "reversible" }
 
-pub data Step { proposer: Text, scope: Scope, revision: Int = 1 }
+// One revision of one step, which is what a decision is about.
+pub data Version is Json { step: Text, revision: Int }
+
+pub type Consent = pending | given | declined | withdrawn
+
+pub data Step { proposer: Text, scope: Scope, revision: Int = 1, consent: Consent = :pending }

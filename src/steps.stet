@@ -1,16 +1,19 @@
-// The routes for treatment steps.
+// The routes for treatment steps. Each responds with the step's report.
+import json { Json }
 import server/http { Created, Request, Response }
 import server/verbs { Verbs }
 import ./accounts { Admitted }
 import ./paging { Listing, Paging }
 import ./report { StepReport }
 import ./state { database }
-import ./step { Scope }
+import ./step { Scope, Version }
 
 pub fn add_routes(edit router: http.Router<Text>) {
   router.write("POST /artworks/:artwork/steps", propose)
   router.read("GET /artworks/:artwork/steps", list)
   router.read("GET /artworks/:artwork/steps/:step", show)
+  router.write("PUT /artworks/:artwork/steps/:step/consent", decide_consent)
+  router.write("DELETE /artworks/:artwork/steps/:step/consent", withdraw_consent)
 }
 
 fn propose(by: Admitted, request: Request, artwork: Str, scope: Scope) -> Response {
@@ -30,4 +33,31 @@ fn list(by: Admitted, request: Request, artwork: Str, paging: Paging) -> Listing
 
 fn show(by: Admitted, request: Request, artwork: Str, step: Str) -> StepReport {
   database.read(request, state => StepReport(state, state.viewer(by.caller, artwork), step))
+}
+
+// ## Decisions
+// Each names the revision that its sender saw, and none has a default answer.
+
+data ConsentSent is Json { revision: Int, consents: Bool }
+
+fn decide_consent(
+  by: Admitted,
+  request: Request,
+  artwork: Str,
+  step: Str,
+  sent: ConsentSent,
+) -> Response {
+  database.write(request, by.caller, (state, tx) => {
+    viewer = state.writer(tx, artwork)
+    state.decide_consent(edit tx, viewer, Version { step, revision: sent.revision }, sent.consents)
+    http.json_of(200, StepReport(state, viewer, step))
+  })
+}
+
+fn withdraw_consent(by: Admitted, request: Request, artwork: Str, step: Str) -> Response {
+  database.write(request, by.caller, (state, tx) => {
+    viewer = state.writer(tx, artwork)
+    state.withdraw_consent(edit tx, viewer, step)
+    http.json_of(200, StepReport(state, viewer, step))
+  })
 }

@@ -1,0 +1,50 @@
+// The decisions that people make about a step. Like the other changes, each refuses a caller who
+// may not make it, and is recorded unless it was already so.
+part of state
+
+// Returns the step that someone is deciding about, provided that they saw it as it is now.
+fn State.step_as_seen(self, viewer: Viewer, seen: Version) -> Step {
+  step = @step(viewer, seen.step)
+  if step.revision != seen.revision {
+    fail error.conflict(
+      "That isn't the step's current revision. Read it again.",
+      code: "wrong_revision",
+    )
+  }
+
+  step
+}
+
+// ## The owner's consent
+
+pub fn State.decide_consent(edit self, edit tx: Tx, viewer: Viewer, seen: Version, consents: Bool) {
+  viewer.check_is_owner()
+  step = @step_as_seen(viewer, seen)
+  consent: Consent = if consents { :given } else { :declined }
+  if step.consent == consent { return }
+
+  @steps.put((viewer.artwork, seen.step), Step { ..step, consent })
+  @record(
+    edit tx,
+    viewer.artwork,
+    if consents { :consent_given(seen) } else { :consent_declined(seen) },
+  )
+}
+
+// This takes no revision, so that nothing which happens to the step can get in the owner's way.
+pub fn State.withdraw_consent(edit self, edit tx: Tx, viewer: Viewer, id: Str) {
+  claim succeeds == (viewer.is_owner and (old @steps).has((viewer.artwork, id)))
+  claim if succeeds {
+    @steps.row((viewer.artwork, id)) is some(now) and now.consent != :given
+  }
+
+  viewer.check_is_owner()
+  step = @step(viewer, id)
+  if step.consent != :given { return }
+
+  @steps.put((viewer.artwork, id), Step { ..step, consent: :withdrawn })
+  @record(edit tx, viewer.artwork, :consent_withdrawn(Version {
+    step: id,
+    revision: step.revision,
+  }))
+}
