@@ -34,6 +34,12 @@ fn Viewer.check_is_conservator(self) {
   }
 }
 
+fn Viewer.check_is_reviewer(self) {
+  if not @seat.is_reviewer {
+    fail error.forbidden("Only a reviewer can do that.", code: "not_reviewer")
+  }
+}
+
 pub fn State.name_of(self, person: Str) -> Text {
   @names.get(person) else panic("a name is saved with each seat")
 }

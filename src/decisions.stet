@@ -48,3 +48,36 @@ pub fn State.withdraw_consent(edit self, edit tx: Tx, viewer: Viewer, id: Str) {
     revision: step.revision,
   }))
 }
+
+// ## Reviews
+
+pub fn State.decide_approval(
+  edit self,
+  edit tx: Tx,
+  viewer: Viewer,
+  seen: Version,
+  approves: Bool,
+) {
+  viewer.check_is_reviewer()
+  var step = @step_as_seen(viewer, seen)
+  if viewer.is_owner or viewer.person == step.proposer {
+    fail error.forbidden(
+      "The reviewer can't be the artwork's owner or the step's proposer.",
+      code: "not_independent",
+    )
+  }
+
+  if step.scope.is_reversible {
+    fail error.conflict("A reversible step needs no approval.", code: "reversible")
+  }
+
+  if step.approvals.answers.get(viewer.person) == approves { return }
+
+  step.approvals.answers[viewer.person] = approves
+  @steps.put((viewer.artwork, seen.step), step)
+  @record(
+    edit tx,
+    viewer.artwork,
+    if approves { :approval_given(seen) } else { :approval_refused(seen) },
+  )
+}

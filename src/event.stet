@@ -11,6 +11,8 @@ pub type Event =
   | consent_given(Version)
   | consent_declined(Version)
   | consent_withdrawn(Version)
+  | approval_given(Version)
+  | approval_refused(Version)
 
 pub Event is Json { tag = :member("type") }
 
@@ -22,12 +24,14 @@ pub data Proposal { step: Text, revision: Int, scope: Scope }
 // Whether this says no, or takes something back. Those have to work even when the store is full.
 pub fn Event.is_a_stop(self) -> Bool {
   match self {
-    :member_dismissed(_) | :consent_declined(_) | :consent_withdrawn(_) => true
+    :member_dismissed(_) | :consent_declined(_) | :consent_withdrawn(_) | :approval_refused(_) =>
+      true
     :artwork_registered
       | :member_appointed(_)
       | :region_added(_)
       | :step_proposed(_)
-      | :consent_given(_) => false
+      | :consent_given(_)
+      | :approval_given(_) => false
   }
 }
 

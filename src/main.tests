@@ -221,6 +221,64 @@ test "only the owner consents, in so many words, and to a revision that exists" 
   })
 }
 
+// ## Irreversible steps
+
+fn approval_json(approves: Bool, revision: Int = 1) -> Text {
+  json.object().put("revision", revision).put("approves", approves).finish()
+}
+
+fn Studio.approve(self, id: Str, revision: Int = 1) -> Reply {
+  @remy.put("{@step_path(id)}/approval", approval_json(true, revision))
+}
+
+test "an irreversible step needs both the owner and a reviewer, in either order" with scenarios {
+  with_server(() => {
+    studio = new_studio()
+    (first, second) = (studio.propose(["sky"], false), studio.propose(["sea"], false))
+    expect studio.consent(first).json_at("waiting_for.reviewer_approval") == "true"
+    expect studio.status(first) == "waiting"
+    expect studio.approve(first).text_at("status") == "cleared"
+
+    expect studio.approve(second).text_at("status") == "waiting"
+    expect studio.consent(second).text_at("status") == "cleared"
+    expect studio.approve(studio.propose(["boat"])).text_at("error") == "reversible"
+  })
+}
+
+test "neither the owner nor the proposer can be the reviewer who approves" with scenarios {
+  with_server(() => {
+    studio = new_studio()
+    id = studio.propose(["sky"], false)
+    approval = "{studio.step_path(id)}/approval"
+    _ = studio.consent(id)
+    for person in [studio.olga, studio.cora] {
+      expect person.put(approval, approval_json(true)).text_at("error") == "not_reviewer"
+      _ = studio.olga.put("{studio.path}/team/{person.name}", `{"reviewer":true}`)
+      expect person.put(approval, approval_json(true)).text_at("error") == "not_independent"
+    }
+
+    expect studio.status(id) == "waiting"
+  })
+}
+
+test "one reviewer's refusal stands against another's approval, even once they've left"
+    with scenarios {
+  with_server(() => {
+    (studio, ruth) = (new_studio(), sign_up("ruth"))
+    id = studio.propose(["sky"], false)
+    (approval, seat) = ("{studio.step_path(id)}/approval", "{studio.path}/team/ruth")
+    _ = studio.consent(id)
+    _ = studio.olga.put(seat, `{"reviewer":true}`)
+    _ = ruth.put(approval, approval_json(false))
+    expect studio.approve(id).json_at("approvals") == `{"ruth":false,"remy":true}`
+    expect studio.olga.delete(seat).status() == 204
+    expect studio.status(id) == "waiting"
+
+    _ = studio.olga.put(seat, `{"reviewer":true}`)
+    expect ruth.put(approval, approval_json(true)).text_at("status") == "cleared"
+  })
+}
+
 // ## History
 
 test "the history says who did what, and leaves out a request that changed nothing" with scenarios {
@@ -254,6 +312,7 @@ fn set_up_customer(name: Str) -> Customer {
   cleaning =
     cora.post("{path}/steps", scope_json(["sky", "sea"], method: "Clean for {name}")).text_at("id")
   _ = studio.consent(cleaning)
+  _ = studio.approve(studio.propose(["sky"], false))
   spare = sign_up("{name}spare")
   _ = olga.put("{path}/team/{name}spare", `{"conservator":true,"reviewer":true}`)
   owner = as_user("{name}olga").with_login(olga.put("/password", password_change("{name}olga")))

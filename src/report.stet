@@ -2,10 +2,11 @@
 import json { Json }
 import ./state { State, Viewer }
 import ./step { Consent, Scope }
+import ./verdicts { Verdicts }
 
 pub type Status = cleared | waiting | declined
 
-pub data WaitingFor { owner_consent: Bool }
+pub data WaitingFor { owner_consent: Bool, reviewer_approval: Bool }
 
 pub data StepReport is Json {
   id: Text,
@@ -13,6 +14,7 @@ pub data StepReport is Json {
   proposed_by: Text,
   scope: Scope,
   consent: Consent,
+  approvals: Map<Text, Bool>,  // by the reviewer's name
   status: Status,
   waiting_for: WaitingFor,
 }
@@ -28,6 +30,7 @@ pub fn StepReport.new(state: State, viewer: Viewer, id: Str) -> StepReport {
     proposed_by: state.name_of(step.proposer),
     scope: step.scope,
     consent: step.consent,
+    approvals: by_name(state, step.approvals),
     status: if needs.are_met() {
       :cleared
     } else if step.consent == :declined {
@@ -35,6 +38,10 @@ pub fn StepReport.new(state: State, viewer: Viewer, id: Str) -> StepReport {
     } else {
       :waiting
     },
-    waiting_for: WaitingFor { owner_consent: needs.consent },
+    waiting_for: WaitingFor { owner_consent: needs.consent, reviewer_approval: needs.approval },
   }
+}
+
+fn by_name(state: State, verdicts: Verdicts) -> Map<Text, Bool> {
+  Map.of_pairs(verdicts.answers.map((reviewer, is_yes) => (state.name_of(reviewer), is_yes)))
 }

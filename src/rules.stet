@@ -55,6 +55,20 @@ pub State is saved_state.Stored {
     )
     proved require kept_consent
 
+    kept_approvals = tx.keeps_rule(
+      "an approval is a reviewer's own, and never the owner's or the proposer's",
+      steps.all_changes(before.steps, ((artwork, _), was, now) => {
+        step = now else return true
+        earlier = was?.approvals else Verdicts {}
+        step.approvals == earlier
+          or (step.approvals.differ_only_for(earlier, user)
+            and before.is_reviewer(artwork, user)
+            and user != step.proposer
+            and artworks.get(artwork)?.owner != user)
+      }),
+    )
+    proved require kept_approvals
+
     kept_history = tx.keeps_rule(
       "the history only grows, and says truly who acted and when",
       history.all_changes(before.history, (_, was, now) => {
@@ -83,4 +97,8 @@ fn has_new_entry(before: State, after: State, artwork: Str) -> Bool {
 
 fn State.is_conservator(self, artwork: Str, person: Str) -> Bool {
   @seats.get((artwork, person)) is some(seat) and seat.is_conservator
+}
+
+fn State.is_reviewer(self, artwork: Str, person: Str) -> Bool {
+  @seats.get((artwork, person)) is some(seat) and seat.is_reviewer
 }

@@ -11,6 +11,7 @@ import server/store
 import ./event { Appointment, Dismissal, Entry, Event, NewRegion, Proposal }
 import ./paging { Paging }
 import ./step { Consent, Scope, Step, Version }
+import ./verdicts { Verdicts }
 import ./words { Description, Name }
 
 pub data Artwork { owner: Text, title: Name, description: Description }

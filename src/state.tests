@@ -15,13 +15,14 @@ fn step_by(proposer: Str, region: Name = "Sky") -> Step {
   Step { proposer, scope }
 }
 
-// Olga owns the artwork "a". Cora is its conservator, and Remy is its reviewer. Cora has
-// proposed the irreversible steps "1" and "2" for its sky.
+// Olga owns the artwork "a". Cora is its conservator, and has proposed the irreversible steps "1"
+// and "2" for its sky. Both of them are reviewers, as Remy is, but Ivan can only read.
 fn sample_state() -> State {
   var state = State {}
   state.artworks.put("a", artwork_of("olga"))
-  state.seats.put(("a", "olga"), Seat {})
-  state.seats.put(("a", "cora"), Seat { is_conservator: true })
+  state.seats.put(("a", "olga"), Seat { is_reviewer: true })
+  state.seats.put(("a", "cora"), Seat { is_conservator: true, is_reviewer: true })
+  state.seats.put(("a", "ivan"), Seat {})
   state.seats.put(("a", "remy"), Seat { is_reviewer: true })
   state.regions.put(("a", "sky"), region_named("Sky"))
   for id in ["1", "2"] { state.steps.put(("a", id), step_by("cora")) }
@@ -102,6 +103,19 @@ test "only the owner gives, declines or withdraws consent" {
     ..step_by("cora"),
     consent,
   })) == rule
+}
+
+fn approve_as(edit state: State, reviewer: Str) {
+  edit_step(edit state, step => step.approvals.answers[reviewer] = true)
+}
+
+test "an approval is a reviewer's own, and never the owner's or the proposer's" {
+  rule = "an approval is a reviewer's own, and never the owner's or the proposer's"
+  expect broken_by("remy", state => approve_as(edit state, "remy")) == ""
+  for other in ["olga", "cora", "ivan"] {
+    expect broken_by(other, state => approve_as(edit state, other)) == rule
+    expect broken_by("remy", state => approve_as(edit state, other)) == rule
+  }
 }
 
 test "the history only grows, and says truly who acted and when" {

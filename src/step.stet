@@ -1,5 +1,6 @@
 // A treatment step, and what has been decided about it.
 import json { Json }
+import ./verdicts { Verdicts }
 import ./words { Description, Name }
 
 pub type Method = Description where not it.is_blank(), "can't be blank"
@@ -16,4 +17,10 @@ pub data Version is Json { step: Text, revision: Int }
 
 pub type Consent = pending | given | declined | withdrawn
 
-pub data Step { proposer: Text, scope: Scope, revision: Int = 1, consent: Consent = :pending }
+pub data Step {
+  proposer: Text,
+  scope: Scope,
+  revision: Int = 1,
+  consent: Consent = :pending,
+  approvals: Verdicts = Verdicts {},
+}

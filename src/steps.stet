@@ -14,6 +14,7 @@ pub fn add_routes(edit router: http.Router<Text>) {
   router.read("GET /artworks/:artwork/steps/:step", show)
   router.write("PUT /artworks/:artwork/steps/:step/consent", decide_consent)
   router.write("DELETE /artworks/:artwork/steps/:step/consent", withdraw_consent)
+  router.write("PUT /artworks/:artwork/steps/:step/approval", decide_approval)
 }
 
 fn propose(by: Admitted, request: Request, artwork: Str, scope: Scope) -> Response {
@@ -58,6 +59,22 @@ fn withdraw_consent(by: Admitted, request: Request, artwork: Str, step: Str) -> 
   database.write(request, by.caller, (state, tx) => {
     viewer = state.writer(tx, artwork)
     state.withdraw_consent(edit tx, viewer, step)
+    http.json_of(200, StepReport(state, viewer, step))
+  })
+}
+
+data ApprovalSent is Json { revision: Int, approves: Bool }
+
+fn decide_approval(
+  by: Admitted,
+  request: Request,
+  artwork: Str,
+  step: Str,
+  sent: ApprovalSent,
+) -> Response {
+  database.write(request, by.caller, (state, tx) => {
+    viewer = state.writer(tx, artwork)
+    state.decide_approval(edit tx, viewer, Version { step, revision: sent.revision }, sent.approves)
     http.json_of(200, StepReport(state, viewer, step))
   })
 }
