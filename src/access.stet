@@ -93,6 +93,10 @@ pub fn State.steps_page<T: Owned>(
   @steps.all().under(viewer.artwork).page(paging.from, paging.limit, ((_, id), _) => show(id))
 }
 
+pub fn State.compatibility_of(self, viewer: Viewer, one: Version, other: Version) -> Verdicts {
+  @compatibility.get(pair_key(viewer.artwork, one, other)) else Verdicts {}
+}
+
 pub fn State.history_page<T: Owned>(
   self,
   viewer: Viewer,

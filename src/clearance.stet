@@ -2,16 +2,43 @@
 // stale.
 part of state
 
-// What a step still needs.
-pub data Needs { consent: Bool, approval: Bool }
+// What a step still needs. `compatibility` has the steps that it has to be found compatible with.
+pub data Needs { consent: Bool, approval: Bool, compatibility: List<Version> }
 
-pub fn Needs.are_met(self) -> Bool { not @consent and not @approval }
+pub fn Needs.are_met(self) -> Bool { not @consent and not @approval and @compatibility.is_empty() }
 
-pub fn State.needs(self, _viewer: Viewer, _id: Str, step: Step) -> Needs {
+pub fn State.needs(self, viewer: Viewer, id: Str, step: Step) -> Needs {
   Needs {
     consent: step.consent != :given,
     approval: not step.scope.is_reversible and not step.approvals.are_in_favor(),
+    compatibility: @unresolved_overlaps(viewer, id, step),
   }
+}
+
+fn State.unresolved_overlaps(self, viewer: Viewer, id: Str, step: Step) -> List<Version> {
+  claim every other in result { @holds_up(viewer, other, id, step) }
+  claim every other: Version {
+    if @holds_up(viewer, other, id, step) { result.has(other) }
+  }
+
+  keys = @steps.all().under(viewer.artwork).keys()
+  prove every other: Version {
+    if @holds_up(viewer, other, id, step) { keys.has((viewer.artwork, other.step)) }
+  }
+
+  keys.filter_map(key => @unresolved_overlap(viewer, id, step, key.1))
+}
+
+fn State.unresolved_overlap(self, viewer: Viewer, id: Str, step: Step, other_id: Str) -> Version? {
+  if other_id == id { return none }
+
+  (revision, overlaps) = try @steps.read((viewer.artwork, other_id), found => {
+    (found.revision, step.scope.overlaps(found.scope))
+  })
+
+  (own, other) =
+    (Version { step: id, revision: step.revision }, Version { step: other_id, revision })
+  if overlaps and not @compatibility_of(viewer, own, other).are_in_favor() { other } else { none }
 }
 
 // ## The same in the spec's words
@@ -22,6 +49,20 @@ pub spec fn State.may_begin(self, viewer: Viewer, id: Str) -> Bool {
   @steps.row((viewer.artwork, id)) is some(step)
     and step.consent is :given
     and (step.scope.is_reversible or has_yes_and_no_objection(step.approvals))
+    and every other: Version { not @holds_up(viewer, other, id, step) }
+}
+
+// Whether `other` is another step as it is now, which shares a region with `step` and hasn't been
+// found compatible with it.
+pub spec fn State.holds_up(self, viewer: Viewer, other: Version, id: Str, step: Step) -> Bool {
+  own = Version { step: id, revision: step.revision }
+  (first, second) = if id < other.step { (own, other) } else { (other, own) }
+  other.step != id
+    and @steps.row((viewer.artwork, other.step)) is some(neighbor)
+    and neighbor.revision == other.revision
+    and (any region in step.scope.regions { neighbor.scope.regions.has(region) })
+    and not (@compatibility.row((viewer.artwork, first, second)) is some(verdicts)
+      and has_yes_and_no_objection(verdicts))
 }
 
 spec fn has_yes_and_no_objection(verdicts: Verdicts) -> Bool {

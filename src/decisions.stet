@@ -81,3 +81,28 @@ pub fn State.decide_approval(
     if approves { :approval_given(seen) } else { :approval_refused(seen) },
   )
 }
+
+pub fn State.decide_compatibility(
+  edit self,
+  edit tx: Tx,
+  viewer: Viewer,
+  seen: Pair,
+  are_compatible: Bool,
+) {
+  viewer.check_is_reviewer()
+  (first, second) = (@step_as_seen(viewer, seen.first), @step_as_seen(viewer, seen.second))
+  if seen.first.step == seen.second.step or not first.scope.overlaps(second.scope) {
+    fail error.conflict("Those aren't two steps that share a region.", code: "no_overlap")
+  }
+
+  var verdicts = @compatibility_of(viewer, seen.first, seen.second)
+  if verdicts.answers.get(viewer.person) == are_compatible { return }
+
+  verdicts.answers[viewer.person] = are_compatible
+  @compatibility.put(pair_key(viewer.artwork, seen.first, seen.second), verdicts)
+  @record(
+    edit tx,
+    viewer.artwork,
+    if are_compatible { :found_compatible(seen) } else { :found_incompatible(seen) },
+  )
+}

@@ -13,6 +13,8 @@ pub type Event =
   | consent_withdrawn(Version)
   | approval_given(Version)
   | approval_refused(Version)
+  | found_compatible(Pair)
+  | found_incompatible(Pair)
 
 pub Event is Json { tag = :member("type") }
 
@@ -20,18 +22,23 @@ pub data Appointment { name: Text, conservator: Bool, reviewer: Bool }
 pub data Dismissal { name: Text }
 pub data NewRegion { name: Text }
 pub data Proposal { step: Text, revision: Int, scope: Scope }
+pub data Pair { first: Version, second: Version }
 
 // Whether this says no, or takes something back. Those have to work even when the store is full.
 pub fn Event.is_a_stop(self) -> Bool {
   match self {
-    :member_dismissed(_) | :consent_declined(_) | :consent_withdrawn(_) | :approval_refused(_) =>
-      true
+    :member_dismissed(_)
+      | :consent_declined(_)
+      | :consent_withdrawn(_)
+      | :approval_refused(_)
+      | :found_incompatible(_) => true
     :artwork_registered
       | :member_appointed(_)
       | :region_added(_)
       | :step_proposed(_)
       | :consent_given(_)
-      | :approval_given(_) => false
+      | :approval_given(_)
+      | :found_compatible(_) => false
   }
 }
 

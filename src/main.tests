@@ -279,6 +279,72 @@ test "one reviewer's refusal stands against another's approval, even once they'v
   })
 }
 
+// ## Steps that share a region
+
+fn compatibility_json(other: Str, compatible: Bool, revisions: (Int, Int) = (1, 1)) -> Text {
+  json.object()
+    .put("revision", revisions.0)
+    .object("other", json.object().put("step", other).put("revision", revisions.1))
+    .put("compatible", compatible)
+    .finish()
+}
+
+fn Studio.review(
+  self,
+  id: Str,
+  other: Str,
+  compatible: Bool = true,
+  revisions: (Int, Int) = (1, 1),
+) -> Reply {
+  @remy.put("{@step_path(id)}/compatibility", compatibility_json(other, compatible, revisions))
+}
+
+test "steps that share a region both wait until they're found compatible" with scenarios {
+  with_server(() => {
+    studio = new_studio()
+    first = studio.propose(["sky", "sea"])
+    expect studio.consent(first).text_at("status") == "cleared"
+
+    second = studio.propose(["SEA"])
+    expect studio.consent(second).text_at("waiting_for.compatibility_with.0.step") == first
+    expect studio.status(first) == "waiting" and studio.status(second) == "waiting"
+    expect studio.consent(studio.propose(["boat"])).text_at("status") == "cleared"
+
+    _ = studio.review(second, first)
+    expect studio.status(first) == "cleared" and studio.status(second) == "cleared"
+
+    objection = studio.review(first, second, compatible: false)
+    expect objection.json_at("waiting_for.compatibility_with.0.reviews") == `{"remy":false}`
+    expect studio.status(first) == "waiting" and studio.status(second) == "waiting"
+  })
+}
+
+test "each pair of steps needs its own review" with scenarios {
+  with_server(() => {
+    studio = new_studio()
+    ids = List.filled_by(3, _ => studio.propose(["sky"]))
+    for id in ids { _ = studio.consent(id) }
+    _ = studio.review(ids[0], ids[1])
+    _ = studio.review(ids[1], ids[2])
+    expect ids.map(id => studio.status(id)) == ["waiting", "cleared", "waiting"]
+  })
+}
+
+test "only a reviewer judges compatibility, and only of steps that overlap" with scenarios {
+  with_server(() => {
+    studio = new_studio()
+    (sky, same, sea) = (studio.propose(["sky"]), studio.propose(["sky"]), studio.propose(["sea"]))
+    for other in [studio.olga, studio.cora] {
+      reply = other.put("{studio.step_path(sky)}/compatibility", compatibility_json(same, true))
+      expect reply.text_at("error") == "not_reviewer"
+    }
+
+    expect studio.review(sky, sea).text_at("error") == "no_overlap"
+    expect studio.review(sky, sky).text_at("error") == "no_overlap"
+    expect studio.review(sky, new_studio("other").propose(["sky"])).status() == 404
+  })
+}
+
 // ## History
 
 test "the history says who did what, and leaves out a request that changed nothing" with scenarios {
@@ -312,7 +378,9 @@ fn set_up_customer(name: Str) -> Customer {
   cleaning =
     cora.post("{path}/steps", scope_json(["sky", "sea"], method: "Clean for {name}")).text_at("id")
   _ = studio.consent(cleaning)
-  _ = studio.approve(studio.propose(["sky"], false))
+  stripping = studio.propose(["sky"], false)
+  _ = studio.approve(stripping)
+  _ = studio.review(cleaning, stripping)
   spare = sign_up("{name}spare")
   _ = olga.put("{path}/team/{name}spare", `{"conservator":true,"reviewer":true}`)
   owner = as_user("{name}olga").with_login(olga.put("/password", password_change("{name}olga")))

@@ -1,12 +1,20 @@
 // What the service says about a step.
 import json { Json }
 import ./state { State, Viewer }
-import ./step { Consent, Scope }
+import ./step { Consent, Scope, Version }
 import ./verdicts { Verdicts }
 
 pub type Status = cleared | waiting | declined
 
-pub data WaitingFor { owner_consent: Bool, reviewer_approval: Bool }
+// Another step that shares a region. `reviews` says who has found the two compatible, and who
+// hasn't.
+pub data Overlap { step: Text, revision: Int, reviews: Map<Text, Bool> }
+
+pub data WaitingFor {
+  owner_consent: Bool,
+  reviewer_approval: Bool,
+  compatibility_with: List<Overlap>,
+}
 
 pub data StepReport is Json {
   id: Text,
@@ -24,6 +32,11 @@ pub fn StepReport.new(state: State, viewer: Viewer, id: Str) -> StepReport {
 
   step = state.step(viewer, id)
   needs = state.needs(viewer, id, step)
+  overlaps = needs.compatibility.map(other => {
+    verdicts = state.compatibility_of(viewer, Version { step: id, revision: step.revision }, other)
+    Overlap { step: other.step, revision: other.revision, reviews: by_name(state, verdicts) }
+  })
+
   StepReport {
     id,
     revision: step.revision,
@@ -38,7 +51,11 @@ pub fn StepReport.new(state: State, viewer: Viewer, id: Str) -> StepReport {
     } else {
       :waiting
     },
-    waiting_for: WaitingFor { owner_consent: needs.consent, reviewer_approval: needs.approval },
+    waiting_for: WaitingFor {
+      owner_consent: needs.consent,
+      reviewer_approval: needs.approval,
+      compatibility_with: overlaps,
+    },
   }
 }
 

@@ -7,7 +7,7 @@ pub State is saved_state.Stored {
 
   fn rules(before: State, after: State, edit tx: Tx) {
     // A new table won't compile until it's listed here. Give it a rule.
-    State { names: _, artworks, seats, regions, steps, history } = after
+    State { names: _, artworks, seats, regions, steps, compatibility, history } = after
     user = tx.user_id
 
     kept_artworks = tx.keeps_rule(
@@ -69,6 +69,18 @@ pub State is saved_state.Stored {
     )
     proved require kept_approvals
 
+    kept_compatibility = tx.keeps_rule(
+      "a compatibility review is a reviewer's own, and is about the steps as they are now",
+      compatibility.all_changes(before.compatibility, ((artwork, first, second), was, now) => {
+        now is some(verdicts)
+          and verdicts.differ_only_for(was else Verdicts {}, user)
+          and before.is_reviewer(artwork, user)
+          and steps.get((artwork, first.step))?.revision == first.revision
+          and steps.get((artwork, second.step))?.revision == second.revision
+      }),
+    )
+    proved require kept_compatibility
+
     kept_history = tx.keeps_rule(
       "the history only grows, and says truly who acted and when",
       history.all_changes(before.history, (_, was, now) => {
@@ -81,6 +93,10 @@ pub State is saved_state.Stored {
       "every change is recorded",
       artworks.all_changes(before.artworks, (id, _, _) => has_new_entry(before, after, id))
         and seats.all_changes(before.seats, ((id, _), _, _) => has_new_entry(before, after, id))
+        and compatibility.all_changes(
+          before.compatibility,
+          ((id, _, _), _, _) => has_new_entry(before, after, id),
+        )
         and steps.all_changes(before.steps, ((id, _), _, _) => has_new_entry(before, after, id))
         and regions.all_changes(
           before.regions,

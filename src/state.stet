@@ -8,7 +8,7 @@ import server/http
 import server/members
 import server/saved_state { Tx }
 import server/store
-import ./event { Appointment, Dismissal, Entry, Event, NewRegion, Proposal }
+import ./event { Appointment, Dismissal, Entry, Event, NewRegion, Pair, Proposal }
 import ./paging { Paging }
 import ./step { Consent, Scope, Step, Version }
 import ./verdicts { Verdicts }
@@ -29,6 +29,15 @@ pub SeatIndexes is store.Indexes<(Text, Text), Seat> {
   fn add_keys(edit self, key: (Text, Text), _seat: Seat) { @person.add(key.1) }
 }
 
+// A compatibility review is saved under the revisions that it's about, so it doesn't count for
+// others.
+type PairKey = (Text, Version, Version)
+
+// The same for either order of two different steps.
+fn pair_key(artwork: Str, one: Version, other: Version) -> PairKey {
+  if one.step < other.step { (artwork, one, other) } else { (artwork, other, one) }
+}
+
 // A person is known by their account's id. A key with several parts begins with an artwork's id.
 pub type State {
   names: store.Table<Text, Text> = store.Table(),  // of everyone who has ever had a seat
@@ -36,6 +45,7 @@ pub type State {
   seats: store.Table<(Text, Text), Seat, store.InMemory, SeatIndexes> = store.Table(),
   regions: store.Table<(Text, Text), Region> = store.Table(),  // by `unicode.name_key`
   steps: store.Table<(Text, Text), Step> = store.Table(),
+  compatibility: store.Table<PairKey, Verdicts> = store.Table(),
   history: store.Table<(Text, Int), Entry> = store.Table(),  // numbered from 1
 }
 

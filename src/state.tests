@@ -118,6 +118,23 @@ test "an approval is a reviewer's own, and never the owner's or the proposer's" 
   }
 }
 
+fn find_compatible_as(edit state: State, reviewer: Str, revisions: (Int, Int) = (1, 1)) {
+  (first, second) =
+    (Version { step: "1", revision: revisions.0 }, Version { step: "2", revision: revisions.1 })
+  state.compatibility.put(("a", first, second), Verdicts {
+    answers: Map.of_pairs([(reviewer, true)]),
+  })
+}
+
+test "a compatibility review is a reviewer's own, and is about the steps as they are now" {
+  rule = "a compatibility review is a reviewer's own, and is about the steps as they are now"
+  expect broken_by("remy", state => find_compatible_as(edit state, "remy")) == ""
+  expect broken_by("ivan", state => find_compatible_as(edit state, "ivan")) == rule
+  expect broken_by("cora", state => find_compatible_as(edit state, "remy")) == rule
+  expect broken_by("remy", state => find_compatible_as(edit state, "remy", (2, 1))) == rule
+  expect broken_by("remy", state => find_compatible_as(edit state, "remy", (1, 2))) == rule
+}
+
 test "the history only grows, and says truly who acted and when" {
   rule = "the history only grows, and says truly who acted and when"
   rewritten = Entry { at: Moment.epoch(), by: "cora", event: :artwork_registered }
@@ -131,6 +148,7 @@ test "the history only grows, and says truly who acted and when" {
 
 test "every change is recorded" {
   rule = "every change is recorded"
+  expect broken_unrecorded("remy", state => find_compatible_as(edit state, "remy")) == rule
   expect broken_unrecorded("cora", state => state.steps.put(("a", "3"), step_by("cora"))) == rule
   expect broken_unrecorded("olga", state => state.artworks.put("b", artwork_of("olga"))) == rule
   expect broken_unrecorded("olga", state => state.seats.remove(("a", "cora"))) == rule

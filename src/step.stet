@@ -12,8 +12,11 @@ pub type Regions = Set<Name> where 1 <= it.size <= 100, "must have 1 to 100 regi
 pub data Scope { method: Method, materials: Materials, regions: Regions, is_reversible: Bool }
 pub Scope is Json { is_reversible as "reversible" }
 
+pub fn Scope.overlaps(self, other: Scope) -> Bool { @regions.has_any(other.regions) }
+
 // One revision of one step, which is what a decision is about.
 pub data Version is Json { step: Text, revision: Int }
+pub Version is Ordered
 
 pub type Consent = pending | given | declined | withdrawn
 

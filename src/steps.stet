@@ -3,6 +3,7 @@ import json { Json }
 import server/http { Created, Request, Response }
 import server/verbs { Verbs }
 import ./accounts { Admitted }
+import ./event { Pair }
 import ./paging { Listing, Paging }
 import ./report { StepReport }
 import ./state { database }
@@ -15,6 +16,9 @@ pub fn add_routes(edit router: http.Router<Text>) {
   router.write("PUT /artworks/:artwork/steps/:step/consent", decide_consent)
   router.write("DELETE /artworks/:artwork/steps/:step/consent", withdraw_consent)
   router.write("PUT /artworks/:artwork/steps/:step/approval", decide_approval)
+
+  // allow(mass-assignment): the sender names both fields of the Version, and each is checked.
+  router.write("PUT /artworks/:artwork/steps/:step/compatibility", decide_compatibility)
 }
 
 fn propose(by: Admitted, request: Request, artwork: Str, scope: Scope) -> Response {
@@ -75,6 +79,23 @@ fn decide_approval(
   database.write(request, by.caller, (state, tx) => {
     viewer = state.writer(tx, artwork)
     state.decide_approval(edit tx, viewer, Version { step, revision: sent.revision }, sent.approves)
+    http.json_of(200, StepReport(state, viewer, step))
+  })
+}
+
+data CompatibilitySent is Json { revision: Int, other: Version, compatible: Bool }
+
+fn decide_compatibility(
+  by: Admitted,
+  request: Request,
+  artwork: Str,
+  step: Str,
+  sent: CompatibilitySent,
+) -> Response {
+  database.write(request, by.caller, (state, tx) => {
+    viewer = state.writer(tx, artwork)
+    seen = Pair { first: Version { step, revision: sent.revision }, second: sent.other }
+    state.decide_compatibility(edit tx, viewer, seen, sent.compatible)
     http.json_of(200, StepReport(state, viewer, step))
   })
 }
