@@ -84,6 +84,10 @@ pub fn State.step(self, viewer: Viewer, id: Str) -> Step {
   error.found(@steps.get((viewer.artwork, id)))
 }
 
+pub fn State.is_current(self, viewer: Viewer, version: Version) -> Bool {
+  @steps.read((viewer.artwork, version.step), step => step.revision) == version.revision
+}
+
 pub fn State.steps_page<T: Owned>(
   self,
   viewer: Viewer,

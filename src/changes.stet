@@ -88,6 +88,23 @@ pub fn State.propose(edit self, edit tx: Tx, viewer: Viewer, sent: Scope) -> Tex
   id
 }
 
+// Only the proposer may revise a step, so nobody else who has shaped it could go on to approve it.
+// Going back to an earlier scope makes a new revision too, so a void decision never counts again.
+pub fn State.revise(edit self, edit tx: Tx, viewer: Viewer, id: Str, sent: Scope) {
+  viewer.check_is_conservator()
+  step = @step(viewer, id)
+  if step.proposer != viewer.person {
+    fail error.forbidden("Only the step's proposer can revise it.", code: "not_proposer")
+  }
+
+  scope = @with_known_regions(viewer, sent)
+  if scope == step.scope { return }
+
+  revision = step.revision + 1
+  @steps.put((viewer.artwork, id), Step { proposer: step.proposer, scope, revision })
+  @record(edit tx, viewer.artwork, :step_revised(Proposal { step: id, revision, scope }))
+}
+
 // Spells each region as the artwork does, so that steps which share one have the same text for it.
 fn State.with_known_regions(self, viewer: Viewer, sent: Scope) -> Scope {
   names = sent.regions.map(name => {

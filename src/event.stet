@@ -8,6 +8,7 @@ pub type Event =
   | member_dismissed(Dismissal)
   | region_added(NewRegion)
   | step_proposed(Proposal)
+  | step_revised(Proposal)
   | consent_given(Version)
   | consent_declined(Version)
   | consent_withdrawn(Version)
@@ -36,9 +37,28 @@ pub fn Event.is_a_stop(self) -> Bool {
       | :member_appointed(_)
       | :region_added(_)
       | :step_proposed(_)
+      | :step_revised(_)
       | :consent_given(_)
       | :approval_given(_)
       | :found_compatible(_) => false
+  }
+}
+
+// The revisions that this is a decision about. It's void once any of them has been replaced.
+pub fn Event.decides_on(self) -> List<Version> {
+  match self {
+    :consent_given(seen)
+      | :consent_declined(seen)
+      | :consent_withdrawn(seen)
+      | :approval_given(seen)
+      | :approval_refused(seen) => [seen]
+    :found_compatible(pair) | :found_incompatible(pair) => [pair.first, pair.second]
+    :artwork_registered
+      | :member_appointed(_)
+      | :member_dismissed(_)
+      | :region_added(_)
+      | :step_proposed(_)
+      | :step_revised(_) => []
   }
 }
 

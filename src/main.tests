@@ -345,6 +345,77 @@ test "only a reviewer judges compatibility, and only of steps that overlap" with
   })
 }
 
+// ## Revisions
+
+// Returns two irreversible steps that share the sky, and are both cleared.
+fn Studio.cleared_pair(self) -> (Text, Text) {
+  (first, second) = (@propose(["sky", "sea"], false), @propose(["sky"], false))
+  _ = @review(first, second)
+  for id in [first, second] {
+    _ = @consent(id)
+    expect @approve(id).text_at("status") == "cleared"
+  }
+
+  (first, second)
+}
+
+test "a change to any part of a scope voids what was decided, even once it's changed back"
+    with scenarios {
+  with_server(() => {
+    studio = new_studio()
+    (id, other) = studio.cleared_pair()
+    original = scope_json(["sky", "sea"], false)
+    changed = each(
+      scope_json(["sky", "sea"], false, method: "Scrape"),
+      scope_json(["sky", "sea"], true),
+      scope_json(["sky"], false),
+      original.replace("water", "acetone"),
+    )
+
+    for scope in [changed, original] {
+      reply = studio.cora.put(studio.step_path(id), scope)
+      expect reply.text_at("consent") == "pending" and reply.json_at("approvals") == "\{}"
+      expect reply.text_at("waiting_for.compatibility_with.0.step") == other
+      expect studio.status(id) == "waiting" and studio.status(other) == "waiting"
+    }
+
+    _ = studio.review(id, other, revisions: (3, 1))
+    expect studio.status(other) == "cleared"
+    _ = studio.consent(id, revision: 3)
+    expect studio.approve(id, revision: 3).text_at("status") == "cleared"
+  })
+}
+
+test "nobody can decide on a scope that has changed since they saw it" with scenarios {
+  with_server(() => {
+    studio = new_studio()
+    (id, other) = studio.cleared_pair()
+    _ = studio.cora.put(studio.step_path(id), scope_json(["sky"], false, method: "Scrape"))
+    for reply in [
+      studio.consent(id),
+      studio.approve(id),
+      studio.review(id, other),
+      studio.review(other, id),
+    ] {
+      expect reply.text_at("error") == "wrong_revision"
+    }
+  })
+}
+
+test "the same scope again voids nothing, and only the proposer can send one" with scenarios {
+  with_server(() => {
+    studio = new_studio()
+    path = studio.step_path(studio.cleared_pair().0)
+    same = studio.cora.put(path, scope_json(["Sea", "sky"], false))
+    expect same.int_at("revision") == 1 and same.text_at("status") == "cleared"
+
+    _ = studio.olga.put("{studio.path}/team/remy", `{"conservator":true}`)
+    expect studio.remy.put(path, scope_json(["sky"])).text_at("error") == "not_proposer"
+    _ = studio.olga.put("{studio.path}/team/cora", `{}`)
+    expect studio.cora.put(path, scope_json(["sky"])).text_at("error") == "not_conservator"
+  })
+}
+
 // ## History
 
 test "the history says who did what, and leaves out a request that changed nothing" with scenarios {
@@ -361,6 +432,36 @@ test "the history says who did what, and leaves out a request that changed nothi
     expect listed.json_at("items.3.event") == `{"type":"region_added","name":"sky"}`
     expect listed.json_at("items.6.event") == `{"type":"member_dismissed","name":"remy"}`
     expect listed.int_at("items.6.number") == 7 and listed.text_at("items.6.by") == "olga"
+  })
+}
+
+// Each entry as "who what", with a star if it's void.
+fn summarize(listed: Reply) -> List<Text> {
+  List.filled_by(listed.int_at("items.size"), i => {
+    star = if listed.json_at("items.{i}.void") == "true" { "*" } else { "" }
+    "{listed.text_at("items.{i}.by")} {listed.text_at("items.{i}.event.type")}{star}"
+  })
+}
+
+test "void decisions stay in the history, with the scope that they were about" with scenarios {
+  with_server(() => {
+    studio = new_studio()
+    (id, _) = studio.cleared_pair()
+    _ = studio.cora.put(studio.step_path(id), scope_json(["boat"]))
+
+    listed = studio.olga.get("{studio.path}/history")
+    expect summarize(listed)[6..] == [
+      "cora step_proposed",
+      "cora step_proposed",
+      "remy found_compatible*",
+      "olga consent_given*",
+      "remy approval_given*",
+      "olga consent_given",
+      "remy approval_given",
+      "cora step_revised",
+    ]
+    expect listed.json_at("items.6.event.scope") == scope_json(["sky", "sea"], false)
+    expect listed.json_at("items.13.event.scope") == scope_json(["boat"])
   })
 }
 

@@ -46,11 +46,26 @@ pub State is saved_state.Stored {
       }),
     )
 
+    kept_revisions = tx.keeps_rule(
+      "a change of scope is its proposer's, and makes a new revision with no consent or approval",
+      steps.all_changes(before.steps, (_, was, now) => {
+        (some(earlier), some(step)) = (was, now) else return true
+        if step.scope == earlier.scope { return step.revision == earlier.revision }
+
+        user == step.proposer
+          and step.revision > earlier.revision
+          and step.consent == :pending
+          and step.approvals.answers.is_empty()
+      }),
+    )
+    proved require kept_revisions
+
     kept_consent = tx.keeps_rule(
       "only the owner gives, declines or withdraws consent",
       steps.all_changes(before.steps, ((artwork, _), was, now) => {
         step = now else return true
-        step.consent == (was?.consent else :pending) or artworks.get(artwork)?.owner == user
+        earlier = same_revision(was, step)?.consent else :pending
+        step.consent == earlier or artworks.get(artwork)?.owner == user
       }),
     )
     proved require kept_consent
@@ -59,7 +74,7 @@ pub State is saved_state.Stored {
       "an approval is a reviewer's own, and never the owner's or the proposer's",
       steps.all_changes(before.steps, ((artwork, _), was, now) => {
         step = now else return true
-        earlier = was?.approvals else Verdicts {}
+        earlier = same_revision(was, step)?.approvals else Verdicts {}
         step.approvals == earlier
           or (step.approvals.differ_only_for(earlier, user)
             and before.is_reviewer(artwork, user)
@@ -105,6 +120,11 @@ pub State is saved_state.Stored {
     )
     proved require kept_recorded
   }
+}
+
+// The step as it was before a change, unless the change made a new revision, which starts afresh.
+fn same_revision(was: Step?, now: Step) -> Step? {
+  if was is some(earlier) and earlier.revision == now.revision { earlier } else { none }
 }
 
 fn has_new_entry(before: State, after: State, artwork: Str) -> Bool {

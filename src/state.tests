@@ -94,6 +94,22 @@ fn edit_step(edit state: State, make_edit: fn(edit Step)) {
   expect state.steps.update(("a", "1"), make_edit)
 }
 
+test "a change of scope is its proposer's, and makes a new revision with no consent or approval" {
+  rule = "a change of scope is its proposer's, and makes a new revision with no consent or approval"
+  var revised = Step { ..step_by("cora"), revision: 2 }
+  revised.scope.materials.push("acetone")
+  expect broken_by("cora", state => edit_step(edit state, step => step = copy revised)) == ""
+  expect broken_by("olga", state => edit_step(edit state, step => step = copy revised)) == rule
+
+  wrong = each(
+    Step { ..revised, revision: 1 },
+    Step { ..revised, consent: :given },
+    Step { ..revised, approvals: Verdicts { answers: Map.of_pairs([("remy", true)]) } },
+    Step { ..step_by("cora"), revision: 2 },
+  )
+  expect broken_by("cora", state => edit_step(edit state, step => step = wrong)) == rule
+}
+
 test "only the owner gives, declines or withdraws consent" {
   rule = "only the owner gives, declines or withdraws consent"
   consent = each(Consent.given, :declined, :withdrawn)

@@ -13,6 +13,7 @@ pub fn add_routes(edit router: http.Router<Text>) {
   router.write("POST /artworks/:artwork/steps", propose)
   router.read("GET /artworks/:artwork/steps", list)
   router.read("GET /artworks/:artwork/steps/:step", show)
+  router.write("PUT /artworks/:artwork/steps/:step", revise)
   router.write("PUT /artworks/:artwork/steps/:step/consent", decide_consent)
   router.write("DELETE /artworks/:artwork/steps/:step/consent", withdraw_consent)
   router.write("PUT /artworks/:artwork/steps/:step/approval", decide_approval)
@@ -38,6 +39,14 @@ fn list(by: Admitted, request: Request, artwork: Str, paging: Paging) -> Listing
 
 fn show(by: Admitted, request: Request, artwork: Str, step: Str) -> StepReport {
   database.read(request, state => StepReport(state, state.viewer(by.caller, artwork), step))
+}
+
+fn revise(by: Admitted, request: Request, artwork: Str, step: Str, scope: Scope) -> Response {
+  database.write(request, by.caller, (state, tx) => {
+    viewer = state.writer(tx, artwork)
+    state.revise(edit tx, viewer, step, scope)
+    http.json_of(200, StepReport(state, viewer, step))
+  })
 }
 
 // ## Decisions
