@@ -92,7 +92,7 @@ pub fn State.propose(edit self, edit tx: Tx, viewer: Viewer, sent: Scope) -> Tex
 // Going back to an earlier scope makes a new revision too, so a void decision never counts again.
 pub fn State.revise(edit self, edit tx: Tx, viewer: Viewer, id: Str, sent: Scope) {
   viewer.check_is_conservator()
-  step = @step(viewer, id)
+  step = @open_step(viewer, id)
   if step.proposer != viewer.person {
     fail error.forbidden("Only the step's proposer can revise it.", code: "not_proposer")
   }
@@ -103,6 +103,31 @@ pub fn State.revise(edit self, edit tx: Tx, viewer: Viewer, id: Str, sent: Scope
   revision = step.revision + 1
   @steps.put((viewer.artwork, id), Step { proposer: step.proposer, scope, revision })
   @record(edit tx, viewer.artwork, :step_revised(Proposal { step: id, revision, scope }))
+}
+
+// Drops a proposal for good, so that it no longer holds up the steps that it overlaps.
+pub fn State.cancel(edit self, edit tx: Tx, viewer: Viewer, id: Str) {
+  step = @step(viewer, id)
+  if not viewer.is_owner and step.proposer != viewer.person {
+    fail error.forbidden(
+      "Only the owner or the step's proposer can cancel it.",
+      code: "not_proposer",
+    )
+  }
+
+  if step.is_canceled { return }
+
+  @steps.put((viewer.artwork, id), Step { ..step, is_canceled: true })
+  @record(edit tx, viewer.artwork, :step_canceled(Version { step: id, revision: step.revision }))
+}
+
+fn State.open_step(self, viewer: Viewer, id: Str) -> Step {
+  step = @step(viewer, id)
+  if step.is_canceled {
+    fail error.conflict("The step has been canceled.", code: "canceled")
+  }
+
+  step
 }
 
 // Spells each region as the artwork does, so that steps which share one have the same text for it.

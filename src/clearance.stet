@@ -21,7 +21,7 @@ fn State.unresolved_overlaps(self, viewer: Viewer, id: Str, step: Step) -> List<
     if @holds_up(viewer, other, id, step) { result.has(other) }
   }
 
-  keys = @steps.all().under(viewer.artwork).keys()
+  keys = @steps.all_with_key(it => it.open, viewer.artwork).keys()
   prove every other: Version {
     if @holds_up(viewer, other, id, step) { keys.has((viewer.artwork, other.step)) }
   }
@@ -47,18 +47,20 @@ fn State.unresolved_overlap(self, viewer: Viewer, id: Str, step: Step, other_id:
 
 pub spec fn State.may_begin(self, viewer: Viewer, id: Str) -> Bool {
   @steps.row((viewer.artwork, id)) is some(step)
+    and not step.is_canceled
     and step.consent is :given
     and (step.scope.is_reversible or has_yes_and_no_objection(step.approvals))
     and every other: Version { not @holds_up(viewer, other, id, step) }
 }
 
-// Whether `other` is another step as it is now, which shares a region with `step` and hasn't been
-// found compatible with it.
+// Whether `other` is another open step as it is now, which shares a region with `step` and hasn't
+// been found compatible with it.
 pub spec fn State.holds_up(self, viewer: Viewer, other: Version, id: Str, step: Step) -> Bool {
   own = Version { step: id, revision: step.revision }
   (first, second) = if id < other.step { (own, other) } else { (other, own) }
   other.step != id
     and @steps.row((viewer.artwork, other.step)) is some(neighbor)
+    and not neighbor.is_canceled
     and neighbor.revision == other.revision
     and (any region in step.scope.regions { neighbor.scope.regions.has(region) })
     and not (@compatibility.row((viewer.artwork, first, second)) is some(verdicts)

@@ -4,7 +4,7 @@ part of state
 
 // Returns the step that someone is deciding about, provided that they saw it as it is now.
 fn State.step_as_seen(self, viewer: Viewer, seen: Version) -> Step {
-  step = @step(viewer, seen.step)
+  step = @open_step(viewer, seen.step)
   if step.revision != seen.revision {
     fail error.conflict(
       "That isn't the step's current revision. Read it again.",

@@ -9,6 +9,7 @@ pub type Event =
   | region_added(NewRegion)
   | step_proposed(Proposal)
   | step_revised(Proposal)
+  | step_canceled(Version)
   | consent_given(Version)
   | consent_declined(Version)
   | consent_withdrawn(Version)
@@ -29,6 +30,7 @@ pub data Pair { first: Version, second: Version }
 pub fn Event.is_a_stop(self) -> Bool {
   match self {
     :member_dismissed(_)
+      | :step_canceled(_)
       | :consent_declined(_)
       | :consent_withdrawn(_)
       | :approval_refused(_)
@@ -58,7 +60,8 @@ pub fn Event.decides_on(self) -> List<Version> {
       | :member_dismissed(_)
       | :region_added(_)
       | :step_proposed(_)
-      | :step_revised(_) => []
+      | :step_revised(_)
+      | :step_canceled(_) => []
   }
 }
 

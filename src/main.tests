@@ -416,6 +416,37 @@ test "the same scope again voids nothing, and only the proposer can send one" wi
   })
 }
 
+// ## Canceling
+
+test "a declined step holds up its neighbor until it's canceled" with scenarios {
+  with_server(() => {
+    studio = new_studio()
+    (wanted, unwanted) = (studio.propose(["sky"]), studio.propose(["sky"]))
+    path = studio.step_path(unwanted)
+    _ = studio.consent(wanted)
+    _ = studio.olga.put("{path}/consent", consent_json(false))
+    expect studio.status(wanted) == "waiting"
+
+    expect studio.remy.post("{path}/cancel", "").status() == 403
+    expect each(studio.olga, studio.cora).post("{path}/cancel", "").text_at("status") == "canceled"
+    expect studio.status(wanted) == "cleared"
+  })
+}
+
+test "a canceled step is never cleared, and takes no more decisions" with scenarios {
+  with_server(() => {
+    studio = new_studio()
+    (id, other) = studio.cleared_pair()
+    canceled = studio.cora.post("{studio.step_path(id)}/cancel", "")
+    expect canceled.text_at("status") == "canceled" and not canceled.contains("waiting_for")
+
+    revised = studio.cora.put(studio.step_path(id), scope_json(["boat"]))
+    for reply in [revised, studio.consent(id), studio.approve(id), studio.review(other, id)] {
+      expect reply.text_at("error") == "canceled"
+    }
+  })
+}
+
 // ## History
 
 test "the history says who did what, and leaves out a request that changed nothing" with scenarios {

@@ -1,10 +1,10 @@
 // What the service says about a step.
 import json { Json }
-import ./state { State, Viewer }
+import ./state { Needs, State, Viewer }
 import ./step { Consent, Scope, Version }
 import ./verdicts { Verdicts }
 
-pub type Status = cleared | waiting | declined
+pub type Status = cleared | waiting | declined | canceled
 
 // Another step that shares a region. `reviews` says who has found the two compatible, and who
 // hasn't.
@@ -24,7 +24,7 @@ pub data StepReport is Json {
   consent: Consent,
   approvals: Map<Text, Bool>,  // by the reviewer's name
   status: Status,
-  waiting_for: WaitingFor,
+  waiting_for: WaitingFor?,  // left out for a canceled step
 }
 
 pub fn StepReport.new(state: State, viewer: Viewer, id: Str) -> StepReport {
@@ -32,11 +32,6 @@ pub fn StepReport.new(state: State, viewer: Viewer, id: Str) -> StepReport {
 
   step = state.step(viewer, id)
   needs = state.needs(viewer, id, step)
-  overlaps = needs.compatibility.map(other => {
-    verdicts = state.compatibility_of(viewer, Version { step: id, revision: step.revision }, other)
-    Overlap { step: other.step, revision: other.revision, reviews: by_name(state, verdicts) }
-  })
-
   StepReport {
     id,
     revision: step.revision,
@@ -44,18 +39,32 @@ pub fn StepReport.new(state: State, viewer: Viewer, id: Str) -> StepReport {
     scope: step.scope,
     consent: step.consent,
     approvals: by_name(state, step.approvals),
-    status: if needs.are_met() {
-      :cleared
-    } else if step.consent == :declined {
-      :declined
+    status: status(step.is_canceled, step.consent, needs.are_met()),
+    waiting_for: if step.is_canceled {
+      none
     } else {
-      :waiting
+      waiting_for(state, viewer, Version { step: id, revision: step.revision }, needs)
     },
-    waiting_for: WaitingFor {
-      owner_consent: needs.consent,
-      reviewer_approval: needs.approval,
-      compatibility_with: overlaps,
-    },
+  }
+}
+
+table status(is_canceled: Bool, consent: Consent, has_all_it_needs: Bool) -> Status {
+  true  | _         | _     => :canceled
+  false | :declined | _     => :declined
+  false | _         | true  => :cleared
+  false | _         | false => :waiting
+}
+
+fn waiting_for(state: State, viewer: Viewer, own: Version, needs: Needs) -> WaitingFor {
+  overlaps = needs.compatibility.map(other => {
+    reviews = by_name(state, state.compatibility_of(viewer, own, other))
+    Overlap { step: other.step, revision: other.revision, reviews }
+  })
+
+  WaitingFor {
+    owner_consent: needs.consent,
+    reviewer_approval: needs.approval,
+    compatibility_with: overlaps,
   }
 }
 

@@ -60,6 +60,16 @@ pub State is saved_state.Stored {
     )
     proved require kept_revisions
 
+    kept_cancellations = tx.keeps_rule(
+      "only the owner or the proposer cancels a step, and that's final",
+      steps.all_changes(before.steps, ((artwork, _), was, now) => {
+        (some(earlier), some(step)) = (was, now) else return true
+        step.is_canceled == earlier.is_canceled
+          or (step.is_canceled and (user == step.proposer or artworks.get(artwork)?.owner == user))
+      }),
+    )
+    proved require kept_cancellations
+
     kept_consent = tx.keeps_rule(
       "only the owner gives, declines or withdraws consent",
       steps.all_changes(before.steps, ((artwork, _), was, now) => {

@@ -29,6 +29,15 @@ pub SeatIndexes is store.Indexes<(Text, Text), Seat> {
   fn add_keys(edit self, key: (Text, Text), _seat: Seat) { @person.add(key.1) }
 }
 
+// `open` finds an artwork's steps that haven't been canceled.
+pub data StepIndexes { open: store.Index<Text> }
+
+pub StepIndexes is store.Indexes<(Text, Text), Step> {
+  fn add_keys(edit self, key: (Text, Text), step: Step) {
+    if not step.is_canceled { @open.add(key.0) }
+  }
+}
+
 // A compatibility review is saved under the revisions that it's about, so it doesn't count for
 // others.
 type PairKey = (Text, Version, Version)
@@ -44,7 +53,7 @@ pub type State {
   artworks: store.Table<Text, Artwork> = store.Table(),
   seats: store.Table<(Text, Text), Seat, store.InMemory, SeatIndexes> = store.Table(),
   regions: store.Table<(Text, Text), Region> = store.Table(),  // by `unicode.name_key`
-  steps: store.Table<(Text, Text), Step> = store.Table(),
+  steps: store.Table<(Text, Text), Step, store.InMemory, StepIndexes> = store.Table(),
   compatibility: store.Table<PairKey, Verdicts> = store.Table(),
   history: store.Table<(Text, Int), Entry> = store.Table(),  // numbered from 1
 }

@@ -16,7 +16,8 @@ fn step_by(proposer: Str, region: Name = "Sky") -> Step {
 }
 
 // Olga owns the artwork "a". Cora is its conservator, and has proposed the irreversible steps "1"
-// and "2" for its sky. Both of them are reviewers, as Remy is, but Ivan can only read.
+// and "2" for its sky, and canceled the step "0". Both of them are reviewers, as Remy is, but Ivan
+// can only read.
 fn sample_state() -> State {
   var state = State {}
   state.artworks.put("a", artwork_of("olga"))
@@ -26,6 +27,7 @@ fn sample_state() -> State {
   state.seats.put(("a", "remy"), Seat { is_reviewer: true })
   state.regions.put(("a", "sky"), region_named("Sky"))
   for id in ["1", "2"] { state.steps.put(("a", id), step_by("cora")) }
+  state.steps.put(("a", "0"), Step { ..step_by("cora"), is_canceled: true })
   add_entry(edit state, "a", "olga")
   state
 }
@@ -108,6 +110,15 @@ test "a change of scope is its proposer's, and makes a new revision with no cons
     Step { ..step_by("cora"), revision: 2 },
   )
   expect broken_by("cora", state => edit_step(edit state, step => step = wrong)) == rule
+}
+
+test "only the owner or the proposer cancels a step, and that's final" {
+  rule = "only the owner or the proposer cancels a step, and that's final"
+  for user in ["olga", "cora", "remy"] {
+    expect broken_by(user, state => edit_step(edit state, step => step.is_canceled = true))
+      == if user == "remy" { rule } else { "" }
+    expect broken_by(user, state => state.steps.put(("a", "0"), step_by("cora"))) == rule
+  }
 }
 
 test "only the owner gives, declines or withdraws consent" {

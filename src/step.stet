@@ -26,4 +26,5 @@ pub data Step {
   revision: Int = 1,
   consent: Consent = :pending,
   approvals: Verdicts = Verdicts {},
+  is_canceled: Bool = false,
 }

@@ -14,6 +14,7 @@ pub fn add_routes(edit router: http.Router<Text>) {
   router.read("GET /artworks/:artwork/steps", list)
   router.read("GET /artworks/:artwork/steps/:step", show)
   router.write("PUT /artworks/:artwork/steps/:step", revise)
+  router.write("POST /artworks/:artwork/steps/:step/cancel", cancel)
   router.write("PUT /artworks/:artwork/steps/:step/consent", decide_consent)
   router.write("DELETE /artworks/:artwork/steps/:step/consent", withdraw_consent)
   router.write("PUT /artworks/:artwork/steps/:step/approval", decide_approval)
@@ -45,6 +46,14 @@ fn revise(by: Admitted, request: Request, artwork: Str, step: Str, scope: Scope)
   database.write(request, by.caller, (state, tx) => {
     viewer = state.writer(tx, artwork)
     state.revise(edit tx, viewer, step, scope)
+    http.json_of(200, StepReport(state, viewer, step))
+  })
+}
+
+fn cancel(by: Admitted, request: Request, artwork: Str, step: Str) -> Response {
+  database.write(request, by.caller, (state, tx) => {
+    viewer = state.writer(tx, artwork)
+    state.cancel(edit tx, viewer, step)
     http.json_of(200, StepReport(state, viewer, step))
   })
 }
