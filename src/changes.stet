@@ -2,10 +2,20 @@
 // the history. Asking for what is already so changes nothing, and isn't recorded.
 part of state
 
+const max_bytes_per_person = 100_000_000
+
+// A step's report looks at each of the others.
+const max_open_steps = 1_000
+
 fn State.record(edit self, edit tx: Tx, artwork: Str, event: Event) {
+  if event.is_a_stop() {
+    tx.allow_when_full()
+  } else if @history.sum_by(it => it.bytes, tx.user_id) >= max_bytes_per_person {
+    fail error.conflict("You have stored as much as one person may.", code: "over_quota")
+  }
+
   number = @history.count_under(artwork) + 1
   @history.insert((artwork, number), Entry { at: tx.now, by: tx.user_id, event })
-  if event.is_a_stop() { tx.allow_when_full() }
 }
 
 // Saves an artwork that the caller owns, and returns its id.
@@ -76,6 +86,10 @@ pub fn State.add_region(edit self, edit tx: Tx, viewer: Viewer, region: Region) 
 // Returns the new step's id.
 pub fn State.propose(edit self, edit tx: Tx, viewer: Viewer, sent: Scope) -> Text {
   viewer.check_is_conservator()
+  if @steps.count_by(it => it.open, viewer.artwork) >= max_open_steps {
+    fail error.conflict("The artwork has too many steps. Cancel one first.", code: "too_many_steps")
+  }
+
   step = Step { proposer: viewer.person, scope: @with_known_regions(viewer, sent) }
   id = tx.new_id()
   @steps.insert((viewer.artwork, id), step)

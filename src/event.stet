@@ -26,7 +26,8 @@ pub data NewRegion { name: Text }
 pub data Proposal { step: Text, revision: Int, scope: Scope }
 pub data Pair { first: Version, second: Version }
 
-// Whether this says no, or takes something back. Those have to work even when the store is full.
+// Whether this says no, or takes something back. Those have to work even when the store is full, or
+// the caller is over their quota.
 pub fn Event.is_a_stop(self) -> Bool {
   match self {
     :member_dismissed(_)
@@ -66,3 +67,8 @@ pub fn Event.decides_on(self) -> List<Version> {
 }
 
 pub data Entry { at: Moment, by: Text, event: Event }
+
+const row_overhead = 200
+
+// About how many bytes this takes to store.
+pub fn Entry.size(self) -> Size { json.encode(@event).size + row_overhead }

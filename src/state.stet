@@ -38,6 +38,16 @@ pub StepIndexes is store.Indexes<(Text, Text), Step> {
   }
 }
 
+// `bytes` adds up about how much each person has written. Every change has an entry, so that's also
+// a measure of what they've stored in the other tables.
+pub data EntryIndexes { bytes: store.Index<Text> }
+
+pub EntryIndexes is store.Indexes<(Text, Int), Entry> {
+  fn add_keys(edit self, _key: (Text, Int), entry: Entry) {
+    @bytes.add_amount(entry.by, entry.size())
+  }
+}
+
 // A compatibility review is saved under the revisions that it's about, so it doesn't count for
 // others.
 type PairKey = (Text, Version, Version)
@@ -55,7 +65,8 @@ pub type State {
   regions: store.Table<(Text, Text), Region> = store.Table(),  // by `unicode.name_key`
   steps: store.Table<(Text, Text), Step, store.InMemory, StepIndexes> = store.Table(),
   compatibility: store.Table<PairKey, Verdicts> = store.Table(),
-  history: store.Table<(Text, Int), Entry> = store.Table(),  // numbered from 1
+  // numbered from 1
+  history: store.Table<(Text, Int), Entry, store.InMemory, EntryIndexes> = store.Table(),
 }
 
 pub State is store.Tables

@@ -182,3 +182,35 @@ test "every change is recorded" {
   expect broken_unrecorded("olga", state => state.regions.put(("a", "sea"), region_named("Sea")))
     == rule
 }
+
+// ## Quotas
+
+fn tx_of(user: Str) -> Tx { saved_state.fake_tx(user, Moment.epoch()) }
+
+test "an artwork has at most 1,000 steps that haven't been canceled" {
+  var state = sample_state(), tx = tx_of("cora")
+  (cora, scope) = (state.writer(tx, "a"), step_by("cora").scope)
+  for _ in 2..1_000 { _ = state.propose(edit tx, cora, scope) }
+  expect state.propose(edit tx, cora, scope) fails error.Error { code: "too_many_steps", .. }
+
+  state.cancel(edit tx, cora, "1")
+  _ = state.propose(edit tx, cora, scope)
+}
+
+test "an owner who is over their quota can still say no" {
+  var state = sample_state(), tx = tx_of("olga")
+  (olga, seen) = (state.writer(tx, "a"), Version { step: "1", revision: 1 })
+  state.decide_consent(edit tx, olga, seen, true)
+
+  large = Event.region_added(NewRegion { name: "a".repeat(1_000_000) })
+  for _ in 0..100 { state.record(edit tx, "a", large) }
+  expect state.record(edit tx, "a", large) fails error.Error { code: "over_quota", .. }
+
+  state.withdraw_consent(edit tx, olga, "1")
+  expect state.step(olga, "1").consent == :withdrawn
+  state.decide_consent(edit tx, olga, seen, false)
+  state.cancel(edit tx, olga, "1")
+
+  var other_tx = tx_of("cora")
+  _ = state.propose(edit other_tx, state.writer(other_tx, "a"), step_by("cora").scope)
+}
