@@ -16,6 +16,7 @@ pub fn State.writer(self, tx: Tx, artwork: Str) -> Viewer { @viewer_as(tx.user_i
 fn State.viewer_as(self, person: Str, artwork: Str) -> Viewer {
   claim succeeds == (@artworks.has(artwork) and @seats.has((artwork, person)))
   claim if succeeds { result.artwork == artwork and result.person == person }
+  claim if succeeds { result.is_owner == (@artworks.row(artwork)?.owner == person) }
 
   seat = error.found(@seats.get((artwork, person)))
   owner = error.found(@artworks.get(artwork)).owner

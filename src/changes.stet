@@ -105,6 +105,15 @@ pub fn State.propose(edit self, edit tx: Tx, viewer: Viewer, sent: Scope) -> Tex
 // Only the proposer may revise a step, so nobody else who has shaped it could go on to approve it.
 // Going back to an earlier scope makes a new revision too, so a void decision never counts again.
 pub fn State.revise(edit self, edit tx: Tx, viewer: Viewer, id: Str, sent: Scope) {
+  // A step that has been revised isn't cleared, and no compatibility review counts for it.
+  claim if succeeds
+      and (old @steps).row((viewer.artwork, id)) is some(was)
+      and @steps.row((viewer.artwork, id)) is some(now)
+      and now.scope != was.scope {
+    not @may_begin(viewer, id)
+      and if (old self).has_no_early_reviews() { @is_unreviewed(viewer.artwork, id, now.revision) }
+  }
+
   viewer.check_is_conservator()
   step = @open_step(viewer, id)
   if step.proposer != viewer.person {

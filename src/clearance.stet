@@ -71,3 +71,38 @@ spec fn has_yes_and_no_objection(verdicts: Verdicts) -> Bool {
   (any _, answer in verdicts.answers { answer })
     and not (any _, answer in verdicts.answers { not answer })
 }
+
+// ## Harm that must never happen
+
+// Work never begins on a region that another open step also names, unless a reviewer has said that
+// those very revisions are compatible.
+pub proof fn no_unreviewed_clash(
+  state: State,
+  viewer: Viewer,
+  id: Text,
+  other_id: Text,
+  region: Text,
+) {
+  claim if state.steps.row((viewer.artwork, id)) is some(step)
+      and state.steps.row((viewer.artwork, other_id)) is some(other)
+      and id != other_id
+      and not other.is_canceled
+      and step.scope.regions.has(region)
+      and other.scope.regions.has(region)
+      and state.may_begin(viewer, id) {
+    own = Version { step: id, revision: step.revision }
+    theirs = Version { step: other_id, revision: other.revision }
+    state.has_a_yes((viewer.artwork, own, theirs)) or state.has_a_yes((viewer.artwork, theirs, own))
+  }
+
+  if state.steps.row((viewer.artwork, id)) is some(step)
+      and state.steps.row((viewer.artwork, other_id)) is some(other) {
+    prove if state.may_begin(viewer, id) {
+      not state.holds_up(viewer, Version { step: other_id, revision: other.revision }, id, step)
+    }
+  }
+}
+
+spec fn State.has_a_yes(self, key: PairKey) -> Bool {
+  @compatibility.row(key) is some(verdicts) and any _, answer in verdicts.answers { answer }
+}

@@ -15,9 +15,18 @@ fn State.step_as_seen(self, viewer: Viewer, seen: Version) -> Step {
   step
 }
 
+spec fn State.is_as_seen(self, viewer: Viewer, seen: Version) -> Bool {
+  @steps.row((viewer.artwork, seen.step)) is some(step) and step.revision == seen.revision
+}
+
 // ## The owner's consent
 
 pub fn State.decide_consent(edit self, edit tx: Tx, viewer: Viewer, seen: Version, consents: Bool) {
+  claim if succeeds { (old self).is_as_seen(viewer, seen) }
+  claim if succeeds {
+    @steps.row((viewer.artwork, seen.step)) is some(now) and (now.consent is :given) == consents
+  }
+
   viewer.check_is_owner()
   step = @step_as_seen(viewer, seen)
   consent: Consent = if consents { :given } else { :declined }
@@ -58,6 +67,8 @@ pub fn State.decide_approval(
   seen: Version,
   approves: Bool,
 ) {
+  claim if succeeds { (old self).is_as_seen(viewer, seen) }
+
   viewer.check_is_reviewer()
   var step = @step_as_seen(viewer, seen)
   if viewer.is_owner or viewer.person == step.proposer {
@@ -89,6 +100,10 @@ pub fn State.decide_compatibility(
   seen: Pair,
   are_compatible: Bool,
 ) {
+  claim if succeeds {
+    (old self).is_as_seen(viewer, seen.first) and (old self).is_as_seen(viewer, seen.second)
+  }
+
   viewer.check_is_reviewer()
   (first, second) = (@step_as_seen(viewer, seen.first), @step_as_seen(viewer, seen.second))
   if seen.first.step == seen.second.step or not first.scope.overlaps(second.scope) {
