@@ -2,7 +2,8 @@
 import json
 import server/access_test { Customer }
 import server/request_search
-import server/scenarios { Reply, TestClient, anonymous, as_user }
+import server/scenarios { Reply, TestClient, anonymous, as_user, kill, start }
+import ./model { Action, Model, Plan, Which }
 
 fn with_server(scenario: fn()) {
   registrar = ["REGISTRAR_NAME=registrar", "REGISTRAR_PASSWORD=registrar password"]
@@ -493,6 +494,105 @@ test "void decisions stay in the history, with the scope that they were about" w
     ]
     expect listed.json_at("items.6.event.scope") == scope_json(["sky", "sea"], false)
     expect listed.json_at("items.13.event.scope") == scope_json(["boat"])
+  })
+}
+
+// ## Against a plain model
+
+fn plan_json(plan: Plan) -> Text {
+  match plan.area {
+    :sky => scope_json(["sky"], plan.is_reversible)
+    :sea => scope_json(["sea"], plan.is_reversible)
+    :both => scope_json(["sky", "sea"], plan.is_reversible)
+  }
+}
+
+// `people` are in the order of `model.Person`.
+data Cast { studio: Studio, people: List<TestClient>, ids: List<Text> }
+
+fn Cast.path(self, step: Which) -> Text { @studio.step_path(@ids[step]) }
+
+fn Cast.send(self, action: Action, expected: Model) -> Reply {
+  match action {
+    :describe(step, plan) => @studio.cora.put(@path(step), plan_json(plan))
+    :cancel(step) => @studio.cora.post("{@path(step)}/cancel", "")
+    :consent(step, answer) =>
+      @studio.olga.put("{@path(step)}/consent", consent_json(answer, expected.revision(step)))
+    :withdraw(step) => @studio.olga.delete("{@path(step)}/consent")
+    :approve(person, step, answer) => @people[Int(person)].put(
+      "{@path(step)}/approval",
+      approval_json(answer, expected.revision(step)),
+    )
+    :review(person, one, other, answer) => {
+      body =
+        compatibility_json(@ids[other], answer, (expected.revision(one), expected.revision(other)))
+      @people[Int(person)].put("{@path(one)}/compatibility", body)
+    }
+  }
+}
+
+fn Cast.expect_report(self, step: Which, expected: Model) {
+  shown = @studio.olga.get(@path(step))
+  expect (shown.text_at("status") == "cleared") == expected.is_cleared(step)
+  expect shown.int_at("revision") == expected.revision(step)
+  if not expected.is_open(step) { return }
+
+  expect shown.json_at("waiting_for.owner_consent") == "{expected.lacks_consent(step)}"
+  expect shown.json_at("waiting_for.reviewer_approval") == "{expected.lacks_approval(step)}"
+  overlaps = "waiting_for.compatibility_with"
+  expect List.filled_by(shown.int_at("{overlaps}.size"), i => shown.text_at("{overlaps}.{i}.step"))
+    == expected.clashes(step).map(other => @ids[other])
+}
+
+// Random actions seldom clear a step, so each run starts and ends with every yes that there could
+// be.
+const all_agree: List<Action> = [
+  :consent(0, true),
+  :consent(1, true),
+  :consent(2, true),
+  :approve(:remy, 0, true),
+  :approve(:remy, 1, true),
+  :approve(:remy, 2, true),
+  :review(:remy, 0, 1, true),
+  :review(:remy, 1, 2, true),
+  :review(:remy, 2, 0, true),
+]
+
+type Actions = List<Action> where it.size <= 20
+
+test "the server agrees with the model, even after a restart" (plans: [Plan; 3], actions: Actions)
+    with scenarios {
+  set_time_limit(5m)
+  with_server(() => {
+    studio = new_studio()
+    people: List<TestClient> = [studio.olga, studio.cora, studio.remy, sign_up("ruth")]
+    for person in people {
+      _ = studio.olga.put(
+        "{studio.path}/team/{person.name}",
+        `{"conservator":true,"reviewer":true}`,
+      )
+    }
+
+    ids = plans.map(plan => studio.cora.post("{studio.path}/steps", plan_json(plan)).text_at("id"))
+    cast = Cast { studio, people, ids }
+    var expected = Model {
+      log: [:describe(0, plans[0]), :describe(1, plans[1]), :describe(2, plans[2])],
+    }
+
+    for action in all_agree + actions + all_agree {
+      reply = cast.send(action, expected)
+      expect if expected.apply(action) {
+        reply.status() == 200
+      } else {
+        reply.status() is 403 | 409
+      }
+
+      for step in 0..3 { cast.expect_report(step, expected) }
+    }
+
+    kill()
+    start([])
+    for step in 0..3 { cast.expect_report(step, expected) }
   })
 }
 
