@@ -1,8 +1,9 @@
 // These tests run the real server on a simulated network, disk and clock.
 import json
+import tasks
 import server/access_test { Customer }
 import server/request_search
-import server/scenarios { Reply, TestClient, anonymous, as_user, kill, start }
+import server/scenarios { Reply, TestClient, anonymous, as_user, kill, set_disk_fault, start, wait }
 import ./model { Action, Model, Plan, Which }
 
 fn with_server(scenario: fn()) {
@@ -593,6 +594,91 @@ test "the server agrees with the model, even after a restart" (plans: [Plan; 3],
     kill()
     start([])
     for step in 0..3 { cast.expect_report(step, expected) }
+  })
+}
+
+// ## Races and failures
+// `simulate` runs each of these many times. With `only: []` just the order of the tasks changes.
+
+test "decisions that race with a revision never count for the new scope" with scenarios {
+  with_server(() => {
+    studio = new_studio()
+    (id, other) = (studio.propose(["sky"], false), studio.propose(["sky"]))
+    statuses = simulate(only: [], () => tasks.map_index(4, i => match i {
+      0 => studio.consent(id).status()
+      1 => studio.cora.put(studio.step_path(id), scope_json(["sky"], false, method: "Scrape"))
+        .status()
+      2 => studio.approve(id).status()
+      else => studio.review(id, other).status()
+    }))
+
+    shown = studio.olga.get(studio.step_path(id))
+    expect shown.int_at("revision") == 2 and shown.text_at("consent") == "pending"
+    expect shown.json_at("approvals") == "\{}"
+    expect shown.json_at("waiting_for.compatibility_with.0.reviews") == "\{}"
+
+    // Each decision either came first, and is void, or was refused.
+    void_count =
+      summarize(studio.olga.get("{studio.path}/history")).count(line => line.ends_with("*"))
+    expect statuses.count(status => status == 200) == void_count + 1
+    expect statuses.count(status => status == 409) == 3 - void_count
+  })
+}
+
+test "two steps proposed for one region at once both see the other" with scenarios {
+  with_server(() => {
+    studio = new_studio()
+    ids = simulate(only: [], () => tasks.map_index(2, _ => {
+      id = studio.propose(["sky"])
+      _ = studio.consent(id)
+      id
+    }))
+
+    expect ids.all(id => studio.status(id) == "waiting")
+  })
+}
+
+// This has a crash, a power loss, a full disk or a failed sync, at each write and sync in turn.
+test "whatever fails, an acknowledged withdrawal holds, and the history agrees with the step"
+    with scenarios {
+  set_time_limit(5m)
+  with_server(() => {
+    studio = new_studio()
+    id = studio.propose(["sky"])
+    _ = studio.consent(id)
+    reply = simulate(() => studio.olga.delete("{studio.step_path(id)}/consent"))
+
+    is_recorded = studio.olga.get("{studio.path}/history").contains("consent_withdrawn")
+    expect studio.status(id) == if is_recorded { "waiting" } else { "cleared" }
+    if reply.end is :status(200) { expect is_recorded }
+  })
+}
+
+test "whatever fails, a retry with the same key doesn't propose a step twice" with scenarios {
+  set_time_limit(5m)
+  with_server(() => {
+    Studio { path, cora, .. } = new_studio()
+    keyed = cora.with_header("idempotency-key", "k")
+    _ = simulate(() => keyed.post("{path}/steps", scope_json(["sky"])))
+    expect keyed.post("{path}/steps", scope_json(["sky"])).status() == 201
+    expect cora.get("{path}/steps").int_at("items.size") == 1
+  })
+}
+
+// This disk takes no writes at all.
+test "an owner is told if their withdrawal can't be saved, and can send it again" with scenarios {
+  with_server(() => {
+    studio = new_studio()
+    id = studio.propose(["sky"])
+    _ = studio.consent(id)
+    set_disk_fault(:full)
+    expect studio.olga.delete("{studio.step_path(id)}/consent").status() == 507
+    expect studio.status(id) == "cleared"
+
+    set_disk_fault(:ok)
+    wait(1m)
+    expect studio.olga.delete("{studio.step_path(id)}/consent").status() == 200
+    expect studio.status(id) == "waiting"
   })
 }
 
