@@ -1,0 +1,85 @@
+// Tries the built server, with real sockets, files and password hashes, on an artwork that has as
+// many steps as it may. One of them has the largest scope that's allowed.
+import exec
+import json { Json }
+import settings
+import web
+
+data Login is Json { name: Text, password: Text }
+data Session is Json { token: Text }
+data Created is Json { id: Text }
+data Scope is Json { method: Text, materials: List<Text>, regions: List<Text>, reversible: Bool }
+data Overlap { step: Text }
+data WaitingFor { compatibility_with: List<Overlap> }
+data Report is Json { id: Text, scope: Scope, consent: Text, status: Text, waiting_for: WaitingFor }
+data Reports is Json { items: List<Report> }
+
+const password: Literal = "a long password"
+
+fn start() -> exec.Child {
+  program = settings.program("PROGRAM") else panic("PROGRAM isn't set")
+  options = exec.Start {
+    output: :pipe,
+    error: :inherit,
+    overrides: exec.any_environment(),
+    settings: [
+      exec.EnvVar { name: "REGISTRAR_NAME", value: "rita" },
+      exec.EnvVar { name: "REGISTRAR_PASSWORD", value: "{password}" },
+    ],
+  }
+
+  :started(server) = exec.start(program, options) else panic("the server didn't start")
+  if Exec.stream(server, :output)?.next() is none { panic("the server didn't start") }
+  server
+}
+
+fn put(api: web.Client, path: Url, body: Str) {
+  _ = api.request(path, web.Request { method: "PUT", body: :bytes("application/json", body) })
+}
+
+fn main() {
+  url = settings.url("URL") else panic("URL isn't set")
+  var api = web.Client { site: web.site(url) }, server = start()
+  token = api.post_json<Session>("/login", json.encode(Login { name: "rita", password })).token
+  api.auth = web.bearer_from_secret(copy token, url)
+  artwork = api.post_json<Created>("/artworks", `{"title":"Harbor"}`).id
+  put(api, "/artworks/{artwork}/team/rita", `{"conservator":true}`)
+
+  // Each of these characters takes four bytes.
+  regions = List.filled_by(100, i => "🎨".repeat(198) + i.zero_pad(2))
+  for name in regions {
+    _ = api.post_json<json.Tree>(
+      "/artworks/{artwork}/regions",
+      json.object().put("name", name).finish(),
+    )
+  }
+
+  largest = Scope {
+    method: "🎨".repeat(4_000),
+    materials: List.filled(50, "🎨".repeat(200)),
+    regions,
+    reversible: true,
+  }
+
+  step = api.post_json<Created>("/artworks/{artwork}/steps", json.encode(largest)).id
+  put(api, "/artworks/{artwork}/steps/{step}/consent", `{"revision":1,"consents":true}`)
+  if api.get_json<Report>("/artworks/{artwork}/steps/{step}").status != "cleared" {
+    panic("the step isn't cleared")
+  }
+
+  for i in 1..1_000 {
+    small = Scope { method: "Dust", materials: [], regions: [regions[i % 100]], reversible: true }
+    _ = api.post_json<Created>("/artworks/{artwork}/steps", json.encode(small))
+  }
+
+  // It's all really on the disk.
+  _ = exec.stop(server, :kill, 0s)
+  server = start()
+  first = api.get_json<Reports>("/artworks/{artwork}/steps?limit=100").items[0]
+  if first.scope != largest or first.consent != "given" { panic("the step is lost") }
+  if first.status != "waiting" or first.waiting_for.compatibility_with.size != 999 {
+    panic("the step isn't waiting for all of the others")
+  }
+
+  if exec.stop(server, :term, 10s) is not :exited(0) { panic("the server didn't stop cleanly") }
+}
