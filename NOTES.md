@@ -14,3 +14,16 @@
 5. Every decision stays in the history, and nobody can rewrite it.
 6. Only the people I've put on my artwork's team can see or change its record.
 7. A step that has all it needs is reported as cleared, and any other says what it's waiting for.
+
+## Other rules
+- The registrar is trusted to admit one account for each person. Being the registrar gives no access to any artwork.
+- An account can't be removed or renamed. A suspended person can do nothing with any artwork, so a suspended owner can't withdraw consent until they're admitted again.
+- What someone has proposed or decided still stands after they lose their role, leave the team or are suspended.
+- One reviewer's no stands against another's yes, until that reviewer changes it or a step that it's about is revised.
+- Every part of a scope counts: the method, the materials and their order, the set of regions, and whether it's reversible. Sending the same scope again voids nothing.
+- A revision voids a refusal as it does an approval, so a declined step goes back to waiting.
+- An artwork's title and description never change, and nor does a region. Region names ignore case and surrounding spaces.
+- Steps overlap only if they name the same region. The service doesn't know that "face" lies inside "figure".
+- Asking for what is already so succeeds and adds nothing to the history. That includes withdrawing a consent that isn't in force.
+- A title, a region's name or a material has up to 200 characters, and a description or a method up to 4,000. A step has up to 50 materials and 1 to 100 regions.
+- An artwork has at most 1,000 steps that haven't been canceled, and one person may write about 100 MB of history. Declining, withdrawing, objecting, canceling and dismissing are never refused for a quota.
