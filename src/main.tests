@@ -498,6 +498,33 @@ test "void decisions stay in the history, with the scope that they were about" w
   })
 }
 
+test "each kind of no is recorded once" with scenarios {
+  with_server(() => {
+    studio = new_studio()
+    (id, other) = studio.cleared_pair()
+    path = studio.step_path(id)
+    for _ in 0..2 {
+      _ = studio.olga.delete("{path}/consent")
+      _ = studio.olga.put("{path}/consent", consent_json(false))
+      _ = studio.remy.put("{path}/approval", approval_json(false))
+      _ = studio.review(id, other, compatible: false)
+    }
+
+    for _ in 0..2 { _ = studio.cora.post("{path}/cancel", "") }
+
+    listed = studio.olga.get("{studio.path}/history")
+    expect summarize(listed)[13..] == [
+      "olga consent_withdrawn",
+      "olga consent_declined",
+      "remy approval_refused",
+      "remy found_incompatible",
+      "cora step_canceled",
+    ]
+    expect listed.text_at("items.13.event.step") == id
+    expect listed.text_at("items.16.event.second.step") == other
+  })
+}
+
 // ## Against a plain model
 
 fn plan_json(plan: Plan) -> Text {
@@ -699,13 +726,17 @@ fn set_up_customer(name: Str) -> Customer {
   stripping = studio.propose(["sky"], false)
   _ = studio.approve(stripping)
   _ = studio.review(cleaning, stripping)
-  spare = sign_up("{name}spare")
-  _ = olga.put("{path}/team/{name}spare", `{"conservator":true,"reviewer":true}`)
+  (spare, unadmitted) = (sign_up("{name}spare"), join("{name}twin"))
+  for person in [spare, unadmitted] {
+    _ = olga.put("{path}/team/{person.name}", `{"conservator":true,"reviewer":true}`)
+  }
+
   owner = as_user("{name}olga").with_login(olga.put("/password", password_change("{name}olga")))
   Customer {
     people: [owner, cora, remy],
     staff: [log_in("registrar")],
     staff_only: ["/admissions/*"],
+    refused: [(unadmitted, "/artworks/*")],
     leavers: [(spare, owner.new_request("DELETE", "{path}/team/{name}spare", ""))],
   }
 }
