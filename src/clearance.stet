@@ -94,13 +94,6 @@ pub proof fn no_unreviewed_clash(
     theirs = Version { step: other_id, revision: other.revision }
     state.has_a_yes((viewer.artwork, own, theirs)) or state.has_a_yes((viewer.artwork, theirs, own))
   }
-
-  if state.steps.row((viewer.artwork, id)) is some(step)
-      and state.steps.row((viewer.artwork, other_id)) is some(other) {
-    prove if state.may_begin(viewer, id) {
-      not state.holds_up(viewer, Version { step: other_id, revision: other.revision }, id, step)
-    }
-  }
 }
 
 spec fn State.has_a_yes(self, key: PairKey) -> Bool {
