@@ -17,6 +17,7 @@ fn State.viewer_as(self, person: Str, artwork: Str) -> Viewer {
   claim succeeds == (@artworks.has(artwork) and @seats.has((artwork, person)))
   claim if succeeds { result.artwork == artwork and result.person == person }
   claim if succeeds { result.is_owner == (@artworks.row(artwork)?.owner == person) }
+  claim if succeeds { @seats.row((artwork, person)) == result.seat }
 
   seat = error.found(@seats.get((artwork, person)))
   owner = error.found(@artworks.get(artwork)).owner

@@ -15,16 +15,21 @@ fn State.step_as_seen(self, viewer: Viewer, seen: Version) -> Step {
   step
 }
 
-spec fn State.is_as_seen(self, viewer: Viewer, seen: Version) -> Bool {
-  @steps.row((viewer.artwork, seen.step)) is some(step) and step.revision == seen.revision
-}
-
 // ## The owner's consent
 
 pub fn State.decide_consent(edit self, edit tx: Tx, viewer: Viewer, seen: Version, consents: Bool) {
-  claim if succeeds { (old self).is_as_seen(viewer, seen) }
+  claim if succeeds { (old self).may_consent(viewer, seen) }
+  claim if (old self).may_consent(viewer, seen)
+      and (not consents or (old self).is_within_quota(tx.user_id)) {
+    succeeds
+  }
+
+  // The answer that's saved is the one that was sent, and nothing else is decided.
   claim if succeeds {
-    @steps.row((viewer.artwork, seen.step)) is some(now) and (now.consent is :given) == consents
+    (old @steps).row((viewer.artwork, seen.step)) is some(was)
+      and @steps.row((viewer.artwork, seen.step))
+        == Step { ..was, consent: if consents { :given } else { :declined } }
+      and @changes_only_step(old self, viewer, seen.step)
   }
 
   viewer.check_is_owner()
@@ -44,7 +49,10 @@ pub fn State.decide_consent(edit self, edit tx: Tx, viewer: Viewer, seen: Versio
 pub fn State.withdraw_consent(edit self, edit tx: Tx, viewer: Viewer, id: Str) {
   claim succeeds == (viewer.is_owner and (old @steps).has((viewer.artwork, id)))
   claim if succeeds {
-    @steps.row((viewer.artwork, id)) is some(now) and now.consent != :given
+    (old @steps).row((viewer.artwork, id)) is some(was)
+      and @steps.row((viewer.artwork, id))
+        == Step { ..was, consent: if was.consent is :given { :withdrawn } else { was.consent } }
+      and @changes_only_step(old self, viewer, id)
   }
 
   viewer.check_is_owner()
@@ -67,7 +75,20 @@ pub fn State.decide_approval(
   seen: Version,
   approves: Bool,
 ) {
-  claim if succeeds { (old self).is_as_seen(viewer, seen) }
+  claim if succeeds { (old self).may_approve(viewer, seen) }
+  claim if (old self).may_approve(viewer, seen)
+      and (not approves or (old self).is_within_quota(tx.user_id)) {
+    succeeds
+  }
+
+  // The answer that's saved is the one that was sent, and nothing else is decided.
+  claim if succeeds {
+    (old @steps).row((viewer.artwork, seen.step)) is some(was)
+      and @steps.row((viewer.artwork, seen.step)) is some(now)
+      and now == Step { ..was, approvals: now.approvals }
+      and takes_answer(was.approvals, now.approvals, viewer.person, approves)
+      and @changes_only_step(old self, viewer, seen.step)
+  }
 
   viewer.check_is_reviewer()
   var step = @step_as_seen(viewer, seen)
@@ -100,8 +121,24 @@ pub fn State.decide_compatibility(
   seen: Pair,
   are_compatible: Bool,
 ) {
+  claim if succeeds { (old self).may_compare(viewer, seen) }
+  claim if (old self).may_compare(viewer, seen)
+      and (not are_compatible or (old self).is_within_quota(tx.user_id)) {
+    succeeds
+  }
+
+  // The answer that's saved is the one that was sent, and nothing else is decided.
   claim if succeeds {
-    (old self).is_as_seen(viewer, seen.first) and (old self).is_as_seen(viewer, seen.second)
+    key = review_key(viewer.artwork, seen)
+    was = (old @compatibility).row(key) else Verdicts {}
+    @compatibility.row(key) is some(now)
+      and takes_answer(was, now, viewer.person, are_compatible)
+      and identical(@steps, old @steps)
+      and every other: PairKey {
+        if other != key {
+          identical(@compatibility.row(other), (old @compatibility).row(other))
+        }
+      }
   }
 
   viewer.check_is_reviewer()
@@ -120,4 +157,61 @@ pub fn State.decide_compatibility(
     viewer.artwork,
     if are_compatible { :found_compatible(seen) } else { :found_incompatible(seen) },
   )
+}
+
+// ## Terms for the claims above
+
+// Whether `seen` is the current revision of a step that hasn't been canceled.
+spec fn State.is_as_seen(self, viewer: Viewer, seen: Version) -> Bool {
+  @steps.row((viewer.artwork, seen.step)) is some(step)
+    and step.revision == seen.revision
+    and not step.is_canceled
+}
+
+// The figure is the one in NOTES.md, so that a slip in the code's own limit is caught.
+spec fn State.is_within_quota(self, person: Str) -> Bool {
+  @history.sum_by(it => it.bytes, person) < 100_000_000
+}
+
+spec fn State.may_consent(self, viewer: Viewer, seen: Version) -> Bool {
+  viewer.is_owner and @is_as_seen(viewer, seen)
+}
+
+spec fn State.may_approve(self, viewer: Viewer, seen: Version) -> Bool {
+  viewer.seat.is_reviewer
+    and not viewer.is_owner
+    and @is_as_seen(viewer, seen)
+    and @steps.row((viewer.artwork, seen.step)) is some(step)
+    and step.proposer != viewer.person
+    and not step.scope.is_reversible
+}
+
+spec fn State.may_compare(self, viewer: Viewer, seen: Pair) -> Bool {
+  viewer.seat.is_reviewer
+    and @is_as_seen(viewer, seen.first)
+    and @is_as_seen(viewer, seen.second)
+    and seen.first.step != seen.second.step
+    and @steps.row((viewer.artwork, seen.first.step)) is some(first)
+    and @steps.row((viewer.artwork, seen.second.step)) is some(second)
+    and any region in first.scope.regions { second.scope.regions.has(region) }
+}
+
+// Whether `now` is `was` with this reviewer's answer, and everyone else's as it was.
+spec fn takes_answer(was: Verdicts, now: Verdicts, reviewer: Str, answer: Bool) -> Bool {
+  now.answers.get(reviewer) == answer and every other: Text {
+    if other != reviewer { now.answers.get(other) == was.answers.get(other) }
+  }
+}
+
+// Where `holds_up` looks for the reviews of two steps.
+spec fn review_key(artwork: Str, pair: Pair) -> PairKey {
+  Pair { first, second } = pair
+  if first.step < second.step { (artwork, first, second) } else { (artwork, second, first) }
+}
+
+// Whether no step but `id` differs, and no compatibility review.
+spec fn State.changes_only_step(self, before: State, viewer: Viewer, id: Str) -> Bool {
+  identical(@compatibility, before.compatibility) and every key: (Text, Text) {
+    if key != (viewer.artwork, id) { identical(@steps.row(key), before.steps.row(key)) }
+  }
 }
