@@ -85,6 +85,20 @@ pub fn State.add_region(edit self, edit tx: Tx, viewer: Viewer, region: Region) 
 
 // Returns the new step's id.
 pub fn State.propose(edit self, edit tx: Tx, viewer: Viewer, sent: Scope) -> Text {
+  claim succeeds
+    == (viewer.seat.is_conservator
+      and (old self).knows_regions(viewer, sent)
+      and (old @steps).count_by(it => it.open, viewer.artwork) < 1_000
+      and (old self).is_within_quota(tx.user_id))
+
+  // A new step has the scope that was sent, and nothing has been decided about it.
+  claim if succeeds {
+    @steps.row((viewer.artwork, result)) is some(now)
+      and now == Step { proposer: viewer.person, scope: now.scope }
+      and @is_as_sent(viewer, now.scope, sent)
+      and @changes_only_step(old self, viewer, result)
+  }
+
   viewer.check_is_conservator()
   if @steps.count_by(it => it.open, viewer.artwork) >= max_open_steps {
     fail error.conflict("The artwork has too many steps. Cancel one first.", code: "too_many_steps")
@@ -105,6 +119,18 @@ pub fn State.propose(edit self, edit tx: Tx, viewer: Viewer, sent: Scope) -> Tex
 // Only the proposer may revise a step, so nobody else who has shaped it could go on to approve it.
 // Going back to an earlier scope makes a new revision too, so a void decision never counts again.
 pub fn State.revise(edit self, edit tx: Tx, viewer: Viewer, id: Str, sent: Scope) {
+  // Its proposer can revise an open step, and it then has the scope that was sent.
+  claim if succeeds { (old self).may_revise(viewer, id, sent) }
+  claim if (old self).may_revise(viewer, id, sent) and (old self).is_within_quota(tx.user_id) {
+    succeeds
+  }
+
+  claim if succeeds {
+    @steps.row((viewer.artwork, id)) is some(now)
+      and @is_as_sent(viewer, now.scope, sent)
+      and @changes_only_step(old self, viewer, id)
+  }
+
   // A step that has been revised isn't cleared, and no compatibility review counts for it.
   claim if succeeds
       and (old @steps).row((viewer.artwork, id)) is some(was)
@@ -130,6 +156,15 @@ pub fn State.revise(edit self, edit tx: Tx, viewer: Viewer, id: Str, sent: Scope
 
 // Drops a proposal for good, so that it no longer holds up the steps that it overlaps.
 pub fn State.cancel(edit self, edit tx: Tx, viewer: Viewer, id: Str) {
+  claim succeeds
+    == ((old @steps).row((viewer.artwork, id)) is some(was)
+      and (viewer.is_owner or was.proposer == viewer.person))
+  claim if succeeds {
+    (old @steps).row((viewer.artwork, id)) is some(was)
+      and @steps.row((viewer.artwork, id)) == Step { ..was, is_canceled: true }
+      and @changes_only_step(old self, viewer, id)
+  }
+
   step = @step(viewer, id)
   if not viewer.is_owner and step.proposer != viewer.person {
     fail error.forbidden(
@@ -155,6 +190,9 @@ fn State.open_step(self, viewer: Viewer, id: Str) -> Step {
 
 // Spells each region as the artwork does, so that steps which share one have the same text for it.
 fn State.with_known_regions(self, viewer: Viewer, sent: Scope) -> Scope {
+  claim succeeds == @knows_regions(viewer, sent)
+  claim if succeeds { @is_as_sent(viewer, result, sent) }
+
   names = sent.regions.map(name => {
     region = @regions.get((viewer.artwork, unicode.name_key(name)))
       else fail error.bad_request("Add each region to the artwork first.", code: "unknown_region")
@@ -162,4 +200,36 @@ fn State.with_known_regions(self, viewer: Viewer, sent: Scope) -> Scope {
   })
 
   Scope { ..sent, regions: Set.of(names) }
+}
+
+// ## Terms for the claims above
+
+spec fn State.may_revise(self, viewer: Viewer, id: Str, sent: Scope) -> Bool {
+  viewer.seat.is_conservator
+    and @steps.row((viewer.artwork, id)) is some(step)
+    and step.proposer == viewer.person
+    and not step.is_canceled
+    and @knows_regions(viewer, sent)
+}
+
+spec fn State.knows_regions(self, viewer: Viewer, sent: Scope) -> Bool {
+  every name in sent.regions {
+    @regions.row((viewer.artwork, unicode.name_key(name))) is not none
+  }
+}
+
+// Whether `saved` is `sent`, with each region spelled as the artwork spells it.
+spec fn State.is_as_sent(self, viewer: Viewer, saved: Scope, sent: Scope) -> Bool {
+  saved.method == sent.method
+    and saved.materials == sent.materials
+    and saved.is_reversible == sent.is_reversible
+    and (every name in sent.regions {
+      @regions.row((viewer.artwork, unicode.name_key(name))) is some(region)
+        and saved.regions.has(region.name)
+    })
+    and every spelling in saved.regions {
+      any name in sent.regions {
+        @regions.row((viewer.artwork, unicode.name_key(name)))?.name == spelling
+      }
+    }
 }
