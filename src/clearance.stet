@@ -45,6 +45,14 @@ fn State.unresolved_overlap(self, viewer: Viewer, id: Str, step: Step, other_id:
 // Only claims use these. They share nothing with the code above, so that one slip can't change
 // both.
 
+pub spec fn State.saved_step(self, viewer: Viewer, id: Str) -> Step? {
+  @steps.row((viewer.artwork, id))
+}
+
+pub spec fn lacks_approval(step: Step) -> Bool {
+  not step.scope.is_reversible and not has_yes_and_no_objection(step.approvals)
+}
+
 pub spec fn State.may_begin(self, viewer: Viewer, id: Str) -> Bool {
   @steps.row((viewer.artwork, id)) is some(step)
     and not step.is_canceled

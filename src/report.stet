@@ -1,6 +1,6 @@
 // What the service says about a step.
 import json { Json }
-import ./state { Needs, State, Viewer }
+import ./state { lacks_approval, Needs, State, Viewer }
 import ./step { Consent, Scope, Version }
 import ./verdicts { Verdicts }
 
@@ -16,6 +16,12 @@ pub data WaitingFor {
   compatibility_with: List<Overlap>,
 }
 
+spec fn WaitingFor.names_overlap(self, other: Version) -> Bool {
+  any overlap in @compatibility_with {
+    overlap.step == other.step and overlap.revision == other.revision
+  }
+}
+
 pub data StepReport is Json {
   id: Text,
   revision: Int,
@@ -28,7 +34,38 @@ pub data StepReport is Json {
 }
 
 pub fn StepReport.new(state: State, viewer: Viewer, id: Str) -> StepReport {
+  claim succeeds == (state.saved_step(viewer, id) is not none)
   claim if succeeds { (result.status == :cleared) == state.may_begin(viewer, id) }
+
+  // The scope that someone is shown is that of the revision which they'll name in their decision.
+  claim if succeeds and state.saved_step(viewer, id) is some(saved) {
+    result.id == id
+      and result.revision == saved.revision
+      and result.scope == saved.scope
+      and result.consent == saved.consent
+      and (result.status == :canceled) == saved.is_canceled
+      and (result.status == :declined) == (not saved.is_canceled and saved.consent is :declined)
+      and (result.waiting_for is none) == saved.is_canceled
+  }
+
+  // It lists all that the step lacks, and nothing else.
+  claim if succeeds
+      and state.saved_step(viewer, id) is some(saved)
+      and result.waiting_for is some(listed) {
+    listed.owner_consent == (saved.consent is not :given)
+      and listed.reviewer_approval == lacks_approval(saved)
+      and every other: Version {
+        listed.names_overlap(other) == state.holds_up(viewer, other, id, saved)
+      }
+  }
+
+  // Nobody is left waiting without being told what for, or told to wait for a cleared step.
+  claim if succeeds and result.waiting_for is some(listed) {
+    (result.status == :cleared)
+      == (not listed.owner_consent
+        and not listed.reviewer_approval
+        and listed.compatibility_with.is_empty())
+  }
 
   step = state.step(viewer, id)
   needs = state.needs(viewer, id, step)
