@@ -18,6 +18,10 @@ fn State.record(edit self, edit tx: Tx, artwork: Str, event: Event) {
   @history.insert((artwork, number), Entry { at: tx.now, by: tx.user_id, event })
 }
 
+fn State.keep_name(edit self, person: Str, name: Str) {
+  if not @names.has(person) { @names.insert(person, name) }
+}
+
 // Saves an artwork that the caller owns, and returns its id.
 pub fn State.register_artwork(
   edit self,
@@ -29,7 +33,7 @@ pub fn State.register_artwork(
   id = tx.new_id()
   @artworks.insert(id, Artwork { owner: tx.user_id, title, description })
   @seats.insert((id, tx.user_id), Seat {})
-  @names.put(tx.user_id, owner.name)
+  @keep_name(tx.user_id, owner.name)
   @record(edit tx, id, :artwork_registered)
   id
 }
@@ -42,9 +46,9 @@ pub fn State.appoint(edit self, edit tx: Tx, viewer: Viewer, member: members.Mem
   if @seats.get((viewer.artwork, member.id)) == seat { return }
 
   @seats.put((viewer.artwork, member.id), seat)
-  @names.put(member.id, member.name)
+  @keep_name(member.id, member.name)
   appointment = Appointment {
-    name: member.name,
+    name: @name_of(member.id),
     conservator: seat.is_conservator,
     reviewer: seat.is_reviewer,
   }

@@ -7,7 +7,7 @@ pub State is saved_state.Stored {
 
   fn rules(before: State, after: State, edit tx: Tx) {
     // A new table won't compile until it's listed here. Give it a rule.
-    State { names: _, artworks, seats, regions, steps, compatibility, history } = after
+    State { names, artworks, seats, regions, steps, compatibility, history } = after
     user = tx.user_id
 
     kept_artworks = tx.keeps_rule(
@@ -108,27 +108,30 @@ pub State is saved_state.Stored {
 
     kept_history = tx.keeps_rule(
       "the history only grows, and says truly who acted and when",
-      history.all_changes(before.history, (_, was, now) => {
-        was is none and now is some(entry) and entry.by == user and entry.at == tx.now
+      history.all_changes(before.history, ((artwork, number), was, now) => {
+        was is none
+          and number == before.history.count_under(artwork) + 1
+          and now is some(entry)
+          and entry.by == user
+          and entry.at == tx.now
       }),
     )
     proved require kept_history
 
-    kept_recorded = tx.keeps_rule(
-      "every change is recorded",
-      artworks.all_changes(before.artworks, (id, _, _) => has_new_entry(before, after, id))
-        and seats.all_changes(before.seats, ((id, _), _, _) => has_new_entry(before, after, id))
-        and compatibility.all_changes(
-          before.compatibility,
-          ((id, _, _), _, _) => has_new_entry(before, after, id),
-        )
-        and steps.all_changes(before.steps, ((id, _), _, _) => has_new_entry(before, after, id))
-        and regions.all_changes(
-          before.regions,
-          ((id, _), _, _) => has_new_entry(before, after, id),
-        ),
-    )
+    kept_recorded =
+      tx.keeps_rule("every change is recorded as what it is", is_all_recorded(before, after, user))
     proved require kept_recorded
+
+    kept_entries = tx.keeps_rule(
+      "an entry tells of a change that was made",
+      history.all_changes(before.history, ((id, _), _, _) => has_changed(before, after, id)),
+    )
+    proved require kept_entries
+
+    // The history shows its authors by these names.
+    kept_names =
+      tx.keeps_rule("a person's name never changes", names.all_old_rows(before.names, _ => false))
+    proved require kept_names
 
     if not tx.skips_proof {
       proved require if before.has_no_early_reviews() { after.has_no_early_reviews() }
@@ -162,10 +165,6 @@ spec fn State.is_unreviewed(self, artwork: Str, step: Str, revision: Int) -> Boo
 // The step as it was before a change, unless the change made a new revision, which starts afresh.
 fn same_revision(was: Step?, now: Step) -> Step? {
   if was is some(earlier) and earlier.revision == now.revision { earlier } else { none }
-}
-
-fn has_new_entry(before: State, after: State, artwork: Str) -> Bool {
-  after.history.count_under(artwork) > before.history.count_under(artwork)
 }
 
 fn State.is_conservator(self, artwork: Str, person: Str) -> Bool {

@@ -25,6 +25,7 @@ fn sample_state() -> State {
   state.seats.put(("a", "cora"), Seat { is_conservator: true, is_reviewer: true })
   state.seats.put(("a", "ivan"), Seat {})
   state.seats.put(("a", "remy"), Seat { is_reviewer: true })
+  for person in ["olga", "cora", "ivan", "remy"] { state.names.put(person, person) }
   state.regions.put(("a", "sky"), region_named("Sky"))
   for id in ["1", "2"] { state.steps.put(("a", id), step_by("cora")) }
   state.steps.put(("a", "0"), Step { ..step_by("cora"), is_canceled: true })
@@ -37,8 +38,8 @@ fn add_entry(edit state: State, artwork: Str, by: Str, at: Moment = Moment.epoch
   state.history.put((artwork, number), Entry { at, by, event: :artwork_registered })
 }
 
-// Returns the name of the rule that `user` would break by this edit of the sample, or "".
-fn broken_unrecorded(user: Str, make_edit: fn(edit State)) -> Text {
+// Returns the name of the first rule that `user` would break by this edit of the sample, or "".
+fn broken_by(user: Str, make_edit: fn(edit State)) -> Text {
   before = sample_state()
   var after = copy before, tx = saved_state.fake_tx(user, Moment.epoch())
   make_edit(edit after)
@@ -46,17 +47,30 @@ fn broken_unrecorded(user: Str, make_edit: fn(edit State)) -> Text {
   if tx.broken_rule is some(rule) { "{rule.text()}" } else { "" }
 }
 
-// The same, for an edit that's also recorded in the history.
-fn broken_by(user: Str, make_edit: fn(edit State)) -> Text {
-  broken_unrecorded(user, state => {
+// The same, for an edit that's recorded as `event`.
+fn broken_with(user: Str, event: Event, make_edit: fn(edit State), artwork: Str = "a") -> Text {
+  broken_by(user, state => {
     make_edit(edit state)
-    for artwork in ["a", "b"] { add_entry(edit state, artwork, user) }
+    number = state.history.count_under(artwork) + 1
+    state.history.put((artwork, number), Entry { at: Moment.epoch(), by: user, event })
   })
+}
+
+fn version(step: Str, revision: Int = 1) -> Version { Version { step, revision } }
+fn pair(first: Version, second: Version) -> Pair { Pair { first, second } }
+
+fn proposal(id: Str, step: Step) -> Proposal {
+  Proposal { step: id, revision: step.revision, scope: step.scope }
 }
 
 test "an artwork is registered by its owner, and never changes" {
   rule = "an artwork is registered by its owner, and never changes"
-  expect broken_by("cora", state => state.artworks.put("b", artwork_of("cora"))) == ""
+  expect broken_with(
+    "cora",
+    :artwork_registered,
+    state => state.artworks.put("b", artwork_of("cora")),
+    "b",
+  ) == ""
   expect broken_by("cora", state => state.artworks.put("b", artwork_of("olga"))) == rule
   expect broken_by("cora", state => state.artworks.put("a", artwork_of("cora"))) == rule
   expect broken_by("olga", state => state.artworks.remove("a")) == rule
@@ -64,22 +78,26 @@ test "an artwork is registered by its owner, and never changes" {
 
 test "only the owner changes the team, and they stay on it" {
   rule = "only the owner changes the team, and they stay on it"
-  expect broken_by("olga", state => state.seats.remove(("a", "cora"))) == ""
+  dismissed = Event.member_dismissed(Dismissal { name: "cora" })
+  expect broken_with("olga", dismissed, state => state.seats.remove(("a", "cora"))) == ""
   expect broken_by("olga", state => state.seats.remove(("a", "olga"))) == rule
   expect broken_by("remy", state => state.seats.remove(("a", "cora"))) == rule
   expect broken_by("sam", state => state.seats.put(("a", "sam"), Seat {})) == rule
 }
 
+fn add_sea(edit state: State) { state.regions.put(("a", "sea"), region_named("Sea")) }
+
 test "a region never changes" {
   rule = "a region never changes"
-  expect broken_by("cora", state => state.regions.put(("a", "sea"), region_named("Sea"))) == ""
+  expect broken_with("cora", :region_added(NewRegion { name: "Sea" }), add_sea) == ""
   expect broken_by("olga", state => state.regions.put(("a", "sky"), region_named("Sea"))) == rule
   expect broken_by("olga", state => state.regions.remove(("a", "sky"))) == rule
 }
 
 test "a conservator proposes a step in their own name, and it's never removed" {
   rule = "a conservator proposes a step in their own name, and it's never removed"
-  expect broken_by("cora", state => state.steps.put(("a", "3"), step_by("cora"))) == ""
+  proposed = Event.step_proposed(proposal("3", step_by("cora")))
+  expect broken_with("cora", proposed, state => state.steps.put(("a", "3"), step_by("cora"))) == ""
   expect broken_by("cora", state => state.steps.put(("a", "3"), step_by("remy"))) == rule
   expect broken_by("remy", state => state.steps.put(("a", "3"), step_by("remy"))) == rule
   expect broken_by("olga", state => state.steps.put(("a", "1"), step_by("olga"))) == rule
@@ -100,7 +118,8 @@ test "a change of scope is its proposer's, and makes a new revision with no cons
   rule = "a change of scope is its proposer's, and makes a new revision with no consent or approval"
   var revised = Step { ..step_by("cora"), revision: 2 }
   revised.scope.materials.push("acetone")
-  expect broken_by("cora", state => edit_step(edit state, step => step = copy revised)) == ""
+  event = Event.step_revised(proposal("1", revised))
+  expect broken_with("cora", event, state => state.steps.put(("a", "1"), revised)) == ""
   expect broken_by("olga", state => edit_step(edit state, step => step = copy revised)) == rule
 
   wrong = each(
@@ -112,19 +131,29 @@ test "a change of scope is its proposer's, and makes a new revision with no cons
   expect broken_by("cora", state => edit_step(edit state, step => step = wrong)) == rule
 }
 
+fn cancel_step(edit state: State) { edit_step(edit state, step => step.is_canceled = true) }
+
 test "only the owner or the proposer cancels a step, and that's final" {
   rule = "only the owner or the proposer cancels a step, and that's final"
   for user in ["olga", "cora", "remy"] {
-    expect broken_by(user, state => edit_step(edit state, step => step.is_canceled = true))
+    expect broken_with(user, :step_canceled(version("1")), cancel_step)
       == if user == "remy" { rule } else { "" }
     expect broken_by(user, state => state.steps.put(("a", "0"), step_by("cora"))) == rule
   }
 }
 
+fn set_consent(edit state: State, consent: Consent) {
+  edit_step(edit state, step => step.consent = consent)
+}
+
 test "only the owner gives, declines or withdraws consent" {
   rule = "only the owner gives, declines or withdraws consent"
-  consent = each(Consent.given, :declined, :withdrawn)
-  expect broken_by("olga", state => edit_step(edit state, step => step.consent = consent)) == ""
+  (consent, event) = each(
+    (Consent.given, Event.consent_given(version("1"))),
+    (Consent.declined, Event.consent_declined(version("1"))),
+    (Consent.withdrawn, Event.consent_withdrawn(version("1"))),
+  )
+  expect broken_with("olga", event, state => set_consent(edit state, consent)) == ""
   expect broken_by("cora", state => edit_step(edit state, step => step.consent = consent)) == rule
   expect broken_by("cora", state => state.steps.put(("a", "3"), Step {
     ..step_by("cora"),
@@ -138,7 +167,8 @@ fn approve_as(edit state: State, reviewer: Str) {
 
 test "an approval is a reviewer's own, and never the owner's or the proposer's" {
   rule = "an approval is a reviewer's own, and never the owner's or the proposer's"
-  expect broken_by("remy", state => approve_as(edit state, "remy")) == ""
+  approved = Event.approval_given(version("1"))
+  expect broken_with("remy", approved, state => approve_as(edit state, "remy")) == ""
   for other in ["olga", "cora", "ivan"] {
     expect broken_by(other, state => approve_as(edit state, other)) == rule
     expect broken_by("remy", state => approve_as(edit state, other)) == rule
@@ -155,7 +185,8 @@ fn find_compatible_as(edit state: State, reviewer: Str, revisions: (Int, Int) = 
 
 test "a compatibility review is a reviewer's own, and is about the steps as they are now" {
   rule = "a compatibility review is a reviewer's own, and is about the steps as they are now"
-  expect broken_by("remy", state => find_compatible_as(edit state, "remy")) == ""
+  found = Event.found_compatible(pair(version("1"), version("2")))
+  expect broken_with("remy", found, state => find_compatible_as(edit state, "remy")) == ""
   expect broken_by("ivan", state => find_compatible_as(edit state, "ivan")) == rule
   expect broken_by("cora", state => find_compatible_as(edit state, "remy")) == rule
   expect broken_by("remy", state => find_compatible_as(edit state, "remy", (2, 1))) == rule
@@ -165,22 +196,88 @@ test "a compatibility review is a reviewer's own, and is about the steps as they
 test "the history only grows, and says truly who acted and when" {
   rule = "the history only grows, and says truly who acted and when"
   rewritten = Entry { at: Moment.epoch(), by: "cora", event: :artwork_registered }
-  expect broken_unrecorded("cora", state => add_entry(edit state, "a", "cora")) == ""
-  expect broken_unrecorded("cora", state => add_entry(edit state, "a", "olga")) == rule
-  expect broken_unrecorded("cora", state => add_entry(edit state, "a", "cora", Moment.epoch() - 1h))
-    == rule
-  expect broken_unrecorded("cora", state => state.history.put(("a", 1), rewritten)) == rule
-  expect broken_unrecorded("olga", state => state.history.remove(("a", 1))) == rule
+  expect broken_with("cora", :region_added(NewRegion { name: "Sea" }), add_sea) == ""
+  expect broken_by("cora", state => add_entry(edit state, "a", "olga")) == rule
+  expect broken_by("cora", state => add_entry(edit state, "a", "cora", Moment.epoch() - 1h)) == rule
+  expect broken_by("cora", state => state.history.put(("a", 1), rewritten)) == rule
+  expect broken_by("olga", state => state.history.remove(("a", 1))) == rule
+
+  // A new entry can't be slipped in before the others, or leave a gap.
+  expect broken_by("cora", state => state.history.put(("a", each(0, 3)), rewritten)) == rule
 }
 
 test "every change is recorded" {
-  rule = "every change is recorded"
-  expect broken_unrecorded("remy", state => find_compatible_as(edit state, "remy")) == rule
-  expect broken_unrecorded("cora", state => state.steps.put(("a", "3"), step_by("cora"))) == rule
-  expect broken_unrecorded("olga", state => state.artworks.put("b", artwork_of("olga"))) == rule
-  expect broken_unrecorded("olga", state => state.seats.remove(("a", "cora"))) == rule
-  expect broken_unrecorded("olga", state => state.regions.put(("a", "sea"), region_named("Sea")))
-    == rule
+  rule = "every change is recorded as what it is"
+  expect broken_by("remy", state => find_compatible_as(edit state, "remy")) == rule
+  expect broken_by("cora", state => state.steps.put(("a", "3"), step_by("cora"))) == rule
+  expect broken_by("olga", state => state.artworks.put("b", artwork_of("olga"))) == rule
+  expect broken_by("olga", state => state.seats.remove(("a", "cora"))) == rule
+  expect broken_by("olga", state => state.regions.put(("a", "sea"), region_named("Sea"))) == rule
+}
+
+test "an entry that misstates a decision doesn't record it" {
+  rule = "every change is recorded as what it is"
+  (one, two) = (version("1"), version("2"))
+  for event in [Event.consent_declined(one), :consent_given(two), :consent_given(version("1", 2))] {
+    expect broken_with("olga", event, state => set_consent(edit state, :given)) == rule
+  }
+
+  for event in [Event.approval_refused(one), :approval_given(two), :consent_given(one)] {
+    expect broken_with("remy", event, state => approve_as(edit state, "remy")) == rule
+  }
+
+  for event in [
+    Event.found_incompatible(pair(one, two)),
+    :found_compatible(pair(one, version("0"))),
+  ] {
+    expect broken_with("remy", event, state => find_compatible_as(edit state, "remy")) == rule
+  }
+
+  // Nor can a second change pass under the entry of the first.
+  expect broken_with("olga", :step_canceled(one), state => {
+    cancel_step(edit state)
+    set_consent(edit state, :given)
+  }) == rule
+}
+
+test "an entry that misstates a step, a region or a seat doesn't record it" {
+  rule = "every change is recorded as what it is"
+  (step, elsewhere) = (step_by("cora"), step_by("cora", "Sea"))
+  for event in [Event.step_proposed(proposal("3", elsewhere)), :step_revised(proposal("3", step))] {
+    expect broken_with("cora", event, state => state.steps.put(("a", "3"), step)) == rule
+  }
+
+  var revised = Step { ..step, revision: 2 }
+  revised.scope.materials.push("acetone")
+  as_before = Event.step_revised(Proposal { step: "1", revision: 2, scope: step.scope })
+  expect broken_with("cora", as_before, state => state.steps.put(("a", "1"), revised)) == rule
+  expect broken_with("cora", :step_canceled(version("2")), cancel_step) == rule
+  expect broken_with("cora", :region_added(NewRegion { name: "Sky" }), add_sea) == rule
+
+  reviewer = Appointment { name: "ivan", conservator: false, reviewer: true }
+  for event in [
+    Event.member_appointed(reviewer),
+    :member_appointed(Appointment { ..reviewer, name: "remy" }),
+    :member_appointed(Appointment { ..reviewer, conservator: true }),
+    :member_dismissed(Dismissal { name: "ivan" }),
+    :artwork_registered,
+  ] {
+    expect broken_with("olga", event, state => state.seats.put(("a", "ivan"), Seat {
+      is_reviewer: true,
+    })) == if event == :member_appointed(reviewer) { "" } else { rule }
+  }
+}
+
+test "an entry tells of a change that was made" {
+  expect broken_with("olga", :consent_withdrawn(version("1")), _ => {})
+    == "an entry tells of a change that was made"
+}
+
+test "a person's name never changes" {
+  rule = "a person's name never changes"
+  expect broken_by("olga", state => state.names.put("sam", "sam")) == ""
+  expect broken_by("olga", state => state.names.put("olga", "remy")) == rule
+  expect broken_by("olga", state => state.names.remove("remy")) == rule
 }
 
 // ## Quotas
