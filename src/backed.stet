@@ -4,7 +4,11 @@
 part of state
 
 spec fn State.is_backed_by_history(self) -> Bool {
-  @is_numbered() and @has_each_artwork() and @has_each_scope() and @has_each_answer()
+  @is_numbered()
+    and @has_each_artwork()
+    and @has_independent_approvals()
+    and @has_each_scope()
+    and @has_each_answer()
 }
 
 pub proof fn new_state_is_backed_by_history() { claim State {}.is_backed_by_history() }
@@ -19,6 +23,14 @@ spec fn State.is_numbered(self) -> Bool {
 spec fn State.has_each_artwork(self) -> Bool {
   every key: (Text, Text) {
     if @steps.row(key) is not none { @artworks.row(key.0) is not none }
+  }
+}
+
+spec fn State.has_independent_approvals(self) -> Bool {
+  every key: (Text, Text), person: Text {
+    if @steps.row(key) is some(step) and step.approvals.answers.has(person) {
+      person != step.proposer and @artworks.row(key.0)?.owner != person
+    }
   }
 }
 
@@ -102,11 +114,45 @@ spec fn is_pair(pair: Pair, one: Version, other: Version) -> Bool {
   (pair.first == one and pair.second == other) or (pair.first == other and pair.second == one)
 }
 
-// ## Why each change keeps that true
+// ## Harm that must never happen
+
+// Work is never cleared that the history doesn't justify. It shows what was proposed, the owner's
+// last word on that is yes, and so is a reviewer's wherever one is needed.
+pub proof fn no_clearance_off_the_record(state: State, viewer: Viewer, id: Text, step: Step) {
+  require state.is_backed_by_history(), state.may_begin(viewer, id)
+  require identical(state.steps.row((viewer.artwork, id)), some(step))
+
+  spec artwork = viewer.artwork
+  spec own = Version { step: id, revision: step.revision }
+  claim state.shows_scope(artwork, id, step)
+  claim state.artworks.row(artwork) is some(found)
+    and state.last_said(artwork, found.owner, :consent(own), true)
+  claim step.scope.is_reversible or any second: Text {
+    second != step.proposer
+      and state.artworks.row(artwork)?.owner != second
+      and state.last_said(artwork, second, :approval(own), true)
+  }
+
+  claim every other: Version {
+    if other.step != id
+        and state.steps.row((artwork, other.step)) is some(neighbor)
+        and not neighbor.is_canceled
+        and neighbor.revision == other.revision
+        and (any region in step.scope.regions { neighbor.scope.regions.has(region) }) {
+      any reviewer: Text {
+        state.last_said(artwork, reviewer, :compatibility(own, other), true)
+          or state.last_said(artwork, reviewer, :compatibility(other, own), true)
+      }
+    }
+  }
+}
+
+// ## Why each change leaves the state backed by the history
 
 spec fn keeps_history_in_step(before: State, after: State) -> Bool {
   after.is_numbered()
     and after.has_each_artwork()
+    and after.has_independent_approvals()
     and after.has_each_scope()
     and adds_at_end(before, after)
     and follows_new_entries(before, after)

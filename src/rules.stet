@@ -137,9 +137,12 @@ pub State is saved_state.Stored {
       proved require if before.has_no_early_reviews() { after.has_no_early_reviews() }
 
       // From the last of these, `stays_backed_by_history` shows that `after` is backed by the
-      // history too. The others are its parts, which are much quicker to prove one at a time.
+      // history too. The others are parts of it, which are much quicker to prove one at a time.
       proved require if before.is_numbered() { after.is_numbered() }
-      proved require if before.has_each_artwork() { after.has_each_artwork() }
+      proved require if before.has_each_artwork() and before.has_independent_approvals() {
+        after.has_independent_approvals()
+      }
+
       proved require if before.has_each_scope() { after.has_each_scope() }
       proved require adds_at_end(before, after)
       proved require if before.is_numbered() and before.has_each_artwork() {
