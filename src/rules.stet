@@ -28,6 +28,14 @@ pub State is saved_state.Stored {
       tx.keeps_rule("a region never changes", regions.all_old_rows(before.regions, _ => false))
     proved require kept_regions
 
+    kept_new_regions = tx.keeps_rule(
+      "only the owner or a conservator adds a region",
+      regions.all_changes(before.regions, ((artwork, _), _, _) => {
+        artworks.get(artwork)?.owner == user or before.is_conservator(artwork, user)
+      }),
+    )
+    proved require kept_new_regions
+
     kept_proposals = tx.keeps_rule(
       "a conservator proposes a step in their own name, and it's never removed",
       steps.all_changes(before.steps, ((artwork, _), was, now) => match (was, now) {
@@ -48,11 +56,12 @@ pub State is saved_state.Stored {
 
     kept_revisions = tx.keeps_rule(
       "a change of scope is its proposer's, and makes a new revision with no consent or approval",
-      steps.all_changes(before.steps, (_, was, now) => {
+      steps.all_changes(before.steps, ((artwork, _), was, now) => {
         (some(earlier), some(step)) = (was, now) else return true
         if step.scope == earlier.scope { return step.revision == earlier.revision }
 
         user == step.proposer
+          and before.is_conservator(artwork, user)
           and step.revision > earlier.revision
           and step.consent == :pending
           and step.approvals.answers.is_empty()
@@ -127,6 +136,15 @@ pub State is saved_state.Stored {
       history.all_changes(before.history, ((id, _), _, _) => has_changed(before, after, id)),
     )
     proved require kept_entries
+
+    // Every change has an entry, so this covers all the tables.
+    kept_outsiders = tx.keeps_rule(
+      "only the team changes an artwork's record",
+      history.all_changes(before.history, ((id, _), _, _) => {
+        before.seats.has((id, user)) or (not before.artworks.has(id) and artworks.has(id))
+      }),
+    )
+    proved require kept_outsiders
 
     // The history shows its authors by these names.
     kept_names =

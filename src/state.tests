@@ -17,7 +17,7 @@ fn step_by(proposer: Str, region: Name = "Sky") -> Step {
 
 // Olga owns the artwork "a". Cora is its conservator, and has proposed the irreversible steps "1"
 // and "2" for its sky, and canceled the step "0". Both of them are reviewers, as Remy is, but Ivan
-// can only read.
+// can only read. Dora proposed the step "9", and has since left the team.
 fn sample_state() -> State {
   var state = State {}
   state.artworks.put("a", artwork_of("olga"))
@@ -28,6 +28,7 @@ fn sample_state() -> State {
   for person in ["olga", "cora", "ivan", "remy"] { state.names.put(person, person) }
   state.regions.put(("a", "sky"), region_named("Sky"))
   for id in ["1", "2"] { state.steps.put(("a", id), step_by("cora")) }
+  state.steps.put(("a", "9"), step_by("dora"))
   state.steps.put(("a", "0"), Step { ..step_by("cora"), is_canceled: true })
   add_entry(edit state, "a", "olga")
   state
@@ -94,6 +95,13 @@ test "a region never changes" {
   expect broken_by("olga", state => state.regions.remove(("a", "sky"))) == rule
 }
 
+test "only the owner or a conservator adds a region" {
+  added = Event.region_added(NewRegion { name: "Sea" })
+  expect broken_with(each("olga", "cora"), added, add_sea) == ""
+  expect broken_with(each("remy", "sam"), added, add_sea)
+    == "only the owner or a conservator adds a region"
+}
+
 test "a conservator proposes a step in their own name, and it's never removed" {
   rule = "a conservator proposes a step in their own name, and it's never removed"
   proposed = Event.step_proposed(proposal("3", step_by("cora")))
@@ -121,6 +129,9 @@ test "a change of scope is its proposer's, and makes a new revision with no cons
   event = Event.step_revised(proposal("1", revised))
   expect broken_with("cora", event, state => state.steps.put(("a", "1"), revised)) == ""
   expect broken_by("olga", state => edit_step(edit state, step => step = copy revised)) == rule
+
+  by_dora = Step { ..revised, proposer: "dora" }
+  expect broken_by("dora", state => state.steps.put(("a", "9"), by_dora)) == rule
 
   wrong = each(
     Step { ..revised, revision: 1 },
@@ -273,6 +284,17 @@ test "an entry tells of a change that was made" {
     == "an entry tells of a change that was made"
 }
 
+test "only the team changes an artwork's record" {
+  canceled = Step { ..step_by("dora"), is_canceled: true }
+  for user in ["olga", "dora"] {
+    expect broken_with(
+      user,
+      :step_canceled(version("9")),
+      state => state.steps.put(("a", "9"), canceled),
+    ) == if user == "dora" { "only the team changes an artwork's record" } else { "" }
+  }
+}
+
 test "a person's name never changes" {
   rule = "a person's name never changes"
   expect broken_by("olga", state => state.names.put("sam", "sam")) == ""
@@ -287,7 +309,7 @@ fn tx_of(user: Str) -> Tx { saved_state.fake_tx(user, Moment.epoch()) }
 test "an artwork has at most 1,000 steps that haven't been canceled" {
   var state = sample_state(), tx = tx_of("cora")
   (cora, scope) = (state.writer(tx, "a"), step_by("cora").scope)
-  for _ in 2..1_000 { _ = state.propose(edit tx, cora, scope) }
+  for _ in 3..1_000 { _ = state.propose(edit tx, cora, scope) }
   expect state.propose(edit tx, cora, scope) fails error.Error { code: "too_many_steps", .. }
 
   state.cancel(edit tx, cora, "1")
