@@ -24,6 +24,10 @@ fn State.viewer_as(self, person: Str, artwork: Str) -> Viewer {
   Viewer { artwork, person, is_owner: owner == person, seat }
 }
 
+pub spec fn State.is_on_team(self, person: Str, artwork: Str) -> Bool {
+  @seats.row((artwork, person)) is not none
+}
+
 fn Viewer.check_is_owner(self) {
   if not @is_owner {
     fail error.forbidden("Only the owner can do that.", code: "not_owner")

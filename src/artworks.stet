@@ -1,7 +1,7 @@
 // The routes for artworks, their teams and their regions.
 import error
 import json { Json }
-import server/http { Created, Request, Response }
+import server/http { Created, Request, Response, SignedIn }
 import server/verbs { Verbs }
 import ./accounts { Admitted }
 import ./paging { Listing, Paging }
@@ -19,7 +19,7 @@ pub fn add_routes(edit router: http.Router<Text>) {
   router.read("GET /artworks/:artwork/regions", list_regions)
 }
 
-data ArtworkReply is Json { id: Text, title: Text, description: Text, owner: Text }
+pub data ArtworkReply is Json { id: Text, title: Text, description: Text, owner: Text }
 
 fn artwork_reply(state: State, id: Str, artwork: Artwork) -> ArtworkReply {
   Artwork { owner, title, description } = artwork
@@ -42,15 +42,17 @@ fn list(by: Admitted, request: Request, paging: Paging) -> Listing<ArtworkReply>
 }
 
 fn show(by: Admitted, request: Request, artwork: Str) -> ArtworkReply {
-  database.read(request, state => {
-    artwork_reply(state, artwork, state.artwork(state.viewer(by.caller, artwork)))
-  })
+  database.read(request, state => read_artwork(state, by.caller, artwork))
+}
+
+pub fn read_artwork(state: State, caller: SignedIn<Text>, artwork: Str) -> ArtworkReply {
+  artwork_reply(state, artwork, state.artwork(state.viewer(caller, artwork)))
 }
 
 // ## The team
 
 data Roles is Json { conservator: Bool = false, reviewer: Bool = false }
-data SeatReply is Json { name: Text, conservator: Bool, reviewer: Bool }
+pub data SeatReply is Json { name: Text, conservator: Bool, reviewer: Bool }
 
 fn seat_reply(state: State, person: Str, seat: Seat) -> SeatReply {
   SeatReply {
@@ -61,10 +63,17 @@ fn seat_reply(state: State, person: Str, seat: Seat) -> SeatReply {
 }
 
 fn list_team(by: Admitted, request: Request, artwork: Str, paging: Paging) -> Listing<SeatReply> {
-  database.read(request, state => {
-    viewer = state.viewer(by.caller, artwork)
-    Listing(state.team_page(viewer, paging, (person, seat) => seat_reply(state, person, seat)))
-  })
+  database.read(request, state => read_team(state, by.caller, artwork, paging))
+}
+
+pub fn read_team(
+  state: State,
+  caller: SignedIn<Text>,
+  artwork: Str,
+  paging: Paging,
+) -> Listing<SeatReply> {
+  viewer = state.viewer(caller, artwork)
+  Listing(state.team_page(viewer, paging, (person, seat) => seat_reply(state, person, seat)))
 }
 
 fn appoint(by: Admitted, request: Request, artwork: Str, name: Str, roles: Roles) -> Response {
@@ -88,7 +97,7 @@ fn dismiss(by: Admitted, request: Request, artwork: Str, name: Str) -> Response 
 
 // ## Regions
 
-data RegionJson is Json { name: Name, description: Description = "" }
+pub data RegionJson is Json { name: Name, description: Description = "" }
 
 fn add_region(by: Admitted, request: Request, artwork: Str, new: RegionJson) -> Response {
   database.write(request, by.caller, (state, tx) => {
@@ -104,9 +113,16 @@ fn list_regions(
   artwork: Str,
   paging: Paging,
 ) -> Listing<RegionJson> {
-  database.read(request, state => {
-    Listing(state.regions_page(state.viewer(by.caller, artwork), paging, region => {
-      RegionJson { name: region.name, description: region.description }
-    }))
-  })
+  database.read(request, state => read_regions(state, by.caller, artwork, paging))
+}
+
+pub fn read_regions(
+  state: State,
+  caller: SignedIn<Text>,
+  artwork: Str,
+  paging: Paging,
+) -> Listing<RegionJson> {
+  Listing(state.regions_page(state.viewer(caller, artwork), paging, region => {
+    RegionJson { name: region.name, description: region.description }
+  }))
 }

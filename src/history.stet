@@ -1,6 +1,6 @@
 // The routes that show an artwork's history, oldest first.
 import json { Json }
-import server/http { Request }
+import server/http { Request, SignedIn }
 import server/verbs { Verbs }
 import ./accounts { Admitted }
 import ./event { Entry, Event }
@@ -13,7 +13,7 @@ pub fn add_routes(edit router: http.Router<Text>) {
 }
 
 // `void` is true of a decision about a step whose scope has changed since.
-data EntryReply is Json { number: Int, at: Moment, by: Text, event: Event, void: Bool }
+pub data EntryReply is Json { number: Int, at: Moment, by: Text, event: Event, void: Bool }
 
 fn entry_reply(state: State, viewer: Viewer, number: Int, entry: Entry) -> EntryReply {
   claim result.number == number and result.at == entry.at and result.event == entry.event
@@ -45,14 +45,17 @@ spec fn is_replaced(state: State, viewer: Viewer, seen: Version) -> Bool {
 }
 
 fn list(by: Admitted, request: Request, artwork: Str, paging: Paging) -> Listing<EntryReply> {
-  database.read(request, state => {
-    viewer = state.viewer(by.caller, artwork)
-    Listing(
-      state.history_page(
-        viewer,
-        paging,
-        (number, entry) => entry_reply(state, viewer, number, entry),
-      )
-    )
-  })
+  database.read(request, state => read_history(state, by.caller, artwork, paging))
+}
+
+pub fn read_history(
+  state: State,
+  caller: SignedIn<Text>,
+  artwork: Str,
+  paging: Paging,
+) -> Listing<EntryReply> {
+  viewer = state.viewer(caller, artwork)
+  Listing(
+    state.history_page(viewer, paging, (number, entry) => entry_reply(state, viewer, number, entry))
+  )
 }

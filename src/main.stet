@@ -11,6 +11,7 @@ import server/saved_state
 import ./accounts
 import ./artworks
 import ./history
+import ./privacy
 import ./state { database }
 import ./steps
 

@@ -1,12 +1,12 @@
 // The routes for treatment steps. Each responds with the step's report.
 import json { Json }
-import server/http { Created, Request, Response }
+import server/http { Created, Request, Response, SignedIn }
 import server/verbs { Verbs }
 import ./accounts { Admitted }
 import ./event { Pair }
 import ./paging { Listing, Paging }
 import ./report { StepReport }
-import ./state { database }
+import ./state { database, State }
 import ./step { Scope, Version }
 
 pub fn add_routes(edit router: http.Router<Text>) {
@@ -32,14 +32,25 @@ fn propose(by: Admitted, request: Request, artwork: Str, scope: Scope) -> Respon
 }
 
 fn list(by: Admitted, request: Request, artwork: Str, paging: Paging) -> Listing<StepReport> {
-  database.read(request, state => {
-    viewer = state.viewer(by.caller, artwork)
-    Listing(state.steps_page(viewer, paging, id => StepReport(state, viewer, id)))
-  })
+  database.read(request, state => read_steps(state, by.caller, artwork, paging))
+}
+
+pub fn read_steps(
+  state: State,
+  caller: SignedIn<Text>,
+  artwork: Str,
+  paging: Paging,
+) -> Listing<StepReport> {
+  viewer = state.viewer(caller, artwork)
+  Listing(state.steps_page(viewer, paging, id => StepReport(state, viewer, id)))
 }
 
 fn show(by: Admitted, request: Request, artwork: Str, step: Str) -> StepReport {
-  database.read(request, state => StepReport(state, state.viewer(by.caller, artwork), step))
+  database.read(request, state => read_step(state, by.caller, artwork, step))
+}
+
+pub fn read_step(state: State, caller: SignedIn<Text>, artwork: Str, step: Str) -> StepReport {
+  StepReport(state, state.viewer(caller, artwork), step)
 }
 
 fn revise(by: Admitted, request: Request, artwork: Str, step: Str, scope: Scope) -> Response {
