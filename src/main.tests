@@ -4,6 +4,7 @@ import tasks
 import server/access_test { Customer }
 import server/request_search
 import server/scenarios { Reply, TestClient, anonymous, as_user, kill, set_disk_fault, start, wait }
+import server/two_worlds
 import ./model { Action, Model, Plan, Which }
 
 fn with_server(scenario: fn()) {
@@ -706,6 +707,72 @@ test "an owner is told if their withdrawal can't be saved, and can send it again
     wait(1m)
     expect studio.olga.delete("{studio.step_path(id)}/consent").status() == 200
     expect studio.status(id) == "waiting"
+  })
+}
+
+// ## What outsiders can tell
+// Each scene is played in two worlds, and every route has to give outsiders the same reply in both.
+
+// Returns the path of a new artwork with a sky, whose owner has every role.
+fn one_person_studio(owner: TestClient) -> Text {
+  path = "/artworks/{owner.post("/artworks", `{"title":"Harbor"}`).text_at("id")}"
+  _ = owner.put("{path}/team/{owner.name}", `{"conservator":true,"reviewer":true}`)
+  expect owner.post("{path}/regions", `{"name":"sky"}`).status() == 201
+  path
+}
+
+test "someone who has left the team can't tell what its record holds now" with scenarios {
+  set_time_limit(5m)
+  two_worlds.run(with_server, worlds => {
+    (olga, dora) = (sign_up("olga"), sign_up("dora"))
+    (path, own) = (one_person_studio(olga), one_person_studio(dora))
+    _ = olga.put("{path}/team/dora", `{"conservator":true}`)
+    left = dora.post("{path}/steps", scope_json(["sky"])).text_at("id")
+    own_step = dora.post("{own}/steps", scope_json(["sky"])).text_at("id")
+    _ = olga.delete("{path}/team/dora")
+
+    secret = worlds.secretly(owner: olga, outsiders: [dora], () => {
+      _ = olga.post("{path}/regions", `{"name":"signature"}`)
+      proposed = olga.post("{path}/steps", scope_json(["sky", "signature"], method: "Retouch"))
+      _ = olga.put("{path}/steps/{left}/consent", consent_json(true))
+      _ = olga.put(
+        "{path}/steps/{left}/compatibility",
+        compatibility_json(proposed.text_at("id"), true),
+      )
+      proposed
+    })
+
+    // These need several inputs to agree, so `two_worlds` wouldn't find them.
+    for step in ["{path}/steps/{left}", "{own}/steps/{own_step}"] {
+      _ = dora.put("{step}/compatibility", compatibility_json(secret.text_at("id"), true))
+    }
+
+    _ = dora.post("{own}/steps", scope_json(["signature"]))
+    _ = dora.delete("{path}/team/olga")
+  })
+}
+
+test "nobody off the team can tell that an artwork exists" with scenarios {
+  set_time_limit(5m)
+  two_worlds.run(with_server, worlds => {
+    (olga, sam) = (sign_up("olga"), sign_up("sam"))
+    _ = sam.post("/artworks", `{"title":"Orchard"}`)
+    outsiders = [sam, log_in("registrar"), anonymous()]
+    secret =
+      worlds.secretly(owner: olga, outsiders, () => olga.post("/artworks", `{"title":"Harbor"}`))
+    for outsider in outsiders {
+      _ = outsider.delete("/artworks/{secret.text_at("id")}/team/olga")
+    }
+  })
+}
+
+test "a repeated write shows nothing to someone who has since been dismissed" with scenarios {
+  with_server(() => {
+    Studio { path, olga, cora, .. } = new_studio()
+    keyed = cora.with_header("idempotency-key", "k")
+    expect keyed.post("{path}/steps", scope_json(["sky"])).status() == 201
+    expect olga.delete("{path}/team/cora").status() == 204
+    expect keyed.post("{path}/steps", scope_json(["sky"])).text_at("error") == "already_done"
   })
 }
 
