@@ -5,7 +5,7 @@ import server/access_test { Customer }
 import server/request_search
 import server/scenarios { Reply, TestClient, anonymous, as_user, kill, set_disk_fault, start, wait }
 import server/two_worlds
-import ./model { Action, Model, Plan, Which }
+import ./model { Action, every_role, Model, Move, Person, Plan, Turn, Which }
 
 fn with_server(scenario: fn()) {
   registrar = ["REGISTRAR_NAME=registrar", "REGISTRAR_PASSWORD=registrar password"]
@@ -536,92 +536,241 @@ fn plan_json(plan: Plan) -> Text {
   }
 }
 
-// `people` are in the order of `model.Person`.
-data Cast { studio: Studio, people: List<TestClient>, ids: List<Text> }
+// The server and the model, side by side. `people` are in the order of `Person`, and `reader` is on
+// the team throughout. A step that hasn't been proposed has an id that doesn't exist.
+data Cast {
+  path: Text,
+  people: List<TestClient>,
+  registrar: TestClient,
+  reader: TestClient,
+  entries_before: Int,
+  ids: List<Text> = ["missing0", "missing1", "missing2"],
+  model: Model = Model {},
+}
 
-fn Cast.path(self, step: Which) -> Text { @studio.step_path(@ids[step]) }
+fn new_cast() -> Cast {
+  Studio { path, olga, cora, remy } = new_studio()
+  people: List<TestClient> = [olga, cora, remy, sign_up("ruth")]
+  for person in people {
+    _ = olga.put("{path}/team/{person.name}", `{"conservator":true,"reviewer":true}`)
+  }
 
-fn Cast.send(self, action: Action, expected: Model) -> Reply {
-  match action {
-    :describe(step, plan) => @studio.cora.put(@path(step), plan_json(plan))
-    :cancel(step) => @studio.cora.post("{@path(step)}/cancel", "")
-    :consent(step, answer) =>
-      @studio.olga.put("{@path(step)}/consent", consent_json(answer, expected.revision(step)))
-    :withdraw(step) => @studio.olga.delete("{@path(step)}/consent")
-    :approve(person, step, answer) => @people[Int(person)].put(
-      "{@path(step)}/approval",
-      approval_json(answer, expected.revision(step)),
-    )
-    :review(person, one, other, answer) => {
-      body =
-        compatibility_json(@ids[other], answer, (expected.revision(one), expected.revision(other)))
-      @people[Int(person)].put("{@path(one)}/compatibility", body)
+  reader = sign_up("ivan")
+  _ = olga.put("{path}/team/ivan", `{}`)
+  entries_before = reader.get("{path}/history").int_at("items.size")
+  Cast { path, people, registrar: log_in("registrar"), reader, entries_before }
+}
+
+fn Cast.step_path(self, step: Which) -> Text { "{@path}/steps/{@ids[step]}" }
+
+// Returns the reply, and the status that it should have if it's accepted.
+fn Cast.send(self, turn: Turn) -> (Reply, Int) {
+  sender = @people[Int(turn.by)]
+  lag = if turn.is_late { 1 } else { 0 }
+  match turn.move {
+    :admit(person, true) => (@registrar.put("/admissions/{person.name}", ""), 204)
+    :admit(person, false) => (@registrar.delete("/admissions/{person.name}"), 204)
+    :appoint(person, roles) => {
+      body = json.object().put("conservator", roles.conservator).put("reviewer", roles.reviewer)
+      (sender.put("{@path}/team/{person.name}", body.finish()), 200)
+    }
+    :dismiss(person) => (sender.delete("{@path}/team/{person.name}"), 204)
+    :on_step(:describe(step, plan)) if @model.revision(step) == 0 =>
+      (sender.post("{@path}/steps", plan_json(plan)), 201)
+    :on_step(:describe(step, plan)) => (sender.put(@step_path(step), plan_json(plan)), 200)
+    :on_step(:cancel(step)) => (sender.post("{@step_path(step)}/cancel", ""), 200)
+    :on_step(:withdraw(step)) => (sender.delete("{@step_path(step)}/consent"), 200)
+    :on_step(:consent(step, answer)) => {
+      body = consent_json(answer, @model.revision(step) - lag)
+      (sender.put("{@step_path(step)}/consent", body), 200)
+    }
+    :on_step(:approve(step, answer)) => {
+      body = approval_json(answer, @model.revision(step) - lag)
+      (sender.put("{@step_path(step)}/approval", body), 200)
+    }
+    :on_step(:review(one, other, answer)) => {
+      body = compatibility_json(
+        @ids[other],
+        answer,
+        (@model.revision(one), @model.revision(other) - lag),
+      )
+      (sender.put("{@step_path(one)}/compatibility", body), 200)
     }
   }
 }
 
-fn Cast.expect_report(self, step: Which, expected: Model) {
-  shown = @studio.olga.get(@path(step))
-  expect (shown.text_at("status") == "cleared") == expected.is_cleared(step)
-  expect shown.int_at("revision") == expected.revision(step)
-  if not expected.is_open(step) { return }
+fn Cast.play(edit self, turn: Turn) {
+  (reply, accepted) = @send(turn)
+  refusals = @model.refusals(turn)
+  if refusals.is_empty() {
+    expect reply.status() == accepted
+    @model.apply(turn)
+    if turn.move is :on_step(:describe(step, _)) { @ids[step] = reply.text_at("id") }
+  } else {
+    expect refusals.has(reply.status())
+  }
 
-  expect shown.json_at("waiting_for.owner_consent") == "{expected.lacks_consent(step)}"
-  expect shown.json_at("waiting_for.reviewer_approval") == "{expected.lacks_approval(step)}"
-  overlaps = "waiting_for.compatibility_with"
-  expect List.filled_by(shown.int_at("{overlaps}.size"), i => shown.text_at("{overlaps}.{i}.step"))
-    == expected.clashes(step).map(other => @ids[other])
+  for step in 0..3 { @expect_report(step) }
+  if turn.move is not :on_step(_) { @expect_access() }
 }
 
-// Random actions seldom clear a step, so each run starts and ends with every yes that there could
-// be.
-const all_agree: List<Action> = [
-  :consent(0, true),
-  :consent(1, true),
-  :consent(2, true),
-  :approve(:remy, 0, true),
-  :approve(:remy, 1, true),
-  :approve(:remy, 2, true),
-  :review(:remy, 0, 1, true),
-  :review(:remy, 1, 2, true),
-  :review(:remy, 2, 0, true),
-]
+// Has a move made by the person whose job it is, or by `other` if that could be anyone.
+fn Cast.play_usual(edit self, other: Person, move: Move) {
+  by: Person = match move {
+    :on_step(:describe(step, _) | :cancel(step)) => @model.proposer(step) else other
+    :on_step(:approve(_, _) | :review(_, _, _)) => other
+    else => :olga
+  }
 
-type Actions = List<Action> where it.size <= 20
+  @play(Turn { by, move })
+}
+
+fn Cast.expect_report(self, step: Which) {
+  (some(proposer), some(plan)) = (@model.proposer(step), @model.plan(step)) else return
+  shown = @reader.get(@step_path(step))
+  expect shown.text_at("status") == @model.status(step)
+  expect shown.int_at("revision") == @model.revision(step)
+  expect shown.text_at("proposed_by") == proposer.name
+  expect shown.json_at("scope") == plan_json(plan)
+  expect shown.text_at("consent") == @model.consent(step)
+  expect shown.json_at("approvals") == json.encode(@model.approvals(step))
+  if not @model.is_open(step) { return }
+
+  expect shown.json_at("waiting_for.owner_consent") == "{@model.consent(step) != "given"}"
+  expect shown.json_at("waiting_for.reviewer_approval") == "{@model.lacks_approval(step)}"
+  clashes = @model.clashes(step)
+  expect shown.int_at("waiting_for.compatibility_with.size") == clashes.size
+  for i, other in clashes {
+    overlap = "waiting_for.compatibility_with.{i}"
+    expect shown.text_at("{overlap}.step") == @ids[other]
+    expect shown.int_at("{overlap}.revision") == @model.revision(other)
+    expect shown.json_at("{overlap}.reviews") == json.encode(@model.reviews(step, other))
+  }
+}
+
+fn Cast.expect_access(self) {
+  for person in Person.all {
+    client = @people[Int(person)]
+    expect client.get(@path).status() == @model.access(person)
+    expect client.get("/artworks").contains("Harbor") == (@model.access(person) == 200)
+  }
+}
+
+fn Cast.expect_same_after_restart(self) {
+  kill()
+  start([])
+  for step in 0..3 { @expect_report(step) }
+  @expect_access()
+  expect summarize(@reader.get("{@path}/history?limit=100"))[@entries_before..] == @model.history()
+}
+
+// Random turns seldom clear a step, so each run starts and ends with every yes that there could be.
+fn Cast.all_agree(edit self) {
+  for step in 0..3 {
+    reviewer: Person = if @model.proposer(step) == :remy { :ruth } else { :remy }
+    for action in [
+      Action.consent(step, true),
+      :approve(step, true),
+      :review(step, (step + 1) % 3, true),
+    ] {
+      @play_usual(reviewer, :on_step(action))
+    }
+  }
+}
+
+type Actions = List<(Person, Action)> where it.size <= 20
 
 test "the server agrees with the model, even after a restart" (plans: [Plan; 3], actions: Actions)
     with scenarios {
   set_time_limit(5m)
   with_server(() => {
-    studio = new_studio()
-    people: List<TestClient> = [studio.olga, studio.cora, studio.remy, sign_up("ruth")]
-    for person in people {
-      _ = studio.olga.put(
-        "{studio.path}/team/{person.name}",
-        `{"conservator":true,"reviewer":true}`,
-      )
+    var cast = new_cast()
+    for step in 0..3 {
+      cast.play_usual(:cora, :on_step(:describe(step, plans[step])))
     }
 
-    ids = plans.map(plan => studio.cora.post("{studio.path}/steps", plan_json(plan)).text_at("id"))
-    cast = Cast { studio, people, ids }
-    var expected = Model {
-      log: [:describe(0, plans[0]), :describe(1, plans[1]), :describe(2, plans[2])],
+    cast.all_agree()
+    for (person, action) in actions { cast.play_usual(person, :on_step(action)) }
+    cast.all_agree()
+    cast.expect_same_after_restart()
+  })
+}
+
+// Someone's standing changes, they try something, and then anyone tries anything.
+data Round { person: Person, change: Change, action: Action, other_turn: Turn }
+type Change = give(model.Roles) | dismiss | suspend | readmit
+type Rounds = List<Round> where it.size <= 8
+
+test "the server agrees with the model while the team changes" (
+  proposals: [(Person, Plan); 2],
+  rounds: Rounds,
+) with scenarios {
+  set_time_limit(5m)
+  with_server(() => {
+    var cast = new_cast()
+    for step in 0..2 {
+      (proposer, plan) = proposals[step]
+      cast.play_usual(proposer, :on_step(:describe(step, plan)))
     }
 
-    for action in all_agree + actions + all_agree {
-      reply = cast.send(action, expected)
-      expect if expected.apply(action) {
-        reply.status() == 200
-      } else {
-        reply.status() is 403 | 409
-      }
+    cast.all_agree()
+    for round in rounds {
+      cast.play_usual(:olga, match round.change {
+        :give(roles) => :appoint(round.person, roles)
+        :dismiss => :dismiss(round.person)
+        :suspend => :admit(round.person, false)
+        :readmit => :admit(round.person, true)
+      })
 
-      for step in 0..3 { cast.expect_report(step, expected) }
+      cast.play(Turn { by: round.person, move: :on_step(round.action) })
+      cast.play(round.other_turn)
     }
 
-    kill()
-    start([])
-    for step in 0..3 { cast.expect_report(step, expected) }
+    for person in Person.all {
+      cast.play_usual(:olga, :admit(person, true))
+      cast.play_usual(:olga, :appoint(person, every_role))
+    }
+
+    cast.all_agree()
+    cast.expect_same_after_restart()
+  })
+}
+
+// Random rounds may miss some of these.
+test "whoever loses a role or their place can do no more, and what they did stands" with scenarios {
+  set_time_limit(5m)
+  with_server(() => {
+    var cast = new_cast()
+    plan = Plan { area: :sky, is_reversible: false }
+    cast.play_usual(:cora, :on_step(:describe(0, plan)))
+    cast.play_usual(:remy, :on_step(:describe(1, plan)))
+    cast.all_agree()
+    expect cast.model.status(0) == "cleared" and cast.model.status(1) == "cleared"
+
+    // Remy has proposed one step, approved the other, and found them compatible.
+    cast.play_usual(
+      :olga,
+      each(
+        Move.appoint(:remy, model.Roles { conservator: false, reviewer: false }),
+        :appoint(:remy, model.Roles { conservator: true, reviewer: false }),
+        :appoint(:remy, model.Roles { conservator: false, reviewer: true }),
+        :dismiss(:remy),
+        :admit(:remy, false),
+      ),
+    )
+    expect cast.model.status(0) == "cleared" and cast.model.status(1) == "cleared"
+
+    for action in [
+      Action.approve(0, false),
+      :review(0, 1, false),
+      :describe(1, Plan { ..plan, area: :both }),
+      :describe(2, plan),
+      :cancel(1),
+    ] {
+      cast.play(Turn { by: :remy, move: :on_step(action) })
+    }
+
+    cast.expect_same_after_restart()
   })
 }
 

@@ -1,99 +1,214 @@
 // A slow, plain reading of the spec, which main.tests compares the server with. It only keeps the
-// actions that were accepted, and works out each answer by going through them.
+// turns that changed something, and works out each answer by going through them.
 
-// Olga is the owner, and Cora proposes every step. All four are reviewers.
+// Olga is the owner. All four start as both conservators and reviewers.
 pub type Person = olga | cora | remy | ruth
+pub data Roles { conservator: Bool, reviewer: Bool }
+pub const every_role = Roles { conservator: true, reviewer: true }
 
 pub type Which = Int where 0 <= it <= 2
 pub type Area = sky | sea | both
 pub data Plan { area: Area, is_reversible: Bool }
 
+// The first `describe` of a step proposes it, and the others revise it.
 pub type Action =
   | describe(Which, Plan)
   | cancel(Which)
   | consent(Which, Bool)
   | withdraw(Which)
-  | approve(Person, Which, Bool)
-  | review(Person, Which, Which, Bool)
+  | approve(Which, Bool)
+  | review(Which, Which, Bool)
 
-// It starts with a `describe` of each step.
-pub data Model { log: List<Action> }
+// `admit` is always the registrar's move, and with false it suspends.
+pub type Move = on_step(Action) | appoint(Person, Roles) | dismiss(Person) | admit(Person, Bool)
 
-pub fn Model.plan(self, step: Which) -> Plan {
-  :describe(_, plan) = @log[@last_change(step)] else panic("that's a description")
-  plan
+// A late decision names the revision before the current one.
+pub data Turn { by: Person, move: Move, is_late: Bool = false }
+
+pub data Model { log: List<Turn> = [], suspended: Set<Person> = Set() }
+
+// ## The team
+
+pub fn Model.roles(self, person: Person) -> Roles? {
+  var roles: Roles? = every_role
+  for turn in @log {
+    if turn.move is :appoint(who, given) and who == person { roles = given }
+    if turn.move == :dismiss(person) { roles = none }
+  }
+
+  roles
 }
 
-pub fn Model.revision(self, step: Which) -> Int {
-  @log.count(action => action is :describe(which, _) and which == step)
+// The status that this person gets when they ask for the artwork.
+pub fn Model.access(self, person: Person) -> Int {
+  if @suspended.has(person) { 403 } else if @roles(person) is none { 404 } else { 200 }
 }
+
+// ## Steps
+
+fn Turn.describes(self, step: Which) -> Bool {
+  @move is :on_step(:describe(which, _)) and which == step
+}
+
+pub fn Model.proposer(self, step: Which) -> Person? {
+  @log.first_where(turn => turn.describes(step))?.by
+}
+
+pub fn Model.plan(self, step: Which) -> Plan? {
+  if @log.last_where(turn => turn.describes(step))?.move is some(:on_step(:describe(_, plan))) {
+    plan
+  } else {
+    none
+  }
+}
+
+pub fn Model.revision(self, step: Which) -> Int { @log.count(turn => turn.describes(step)) }
 
 fn Model.last_change(self, step: Which) -> Int {
-  @log.find_last_where(action => action is :describe(which, _) and which == step)
-    else panic("each step is described at the start")
+  @log.find_last_where(turn => turn.describes(step)) else 0
 }
 
-pub fn Model.is_open(self, step: Which) -> Bool { not @log.has(:cancel(step)) }
+fn Model.is_canceled(self, step: Which) -> Bool {
+  @log.any(turn => turn.move == :on_step(:cancel(step)))
+}
+
+pub fn Model.is_open(self, step: Which) -> Bool { @revision(step) > 0 and not @is_canceled(step) }
 
 fn Model.overlap(self, one: Which, other: Which) -> Bool {
-  areas = [@plan(one).area, @plan(other).area]
+  (some(first), some(second)) = (@plan(one), @plan(other)) else return false
+  areas = [first.area, second.area]
   one != other and @is_open(one) and @is_open(other) and (areas[0] == areas[1] or areas.has(:both))
 }
 
-// Returns whether the action is accepted.
-pub fn Model.apply(edit self, action: Action) -> Bool {
-  is_accepted = match action {
-    :describe(step, _) | :consent(step, _) => @is_open(step)
-    :cancel(_) | :withdraw(_) => true
-    :approve(person, step, _) =>
-      @is_open(step) and not @plan(step).is_reversible and person is :remy | :ruth
-    :review(_, one, other, _) => @overlap(one, other)
+pub fn Model.consent(self, step: Which) -> Text {
+  var consent = "pending"
+  for turn in @log[@last_change(step)..] {
+    if turn.move == :on_step(:consent(step, true)) { consent = "given" }
+    if turn.move == :on_step(:consent(step, false)) { consent = "declined" }
+    if turn.move == :on_step(:withdraw(step)) { consent = "withdrawn" }
   }
 
-  is_same_plan = action is :describe(step, plan) and plan == @plan(step)
-  if is_accepted and not is_same_plan { @log.push(action) }
-  is_accepted
+  consent
 }
 
-pub fn Model.lacks_consent(self, step: Which) -> Bool {
-  last = @log[@last_change(step)..].last_where(action => {
-    action is :consent(which, _) | :withdraw(which) and which == step
-  })
+pub fn Model.approvals(self, step: Which) -> Map<Text, Bool> {
+  var answers = Map<Text, Bool>()
+  for turn in @log[@last_change(step)..] {
+    if turn.move is :on_step(:approve(which, answer)) and which == step {
+      answers[turn.by.name] = answer
+    }
+  }
 
-  last is not some(:consent(_, true))
+  answers
+}
+
+pub fn Model.reviews(self, step: Which, other: Which) -> Map<Text, Bool> {
+  var answers = Map<Text, Bool>()
+  for turn in @log[max(@last_change(step), @last_change(other))..] {
+    if turn.move is :on_step(:review(a, b, answer))
+        and ((a, b) == (step, other) or (b, a) == (step, other)) {
+      answers[turn.by.name] = answer
+    }
+  }
+
+  answers
+}
+
+fn is_agreed(answers: Map<Text, Bool>) -> Bool {
+  answers.values().has(true) and not answers.values().has(false)
 }
 
 pub fn Model.lacks_approval(self, step: Which) -> Bool {
-  var answers = Map<Person, Bool>()
-  for action in @log[@last_change(step)..] {
-    if action is :approve(person, which, answer) and which == step { answers[person] = answer }
-  }
-
-  not @plan(step).is_reversible and not is_agreed(answers)
+  @plan(step)?.is_reversible == false and not is_agreed(@approvals(step))
 }
 
 pub fn Model.clashes(self, step: Which) -> List<Which> {
   steps: List<Which> = [0, 1, 2]
-  steps.filter(other => {
-    var answers = Map<Person, Bool>()
-    for action in @log[max(@last_change(step), @last_change(other))..] {
-      if action is :review(person, a, b, answer)
-          and ((a, b) == (step, other) or (b, a) == (step, other)) {
-        answers[person] = answer
-      }
+  steps.filter(other => @overlap(step, other) and not is_agreed(@reviews(step, other)))
+}
+
+pub fn Model.status(self, step: Which) -> Text {
+  if @is_canceled(step) { return "canceled" }
+  if @consent(step) == "declined" { return "declined" }
+
+  has_all = @consent(step) == "given" and not @lacks_approval(step) and @clashes(step).is_empty()
+  if has_all { "cleared" } else { "waiting" }
+}
+
+// ## Turns
+
+// The status for each reason to refuse this turn. The spec doesn't say which of them comes first.
+pub fn Model.refusals(self, turn: Turn) -> List<Int> {
+  Turn { by, move, is_late } = turn
+  if move is :admit(_, _) { return [] }
+  if @access(by) != 200 { return [@access(by)] }
+
+  roles = @roles(by) else panic("they have access")
+  (is_allowed, exists, fits) = match move {
+    :admit(_, _) | :appoint(_, _) => (by == :olga, true, true)
+    :dismiss(person) => (by == :olga, @roles(person) is not none, person != :olga)
+    :on_step(:describe(step, _)) =>
+      (roles.conservator and (@proposer(step) else by) == by, true, not @is_canceled(step))
+    :on_step(:cancel(step)) => (by == :olga or @proposer(step) == by, @revision(step) > 0, true)
+    :on_step(:withdraw(step)) => (by == :olga, @revision(step) > 0, true)
+    :on_step(:consent(step, _)) =>
+      (by == :olga, @revision(step) > 0, @is_open(step) and not is_late)
+    :on_step(:approve(step, _)) => (
+      roles.reviewer and by != :olga and @proposer(step) != by,
+      @revision(step) > 0,
+      @is_open(step) and not is_late and @plan(step)?.is_reversible == false,
+    )
+    :on_step(:review(one, other, _)) => (
+      roles.reviewer,
+      @revision(one) > 0 and @revision(other) > 0,
+      @overlap(one, other) and not is_late,
+    )
+  }
+
+  [(is_allowed, 403), (exists, 404), (fits, 409)].filter(((holds, _)) => not holds).map(it => it.1)
+}
+
+// Takes a turn that nothing refuses.
+pub fn Model.apply(edit self, turn: Turn) {
+  is_already_so = match turn.move {
+    :admit(person, is_admitted) => {
+      if is_admitted { _ = @suspended.swap_remove(person) } else { @suspended.add(person) }
+      return
+    }
+    :appoint(person, roles) => @roles(person) == roles
+    :dismiss(_) => false
+    :on_step(:describe(step, plan)) => @plan(step) == plan
+    :on_step(:cancel(step)) => @is_canceled(step)
+    :on_step(:consent(step, answer)) => @consent(step) == if answer { "given" } else { "declined" }
+    :on_step(:withdraw(step)) => @consent(step) != "given"
+    :on_step(:approve(step, answer)) => @approvals(step).get(turn.by.name) == answer
+    :on_step(:review(one, other, answer)) => @reviews(one, other).get(turn.by.name) == answer
+  }
+
+  if not is_already_so { @log.push(turn) }
+}
+
+// Each entry as "who what", with a star if it's void.
+pub fn Model.history(self) -> List<Text> {
+  List.filled_by(@log.size, at => {
+    (what, about): (Str, List<Which>) = match @log[at].move {
+      :admit(_, _) => panic("that's no part of an artwork's record")
+      :appoint(_, _) => ("member_appointed", [])
+      :dismiss(_) => ("member_dismissed", [])
+      :on_step(:describe(step, _)) if @log[..at].any(turn => turn.describes(step)) =>
+        ("step_revised", [])
+      :on_step(:describe(_, _)) => ("step_proposed", [])
+      :on_step(:cancel(_)) => ("step_canceled", [])
+      :on_step(:consent(step, true)) => ("consent_given", [step])
+      :on_step(:consent(step, false)) => ("consent_declined", [step])
+      :on_step(:withdraw(step)) => ("consent_withdrawn", [step])
+      :on_step(:approve(step, true)) => ("approval_given", [step])
+      :on_step(:approve(step, false)) => ("approval_refused", [step])
+      :on_step(:review(one, other, true)) => ("found_compatible", [one, other])
+      :on_step(:review(one, other, false)) => ("found_incompatible", [one, other])
     }
 
-    @overlap(step, other) and not is_agreed(answers)
+    star = if about.any(step => @last_change(step) > at) { "*" } else { "" }
+    "{@log[at].by.name} {what}{star}"
   })
-}
-
-fn is_agreed(answers: Map<Person, Bool>) -> Bool {
-  answers.values().has(true) and not answers.values().has(false)
-}
-
-pub fn Model.is_cleared(self, step: Which) -> Bool {
-  @is_open(step)
-    and not @lacks_consent(step)
-    and not @lacks_approval(step)
-    and @clashes(step).is_empty()
 }
