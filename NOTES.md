@@ -1,6 +1,7 @@
 # Notes
 
 ## Open questions
+- **Should a suspended owner be able to withdraw consent?** Rule 1 says "always", but today they get 403, and the step stays `cleared` until the registrar admits them again or its proposer cancels it. So the registrar can keep a consent in force against its owner's will. Letting a withdrawal through would close that, but a suspended account, which may be a stolen one, could then stop work and read the step's report in the reply.
 - **May a reviewer judge the compatibility of a step that they proposed?** The spec asks for independence only when an irreversible step is approved, so today they may, and so may an owner who is also a reviewer.
 - **Does a declined step still hold up the steps that it shares a region with?** Today it does, since the owner may yet consent. Canceling it frees them.
 - **Should the service record that work has begun or ended?** The spec stops at "cleared to begin", so it doesn't. A step that has been carried out stays proposed, and later steps on its regions need a compatibility review with it, unless someone cancels it.

@@ -65,14 +65,36 @@ A list is `{"items": […], "next": …}`. Pass `?from=NEXT` until `next` is nul
 
 ## What's proved
 
-These take the store and sign-in libraries on trust, and treat each account as one person. NOTES.md has the rules behind them.
+These take the store and sign-in libraries on trust, and treat each account as one person. The rules' numbers are those in NOTES.md.
 
+**Rules 1 to 3 and 7: what's cleared.**
 - A step's status is `cleared` exactly when it isn't canceled, its owner's consent is in force, it's reversible or approved, and it's been found compatible with each uncanceled step that shares a region, as both are now. "Approved" and "compatible" each take a reviewer's yes and no reviewer's no.
-- Whatever the route, only the owner consents or changes the team, and only a conservator proposes. A reviewer records only their own answers, and neither the owner nor the proposer can approve.
-- A decision is accepted only if it names the current revision. A change of scope makes a new revision, with no consent, approval or compatibility review.
-- No state of a step, and no quota, stops its owner from withdrawing, and a withdrawal leaves it without consent.
-- The history only grows, each entry has its real author and time, and each change to an artwork's record adds an entry.
+- `waiting_for` lists whichever of those is missing, and nothing else. The status is `canceled` exactly when the step is, and otherwise `declined` exactly when its owner's no is in force. The names and answers under `approvals` and `reviews` are only tested.
+- Whatever the route, only the owner consents or changes the team, only a conservator proposes or revises, and only they or the owner add a region. A reviewer records only their own answers, and neither the owner nor the proposer can approve.
+- A consent, an approval or a compatibility review is accepted from anyone who may give it, and saves the answer that was sent and no other. Only a yes can be refused for a quota. A valid proposal, revision or cancellation is accepted too, within the quotas, and a scope is saved as it was sent, but for the spelling of its regions.
+- No state of a step, and no quota, stops its owner from withdrawing, and a withdrawal leaves it without consent. **That proof starts once the owner is signed in and admitted.** A suspended owner gets 403, and the step stays `cleared` (see the first question in NOTES.md). An owner who has lost their password can't sign in, and on a disk that takes no writes a withdrawal gets 507 and has to be sent again.
+
+**Rule 4: a yes covers what was seen.**
+- A report shows the scope of the revision that it names, and a decision is accepted only if it names the current revision.
+- A change of scope makes a new revision, with no consent, approval or compatibility review.
+
+**Rule 5: the history.**
+- Whatever the route, the history only grows at its end, each entry has its real author and time, and an author's name never changes.
+- Each change to a record adds an entry that says what changed, and no entry is added without a change. An entry leaves out an artwork's title, and any description.
+- Each step's scope is in the history, and so is each consent, approval and review that's in force, as its author's last word on that question. So no step is cleared unless the history has the owner's yes, and each reviewer's yes that it needs.
+- An entry is shown as it was saved, and is `void` exactly when it's a decision about a revision that's no longer current.
+
+**Rule 6: only the team.**
+- Whatever the route, only someone on an artwork's team changes its record.
+- Anyone else who is admitted gets the same 404 from each GET under `ART`, whatever the record holds and whether or not the artwork exists. The check that each write begins with gives them that 404 too. This covers the routes that src/privacy.stet lists, and says nothing of how long a reply takes.
+
+**Where the proofs stop.** What's proved of a request or a reply is proved of the function that its route calls. That leaves out reading the request and writing the JSON, and "accepted" doesn't rule out a panic or a failed disk. That what's in force is in the history, and that a new revision has no review, are proved of a new server and kept by every change, so they don't cover data that was edited by other means.
 
 **Checked at each change:** that a step spells its regions as its artwork does, which is how a shared region is recognized.
 
-**Only tested:** that outsiders can't read an artwork, that only admitted accounts get in, that each route passes on what was sent and accepts the decisions that it should, what `waiting_for` and the history's entries say, the quotas, and that a saved decision survives a crash. The tests compare the server with a plain model of the spec, race decisions against a revision, and fail the disk.
+**Only tested:**
+- That only admitted accounts get in, that each route passes on the real caller and what they sent, and that a person is shown by their account's name.
+- That a list has all of the right rows and no others, including `GET /artworks`, and that nothing an outsider does with their own artwork reveals another's. Those tests play a scene with and without a secret, and compare the outsiders' replies from every route.
+- That an owner's changes to the team are accepted, that the quotas are counted rightly, and that a saved decision survives a crash.
+
+The tests also compare the server with a plain model of the spec while people lose roles, leave and are suspended, race decisions against a revision, and fail the disk.

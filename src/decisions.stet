@@ -45,7 +45,8 @@ pub fn State.decide_consent(edit self, edit tx: Tx, viewer: Viewer, seen: Versio
   )
 }
 
-// This takes no revision, so that nothing which happens to the step can get in the owner's way.
+// This takes no revision, so that nothing which happens to the step can get in the owner's way. The
+// claims start from a Viewer, so they don't cover a suspended owner, whom the route refuses first.
 pub fn State.withdraw_consent(edit self, edit tx: Tx, viewer: Viewer, id: Str) {
   claim succeeds == (viewer.is_owner and (old @steps).has((viewer.artwork, id)))
   claim if succeeds {
@@ -53,6 +54,11 @@ pub fn State.withdraw_consent(edit self, edit tx: Tx, viewer: Viewer, id: Str) {
       and @steps.row((viewer.artwork, id))
         == Step { ..was, consent: if was.consent is :given { :withdrawn } else { was.consent } }
       and @changes_only_step(old self, viewer, id)
+  }
+
+  // A store that's nearly full refuses any change that doesn't ask for its reserve.
+  claim if succeeds and (old @steps).row((viewer.artwork, id))?.consent == :given {
+    saved_state.Tx.allow_when_full called
   }
 
   viewer.check_is_owner()

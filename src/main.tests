@@ -224,6 +224,23 @@ test "only the owner consents, in so many words, and to a revision that exists" 
   })
 }
 
+// This is where rule 1's proof stops. NOTES.md asks whether it should be so.
+test "a suspended owner's consent stands, and they can withdraw it once they're admitted again"
+    with scenarios {
+  with_server(() => {
+    (studio, registrar) = (new_studio(), log_in("registrar"))
+    id = studio.propose(["sky"])
+    consent = "{studio.step_path(id)}/consent"
+    _ = studio.consent(id)
+    expect registrar.delete("/admissions/olga").status() == 204
+    expect studio.olga.delete(consent).status() == 403
+    expect studio.status(id) == "cleared"
+
+    expect registrar.put("/admissions/olga", "").status() == 204
+    expect studio.olga.delete(consent).text_at("status") == "waiting"
+  })
+}
+
 // ## Irreversible steps
 
 fn approval_json(approves: Bool, revision: Int = 1) -> Text {
