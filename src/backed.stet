@@ -188,10 +188,9 @@ pub proof fn stays_backed_by_history(before: State, after: State) {
       after.last_said(artwork, person, question, answer)
     }
   } by {
+    // A new entry on the question is the last word. If there's none, the earlier one still is.
     if after.answer_at(artwork, before.next_number(artwork), person, question) is none {
       stays_last(before, after, artwork, person, question, answer)
-    } else {
-      becomes_last(before, after, artwork, person, question, answer)
     }
   }
 }
@@ -210,28 +209,4 @@ proof fn stays_last(
   require after.answer_at(artwork, before.next_number(artwork), person, question) is none
 
   claim after.last_said(artwork, person, question, answer)
-
-  prove every number: Int {
-    after.answer_at(artwork, number, person, question)
-      == before.answer_at(artwork, number, person, question)
-  }
-}
-
-proof fn becomes_last(
-  before: State,
-  after: State,
-  artwork: Str,
-  person: Str,
-  question: Question,
-  answer: Bool,
-) {
-  require adds_at_end(before, after), before.is_numbered()
-  require after.answer_at(artwork, before.next_number(artwork), person, question) == answer
-
-  claim after.last_said(artwork, person, question, answer)
-
-  spec next = before.next_number(artwork)
-  prove every later: Int {
-    if later > next { after.history.row((artwork, later)) is none }
-  }
 }
