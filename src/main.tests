@@ -339,6 +339,21 @@ test "steps that share a region both wait until they're found compatible" with s
   })
 }
 
+test "a region's name that was pasted with an unseen character is still that region"
+    with scenarios {
+  with_server(() => {
+    studio = new_studio()
+    regions = "{studio.path}/regions"
+    pasted = each("upper sky\u{200b}", "upper\u{a0}sky", "up\u{ad}per sky", "upper  sky")
+    expect studio.olga.post(regions, `{"name":"upper sky"}`).status() == 201
+    added = studio.cora.post(regions, json.object().put("name", pasted).finish())
+
+    ids = [studio.propose(["upper sky"]), studio.propose([pasted])]
+    for id in ids { expect studio.consent(id).text_at("status") == "waiting" }
+    expect added.text_at("error") == "region_exists"
+  })
+}
+
 test "each pair of steps needs its own review" with scenarios {
   with_server(() => {
     studio = new_studio()
