@@ -302,9 +302,82 @@ test "a person's name never changes" {
   expect broken_by("olga", state => state.names.remove("remy")) == rule
 }
 
-// ## Quotas
-
 fn tx_of(user: Str) -> Tx { saved_state.fake_tx(user, Moment.epoch()) }
+
+// ## Which names are one region
+
+type Word = sky | upper | cafe | rays | two
+
+table spelling(word: Word, is_other_way: Bool) -> Str {
+  :sky   | false => "sky"
+  :sky   | true  => "SKY"
+  :upper | false => "upper"
+  :upper | true  => "Upper"
+  :cafe  | false => "caf\u{e9}"
+  :cafe  | true  => "CAFE\u{301}"
+  :rays  | false => "\u{3b1}\u{3ba}\u{3c4}\u{3af}\u{3c2}"
+  :rays  | true  => "\u{391}\u{39a}\u{3a4}\u{399}\u{301}\u{3a3}"
+  :two   | _     => "2"
+}
+
+// A character that has one of Unicode's properties. `range` and `offset` choose which.
+data Pick { range: u8, offset: u8 }
+
+fn Pick.char(self, property: Str) -> Char {
+  bounds = unicode.property_ranges(property) else panic("Unicode has that property")
+  at = Int(@range) % (bounds.size / 2) * 2
+  code = bounds[at] + Int(@offset) % (bounds[at + 1] - bounds[at] + 1)
+  Char.of(u32(code)) else panic("it isn't a surrogate")
+}
+
+// One way to type a word, with some whitespace before it, and something unseen after each of its
+// characters.
+data Typing { is_other_way: Bool, space: Pick, has_two_spaces: Bool, unseen: Unseen }
+type Unseen = nothing | ignorable(Pick) | control(Pick)
+
+fn Typing.of(self, word: Word) -> Text {
+  var typed = "{@space.char("White_Space")}".repeat(if @has_two_spaces { 2 } else { 1 })
+  for char in spelling(word, @is_other_way).chars {
+    typed.push_char(char)
+    match @unseen {
+      :ignorable(pick) => typed.push_char(pick.char("Default_Ignorable_Code_Point"))
+      :control(pick) if not pick.char("Cc").is_space() => typed.push_char(pick.char("Cc"))
+      else => {}
+    }
+  }
+
+  typed
+}
+
+// Cora adds a region, unless the artwork has it, and proposes a step for it. Returns the step's id.
+fn propose_for(edit state: State, edit tx: Tx, name: Name) -> Text {
+  cora = state.writer(tx, "a")
+  state.add_region(edit tx, cora, region_named(name)) catch error.Error { status: 409, .. } {}
+  state.propose(edit tx, cora, step_by("cora", name).scope)
+}
+
+fn holds_up(state: State, other: Str, id: Str) -> Bool {
+  cora = state.writer(tx_of("cora"), "a")
+  state.needs(cora, id, state.step(cora, id)).compatibility.has(version(other))
+}
+
+test "two steps hold each other up exactly when their regions read the same" (
+  words: [Word; 2],
+  other_word: Word,
+  typings: [[Typing; 2]; 3],
+) {
+  var state = sample_state(), tx = tx_of("cora")
+  phrases = [words, words, [words[0], other_word]]
+  ids = List.filled_by(3, i => {
+    name = typings[i][0].of(phrases[i][0]) + typings[i][1].of(phrases[i][1])
+    propose_for(edit state, edit tx, name)
+  })
+
+  expect holds_up(state, ids[0], ids[1]) and holds_up(state, ids[1], ids[0])
+  expect holds_up(state, ids[0], ids[2]) == (other_word == words[1])
+}
+
+// ## Quotas
 
 test "an artwork has at most 1,000 steps that haven't been canceled" {
   var state = sample_state(), tx = tx_of("cora")
