@@ -23,7 +23,7 @@
 - One reviewer's no stands against another's yes, until that reviewer changes it or a step that it's about is revised.
 - Every part of a scope counts: the method, the materials and their order, the set of regions, and whether it's reversible. Sending the same scope again voids nothing.
 - A revision voids a refusal as it does an approval, so a declined step goes back to waiting.
-- An artwork's title and description never change, and nor does a region. Region names ignore case and surrounding spaces.
+- An artwork's title and description never change, and nor does a region. Region names ignore case, surrounding spaces, the kind and amount of space between words, and characters that can't be seen. Two regions that were already saved with such a difference stay two.
 - Steps overlap only if they name the same region. The service doesn't know that "face" lies inside "figure".
 - Asking for what is already so succeeds and adds nothing to the history. That includes withdrawing a consent that isn't in force.
 - A title, a region's name or a material has up to 200 characters, and a description or a method up to 4,000. A step has up to 50 materials and 1 to 100 regions.

@@ -76,13 +76,26 @@ pub fn State.add_region(edit self, edit tx: Tx, viewer: Viewer, region: Region) 
     fail error.forbidden("Only the owner or a conservator can do that.", code: "not_conservator")
   }
 
-  key = (viewer.artwork, unicode.name_key(region.name))
-  if @regions.has(key) {
+  if @region_named(viewer, region.name) is not none {
     fail error.conflict("The artwork already has a region of that name.", code: "region_exists")
   }
 
-  @regions.insert(key, region)
+  @regions.insert((viewer.artwork, unicode.name_key(region.name)), region)
   @record(edit tx, viewer.artwork, :region_added(NewRegion { name: region.name }))
+}
+
+// The region that's spelled this way, or else one whose name reads the same.
+fn State.region_named(self, viewer: Viewer, name: Str) -> Region? {
+  claim (result is not none) == any key: Text { @region_at(viewer, key, name) is not none }
+  claim if result is not none {
+    any key: Text { @region_at(viewer, key, name) == result }
+  }
+
+  key = unicode.name_key(name)
+  if @regions.get((viewer.artwork, key)) is some(region) { return region }
+
+  alike = @regions.all_with_key(it => it.reading, (viewer.artwork, as_read(key))).keys()
+  @regions.get(try alike.first())
 }
 
 // ## Steps
@@ -198,7 +211,7 @@ fn State.with_known_regions(self, viewer: Viewer, sent: Scope) -> Scope {
   claim if succeeds { @is_as_sent(viewer, result, sent) }
 
   names = sent.regions.map(name => {
-    region = @regions.get((viewer.artwork, unicode.name_key(name)))
+    region = @region_named(viewer, name)
       else fail error.bad_request("Add each region to the artwork first.", code: "unknown_region")
     region.name
   })
@@ -216,9 +229,15 @@ spec fn State.may_revise(self, viewer: Viewer, id: Str, sent: Scope) -> Bool {
     and @knows_regions(viewer, sent)
 }
 
+// The artwork's region that's saved under `key`, provided that it reads as `name` does.
+spec fn State.region_at(self, viewer: Viewer, key: Str, name: Str) -> Region? {
+  is_alike = as_read(key) == as_read(unicode.name_key(name))
+  if is_alike { @regions.row((viewer.artwork, key)) } else { none }
+}
+
 spec fn State.knows_regions(self, viewer: Viewer, sent: Scope) -> Bool {
   every name in sent.regions {
-    @regions.row((viewer.artwork, unicode.name_key(name))) is not none
+    any key: Text { @region_at(viewer, key, name) is not none }
   }
 }
 
@@ -228,12 +247,13 @@ spec fn State.is_as_sent(self, viewer: Viewer, saved: Scope, sent: Scope) -> Boo
     and saved.materials == sent.materials
     and saved.is_reversible == sent.is_reversible
     and (every name in sent.regions {
-      @regions.row((viewer.artwork, unicode.name_key(name))) is some(region)
-        and saved.regions.has(region.name)
+      any key: Text {
+        @region_at(viewer, key, name) is some(region) and saved.regions.has(region.name)
+      }
     })
     and every spelling in saved.regions {
       any name in sent.regions {
-        @regions.row((viewer.artwork, unicode.name_key(name)))?.name == spelling
+        any key: Text { @region_at(viewer, key, name)?.name == spelling }
       }
     }
 }

@@ -12,12 +12,22 @@ import ./event { Appointment, Dismissal, Entry, Event, NewRegion, Pair, Proposal
 import ./paging { Paging }
 import ./step { Consent, Scope, Step, Version }
 import ./verdicts { Verdicts }
-import ./words { Description, Name }
+import ./words { as_read, Description, Name }
 
 pub data Artwork { owner: Text, title: Name, description: Description }
 
 // A region never changes, since that would change the scope of every step that names it.
 pub data Region { name: Name, description: Description }
+
+// `reading` finds an artwork's region by how its name reads. It isn't unique, since saved data may
+// have two regions that read the same.
+pub data RegionIndexes { reading: store.Index<(Text, Text)> }
+
+pub RegionIndexes is store.Indexes<(Text, Text), Region> {
+  fn add_keys(edit self, key: (Text, Text), _region: Region) {
+    @reading.add((key.0, as_read(key.1)))
+  }
+}
 
 // Someone's place on an artwork's team. Everyone on it may read the record. The owner always has a
 // seat, and may give themselves either role.
@@ -62,7 +72,8 @@ pub type State {
   names: store.Table<Text, Text> = store.Table(),  // of everyone who has ever had a seat
   artworks: store.Table<Text, Artwork> = store.Table(),
   seats: store.Table<(Text, Text), Seat, store.InMemory, SeatIndexes> = store.Table(),
-  regions: store.Table<(Text, Text), Region> = store.Table(),  // by `unicode.name_key`
+  // by `unicode.name_key`
+  regions: store.Table<(Text, Text), Region, store.InMemory, RegionIndexes> = store.Table(),
   steps: store.Table<(Text, Text), Step, store.InMemory, StepIndexes> = store.Table(),
   compatibility: store.Table<PairKey, Verdicts> = store.Table(),
   // numbered from 1

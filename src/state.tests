@@ -377,6 +377,14 @@ test "two steps hold each other up exactly when their regions read the same" (
   expect holds_up(state, ids[0], ids[2]) == (other_word == words[1])
 }
 
+test "saved regions that read the same can each still be named" {
+  var state = sample_state(), tx = tx_of("cora")
+  state.regions.put(("a", "sky\u{200b}"), region_named("Sky\u{200b}"))
+  name: Name = each("Sky", "Sky\u{200b}")
+  id = propose_for(edit state, edit tx, name)
+  expect state.step(state.writer(tx, "a"), id).scope.regions == Set.of([name])
+}
+
 // ## Quotas
 
 test "an artwork has at most 1,000 steps that haven't been canceled" {
