@@ -224,8 +224,7 @@ test "only the owner consents, in so many words, and to a revision that exists" 
   })
 }
 
-// This is where rule 1's proof stops. NOTES.md asks whether it should be so.
-test "a suspended owner's consent stands, and they can withdraw it once they're admitted again"
+test "a suspended owner can withdraw their consent, but can't give it or read the step"
     with scenarios {
   with_server(() => {
     (studio, registrar) = (new_studio(), log_in("registrar"))
@@ -233,8 +232,14 @@ test "a suspended owner's consent stands, and they can withdraw it once they're 
     consent = "{studio.step_path(id)}/consent"
     _ = studio.consent(id)
     expect registrar.delete("/admissions/olga").status() == 204
-    expect studio.olga.delete(consent).status() == 403
     expect studio.status(id) == "cleared"
+
+    expect studio.olga.delete(consent).status() == 204
+    expect studio.consent(id).status() == 403
+    expect studio.olga.get(studio.step_path(id)).status() == 403
+    expect studio.status(id) == "waiting"
+    history = summarize(studio.cora.get("{studio.path}/history"))
+    expect history.last() == "olga consent_withdrawn"
 
     expect registrar.put("/admissions/olga", "").status() == 204
     expect studio.olga.delete(consent).text_at("status") == "waiting"
