@@ -616,7 +616,10 @@ fn Cast.send(self, turn: Turn) -> (Reply, Int) {
       (sender.post("{@path}/steps", plan_json(plan)), 201)
     :on_step(:describe(step, plan)) => (sender.put(@step_path(step), plan_json(plan)), 200)
     :on_step(:cancel(step)) => (sender.post("{@step_path(step)}/cancel", ""), 200)
-    :on_step(:withdraw(step)) => (sender.delete("{@step_path(step)}/consent"), 200)
+    :on_step(:withdraw(step)) => {
+      accepted = if @model.suspended.has(turn.by) { 204 } else { 200 }
+      (sender.delete("{@step_path(step)}/consent"), accepted)
+    }
     :on_step(:consent(step, answer)) => {
       body = consent_json(answer, @model.revision(step) - lag)
       (sender.put("{@step_path(step)}/consent", body), 200)
@@ -770,6 +773,38 @@ test "the server agrees with the model while the team changes" (
 
     cast.all_agree()
     cast.expect_same_after_restart()
+  })
+}
+
+type FewActions = List<(Person, Action)> where it.size <= 4
+
+test "whatever has happened to an owner or their steps, they can take their consent back" (
+  plans: [Plan; 2],
+  actions: FewActions,
+) with scenarios {
+  set_time_limit(5m)
+  with_server(() => {
+    var cast = new_cast()
+    for step in 0..2 {
+      cast.play_usual(:cora, :on_step(:describe(step, plans[step])))
+    }
+
+    cast.all_agree()
+    for (person, action) in actions { cast.play_usual(person, :on_step(action)) }
+
+    // The changes to her standing add up, and she consents again wherever she still can.
+    no_roles = model.Roles { conservator: false, reviewer: false }
+    for change in [Move.appoint(:olga, no_roles), :dismiss(:olga), :admit(:olga, false)] {
+      cast.all_agree()
+      cast.play_usual(:olga, change)
+      for step in 0..2 {
+        cast.play_usual(:olga, :on_step(:withdraw(step)))
+
+        // This doesn't go by the model, which could share a mistake with the server.
+        shown = cast.reader.get(cast.step_path(step))
+        expect shown.text_at("consent") != "given" and shown.text_at("status") != "cleared"
+      }
+    }
   })
 }
 

@@ -141,7 +141,9 @@ pub fn Model.status(self, step: Which) -> Text {
 pub fn Model.refusals(self, turn: Turn) -> List<Int> {
   Turn { by, move, is_late } = turn
   if move is :admit(_, _) { return [] }
-  if @access(by) != 200 { return [@access(by)] }
+
+  is_owner_withdrawing = by == :olga and move is :on_step(:withdraw(_))
+  if @access(by) != 200 and not is_owner_withdrawing { return [@access(by)] }
 
   roles = @roles(by) else panic("they have access")
   (is_allowed, exists, fits) = match move {
