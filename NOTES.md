@@ -1,7 +1,7 @@
 # Notes
 
 ## Open questions
-- **Should a suspended owner be able to withdraw consent?** Rule 1 says "always", but today they get 403, and the step stays `cleared` until the registrar admits them again or its proposer cancels it. So the registrar can keep a consent in force against its owner's will. Letting a withdrawal through would close that, but a suspended account, which may be a stolen one, could then stop work and read the step's report in the reply.
+- **Is it right that a suspended owner can withdraw consent?** Rule 1 says "always", so today they can, and are shown nothing. The cost is that a suspended account, which may be a stolen one, can stop work on its own artworks. Refusing would let the registrar keep a consent in force against its owner's will.
 - **May a reviewer judge the compatibility of a step that they proposed?** The spec asks for independence only when an irreversible step is approved, so today they may, and so may an owner who is also a reviewer.
 - **Does a declined step still hold up the steps that it shares a region with?** Today it does, since the owner may yet consent. Canceling it frees them.
 - **Should the service record that work has begun or ended?** The spec stops at "cleared to begin", so it doesn't. A step that has been carried out stays proposed, and later steps on its regions need a compatibility review with it, unless someone cancels it.
@@ -18,7 +18,7 @@
 
 ## Other rules
 - The registrar is trusted to admit one account for each person. Being the registrar gives no access to any artwork.
-- An account can't be removed or renamed. A suspended person can do nothing with any artwork, so a suspended owner can't withdraw consent until they're admitted again.
+- An account can't be removed or renamed. A suspended person can do nothing with any artwork, except withdraw their consent.
 - What someone has proposed or decided still stands after they lose their role, leave the team or are suspended.
 - One reviewer's no stands against another's yes, until that reviewer changes it or a step that it's about is revised.
 - Every part of a scope counts: the method, the materials and their order, the set of regions, and whether it's reversible. Sending the same scope again voids nothing.

@@ -49,7 +49,7 @@ ART is `/artworks/:artwork`, and STEP is `ART/steps/:step`. An artwork is a 404 
 | `PUT STEP` | its proposer, while a conservator | a new scope, which makes a new revision |
 | `POST STEP/cancel` | its proposer or the owner | |
 | `PUT STEP/consent` | the owner | `revision`, `consents` (false declines) |
-| `DELETE STEP/consent` | the owner, to withdraw | |
+| `DELETE STEP/consent` | the owner, to withdraw. If they're suspended, the reply is 204 with no report | |
 | `PUT STEP/approval` | a reviewer who is neither its proposer nor the owner | `revision`, `approves` |
 | `PUT STEP/compatibility` | a reviewer | `revision`, `other: {step, revision}`, `compatible` |
 | `GET /healthz` | anyone | |
@@ -72,7 +72,7 @@ These take the store and sign-in libraries on trust, and treat each account as o
 - `waiting_for` lists whichever of those is missing, and nothing else. The status is `canceled` exactly when the step is, and otherwise `declined` exactly when its owner's no is in force. The names and answers under `approvals` and `reviews` are only tested.
 - Whatever the route, only the owner consents or changes the team, only a conservator proposes or revises, and only they or the owner add a region. A reviewer records only their own answers, and neither the owner nor the proposer can approve.
 - A consent, an approval or a compatibility review is accepted from anyone who may give it, and saves the answer that was sent and no other. Only a yes can be refused for a quota. A valid proposal, revision or cancellation is accepted too, within the quotas, and a scope is saved as it was sent, but for the spelling of its regions.
-- No state of a step, and no quota, stops its owner from withdrawing, and a withdrawal leaves it without consent. **That proof starts once the owner is signed in and admitted.** A suspended owner gets 403, and the step stays `cleared` (see the first question in NOTES.md). An owner who has lost their password can't sign in, and on a disk that takes no writes a withdrawal gets 507 and has to be sent again.
+- No state of a step, no suspension and neither quota stops its owner from withdrawing, and a withdrawal leaves it without consent. Only an admitted owner gets the report back. **That proof starts once the owner is signed in.** An owner who has lost their password can't sign in, and on a disk that takes no writes a withdrawal gets 507 and has to be sent again.
 
 **Rule 4: a yes covers what was seen.**
 - A report shows the scope of the revision that it names, and a decision is accepted only if it names the current revision.
@@ -93,7 +93,7 @@ These take the store and sign-in libraries on trust, and treat each account as o
 **Checked at each change:** that a step spells its regions as its artwork does, which is how a shared region is recognized.
 
 **Only tested:**
-- That only admitted accounts get in, that each route passes on the real caller and what they sent, and that a person is shown by their account's name.
+- That an account that isn't admitted gets 403 for anything but withdrawing its own consent, that each route passes on the real caller and what they sent, and that a person is shown by their account's name.
 - That a list has all of the right rows and no others, including `GET /artworks`, and that nothing an outsider does with their own artwork reveals another's. Those tests play a scene with and without a secret, and compare the outsiders' replies from every route.
 - That an owner's changes to the team are accepted, that the quotas are counted rightly, and that a saved decision survives a crash.
 

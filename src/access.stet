@@ -28,6 +28,10 @@ pub spec fn State.is_on_team(self, person: Str, artwork: Str) -> Bool {
   @seats.row((artwork, person)) is not none
 }
 
+pub fn State.is_owner(self, person: Str, artwork: Str) -> Bool {
+  @seats.has((artwork, person)) and @artworks.get(artwork)?.owner == person
+}
+
 fn Viewer.check_is_owner(self) {
   if not @is_owner {
     fail error.forbidden("Only the owner can do that.", code: "not_owner")

@@ -15,7 +15,7 @@ const waiting_role = 0
 pub const admitted_role = 1
 pub const registrar_role = 2
 
-// The caller of every route that's about an artwork.
+// The caller of every route that's about an artwork, except for a withdrawal of consent.
 pub type Admitted = verbs.HasRole<Text, admitted_role>
 
 pub fn add_routes(edit router: http.Router<Text>) {

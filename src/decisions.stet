@@ -45,8 +45,7 @@ pub fn State.decide_consent(edit self, edit tx: Tx, viewer: Viewer, seen: Versio
   )
 }
 
-// This takes no revision, so that nothing which happens to the step can get in the owner's way. The
-// claims start from a Viewer, so they don't cover a suspended owner, whom the route refuses first.
+// This takes no revision, so that nothing which happens to the step can get in the owner's way.
 pub fn State.withdraw_consent(edit self, edit tx: Tx, viewer: Viewer, id: Str) {
   claim succeeds == (viewer.is_owner and (old @steps).has((viewer.artwork, id)))
   claim if succeeds {
@@ -166,6 +165,10 @@ pub fn State.decide_compatibility(
 }
 
 // ## Terms for the claims above
+
+pub spec fn State.consent_to(self, artwork: Str, step: Str) -> Consent? {
+  @steps.row((artwork, step))?.consent
+}
 
 // Whether `seen` is the current revision of a step that hasn't been canceled.
 spec fn State.is_as_seen(self, viewer: Viewer, seen: Version) -> Bool {

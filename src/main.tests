@@ -246,6 +246,36 @@ test "a suspended owner can withdraw their consent, but can't give it or read th
   })
 }
 
+test "a withdrawal shows nothing of a record to someone who isn't admitted" with scenarios {
+  with_server(() => {
+    (studio, registrar, twin) = (new_studio(), log_in("registrar"), join("twin"))
+    id = studio.propose(["sky"])
+    consent = "{studio.step_path(id)}/consent"
+    keyed = studio.olga.with_header("idempotency-key", "k")
+    expect keyed.delete(consent).contains("sky")
+    _ = studio.consent(id)
+    for name in ["olga", "cora"] {
+      expect registrar.delete("/admissions/{name}").status() == 204
+    }
+
+    expect keyed.delete(consent).text_at("error") == "role_lowered"
+
+    usual = twin.get(studio.path).body
+    for person in [twin, studio.cora] {
+      for path in [
+        consent,
+        "{studio.step_path("nothing")}/consent",
+        "/artworks/a/steps/b/consent",
+      ] {
+        refusal = person.delete(path)
+        expect refusal.status() == 403 and refusal.body == usual
+      }
+    }
+
+    expect studio.remy.get(studio.step_path(id)).text_at("status") == "cleared"
+  })
+}
+
 // ## Irreversible steps
 
 fn approval_json(approves: Bool, revision: Int = 1) -> Text {

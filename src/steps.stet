@@ -1,8 +1,10 @@
 // The routes for treatment steps. Each responds with the step's report.
+import error
 import json { Json }
 import server/http { Created, Request, Response, SignedIn }
+import server/saved_state { Tx }
 import server/verbs { Verbs }
-import ./accounts { Admitted }
+import ./accounts { Admitted, admitted_role }
 import ./event { Pair }
 import ./paging { Listing, Paging }
 import ./report { StepReport }
@@ -88,12 +90,30 @@ fn decide_consent(
   })
 }
 
-fn withdraw_consent(by: Admitted, request: Request, artwork: Str, step: Str) -> Response {
-  database.write(request, by.caller, (state, tx) => {
-    viewer = state.writer(tx, artwork)
-    state.withdraw_consent(edit tx, viewer, step)
-    http.json_of(200, StepReport(state, viewer, step))
+// This alone doesn't ask for an admitted caller, or a suspension would keep a consent in force.
+fn withdraw_consent(caller: SignedIn<Text>, request: Request, artwork: Str, step: Str) -> Response {
+  database.write(request, caller, (state, tx) => {
+    report = withdraw(edit state, edit tx, artwork, step) else return http.empty(204)
+    http.json_of(200, report)
   })
+}
+
+// Returns the step's report, unless the owner is suspended and so may not read it.
+fn withdraw(edit state: State, edit tx: Tx, artwork: Str, step: Str) -> StepReport? {
+  claim succeeds
+    == ((old state).is_owner(tx.user_id, artwork)
+      and (old state).consent_to(artwork, step) is not none)
+  claim if succeeds { state.consent_to(artwork, step) != :given }
+  claim if succeeds { (result is not none) == (tx.role >= admitted_role) }
+
+  is_admitted = tx.role >= admitted_role
+  if not is_admitted and not state.is_owner(tx.user_id, artwork) {
+    fail error.forbidden("this isn't allowed")
+  }
+
+  viewer = state.writer(tx, artwork)
+  state.withdraw_consent(edit tx, viewer, step)
+  if is_admitted { StepReport(state, viewer, step) } else { none }
 }
 
 data ApprovalSent is Json { revision: Int, approves: Bool }
