@@ -414,3 +414,24 @@ test "an owner who is over their quota can still say no" {
   var other_tx = tx_of("cora")
   _ = state.propose(edit other_tx, state.writer(other_tx, "a"), step_by("cora").scope)
 }
+
+test "descriptions count toward their author's quota" {
+  var state = sample_state(), tx = tx_of("cora")
+  cora = state.writer(tx, "a")
+  large = Event.region_added(NewRegion { name: "a".repeat(1_000_000) })
+  for _ in 0..99 { state.record(edit tx, "a", large) }
+
+  // Less than 1 MB is left, and each of these takes 16 KB.
+  description: Description = "🎨".repeat(4_000)
+  for i in 0..63 {
+    state.add_region(edit tx, cora, Region {
+      name: "{i}",
+      description,
+    }) catch error.Error { status: 409, .. } {}
+  }
+
+  expect state.add_region(edit tx, cora, region_named("Sea")) fails error.Error {
+    code: "over_quota",
+    ..,
+  }
+}
