@@ -1,6 +1,8 @@
 // These tests break each rule in `State.rules` on purpose. The routes never do, so nothing else
 // would notice if a rule were weakened or removed.
 
+import bytes
+
 fn artwork_of(owner: Str) -> Artwork { Artwork { owner, title: "Harbor", description: "" } }
 fn region_named(name: Name) -> Region { Region { name, description: "" } }
 
@@ -434,4 +436,69 @@ test "descriptions count toward their author's quota" {
     code: "over_quota",
     ..,
   }
+}
+
+// The memory that all the rows hold. A new table won't compile until it's listed here.
+fn memory_of(state: State) -> Int {
+  State { names, artworks, seats, regions, steps, compatibility, history } = state
+  rows = (
+    (names.all().to_list(), artworks.all().to_list(), seats.all().to_list()),
+    (regions.all().to_list(), steps.all().to_list()),
+    (compatibility.all().to_list(), history.all().to_list()),
+  )
+
+  bytes.memory_size(rows) else panic("rows can be measured")
+}
+
+// Checks what has been stored since `before`, and moves that up to `state`. A scope is stored
+// twice, and an entry's size is only an estimate, so this allows a factor of three, and 500 bytes
+// for the fixed parts of the rows.
+fn expect_counted(edit before: State, state: State, person: Str) {
+  counted =
+    state.history.sum_by(it => it.bytes, person) - before.history.sum_by(it => it.bytes, person)
+  expect memory_of(state) - memory_of(before) <= 3 * counted + 500
+  before = copy state
+}
+
+type NameSize = Int where 1 <= it <= 190
+type LongSize = Int where 1 <= it <= 4_000
+type ListSize = Int where 1 <= it <= 50
+
+test "whatever a person stores, their quota counts a fair share of it" (
+  name_size: NameSize,
+  long_size: LongSize,
+  list_size: ListSize,
+) {
+  letter = each("a", "🎨")
+  names: List<Name> = List.filled_by(list_size, i => letter.repeat(name_size) + "{i}")
+  long = letter.repeat(long_size)
+
+  var before = State {}, state = State {}, tx = tx_of("")
+  olga = members.add_account(edit tx, "olga", members.no_password(), database).to_member()
+  saved_state.act_as(edit tx, olga.id)
+  artwork = state.register_artwork(edit tx, names[0], long)
+  expect_counted(edit before, state, olga.id)
+
+  every_role = Seat { is_conservator: true, is_reviewer: true }
+  state.appoint(edit tx, state.writer(tx, artwork), olga, every_role)
+  expect_counted(edit before, state, olga.id)
+
+  viewer = state.writer(tx, artwork)
+  for name in names {
+    state.add_region(edit tx, viewer, Region { name, description: long })
+    expect_counted(edit before, state, olga.id)
+  }
+
+  small = step_by(olga.id, names[0]).scope
+  large = Scope { method: long, materials: names, regions: Set.of(names), is_reversible: true }
+  first = state.propose(edit tx, viewer, small)
+  expect_counted(edit before, state, olga.id)
+  second = state.propose(edit tx, viewer, large)
+  expect_counted(edit before, state, olga.id)
+  state.revise(edit tx, viewer, first, large)
+  expect_counted(edit before, state, olga.id)
+  state.decide_compatibility(edit tx, viewer, pair(version(first, 2), version(second)), true)
+  expect_counted(edit before, state, olga.id)
+  state.decide_consent(edit tx, viewer, version(second), true)
+  expect_counted(edit before, state, olga.id)
 }
