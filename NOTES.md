@@ -27,4 +27,4 @@
 - Steps overlap only if they name the same region. The service doesn't know that "face" lies inside "figure".
 - Asking for what is already so succeeds and adds nothing to the history. That includes withdrawing a consent that isn't in force.
 - A title, a region's name or a material has up to 200 characters, and a description or a method up to 4,000. A step has up to 50 materials and 1 to 100 regions.
-- An artwork has at most 1,000 steps that haven't been canceled, and one person may write about 100 MB of history. Declining, withdrawing, objecting, canceling and dismissing are never refused for a quota.
+- An artwork has at most 1,000 steps that haven't been canceled, and one person may write about 100 MB, counting titles and descriptions. Declining, withdrawing, objecting, canceling and dismissing are never refused for a quota.

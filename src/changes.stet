@@ -7,7 +7,7 @@ const max_bytes_per_person = 100_000_000
 // A step's report looks at each of the others.
 const max_open_steps = 1_000
 
-fn State.record(edit self, edit tx: Tx, artwork: Str, event: Event) {
+fn State.record(edit self, edit tx: Tx, artwork: Str, event: Event, other_bytes: Size = 0) {
   if event.is_a_stop() {
     tx.allow_when_full()
   } else if @history.sum_by(it => it.bytes, tx.user_id) >= max_bytes_per_person {
@@ -15,7 +15,7 @@ fn State.record(edit self, edit tx: Tx, artwork: Str, event: Event) {
   }
 
   number = @history.count_under(artwork) + 1
-  @history.insert((artwork, number), Entry { at: tx.now, by: tx.user_id, event })
+  @history.insert((artwork, number), Entry { at: tx.now, by: tx.user_id, event, other_bytes })
 }
 
 fn State.keep_name(edit self, person: Str, name: Str) {
@@ -34,7 +34,7 @@ pub fn State.register_artwork(
   @artworks.insert(id, Artwork { owner: tx.user_id, title, description })
   @seats.insert((id, tx.user_id), Seat {})
   @keep_name(tx.user_id, owner.name)
-  @record(edit tx, id, :artwork_registered)
+  @record(edit tx, id, :artwork_registered, other_bytes: title.size + description.size)
   id
 }
 
@@ -81,7 +81,8 @@ pub fn State.add_region(edit self, edit tx: Tx, viewer: Viewer, region: Region) 
   }
 
   @regions.insert((viewer.artwork, unicode.name_key(region.name)), region)
-  @record(edit tx, viewer.artwork, :region_added(NewRegion { name: region.name }))
+  added = NewRegion { name: region.name }
+  @record(edit tx, viewer.artwork, :region_added(added), other_bytes: region.description.size)
 }
 
 // The region that's spelled this way, or else one whose name reads the same.

@@ -66,9 +66,19 @@ pub fn Event.decides_on(self) -> List<Version> {
   }
 }
 
-pub data Entry { at: Moment, by: Text, event: Event }
+// `other_bytes` is the size of any text that the change saved, and that its event leaves out.
+pub data Entry { at: Moment, by: Text, event: Event, other_bytes: Size = 0 }
 
 const row_overhead = 200
+const item_overhead = 100  // for each material or region of a scope, however short it is
 
-// About how many bytes this takes to store.
-pub fn Entry.size(self) -> Size { json.encode(@event).size + row_overhead }
+// About how many bytes the change takes to store.
+pub fn Entry.size(self) -> Size {
+  items = match @event {
+    :step_proposed(said) | :step_revised(said) =>
+      said.scope.materials.size + said.scope.regions.size
+    else => 0
+  }
+
+  json.encode(@event).size + @other_bytes + row_overhead + items * item_overhead
+}

@@ -48,8 +48,8 @@ pub StepIndexes is store.Indexes<(Text, Text), Step> {
   }
 }
 
-// `bytes` adds up about how much each person has written. Every change has an entry, so that's also
-// a measure of what they've stored in the other tables.
+// `bytes` adds up about how much each person has stored, in all of the tables, since every change
+// has an entry.
 pub data EntryIndexes { bytes: store.Index<Text> }
 
 pub EntryIndexes is store.Indexes<(Text, Int), Entry> {

@@ -441,13 +441,18 @@ test "descriptions count toward their author's quota" {
 // The memory that all the rows hold. A new table won't compile until it's listed here.
 fn memory_of(state: State) -> Int {
   State { names, artworks, seats, regions, steps, compatibility, history } = state
-  rows = (
-    (names.all().to_list(), artworks.all().to_list(), seats.all().to_list()),
-    (regions.all().to_list(), steps.all().to_list()),
-    (compatibility.all().to_list(), history.all().to_list()),
-  )
+  memory_in(names.all().to_list())
+    + memory_in(artworks.all().to_list())
+    + memory_in(seats.all().to_list())
+    + memory_in(regions.all().to_list())
+    + memory_in(steps.all().to_list())
+    + memory_in(compatibility.all().to_list())
+    + memory_in(history.all().to_list())
+}
 
-  bytes.memory_size(rows) else panic("rows can be measured")
+// Each row is measured alone, since a list's own memory is rounded up in large steps.
+fn memory_in<T: Owned>(rows: [T]) -> Int {
+  rows.sum(row => bytes.memory_size(row) else panic("a row can be measured"))
 }
 
 // Checks what has been stored since `before`, and moves that up to `state`. A scope is stored
