@@ -2,10 +2,14 @@
 
 ## Open questions
 - **Is it right that a suspended owner can withdraw consent?** Rule 1 says "always", so today they can, and are shown nothing. The cost is that a suspended account, which may be a stolen one, can stop work on its own artworks. Refusing would let the registrar keep a consent in force against its owner's will.
-- **May a reviewer judge the compatibility of a step that they proposed?** The spec asks for independence only when an irreversible step is approved, so today they may, and so may an owner who is also a reviewer.
+- **May a reviewer judge the compatibility of a step that they proposed?** The spec asks for independence only when an irreversible step is approved, so today they may, and so may an owner who is also a reviewer. A conservator with both roles can therefore pass their own two steps.
+- **Should a yes stop counting when its author is suspended or dismissed?** Today it stands, even if the account was stolen or was the owner's second one, and a suspended reviewer can't take it back. The owner can still withdraw or cancel.
+- **Should a step that was refused as irreversible need a reviewer once it's called reversible?** Today it doesn't. The revision voids the refusal, so the owner's new consent clears the same method, and only the history shows the refusal.
 - **Does a declined step still hold up the steps that it shares a region with?** Today it does, since the owner may yet consent. Canceling it frees them.
 - **Should the service record that work has begun or ended?** The spec stops at "cleared to begin", so it doesn't. A step that has been carried out stays proposed, and later steps on its regions need a compatibility review with it, unless someone cancels it.
 - **What happens when an artwork is sold, or its owner loses their password?** Today an artwork's owner never changes, and nobody can reset a password, since whoever could would be able to consent in the owner's name.
+- **Should a person have to accept a place on a team, or be able to leave?** Today any owner can appoint anyone, which puts the artwork in their list, and only that owner can dismiss them. A dismissal also makes repeats of all their earlier writes get 409 `already_done`.
+- **Should anything limit a no?** Today nothing does, so that work can always be stopped. But one reviewer can object to each of an artwork's 499,500 pairs of steps, which takes about 400 MB, and can do that on many artworks.
 
 ## Rules that must always hold
 1. No work is cleared on my artwork unless I have consented to it, and I can always take my consent back.
@@ -24,7 +28,7 @@
 - Every part of a scope counts: the method, the materials and their order, the set of regions, and whether it's reversible. Sending the same scope again voids nothing.
 - A revision voids a refusal as it does an approval, so a declined step goes back to waiting.
 - An artwork's title and description never change, and nor does a region. Region names ignore case, surrounding spaces, the kind and amount of space between words, and characters that can't be seen. Two regions that were already saved with such a difference stay two.
-- Steps overlap only if they name the same region. The service doesn't know that "face" lies inside "figure".
+- Steps overlap only if they name the same region. The service doesn't know that "face" lies inside "figure", or that a Cyrillic "е" looks like a Latin one.
 - Asking for what is already so succeeds and adds nothing to the history. That includes withdrawing a consent that isn't in force.
 - A title, a region's name or a material has up to 200 characters, and a description or a method up to 4,000. A step has up to 50 materials and 1 to 100 regions.
 - An artwork has at most 1,000 steps that haven't been canceled, and one person may write about 100 MB, counting titles and descriptions. Declining, withdrawing, objecting, canceling and dismissing are never refused for a quota.

@@ -61,7 +61,7 @@ A step's report has a `status` of `cleared`, `waiting`, `declined` or `canceled`
 
 A cleared step can go back to waiting, as when another is proposed for its region, so read it just before work begins. A decision about any revision but the current one gets 409 `wrong_revision`. In the history, a decision that a revision has voided has `"void": true`.
 
-A list is `{"items": […], "next": …}`. Pass `?from=NEXT` until `next` is null, and optionally a `limit` of up to 100. An error is `{"error": CODE, "message": …}`. A write with an `idempotency-key` header is safe to retry, and a repeat gets the first reply.
+A list is `{"items": […], "next": …}`. Pass `?from=NEXT` until `next` is null, and optionally a `limit` of up to 100. An error is `{"error": CODE, "message": …}`. A write with an `idempotency-key` header is safe to retry for a day. A repeat gets the first reply, whose `status` may be out of date, or a 409 if that reply is no longer given out. One person may use 100,000 keys a day, and past that even a withdrawal gets 429 until it's sent without one.
 
 ## What's proved
 
@@ -88,13 +88,14 @@ These take the store and sign-in libraries on trust, and treat each account as o
 - Whatever the route, only someone on an artwork's team changes its record.
 - Anyone else who is admitted gets the same 404 from each GET under `ART`, whatever the record holds and whether or not the artwork exists. The check that each write begins with gives them that 404 too. This covers the routes that src/privacy.stet lists, and says nothing of how long a reply takes.
 
-**Where the proofs stop.** What's proved of a request or a reply is proved of the function that its route calls. That leaves out reading the request and writing the JSON, and "accepted" doesn't rule out a panic or a failed disk. That what's in force is in the history, and that a new revision has no review, are proved of a new server and kept by every change, so they don't cover data that was edited by other means.
+**Where the proofs stop.** What's proved of a request or a reply is proved of the function that its route calls. That leaves out reading the request, the limit on idempotency keys and writing the JSON, and "accepted" doesn't rule out a panic or a failed disk. That what's in force is in the history, and that a new revision has no review, are proved of a new server and kept by every change, so they don't cover data that was edited by other means.
 
 **Checked at each change:** that a step spells its regions as its artwork does, which is how a shared region is recognized.
 
 **Only tested:**
+- That names which read the same are one region, whatever their case, spacing or unseen characters. Rule 3 depends on it.
 - That an account that isn't admitted gets 403 for anything but withdrawing its own consent, that each route passes on the real caller and what they sent, and that a person is shown by their account's name.
 - That a list has all of the right rows and no others, including `GET /artworks`, and that nothing an outsider does with their own artwork reveals another's. Those tests play a scene with and without a secret, and compare the outsiders' replies from every route.
-- That an owner's changes to the team are accepted, that the quotas are counted rightly, and that a saved decision survives a crash.
+- That an owner's changes to the team are accepted, that the quotas count what's stored, and that a saved decision survives a crash.
 
 The tests also compare the server with a plain model of the spec while people lose roles, leave and are suspended, race decisions against a revision, and fail the disk.
