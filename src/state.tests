@@ -417,6 +417,48 @@ test "an owner who is over their quota can still say no" {
   _ = state.propose(edit other_tx, state.writer(other_tx, "a"), step_by("cora").scope)
 }
 
+// Returns the transaction of someone who has now stored as much as they may.
+fn past_quota(edit state: State, person: Str) -> Tx {
+  var tx = tx_of(person)
+  state.record(edit tx, "a", :artwork_registered, other_bytes: 100_000_000)
+  tx
+}
+
+test "past their quota, a reviewer can object only to a pair that has a yes" {
+  var state = sample_state()
+  state.steps.remove(("a", "9"))
+  for id in ["1", "2"] {
+    expect state.steps.update(("a", id), step => {
+      step.scope.is_reversible = true
+      step.consent = :given
+    })
+  }
+
+  state.seats.put(("a", "ruth"), Seat { is_reviewer: true })
+  var tx = past_quota(edit state, "remy"), other_tx = tx_of("ruth")
+  (remy, ruth) = (state.writer(tx, "a"), state.writer(other_tx, "a"))
+  seen = pair(version("1"), version("2"))
+
+  // The store would discard this copy, as it does the edits of any change that fails.
+  var refused = copy state
+  expect refused.decide_compatibility(edit tx, remy, seen, false) fails error.Error {
+    status: 409,
+    code: "over_quota",
+    ..,
+  }
+
+  expect refused.history.count_under("a") == state.history.count_under("a")
+
+  state.decide_compatibility(edit other_tx, ruth, seen, true)
+  for id in ["1", "2"] { expect state.needs(ruth, id, state.step(ruth, id)).are_met() }
+  state.decide_compatibility(edit tx, remy, seen, false)
+  expect holds_up(state, "1", "2") and holds_up(state, "2", "1")
+
+  // Asking for what is already so succeeds, even once the yes has gone.
+  state.decide_compatibility(edit other_tx, ruth, seen, false)
+  state.decide_compatibility(edit tx, remy, seen, false)
+}
+
 test "descriptions count toward their author's quota" {
   var state = sample_state(), tx = tx_of("cora")
   cora = state.writer(tx, "a")
