@@ -29,6 +29,8 @@ pub fn State.register_artwork(
   title: Name,
   description: Description,
 ) -> Text {
+  claim saved_state.Tx.allow_when_full never called
+
   owner = tx.members.get(tx.user_id) else panic("the caller has an account")
   id = tx.new_id()
   @artworks.insert(id, Artwork { owner: tx.user_id, title, description })
@@ -42,6 +44,8 @@ pub fn State.register_artwork(
 
 // Adds someone to the team, or changes their roles.
 pub fn State.appoint(edit self, edit tx: Tx, viewer: Viewer, member: members.Member, seat: Seat) {
+  claim saved_state.Tx.allow_when_full never called
+
   viewer.check_is_owner()
   if @seats.get((viewer.artwork, member.id)) == seat { return }
 
@@ -57,6 +61,8 @@ pub fn State.appoint(edit self, edit tx: Tx, viewer: Viewer, member: members.Mem
 }
 
 pub fn State.dismiss(edit self, edit tx: Tx, viewer: Viewer, person: Str) {
+  claim if succeeds { saved_state.Tx.allow_when_full called }
+
   viewer.check_is_owner()
   if person == viewer.person {
     fail error.conflict("The owner can't leave the team.", code: "is_owner")
@@ -72,6 +78,8 @@ pub fn State.dismiss(edit self, edit tx: Tx, viewer: Viewer, person: Str) {
 
 // "Sky" and "sky" are one region, or two steps on it wouldn't be seen to overlap.
 pub fn State.add_region(edit self, edit tx: Tx, viewer: Viewer, region: Region) {
+  claim saved_state.Tx.allow_when_full never called
+
   if not (viewer.is_owner or viewer.seat.is_conservator) {
     fail error.forbidden("Only the owner or a conservator can do that.", code: "not_conservator")
   }
@@ -117,6 +125,8 @@ pub fn State.propose(edit self, edit tx: Tx, viewer: Viewer, sent: Scope) -> Tex
       and @changes_only_step(old self, viewer, result)
   }
 
+  claim saved_state.Tx.allow_when_full never called
+
   viewer.check_is_conservator()
   if @steps.count_by(it => it.open, viewer.artwork) >= max_open_steps {
     fail error.conflict("The artwork has too many steps. Cancel one first.", code: "too_many_steps")
@@ -158,6 +168,8 @@ pub fn State.revise(edit self, edit tx: Tx, viewer: Viewer, id: Str, sent: Scope
       and if (old self).has_no_early_reviews() { @is_unreviewed(viewer.artwork, id, now.revision) }
   }
 
+  claim saved_state.Tx.allow_when_full never called
+
   viewer.check_is_conservator()
   step = @open_step(viewer, id)
   if step.proposer != viewer.person {
@@ -181,6 +193,11 @@ pub fn State.cancel(edit self, edit tx: Tx, viewer: Viewer, id: Str) {
     (old @steps).row((viewer.artwork, id)) is some(was)
       and @steps.row((viewer.artwork, id)) == Step { ..was, is_canceled: true }
       and @changes_only_step(old self, viewer, id)
+  }
+
+  // Only a no that stops something gets the room that a nearly full store keeps back.
+  claim if succeeds and (old @steps).row((viewer.artwork, id)) is some(was) {
+    (saved_state.Tx.allow_when_full called) == (was.consent is :given and not was.is_canceled)
   }
 
   step = @step(viewer, id)

@@ -32,6 +32,12 @@ pub fn State.decide_consent(edit self, edit tx: Tx, viewer: Viewer, seen: Versio
       and @changes_only_step(old self, viewer, seen.step)
   }
 
+  // Only a no that stops something gets the room that a nearly full store keeps back.
+  claim if succeeds {
+    (saved_state.Tx.allow_when_full called)
+      == (not consents and (old self).consent_to(viewer.artwork, seen.step) == :given)
+  }
+
   viewer.check_is_owner()
   step = @step_as_seen(viewer, seen)
   consent: Consent = if consents { :given } else { :declined }
@@ -56,8 +62,8 @@ pub fn State.withdraw_consent(edit self, edit tx: Tx, viewer: Viewer, id: Str) {
   }
 
   // A store that's nearly full refuses any change that doesn't ask for its reserve.
-  claim if succeeds and (old @steps).row((viewer.artwork, id))?.consent == :given {
-    saved_state.Tx.allow_when_full called
+  claim if succeeds {
+    (saved_state.Tx.allow_when_full called) == ((old self).consent_to(viewer.artwork, id) == :given)
   }
 
   viewer.check_is_owner()
@@ -95,6 +101,11 @@ pub fn State.decide_approval(
       and @changes_only_step(old self, viewer, seen.step)
   }
 
+  // Only a no that stops something gets the room that a nearly full store keeps back.
+  claim if succeeds and (old @steps).row((viewer.artwork, seen.step)) is some(was) {
+    (saved_state.Tx.allow_when_full called) == opposes_a_yes(was.approvals, viewer.person, approves)
+  }
+
   viewer.check_is_reviewer()
   var step = @step_as_seen(viewer, seen)
   if viewer.is_owner or viewer.person == step.proposer {
@@ -126,16 +137,16 @@ pub fn State.decide_compatibility(
   seen: Pair,
   are_compatible: Bool,
 ) {
-  claim if succeeds { (old self).may_compare(viewer, seen) }
-  claim if (old self).may_compare(viewer, seen)
-      and (not are_compatible or (old self).is_within_quota(tx.user_id)) {
-    succeeds
-  }
+  claim succeeds
+    == ((old self).may_compare(viewer, seen)
+      and ((old self).is_within_quota(tx.user_id)
+        or (old self).reviews_of(viewer, seen).answers.get(viewer.person) == are_compatible
+        or opposes_a_yes((old self).reviews_of(viewer, seen), viewer.person, are_compatible)))
 
   // The answer that's saved is the one that was sent, and nothing else is decided.
   claim if succeeds {
     key = review_key(viewer.artwork, seen)
-    was = (old @compatibility).row(key) else Verdicts {}
+    was = (old self).reviews_of(viewer, seen)
     @compatibility.row(key) is some(now)
       and takes_answer(was, now, viewer.person, are_compatible)
       and identical(@steps, old @steps)
@@ -144,6 +155,12 @@ pub fn State.decide_compatibility(
           identical(@compatibility.row(other), (old @compatibility).row(other))
         }
       }
+  }
+
+  // Only a no that stops something gets the room that a nearly full store keeps back.
+  claim if succeeds {
+    (saved_state.Tx.allow_when_full called)
+      == opposes_a_yes((old self).reviews_of(viewer, seen), viewer.person, are_compatible)
   }
 
   viewer.check_is_reviewer()
@@ -210,6 +227,15 @@ spec fn takes_answer(was: Verdicts, now: Verdicts, reviewer: Str, answer: Bool) 
   now.answers.get(reviewer) == answer and every other: Text {
     if other != reviewer { now.answers.get(other) == was.answers.get(other) }
   }
+}
+
+// Whether this is a new no, on a question where someone's yes is in force.
+spec fn opposes_a_yes(was: Verdicts, reviewer: Str, answer: Bool) -> Bool {
+  not answer and was.answers.get(reviewer) != false and any _, is_yes in was.answers { is_yes }
+}
+
+spec fn State.reviews_of(self, viewer: Viewer, pair: Pair) -> Verdicts {
+  @compatibility.row(review_key(viewer.artwork, pair)) else Verdicts {}
 }
 
 // Where `holds_up` looks for the reviews of two steps.
