@@ -9,7 +9,6 @@
 - **Should the service record that work has begun or ended?** The spec stops at "cleared to begin", so it doesn't. A step that has been carried out stays proposed, and later steps on its regions need a compatibility review with it, unless someone cancels it.
 - **What happens when an artwork is sold, or its owner loses their password?** Today an artwork's owner never changes, and nobody can reset a password, since whoever could would be able to consent in the owner's name.
 - **Should a person have to accept a place on a team, or be able to leave?** Today any owner can appoint anyone, which puts the artwork in their list, and only that owner can dismiss them. A dismissal also makes repeats of all their earlier writes get 409 `already_done`.
-- **Should anything limit a no?** Today nothing does, so that work can always be stopped. But one reviewer can object to each of an artwork's 499,500 pairs of steps, which takes about 400 MB, and can do that on many artworks.
 
 ## Rules that must always hold
 1. No work is cleared on my artwork unless I have consented to it, and I can always take my consent back.
@@ -19,6 +18,7 @@
 5. Every decision stays in the history, and nobody can rewrite it.
 6. Only the people I've put on my artwork's team can see or change its record.
 7. A step that has all it needs is reported as cleared, and any other says what it's waiting for.
+8. No number of other people's noes that stop nothing can keep me from taking my consent back.
 
 ## Other rules
 - The registrar is trusted to admit one account for each person. Being the registrar gives no access to any artwork.
@@ -31,4 +31,6 @@
 - Steps overlap only if they name the same region. The service doesn't know that "face" lies inside "figure", or that a Cyrillic "е" looks like a Latin one.
 - Asking for what is already so succeeds and adds nothing to the history. That includes withdrawing a consent that isn't in force.
 - A title, a region's name or a material has up to 200 characters, and a description or a method up to 4,000. A step has up to 50 materials and 1 to 100 regions.
-- An artwork has at most 1,000 steps that haven't been canceled, and one person may write about 100 MB, counting titles and descriptions. Declining, withdrawing, objecting, canceling and dismissing are never refused for a quota.
+- An artwork has at most 1,000 steps that haven't been canceled, and one person may write about 100 MB, counting titles and descriptions. Past their quota, a reviewer's objection to a pair with no yes in force gets 409 `over_quota`. No other no is refused for a quota.
+- When the server is short of room, what it keeps back goes to signing in, suspending and a no that stops something. That's a withdrawal, a decline or cancellation of a step whose consent is in force, a reviewer's no where a yes is in force, or a dismissal. Any other no gets 507 when a proposal would, even the registrar's.
+- A reviewer's answer is in force until they change it or a step that it's about is revised, even while another reviewer disagrees.

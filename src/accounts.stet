@@ -6,7 +6,7 @@
 import error
 import json
 import server/account
-import server/http { Anyone, NoLimit, Request, Response, SignedIn, Staff }
+import server/http { Anyone, NoLimit, Request, Response, SignedIn }
 import server/members
 import server/verbs { Verbs }
 import ./state { database }
@@ -17,6 +17,8 @@ pub const registrar_role = 2
 
 // The caller of every route that's about an artwork, except for a withdrawal of consent.
 pub type Admitted = verbs.HasRole<Text, admitted_role>
+
+type Registrar = verbs.HasRole<Text, registrar_role>
 
 pub fn add_routes(edit router: http.Router<Text>) {
   router.write("POST /logout", log_out)
@@ -58,18 +60,21 @@ fn change_password(caller: SignedIn<Text>, request: Request, sent: NewPassword) 
   )
 }
 
-fn admit(registrar: Staff<Text>, request: Request, name: Str) -> Response {
+fn admit(registrar: Registrar, request: Request, name: Str) -> Response {
   set_role(registrar, request, name, admitted_role)
 }
 
-fn suspend(registrar: Staff<Text>, request: Request, name: Str) -> Response {
+fn suspend(registrar: Registrar, request: Request, name: Str) -> Response {
   set_role(registrar, request, name, waiting_role)
 }
 
-fn set_role(registrar: Staff<Text>, request: Request, name: Str, role: Int) -> Response {
-  database.write(request, registrar, (_, tx) => {
+fn set_role(registrar: Registrar, request: Request, name: Str, role: Int) -> Response {
+  database.write(request, registrar.caller, (_, tx) => {
     member = error.found(tx.members.by_name(name))
-    members.set_role(edit tx, member.id, role, members.as_staff(registrar), database)
+    if member.role >= registrar_role { fail error.forbidden("outranked", code: "outranked") }
+
+    if role == waiting_role { tx.allow_when_full() }
+    members.set_role(edit tx, member.id, role, members.allowed_by_app(), database)
     http.empty(204)
   })
 }

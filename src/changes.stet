@@ -7,10 +7,20 @@ const max_bytes_per_person = 100_000_000
 // A step's report looks at each of the others.
 const max_open_steps = 1_000
 
-fn State.record(edit self, edit tx: Tx, artwork: Str, event: Event, other_bytes: Size = 0) {
-  if event.is_a_stop() {
+// `stops_something` is for a no that ends a consent, opposes a yes or dismisses someone. The little
+// room that a nearly full store keeps back is for those alone, or other noes would use it up.
+fn State.record(
+  edit self,
+  edit tx: Tx,
+  artwork: Str,
+  event: Event,
+  other_bytes: Size = 0,
+  stops_something: Bool = false,
+) {
+  if stops_something {
     tx.allow_when_full()
-  } else if @history.sum_by(it => it.bytes, tx.user_id) >= max_bytes_per_person {
+  } else if not event.is_allowed_past_quota()
+      and @history.sum_by(it => it.bytes, tx.user_id) >= max_bytes_per_person {
     fail error.conflict("You have stored as much as one person may.", code: "over_quota")
   }
 
@@ -70,7 +80,12 @@ pub fn State.dismiss(edit self, edit tx: Tx, viewer: Viewer, person: Str) {
 
   _ = error.found(@seats.get((viewer.artwork, person)))
   @seats.remove((viewer.artwork, person))
-  @record(edit tx, viewer.artwork, :member_dismissed(Dismissal { name: @name_of(person) }))
+  @record(
+    edit tx,
+    viewer.artwork,
+    :member_dismissed(Dismissal { name: @name_of(person) }),
+    stops_something: true,
+  )
   tx.withhold_stored_responses(person)
 }
 
@@ -211,7 +226,8 @@ pub fn State.cancel(edit self, edit tx: Tx, viewer: Viewer, id: Str) {
   if step.is_canceled { return }
 
   @steps.put((viewer.artwork, id), Step { ..step, is_canceled: true })
-  @record(edit tx, viewer.artwork, :step_canceled(Version { step: id, revision: step.revision }))
+  canceled = Event.step_canceled(Version { step: id, revision: step.revision })
+  @record(edit tx, viewer.artwork, canceled, stops_something: step.consent == :given)
 }
 
 fn State.open_step(self, viewer: Viewer, id: Str) -> Step {

@@ -48,6 +48,7 @@ pub fn State.decide_consent(edit self, edit tx: Tx, viewer: Viewer, seen: Versio
     edit tx,
     viewer.artwork,
     if consents { :consent_given(seen) } else { :consent_declined(seen) },
+    stops_something: not consents and step.consent == :given,
   )
 }
 
@@ -71,10 +72,8 @@ pub fn State.withdraw_consent(edit self, edit tx: Tx, viewer: Viewer, id: Str) {
   if step.consent != :given { return }
 
   @steps.put((viewer.artwork, id), Step { ..step, consent: :withdrawn })
-  @record(edit tx, viewer.artwork, :consent_withdrawn(Version {
-    step: id,
-    revision: step.revision,
-  }))
+  withdrawn = Event.consent_withdrawn(Version { step: id, revision: step.revision })
+  @record(edit tx, viewer.artwork, withdrawn, stops_something: true)
 }
 
 // ## Reviews
@@ -121,12 +120,14 @@ pub fn State.decide_approval(
 
   if step.approvals.answers.get(viewer.person) == approves { return }
 
+  is_against_a_yes = not approves and step.approvals.have_a_yes()
   step.approvals.answers[viewer.person] = approves
   @steps.put((viewer.artwork, seen.step), step)
   @record(
     edit tx,
     viewer.artwork,
     if approves { :approval_given(seen) } else { :approval_refused(seen) },
+    stops_something: is_against_a_yes,
   )
 }
 
@@ -172,12 +173,14 @@ pub fn State.decide_compatibility(
   var verdicts = @compatibility_of(viewer, seen.first, seen.second)
   if verdicts.answers.get(viewer.person) == are_compatible { return }
 
+  is_against_a_yes = not are_compatible and verdicts.have_a_yes()
   verdicts.answers[viewer.person] = are_compatible
   @compatibility.put(pair_key(viewer.artwork, seen.first, seen.second), verdicts)
   @record(
     edit tx,
     viewer.artwork,
     if are_compatible { :found_compatible(seen) } else { :found_incompatible(seen) },
+    stops_something: is_against_a_yes,
   )
 }
 

@@ -26,16 +26,15 @@ pub data NewRegion { name: Text }
 pub data Proposal { step: Text, revision: Int, scope: Scope }
 pub data Pair { first: Version, second: Version }
 
-// Whether this says no, or takes something back. Those have to work even when the store is full, or
-// the caller is over their quota.
-pub fn Event.is_a_stop(self) -> Bool {
+// Whether this may be saved past its author's quota, even if it stops nothing. That's so of every
+// no but an objection, since a few steps make very many pairs.
+pub fn Event.is_allowed_past_quota(self) -> Bool {
   match self {
     :member_dismissed(_)
       | :step_canceled(_)
       | :consent_declined(_)
       | :consent_withdrawn(_)
-      | :approval_refused(_)
-      | :found_incompatible(_) => true
+      | :approval_refused(_) => true
     :artwork_registered
       | :member_appointed(_)
       | :region_added(_)
@@ -43,7 +42,8 @@ pub fn Event.is_a_stop(self) -> Bool {
       | :step_revised(_)
       | :consent_given(_)
       | :approval_given(_)
-      | :found_compatible(_) => false
+      | :found_compatible(_)
+      | :found_incompatible(_) => false
   }
 }
 

@@ -32,9 +32,11 @@ fn main() {
   system.private_file_modes()  // so that this machine's other users can't read what it saves
   host = settings.host("HOST") else "127.0.0.1"
   port = settings.port("PORT") else 8080
+
+  // There's no `staff_role`, since all that staff write may use the room that a nearly full store
+  // keeps back for a withdrawal, and the registrar can be on a team.
   http_config = http.Config {
     max_body: 512 << 10,  // The largest scope fits, even with every character escaped.
-    staff_role: accounts.registrar_role,
     logged_params: ["artwork", "name", "step"],
   }
 

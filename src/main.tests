@@ -38,7 +38,10 @@ test "an account works only while the registrar has admitted it" with scenarios 
     expect twin.put("/admissions/twin", "").status() == 403
     expect olga.put("/admissions/twin", "").status() == 403
     expect registrar.put("/admissions/nobody", "").status() == 404
-    expect registrar.delete("/admissions/registrar").status() == 403
+    for method in ["PUT", "DELETE"] {
+      refusal = registrar.call(method, "/admissions/registrar", "")
+      expect refusal.status() == 403 and refusal.text_at("error") == "outranked"
+    }
 
     expect olga.post("/artworks", `{"title":"Harbor"}`).status() == 201
     expect registrar.delete("/admissions/olga").status() == 204

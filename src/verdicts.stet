@@ -3,10 +3,10 @@
 // Each reviewer's latest answer, by their id.
 pub data Verdicts { answers: Map<Text, Bool> = Map() }
 
+pub fn Verdicts.have_a_yes(self) -> Bool { @answers.any((_, is_yes) => is_yes) }
+
 // One reviewer's yes is enough, but it doesn't overrule another's no.
-pub fn Verdicts.are_in_favor(self) -> Bool {
-  @answers.any((_, is_yes) => is_yes) and @answers.all((_, is_yes) => is_yes)
-}
+pub fn Verdicts.are_in_favor(self) -> Bool { @have_a_yes() and @answers.all((_, is_yes) => is_yes) }
 
 // Whether everyone but `reviewer` has the same answer, or none, in both.
 pub fn Verdicts.differ_only_for(self, other: Verdicts, reviewer: Str) -> Bool {
