@@ -489,6 +489,99 @@ test "the same scope again voids nothing, and only the proposer can send one" wi
   })
 }
 
+// ## Revising a refused step
+
+// Ruth joins the team as a second reviewer.
+fn Studio.add_ruth(self) -> TestClient {
+  ruth = sign_up("ruth")
+  expect @olga.put("{@path}/team/ruth", `{"reviewer":true}`).status() == 200
+  ruth
+}
+
+// Returns an irreversible step that Remy has refused.
+fn Studio.refused_step(self) -> Text {
+  id = @propose(["sky"], false)
+  expect @remy.put("{@step_path(id)}/approval", approval_json(false)).status() == 200
+  id
+}
+
+fn expect_waits_for_approval(report: Reply) {
+  expect report.text_at("status") == "waiting" and report.json_at("approvals") == "\{}"
+  expect report.json_at("waiting_for")
+    == `{"owner_consent":false,"reviewer_approval":true,"compatibility_with":[]}`
+}
+
+test "a refused step that's made reversible still needs a reviewer, in each revision"
+    with scenarios {
+  with_server(() => {
+    studio = new_studio()
+    (ruth, id) = (studio.add_ruth(), studio.refused_step())
+    (path, approval) = (studio.step_path(id), "{studio.step_path(id)}/approval")
+    _ = studio.cora.put(path, scope_json(["sky"]))
+    expect_waits_for_approval(studio.consent(id, revision: 2))
+    expect summarize(studio.olga.get("{studio.path}/history")).has("remy approval_refused*")
+
+    kill()
+    start([])
+    expect_waits_for_approval(studio.olga.get(path))
+    expect summarize(studio.olga.get("{studio.path}/history")).has("remy approval_refused*")
+
+    _ = studio.olga.put("{studio.path}/team/cora", `{"conservator":true,"reviewer":true}`)
+    own = studio.cora.put(approval, approval_json(true, 2))
+    expect own.status() == 403 and own.text_at("error") == "not_independent"
+    expect ruth.put(approval, approval_json(true, 2)).text_at("status") == "cleared"
+    refusal = studio.remy.put(approval, approval_json(false, 2))
+    expect refusal.status() == 200 and refusal.text_at("status") == "waiting"
+
+    expect studio.approve(id, revision: 2).text_at("status") == "cleared"
+    _ = studio.cora.put(path, scope_json(["sky"]).replace("water", "acetone"))
+    expect_waits_for_approval(studio.consent(id, revision: 3))
+  })
+}
+
+test "neither another's approval nor a revision in between gets round a refusal" with scenarios {
+  with_server(() => {
+    studio = new_studio()
+    (ruth, id) = (studio.add_ruth(), studio.refused_step())
+    path = studio.step_path(id)
+    expect ruth.put("{path}/approval", approval_json(true)).status() == 200
+    for reversible in [false, true] {
+      _ = studio.cora.put(path, scope_json(["sky"], reversible, method: "Scrape"))
+    }
+
+    expect_waits_for_approval(studio.consent(id, revision: 3))
+  })
+}
+
+test "a refusal that became a yes, a decline and an objection don't outlast a revision"
+    with scenarios {
+  with_server(() => {
+    studio = new_studio()
+    (id, other) = (studio.refused_step(), studio.propose(["sky"]))
+    for reply in [
+      studio.approve(id),
+      studio.olga.put("{studio.step_path(id)}/consent", consent_json(false)),
+      studio.review(id, other, compatible: false),
+      studio.cora.put(studio.step_path(id), scope_json(["sky"])),
+      studio.cora.post("{studio.step_path(other)}/cancel", ""),
+    ] {
+      expect reply.status() == 200
+    }
+
+    expect studio.consent(id, revision: 2).text_at("status") == "cleared"
+    needless = studio.approve(id, revision: 2)
+    expect needless.status() == 409 and needless.text_at("error") == "reversible"
+  })
+}
+
+test "a refused step that's canceled and proposed again starts afresh" with scenarios {
+  with_server(() => {
+    studio = new_studio()
+    _ = studio.cora.post("{studio.step_path(studio.refused_step())}/cancel", "")
+    expect studio.consent(studio.propose(["sky"])).text_at("status") == "cleared"
+  })
+}
+
 // ## Canceling
 
 test "a declined step holds up its neighbor until it's canceled" with scenarios {
