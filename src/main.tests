@@ -862,6 +862,27 @@ test "the server agrees with the model, even after a restart" (plans: [Plan; 3],
   })
 }
 
+// A step gets a new scope, each reviewer answers any number of times, and anything else happens.
+data Draft { plan: Plan, by_remy: Answers, by_ruth: Answers, other: (Person, Action) }
+type Answers = List<Bool> where it.size <= 2
+
+test "the server agrees with the model while a step is reviewed and revised" (drafts: [Draft; 4])
+    with scenarios {
+  set_time_limit(5m)
+  with_server(() => {
+    var cast = new_cast()
+    for draft in drafts {
+      cast.play_usual(:cora, :on_step(:describe(0, draft.plan)))
+      cast.play_usual(:olga, :on_step(:consent(0, true)))
+      for answer in draft.by_remy { cast.play_usual(:remy, :on_step(:approve(0, answer))) }
+      for answer in draft.by_ruth { cast.play_usual(:ruth, :on_step(:approve(0, answer))) }
+      cast.play_usual(draft.other.0, :on_step(draft.other.1))
+    }
+
+    cast.expect_same_after_restart()
+  })
+}
+
 // Someone's standing changes, they try something, and then anyone tries anything.
 data Round { person: Person, change: Change, action: Action, other_turn: Turn }
 type Change = give(model.Roles) | dismiss | suspend | readmit

@@ -118,8 +118,20 @@ fn is_agreed(answers: Map<Text, Bool>) -> Bool {
   answers.values().has(true) and not answers.values().has(false)
 }
 
+// Whether the step is irreversible, or was ever revised while a refusal of it was in force.
+fn Model.needs_approval(self, step: Which) -> Bool {
+  for at, turn in @log {
+    if turn.describes(step) {
+      until_then = Model { log: @log[..at] }
+      if until_then.approvals(step).values().has(false) { return true }
+    }
+  }
+
+  @plan(step)?.is_reversible == false
+}
+
 pub fn Model.lacks_approval(self, step: Which) -> Bool {
-  @plan(step)?.is_reversible == false and not is_agreed(@approvals(step))
+  @needs_approval(step) and not is_agreed(@approvals(step))
 }
 
 pub fn Model.clashes(self, step: Which) -> List<Which> {
@@ -158,7 +170,7 @@ pub fn Model.refusals(self, turn: Turn) -> List<Int> {
     :on_step(:approve(step, _)) => (
       roles.reviewer and by != :olga and @proposer(step) != by,
       @revision(step) > 0,
-      @is_open(step) and not is_late and @plan(step)?.is_reversible == false,
+      @is_open(step) and not is_late and @needs_approval(step),
     )
     :on_step(:review(one, other, _)) => (
       roles.reviewer,
