@@ -4,7 +4,6 @@
 - **Is it right that a suspended owner can withdraw consent?** Rule 1 says "always", so today they can, and are shown nothing. The cost is that a suspended account, which may be a stolen one, can stop work on its own artworks. Refusing would let the registrar keep a consent in force against its owner's will.
 - **May a reviewer judge the compatibility of a step that they proposed?** The spec asks for independence only when an irreversible step is approved, so today they may, and so may an owner who is also a reviewer. A conservator with both roles can therefore pass their own two steps.
 - **Should a yes stop counting when its author is suspended or dismissed?** Today it stands, even if the account was stolen or was the owner's second one, and a suspended reviewer can't take it back. The owner can still withdraw or cancel.
-- **Should a step that was refused as irreversible need a reviewer once it's called reversible?** Today it doesn't. The revision voids the refusal, so the owner's new consent clears the same method, and only the history shows the refusal.
 - **Does a declined step still hold up the steps that it shares a region with?** Today it does, since the owner may yet consent. Canceling it frees them.
 - **Should the service record that work has begun or ended?** The spec stops at "cleared to begin", so it doesn't. A step that has been carried out stays proposed, and later steps on its regions need a compatibility review with it, unless someone cancels it.
 - **What happens when an artwork is sold, or its owner loses their password?** Today an artwork's owner never changes, and nobody can reset a password, since whoever could would be able to consent in the owner's name.
@@ -19,6 +18,7 @@
 6. Only the people I've put on my artwork's team can see or change its record.
 7. A step that has all it needs is reported as cleared, and any other says what it's waiting for.
 8. No number of other people's noes that stop nothing can keep me from taking my consent back.
+9. A step that was revised over a reviewer's refusal is never cleared without the approval of a reviewer who is neither its proposer nor the owner.
 
 ## Other rules
 - The registrar is trusted to admit one account for each person. Being the registrar gives no access to any artwork.
@@ -27,6 +27,7 @@
 - One reviewer's no stands against another's yes, until that reviewer changes it or a step that it's about is revised.
 - Every part of a scope counts: the method, the materials and their order, the set of regions, and whether it's reversible. Sending the same scope again voids nothing.
 - A revision voids a refusal as it does an approval, so a declined step goes back to waiting.
+- A step that's revised while any reviewer's refusal of it is in force needs approval in every later revision, reversible or not, and any independent reviewer may give it. A refusal that its author had changed to a yes doesn't bring this on, and nor does a decline or an objection to a pair.
 - An artwork's title and description never change, and nor does a region. Region names ignore case, surrounding spaces, the kind and amount of space between words, and characters that can't be seen. Two regions that were already saved with such a difference stay two.
 - Steps overlap only if they name the same region. The service doesn't know that "face" lies inside "figure", or that a Cyrillic "е" looks like a Latin one.
 - Asking for what is already so succeeds and adds nothing to the history. That includes withdrawing a consent that isn't in force.

@@ -195,7 +195,13 @@ pub fn State.revise(edit self, edit tx: Tx, viewer: Viewer, id: Str, sent: Scope
   if scope == step.scope { return }
 
   revision = step.revision + 1
-  @steps.put((viewer.artwork, id), Step { proposer: step.proposer, scope, revision })
+  @steps.put((viewer.artwork, id), Step {
+    proposer: step.proposer,
+    scope,
+    revision,
+    was_revised_over_refusal: step.was_revised_over_refusal or step.approvals.have_a_no(),
+  })
+
   @record(edit tx, viewer.artwork, :step_revised(Proposal { step: id, revision, scope }))
 }
 

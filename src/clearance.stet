@@ -10,7 +10,7 @@ pub fn Needs.are_met(self) -> Bool { not @consent and not @approval and @compati
 pub fn State.needs(self, viewer: Viewer, id: Str, step: Step) -> Needs {
   Needs {
     consent: step.consent != :given,
-    approval: not step.scope.is_reversible and not step.approvals.are_in_favor(),
+    approval: step.needs_approval() and not step.approvals.are_in_favor(),
     compatibility: @unresolved_overlaps(viewer, id, step),
   }
 }
@@ -49,15 +49,19 @@ pub spec fn State.saved_step(self, viewer: Viewer, id: Str) -> Step? {
   @steps.row((viewer.artwork, id))
 }
 
+spec fn is_under_review(step: Step) -> Bool {
+  not step.scope.is_reversible or step.was_revised_over_refusal
+}
+
 pub spec fn lacks_approval(step: Step) -> Bool {
-  not step.scope.is_reversible and not has_yes_and_no_objection(step.approvals)
+  is_under_review(step) and not has_yes_and_no_objection(step.approvals)
 }
 
 pub spec fn State.may_begin(self, viewer: Viewer, id: Str) -> Bool {
   @steps.row((viewer.artwork, id)) is some(step)
     and not step.is_canceled
     and step.consent is :given
-    and (step.scope.is_reversible or has_yes_and_no_objection(step.approvals))
+    and (not is_under_review(step) or has_yes_and_no_objection(step.approvals))
     and every other: Version { not @holds_up(viewer, other, id, step) }
 }
 

@@ -114,7 +114,7 @@ pub fn State.decide_approval(
     )
   }
 
-  if step.scope.is_reversible {
+  if not step.needs_approval() {
     fail error.conflict("A reversible step needs no approval.", code: "reversible")
   }
 
@@ -212,7 +212,7 @@ spec fn State.may_approve(self, viewer: Viewer, seen: Version) -> Bool {
     and @is_as_seen(viewer, seen)
     and @steps.row((viewer.artwork, seen.step)) is some(step)
     and step.proposer != viewer.person
-    and not step.scope.is_reversible
+    and is_under_review(step)
 }
 
 spec fn State.may_compare(self, viewer: Viewer, seen: Pair) -> Bool {

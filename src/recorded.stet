@@ -45,7 +45,13 @@ fn new_event(before: State, after: State, artwork: Str) -> Event? {
 // Whether `event` is all that has happened to the step `id`.
 fn tells_of_step(event: Event, user: Str, id: Str, was: Step?, now: Step) -> Bool {
   proposal = Proposal { step: id, revision: now.revision, scope: now.scope }
-  fresh = Step { proposer: user, scope: now.scope, revision: now.revision }
+  fresh = Step {
+    proposer: user,
+    scope: now.scope,
+    revision: now.revision,
+    was_revised_over_refusal: now.was_revised_over_refusal,  // This has a rule of its own.
+  }
+
   earlier = was else return event == :step_proposed(proposal) and now == fresh
   if now.revision != earlier.revision { return event == :step_revised(proposal) and now == fresh }
 

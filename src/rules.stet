@@ -69,6 +69,18 @@ pub State is saved_state.Stored {
     )
     proved require kept_revisions
 
+    kept_refusals = tx.keeps_rule(
+      "a step is marked when it's revised over a refusal, only then, and for good",
+      steps.all_changes(before.steps, (_, was, now) => {
+        step = now else return true
+        earlier = was else return not step.was_revised_over_refusal
+        voids_a_refusal = step.revision != earlier.revision
+          and earlier.approvals.answers.any((_, approves) => not approves)
+        step.was_revised_over_refusal == (earlier.was_revised_over_refusal or voids_a_refusal)
+      }),
+    )
+    proved require kept_refusals
+
     kept_cancellations = tx.keeps_rule(
       "only the owner or the proposer cancels a step, and that's final",
       steps.all_changes(before.steps, ((artwork, _), was, now) => {

@@ -43,14 +43,17 @@ fn add_entry(edit state: State, artwork: Str, by: Str, at: Moment = Moment.epoch
 
 // Returns the name of the first rule that `user` would break by this edit of the sample, or "".
 fn broken_by(user: Str, make_edit: fn(edit State)) -> Text {
-  before = sample_state()
+  broken_from(sample_state(), user, make_edit)
+}
+
+fn broken_from(before: State, user: Str, make_edit: fn(edit State)) -> Text {
   var after = copy before, tx = saved_state.fake_tx(user, Moment.epoch())
   make_edit(edit after)
   saved_state.run_rules(before, after, edit tx)
   if tx.broken_rule is some(rule) { "{rule.text()}" } else { "" }
 }
 
-// The same, for an edit that's recorded as `event`.
+// Like `broken_by`, for an edit that's recorded as `event`.
 fn broken_with(user: Str, event: Event, make_edit: fn(edit State), artwork: Str = "a") -> Text {
   broken_by(user, state => {
     make_edit(edit state)
@@ -142,6 +145,31 @@ test "a change of scope is its proposer's, and makes a new revision with no cons
     Step { ..step_by("cora"), revision: 2 },
   )
   expect broken_by("cora", state => edit_step(edit state, step => step = wrong)) == rule
+}
+
+test "a step is marked when it's revised over a refusal, only then, and for good" {
+  rule = "a step is marked when it's revised over a refusal, only then, and for good"
+  (was_marked, approves, is_marked) = (each(false, true), each(false, true), each(false, true))
+  var before = sample_state()
+  edit_step(edit before, step => {
+    step.was_revised_over_refusal = was_marked
+    step.approvals.answers["remy"] = approves
+  })
+
+  var revised = Step { ..step_by("cora"), revision: 2, was_revised_over_refusal: is_marked }
+  revised.scope.is_reversible = true
+  entry = Entry { at: Moment.epoch(), by: "cora", event: :step_revised(proposal("1", revised)) }
+  expect broken_from(before, "cora", state => {
+    state.steps.put(("a", "1"), revised)
+    state.history.put(("a", 2), entry)
+  }) == if is_marked == (was_marked or not approves) { "" } else { rule }
+
+  expect broken_from(before, "cora", state => {
+    edit_step(edit state, step => step.was_revised_over_refusal = not was_marked)
+  }) == rule
+
+  marked = Step { ..step_by("cora"), was_revised_over_refusal: true }
+  expect broken_by("cora", state => state.steps.put(("a", "3"), marked)) == rule
 }
 
 fn cancel_step(edit state: State) { edit_step(edit state, step => step.is_canceled = true) }

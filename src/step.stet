@@ -27,4 +27,8 @@ pub data Step {
   consent: Consent = :pending,
   approvals: Verdicts = Verdicts {},
   is_canceled: Bool = false,
+  was_revised_over_refusal: Bool = false,
 }
+
+// Its proposer says whether a step is reversible, so that mustn't get round a reviewer's refusal.
+pub fn Step.needs_approval(self) -> Bool { not @scope.is_reversible or @was_revised_over_refusal }
