@@ -269,10 +269,13 @@ spec fn State.may_revise(self, viewer: Viewer, id: Str, sent: Scope) -> Bool {
     and @knows_regions(viewer, sent)
 }
 
-// The artwork's region that's saved under `key`, provided that it reads as `name` does.
+// The artwork's region that's saved under `key`, provided that `name` may stand for it. A name
+// stands for the region that it spells, and only if there's none, for one that reads the same.
 spec fn State.region_at(self, viewer: Viewer, key: Str, name: Str) -> Region? {
-  is_alike = as_read(key) == as_read(unicode.name_key(name))
-  if is_alike { @regions.row((viewer.artwork, key)) } else { none }
+  spelled = unicode.name_key(name)
+  is_meant = key == spelled
+    or (@regions.row((viewer.artwork, spelled)) is none and as_read(key) == as_read(spelled))
+  if is_meant { @regions.row((viewer.artwork, key)) } else { none }
 }
 
 spec fn State.knows_regions(self, viewer: Viewer, sent: Scope) -> Bool {

@@ -180,6 +180,9 @@ pub State is saved_state.Stored {
       }
 
       proved require if before.is_backed_by_history() { keeps_history_in_step(before, after) }
+
+      // From this, `still_heeds_each_refusal` shows that no refusal in the history is forgotten.
+      proved require if before.is_numbered() { carries_refusals(before, after) }
     }
   }
 }

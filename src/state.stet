@@ -1,6 +1,6 @@
 // The stored data. Rows are kept in memory, and each change is synced to disk before its response
 // is sent. The tables are private, so that handlers can't skip a check of who is asking.
-part access, backed, changes, clearance, decisions, recorded, rules
+part access, backed, changes, clearance, decisions, recorded, refusals, rules
 
 import error
 import unicode

@@ -415,6 +415,21 @@ test "saved regions that read the same can each still be named" {
   expect state.step(state.writer(tx, "a"), id).scope.regions == Set.of([name])
 }
 
+test "a step that's proposed for a saved look-alike, or revised to it, keeps that spelling" {
+  var state = sample_state(), tx = tx_of("cora")
+  cora = state.writer(tx, "a")
+  names: List<Name> = ["upper sky", "upper  sky"]
+  for name in names {
+    state.regions.insert(("a", unicode.name_key(name)), region_named(name))
+  }
+
+  (first, second) = each((names[0], names[1]), (names[1], names[0]))
+  id = state.propose(edit tx, cora, step_by("cora", first).scope)
+  expect state.step(cora, id).scope.regions == Set.of([first])
+  state.revise(edit tx, cora, id, step_by("cora", second).scope)
+  expect state.step(cora, id).scope.regions == Set.of([second])
+}
+
 // ## Quotas
 
 test "an artwork has at most 1,000 steps that haven't been canceled" {
