@@ -1,13 +1,7 @@
 # Notes
 
 ## Open questions
-- **Is it right that a suspended owner can withdraw consent?** Rule 1 says "always", so today they can, and are shown nothing. The cost is that a suspended account, which may be a stolen one, can stop work on its own artworks. Refusing would let the registrar keep a consent in force against its owner's will.
-- **May a reviewer judge the compatibility of a step that they proposed?** The spec asks for independence only when an irreversible step is approved, so today they may, and so may an owner who is also a reviewer. A conservator with both roles can therefore pass their own two steps.
-- **Should a yes stop counting when its author is suspended or dismissed?** Today it stands, even if the account was stolen or was the owner's second one, and a suspended reviewer can't take it back. The owner can still withdraw or cancel.
-- **Does a declined step still hold up the steps that it shares a region with?** Today it does, since the owner may yet consent. Canceling it frees them.
-- **Should the service record that work has begun or ended?** The spec stops at "cleared to begin", so it doesn't. A step that has been carried out stays proposed, and later steps on its regions need a compatibility review with it, unless someone cancels it.
-- **What happens when an artwork is sold, or its owner loses their password?** Today an artwork's owner never changes, and nobody can reset a password, since whoever could would be able to consent in the owner's name.
-- **Should a person have to accept a place on a team, or be able to leave?** Today any owner can appoint anyone, which puts the artwork in their list, and only that owner can dismiss them. A dismissal also makes repeats of all their earlier writes get 409 `already_done`.
+None.
 
 ## Rules that must always hold
 1. No work is cleared on my artwork unless I have consented to it, and I can always take my consent back.
@@ -23,7 +17,11 @@
 ## Other rules
 - The registrar is trusted to admit one account for each person. Being the registrar gives no access to any artwork.
 - An account can't be removed or renamed. A suspended person can do nothing with any artwork, except withdraw their consent.
-- What someone has proposed or decided still stands after they lose their role, leave the team or are suspended.
+- What someone has proposed or decided still stands after they lose their role, leave the team or are suspended. The owner can withdraw, and another reviewer can say no.
+- An artwork's owner never changes, nobody resets a password, and only the owner takes someone off a team.
+- A reviewer may judge the compatibility of their own steps.
+- A declined step holds up its neighbors until it's canceled.
+- The service doesn't record that work has begun or ended, so a step that has been carried out still needs a compatibility review with later ones, unless it's canceled.
 - One reviewer's no stands against another's yes, until that reviewer changes it or a step that it's about is revised.
 - Every part of a scope counts: the method, the materials and their order, the set of regions, and whether it's reversible. Sending the same scope again voids nothing.
 - A revision voids a refusal as it does an approval, so a declined step goes back to waiting.

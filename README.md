@@ -51,7 +51,7 @@ ART is `/artworks/:artwork`, and STEP is `ART/steps/:step`. An artwork is a 404 
 | `PUT STEP/consent` | the owner | `revision`, `consents` (false declines) |
 | `DELETE STEP/consent` | the owner, to withdraw. If they're suspended, the reply is 204 with no report | |
 | `PUT STEP/approval` | a reviewer who is neither its proposer nor the owner | `revision`, `approves` |
-| `PUT STEP/compatibility` | a reviewer | `revision`, `other: {step, revision}`, `compatible` |
+| `PUT STEP/compatibility` | a reviewer, even of their own steps | `revision`, `other: {step, revision}`, `compatible` |
 | `GET /healthz` | anyone | |
 
 A step's report has a `status` of `cleared`, `waiting`, `declined` or `canceled`. Unless it's canceled, it also says what's missing:
@@ -59,20 +59,35 @@ A step's report has a `status` of `cleared`, `waiting`, `declined` or `canceled`
     "waiting_for": {"owner_consent": false, "reviewer_approval": true,
                     "compatibility_with": [{"step": "…", "revision": 2, "reviews": {"remy": false}}]}
 
+A step needs a reviewer's approval if it's irreversible, or was ever revised while a reviewer's refusal of it was in force. Approving or refusing any other gets 409 `reversible`.
+
 A cleared step can go back to waiting, as when another is proposed for its region, so read it just before work begins. A decision about any revision but the current one gets 409 `wrong_revision`. In the history, a decision that a revision has voided has `"void": true`.
 
 A list is `{"items": […], "next": …}`. Pass `?from=NEXT` until `next` is null, and optionally a `limit` of up to 100. An error is `{"error": CODE, "message": …}`. A write with an `idempotency-key` header is safe to retry for a day. A repeat gets the first reply, whose `status` may be out of date, or a 409 if that reply is no longer given out. One person may use 100,000 keys a day, and past that even a withdrawal gets 429 until it's sent without one.
+
+## Limits
+
+**For an owner:**
+- **Think before you make one person both a conservator and a reviewer.** They can find their own steps compatible, with no second opinion. They still can't approve their own step.
+- A refused step that's canceled and proposed again starts afresh. If it's now called reversible, your consent clears it with no approval, and only the history shows the refusal.
+- A step that an older build revised over a refusal keeps its status. Only a saved refusal that's still in force counts, at the next revision.
+
+**For whoever runs the server.** Everything is kept in memory, and nothing is removed. Once three quarters of `STET_MEMORY` is in use, a write that adds data gets 507. A little is kept back for signing in, suspending and the noes that stop something, which NOTES.md lists.
+- **Enough noes that do stop something can still use that up, and then a withdrawal gets 507** and its step stays cleared. Each needs a yes or a seat from before the server filled, but one account can prepare those. With 64 MB, about 3,700 withdrawals did it. So at the first 507, restart with more memory.
+- **One person's full quota of 100 MB can take about 1.2 GB of memory.** That's the most that was measured, with the longest region names in characters that grow when they're normalized. Other long region names took about 530 MB, and steps, objections or artworks took 110 to 250 MB. The noes that a quota doesn't refuse come on top of that, and so do a day's replies to writes with an `idempotency-key`, which have taken 660 MB for one account.
+- On a full server, asking for what is already so succeeds, unless there's a new `idempotency-key` to store, which gets 507. With as little as 64 MB there's also no room to check a password, so signing in gets 503, though tokens still work.
 
 ## What's proved
 
 These take the store and sign-in libraries on trust, and treat each account as one person. The rules' numbers are those in NOTES.md.
 
-**Rules 1 to 3 and 7: what's cleared.**
-- A step's status is `cleared` exactly when it isn't canceled, its owner's consent is in force, it's reversible or approved, and it's been found compatible with each uncanceled step that shares a region, as both are now. "Approved" and "compatible" each take a reviewer's yes and no reviewer's no.
+**Rules 1 to 3, 7 and 9: what's cleared.**
+- A step's status is `cleared` exactly when it isn't canceled, its owner's consent is in force, it's approved if it needs to be, and it's been found compatible with each uncanceled step that shares a region, as both are now. "Approved" and "compatible" each take a reviewer's yes and no reviewer's no.
 - `waiting_for` lists whichever of those is missing, and nothing else. The status is `canceled` exactly when the step is, and otherwise `declined` exactly when its owner's no is in force. The names and answers under `approvals` and `reviews` are only tested.
+- Whatever the route, a step that's revised over a refusal needs approval from then on, and no other reversible step does. If the history has a refusal as a reviewer's last word on any revision, the step is cleared only with a yes to its current one, from someone who is neither its proposer nor the owner.
 - Whatever the route, only the owner consents or changes the team, only a conservator proposes or revises, and only they or the owner add a region. A reviewer records only their own answers, and neither the owner nor the proposer can approve.
-- A consent, an approval or a compatibility review is accepted from anyone who may give it, and saves the answer that was sent and no other. Only a yes can be refused for a quota. A valid proposal, revision or cancellation is accepted too, within the quotas, and a scope is saved as it was sent, but for the spelling of its regions.
-- No state of a step, no suspension and neither quota stops its owner from withdrawing, and a withdrawal leaves it without consent. Only an admitted owner gets the report back. **That proof starts once the owner is signed in.** An owner who has lost their password can't sign in, and on a disk that takes no writes a withdrawal gets 507 and has to be sent again.
+- A consent, an approval or a compatibility review is accepted from anyone who may give it, and saves the answer that was sent and no other. Only a yes, or an objection to a pair with no yes in force, can be refused for a quota. A valid proposal, revision or cancellation is accepted too, within the quotas, and a scope is saved as it was sent, but for the spelling of its regions. A name gets the region that it spells, and only if there's none, one that reads the same.
+- No state of a step, no suspension and neither quota stops its owner from withdrawing, and a withdrawal leaves it without consent. Only an admitted owner gets the report back. **That proof starts once the owner is signed in.** An owner who has lost their password can't sign in. On a disk that takes no writes, or once the room that's kept back is gone, a withdrawal gets 507 and has to be sent again.
 
 **Rule 4: a yes covers what was seen.**
 - A report shows the scope of the revision that it names, and a decision is accepted only if it names the current revision.
@@ -88,12 +103,16 @@ These take the store and sign-in libraries on trust, and treat each account as o
 - Whatever the route, only someone on an artwork's team changes its record.
 - Anyone else who is admitted gets the same 404 from each GET under `ART`, whatever the record holds and whether or not the artwork exists. The check that each write begins with gives them that 404 too. This covers the routes that src/privacy.stet lists, and says nothing of how long a reply takes.
 
-**Where the proofs stop.** What's proved of a request or a reply is proved of the function that its route calls. That leaves out reading the request, the limit on idempotency keys and writing the JSON, and "accepted" doesn't rule out a panic or a failed disk. That what's in force is in the history, and that a new revision has no review, are proved of a new server and kept by every change, so they don't cover data that was edited by other means.
+**Rule 8: room for a withdrawal.**
+- Each change to a record asks for the room that's kept back exactly when it's a no that stops something. That this leaves room for a withdrawal is only tested, on the built server with 64 MB, after floods of objections, declines and cancellations that stop nothing. So is that the registrar's objections get no more room than anyone's.
+
+**Where the proofs stop.** What's proved of a request or a reply is proved of the function that its route calls. That leaves out reading the request, the limit on idempotency keys and writing the JSON, and "accepted" doesn't rule out a panic or a failed disk. That what's in force is in the history, that no refusal in it is got round, and that a new revision has no review, are proved of a new server and kept by every change, so they don't cover data that was edited by other means.
 
 **Checked at each change:** that a step spells its regions as its artwork does, which is how a shared region is recognized.
 
 **Only tested:**
 - That names which read the same are one region, whatever their case, spacing or unseen characters. Rule 3 depends on it.
+- That only the registrar admits and suspends, and can't suspend a registrar.
 - That an account that isn't admitted gets 403 for anything but withdrawing its own consent, that each route passes on the real caller and what they sent, and that a person is shown by their account's name.
 - That a list has all of the right rows and no others, including `GET /artworks`, and that nothing an outsider does with their own artwork reveals another's. Those tests play a scene with and without a secret, and compare the outsiders' replies from every route.
 - That an owner's changes to the team are accepted, that the quotas count what's stored, and that a saved decision survives a crash.
