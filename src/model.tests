@@ -134,9 +134,11 @@ pub fn Model.lacks_approval(self, step: Which) -> Bool {
   @needs_approval(step) and not is_agreed(@approvals(step))
 }
 
+// These are in the order that they were proposed.
 pub fn Model.clashes(self, step: Which) -> List<Which> {
-  steps: List<Which> = [0, 1, 2]
-  steps.filter(other => @overlap(step, other) and not is_agreed(@reviews(step, other)))
+  var steps: List<Which> = [0, 1, 2]
+  steps.retain(other => @overlap(step, other) and not is_agreed(@reviews(step, other)))
+  steps.sorted_by(other => @log.find_where(turn => turn.describes(other)) else panic("it's open"))
 }
 
 pub fn Model.status(self, step: Which) -> Text {
