@@ -6,13 +6,16 @@ None.
 ## Rules that must always hold
 1. No work is cleared on my artwork unless I have consented to it, and I can always take my consent back.
 2. Nothing irreversible is cleared until two different people agree: the owner, and a reviewer who didn't propose it.
-3. Two steps that share a region both wait until a reviewer has recorded that they're compatible.
+3. Two steps that share a region both wait until a reviewer has recorded that they're compatible. There are two exceptions: a step that hasn't begun doesn't hold up one that has, and a step that ended before another was proposed doesn't hold that one up.
 4. My yes covers exactly what I saw. Any change to a step's scope voids its consent, approvals and compatibility reviews, for good.
 5. Every decision stays in the history, and nobody can rewrite it.
 6. Only the people I've put on my artwork's team can see or change its record.
-7. A step that has all it needs is reported as cleared, and any other says what it's waiting for.
+7. A step that has all it needs is reported as cleared, or as in progress once it has begun. Any other says what it's waiting for, unless it's canceled or has ended.
 8. No number of other people's noes that stop nothing can keep me from taking my consent back.
 9. A step that was revised over a reviewer's refusal is never cleared without the approval of a reviewer who is neither its proposer nor the owner.
+10. Work is recorded as begun only on a revision that's cleared at that moment, and as completed only while it lacks nothing, my consent included.
+11. Once work has begun, its scope never changes and it can't be canceled. Once it has ended, nothing changes how it ended.
+12. Work under way is shown as halted as soon as I withdraw, and nothing but someone's no ever halts it.
 
 ## Other rules
 - The registrar is trusted to admit one account for each person. Being the registrar gives no access to any artwork.
@@ -20,8 +23,12 @@ None.
 - What someone has proposed or decided still stands after they lose their role, leave the team or are suspended. The owner can withdraw, and another reviewer can say no.
 - An artwork's owner never changes, nobody resets a password, and only the owner takes someone off a team.
 - A reviewer may judge the compatibility of their own steps.
-- A declined step holds up its neighbors until it's canceled.
-- The service doesn't record that work has begun or ended, so a step that has been carried out still needs a compatibility review with later ones, unless it's canceled.
+- Declining a step doesn't keep it from holding up its neighbors, but canceling it does.
+- A step that was proposed before another ended needs a review against it in every revision that shares a region with it, even if it shared none at the time. Which came first goes by the history, and not by the clock.
+- An ending is the same as the saved one if `completed` and the note are the same, whoever sends it. The first to begin or end a step stays on record as the one who did.
+- An ended step refuses a consent, a decline, an approval or a refusal even if it's already so, and so does a pair that can no longer be reviewed. A begun step refuses even the scope that it has.
+- A begin that names any revision but the current one gets `wrong_revision`, whatever the step's status. Otherwise a canceled or ended step gets `not_cleared`.
+- An empty `status` or `region` in a list of steps is an unknown one, and gets 400.
 - One reviewer's no stands against another's yes, until that reviewer changes it or a step that it's about is revised.
 - Every part of a scope counts: the method, the materials and their order, the set of regions, and whether it's reversible. Sending the same scope again voids nothing.
 - A revision voids a refusal as it does an approval, so a declined step goes back to waiting.
@@ -29,7 +36,8 @@ None.
 - An artwork's title and description never change, and nor does a region. Region names ignore case, surrounding spaces, the kind and amount of space between words, and characters that can't be seen. Two regions that were already saved with such a difference stay two.
 - Steps overlap only if they name the same region. The service doesn't know that "face" lies inside "figure", or that a Cyrillic "е" looks like a Latin one.
 - Asking for what is already so succeeds and adds nothing to the history. That includes withdrawing a consent that isn't in force.
-- A title, a region's name or a material has up to 200 characters, and a description or a method up to 4,000. A step has up to 50 materials and 1 to 100 regions.
-- An artwork has at most 1,000 steps that haven't been canceled, and one person may write about 100 MB, counting titles and descriptions. Past their quota, a reviewer's objection to a pair with no yes in force gets 409 `over_quota`. No other no is refused for a quota.
-- When the server is short of room, what it keeps back goes to signing in, suspending and a no that stops something. That's a withdrawal, a decline or cancellation of a step whose consent is in force, a reviewer's no where a yes is in force, or a dismissal. Any other no gets 507 when a proposal would, even the registrar's.
+- A title, a region's name or a material has up to 200 characters, and a description, a method or a note up to 4,000. A step has up to 50 materials and 1 to 100 regions.
+- An artwork has at most 1,000 steps that haven't been canceled or ended, and one person may write about 100 MB, counting titles, descriptions and notes. Past their quota, a reviewer's objection to a pair with no yes in force gets 409 `over_quota`. No other no is refused for a quota.
+- Stopping work is a record of what was done, and doesn't count as a no. Like beginning and completing, it's refused for a quota or for room as a proposal is. The owner can still halt the work by withdrawing.
+- When the server is short of room, what it keeps back goes to signing in, suspending and a no that stops something. That's a withdrawal, even from a canceled or ended step, a decline or cancellation of a step whose consent is in force, a reviewer's no where a yes is in force, or a dismissal. Any other no gets 507 when a proposal would, even the registrar's.
 - A reviewer's answer is in force until they change it or a step that it's about is revised, even while another reviewer disagrees.
