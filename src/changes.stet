@@ -162,7 +162,8 @@ pub fn State.propose(edit self, edit tx: Tx, viewer: Viewer, sent: Scope) -> Tex
 // Only the proposer may revise a step, so nobody else who has shaped it could go on to approve it.
 // Going back to an earlier scope makes a new revision too, so a void decision never counts again.
 pub fn State.revise(edit self, edit tx: Tx, viewer: Viewer, id: Str, sent: Scope) {
-  // Its proposer can revise an open step, and it then has the scope that was sent.
+  // Its proposer can revise an open step that hasn't begun, and it then has the scope that was
+  // sent.
   claim if succeeds { (old self).may_revise(viewer, id, sent) }
   claim if (old self).may_revise(viewer, id, sent) and (old self).is_within_quota(tx.user_id) {
     succeeds
@@ -191,6 +192,7 @@ pub fn State.revise(edit self, edit tx: Tx, viewer: Viewer, id: Str, sent: Scope
     fail error.forbidden("Only the step's proposer can revise it.", code: "not_proposer")
   }
 
+  check_has_not_begun(step)
   scope = @with_known_regions(viewer, sent)
   if scope == step.scope { return }
 
@@ -200,6 +202,7 @@ pub fn State.revise(edit self, edit tx: Tx, viewer: Viewer, id: Str, sent: Scope
     scope,
     revision,
     was_revised_over_refusal: step.was_revised_over_refusal or step.approvals.have_a_no(),
+    work: none,
   })
 
   @record(edit tx, viewer.artwork, :step_revised(Proposal { step: id, revision, scope }))
@@ -209,6 +212,7 @@ pub fn State.revise(edit self, edit tx: Tx, viewer: Viewer, id: Str, sent: Scope
 pub fn State.cancel(edit self, edit tx: Tx, viewer: Viewer, id: Str) {
   claim succeeds
     == ((old @steps).row((viewer.artwork, id)) is some(was)
+      and was.work is none
       and (viewer.is_owner or was.proposer == viewer.person))
   claim if succeeds {
     (old @steps).row((viewer.artwork, id)) is some(was)
@@ -229,6 +233,7 @@ pub fn State.cancel(edit self, edit tx: Tx, viewer: Viewer, id: Str) {
     )
   }
 
+  check_has_not_begun(step)
   if step.is_canceled { return }
 
   @steps.put((viewer.artwork, id), Step { ..step, is_canceled: true })
@@ -243,6 +248,12 @@ fn State.open_step(self, viewer: Viewer, id: Str) -> Step {
   }
 
   step
+}
+
+fn check_has_not_begun(step: Step) {
+  if step.has_begun() {
+    fail error.conflict("Work on the step has begun.", code: "begun")
+  }
 }
 
 // Spells each region as the artwork does, so that steps which share one have the same text for it.
@@ -266,6 +277,7 @@ spec fn State.may_revise(self, viewer: Viewer, id: Str, sent: Scope) -> Bool {
     and @steps.row((viewer.artwork, id)) is some(step)
     and step.proposer == viewer.person
     and not step.is_canceled
+    and step.work is none
     and @knows_regions(viewer, sent)
 }
 

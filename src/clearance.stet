@@ -1,5 +1,5 @@
-// Whether a step may begin. That's worked out on each request and never stored, so it can't be
-// stale.
+// Whether a step may begin or go on. That's worked out on each request and never stored, so it
+// can't be stale.
 part of state
 
 // What a step still needs. `compatibility` has the steps that it has to be found compatible with.
@@ -32,14 +32,18 @@ fn State.unresolved_overlaps(self, viewer: Viewer, id: Str, step: Step) -> List<
 fn State.unresolved_overlap(self, viewer: Viewer, id: Str, step: Step, other_id: Str) -> Version? {
   if other_id == id { return none }
 
-  (revision, overlaps) = try @steps.read((viewer.artwork, other_id), found => {
-    (found.revision, step.scope.overlaps(found.scope))
+  (revision, needs_review) = try @steps.read((viewer.artwork, other_id), found => {
+    (found.revision, can_hold_up(found, step) and step.scope.overlaps(found.scope))
   })
 
   (own, other) =
     (Version { step: id, revision: step.revision }, Version { step: other_id, revision })
-  if overlaps and not @compatibility_of(viewer, own, other).are_in_favor() { other } else { none }
+  is_unresolved = needs_review and not @compatibility_of(viewer, own, other).are_in_favor()
+  if is_unresolved { other } else { none }
 }
+
+// A mere proposal mustn't interrupt work.
+fn can_hold_up(neighbor: Step, step: Step) -> Bool { neighbor.has_begun() or not step.has_begun() }
 
 // ## The same in the spec's words
 // Only claims use these. They share nothing with the code above, so that one slip can't change
@@ -59,6 +63,20 @@ pub spec fn lacks_approval(step: Step) -> Bool {
 
 pub spec fn State.may_begin(self, viewer: Viewer, id: Str) -> Bool {
   @steps.row((viewer.artwork, id)) is some(step)
+    and step.work is none
+    and @lacks_nothing(viewer, id)
+}
+
+pub spec fn State.may_go_on(self, viewer: Viewer, id: Str) -> Bool {
+  @steps.row((viewer.artwork, id)) is some(step)
+    and is_under_way(step)
+    and @lacks_nothing(viewer, id)
+}
+
+pub spec fn is_under_way(step: Step) -> Bool { not step.is_canceled and step.work is not none }
+
+spec fn State.lacks_nothing(self, viewer: Viewer, id: Str) -> Bool {
+  @steps.row((viewer.artwork, id)) is some(step)
     and not step.is_canceled
     and step.consent is :given
     and (not is_under_review(step) or has_yes_and_no_objection(step.approvals))
@@ -66,7 +84,7 @@ pub spec fn State.may_begin(self, viewer: Viewer, id: Str) -> Bool {
 }
 
 // Whether `other` is another open step as it is now, which shares a region with `step` and hasn't
-// been found compatible with it.
+// been found compatible with it. Once `step` has begun, it has to have begun too.
 pub spec fn State.holds_up(self, viewer: Viewer, other: Version, id: Str, step: Step) -> Bool {
   own = Version { step: id, revision: step.revision }
   (first, second) = if id < other.step { (own, other) } else { (other, own) }
@@ -74,6 +92,7 @@ pub spec fn State.holds_up(self, viewer: Viewer, other: Version, id: Str, step: 
     and @steps.row((viewer.artwork, other.step)) is some(neighbor)
     and not neighbor.is_canceled
     and neighbor.revision == other.revision
+    and (step.work is none or neighbor.work is not none)
     and (any region in step.scope.regions { neighbor.scope.regions.has(region) })
     and not (@compatibility.row((viewer.artwork, first, second)) is some(verdicts)
       and has_yes_and_no_objection(verdicts))

@@ -5,14 +5,17 @@ part of state
 // Returns the step that someone is deciding about, provided that they saw it as it is now.
 fn State.step_as_seen(self, viewer: Viewer, seen: Version) -> Step {
   step = @open_step(viewer, seen.step)
+  check_is_current(step, seen)
+  step
+}
+
+fn check_is_current(step: Step, seen: Version) {
   if step.revision != seen.revision {
     fail error.conflict(
       "That isn't the step's current revision. Read it again.",
       code: "wrong_revision",
     )
   }
-
-  step
 }
 
 // ## The owner's consent

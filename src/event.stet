@@ -17,6 +17,7 @@ pub type Event =
   | approval_refused(Version)
   | found_compatible(Pair)
   | found_incompatible(Pair)
+  | work_begun(Version)
 
 pub Event is Json { tag = :member("type") }
 
@@ -43,7 +44,8 @@ pub fn Event.is_allowed_past_quota(self) -> Bool {
       | :consent_given(_)
       | :approval_given(_)
       | :found_compatible(_)
-      | :found_incompatible(_) => false
+      | :found_incompatible(_)
+      | :work_begun(_) => false
   }
 }
 
@@ -62,7 +64,8 @@ pub fn Event.decides_on(self) -> List<Version> {
       | :region_added(_)
       | :step_proposed(_)
       | :step_revised(_)
-      | :step_canceled(_) => []
+      | :step_canceled(_)
+      | :work_begun(_) => []
   }
 }
 

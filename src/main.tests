@@ -613,6 +613,145 @@ test "a canceled step is never cleared, and takes no more decisions" with scenar
   })
 }
 
+// ## Beginning work
+
+fn begin_json(revision: Int = 1) -> Text { json.object().put("revision", revision).finish() }
+
+fn Studio.begin(self, id: Str) -> Reply { @cora.post("{@step_path(id)}/begin", begin_json()) }
+
+// Returns a reversible step that Olga has consented to.
+fn Studio.consented_step(self, regions: [Str] = ["sky"]) -> Text {
+  id = @propose(regions)
+  expect @consent(id).status() == 200
+  id
+}
+
+fn Studio.begun_step(self, regions: [Str] = ["sky"]) -> Text {
+  id = @consented_step(regions)
+  expect @begin(id).text_at("status") == "in_progress"
+  id
+}
+
+// Carl joins the team as a second conservator.
+fn Studio.add_carl(self) -> TestClient {
+  carl = sign_up("carl")
+  expect @olga.put("{@path}/team/carl", `{"conservator":true}`).status() == 200
+  carl
+}
+
+fn Studio.history(self) -> Reply { @olga.get("{@path}/history?limit=100") }
+
+fn expect_conflict(reply: Reply, code: Str) {
+  expect reply.status() == 409 and reply.text_at("error") == code
+}
+
+test "any conservator begins a cleared step, once, and a refusal then halts it" with scenarios {
+  with_server(() => {
+    studio = new_studio()
+    (carl, id) = (studio.add_carl(), studio.propose(["sky"], false))
+    (path, begin) = (studio.step_path(id), "{studio.step_path(id)}/begin")
+    expect not studio.consent(id).contains("begun")
+    expect_conflict(studio.begin(id), "not_cleared")
+
+    _ = studio.approve(id)
+    for other in [studio.olga, studio.remy] {
+      expect other.post(begin, begin_json()).status() == 403
+    }
+
+    expect sign_up("sam").post(begin, begin_json()).status() == 404
+    expect carl.post(begin, `{}`).status() == 400
+    expect_conflict(carl.post(begin, begin_json(2)), "wrong_revision")
+
+    begun = carl.post(begin, begin_json())
+    expect begun.status() == 200 and begun.text_at("status") == "in_progress"
+    wait(1m)
+    again = studio.begin(id)
+    expect again.status() == 200 and again.body == begun.body
+
+    history = studio.history()
+    expect summarize(history)[10..] == ["carl work_begun"]
+    expect history.json_at("items.10.event")
+      == `{"type":"work_begun","step":"` + id + `","revision":1}`
+    expect begun.json_at("work")
+      == json.object()
+        .put("begun_by", "carl")
+        .put("begun_at", history.text_at("items.10.at"))
+        .finish()
+
+    for region in ["sky", "sea"] {
+      expect_conflict(studio.cora.put(path, scope_json([region], false)), "begun")
+    }
+
+    expect_conflict(studio.olga.post("{path}/cancel", ""), "begun")
+
+    refused = studio.remy.put("{path}/approval", approval_json(false))
+    expect refused.text_at("status") == "halted"
+    expect refused.json_at("waiting_for.reviewer_approval") == "true"
+    expect studio.approve(id).text_at("status") == "in_progress"
+  })
+}
+
+test "a canceled step can't be begun" with scenarios {
+  with_server(() => {
+    studio = new_studio()
+    id = studio.consented_step()
+    _ = studio.cora.post("{studio.step_path(id)}/cancel", "")
+    expect_conflict(studio.begin(id), "not_cleared")
+    expect_conflict(
+      studio.cora.post("{studio.step_path(id)}/begin", begin_json(2)),
+      "wrong_revision",
+    )
+  })
+}
+
+test "a withdrawal or a decline halts work until the owner consents again" with scenarios {
+  with_server(() => {
+    studio = new_studio()
+    id = studio.begun_step()
+    path = studio.step_path(id)
+    expect studio.olga.delete("{path}/consent").text_at("status") == "halted"
+    for _ in 0..2 {
+      shown = studio.cora.get(path)
+      expect shown.text_at("status") == "halted"
+      expect shown.json_at("waiting_for.owner_consent") == "true"
+      expect_conflict(studio.begin(id), "not_cleared")
+      kill()
+      start([])
+    }
+
+    expect studio.consent(id).text_at("status") == "in_progress"
+    declined = studio.olga.put("{path}/consent", consent_json(false))
+    expect declined.text_at("status") == "halted" and declined.text_at("consent") == "declined"
+  })
+}
+
+// The step has this status, and lacks a review against just these others.
+fn Studio.expect_held_up(self, id: Str, status: Str, others: [Text]) {
+  shown = @cora.get(@step_path(id))
+  expect shown.text_at("status") == status
+  expect List.filled_by(shown.int_at("waiting_for.compatibility_with.size"), i => {
+    shown.text_at("waiting_for.compatibility_with.{i}.step")
+  }) == others
+}
+
+test "only a neighbor that has begun can halt work" with scenarios {
+  with_server(() => {
+    studio = new_studio()
+    (x, y) = (studio.begun_step(), studio.consented_step())
+    for _ in 0..2 {
+      studio.expect_held_up(x, "in_progress", [])
+      studio.expect_held_up(y, "waiting", [x])
+      expect studio.review(x, y, compatible: false).status() == 200
+    }
+
+    _ = studio.review(x, y)
+    expect studio.begin(y).text_at("status") == "in_progress"
+    _ = studio.review(x, y, compatible: false)
+    studio.expect_held_up(x, "halted", [y])
+    studio.expect_held_up(y, "halted", [x])
+  })
+}
+
 // ## History
 
 test "the history says who did what, and leaves out a request that changed nothing" with scenarios {
@@ -1034,6 +1173,26 @@ test "two steps proposed for one region at once both see the other" with scenari
   })
 }
 
+test "a beginning that races with a withdrawal is either refused or halted" with scenarios {
+  with_server(() => {
+    studio = new_studio()
+    id = studio.consented_step()
+    replies = simulate(only: [], () => tasks.map_index(2, i => {
+      if i == 0 { studio.begin(id) } else { studio.olga.delete("{studio.step_path(id)}/consent") }
+    }))
+
+    expect replies[1].status() == 200
+    entries = summarize(studio.history())
+    if replies[0].status() == 200 {
+      expect entries[8..] == ["cora work_begun", "olga consent_withdrawn"]
+      expect studio.status(id) == "halted"
+    } else {
+      expect_conflict(replies[0], "not_cleared")
+      expect entries[8..] == ["olga consent_withdrawn"] and studio.status(id) == "waiting"
+    }
+  })
+}
+
 // This has a crash, a power loss, a full disk or a failed sync, at each write and sync in turn.
 test "whatever fails, an acknowledged withdrawal holds, and the history agrees with the step"
     with scenarios {
@@ -1113,6 +1272,7 @@ test "someone who has left the team can't tell what its record holds now" with s
     // These need several inputs to agree, so `two_worlds` wouldn't find them.
     for step in ["{path}/steps/{left}", "{own}/steps/{own_step}"] {
       _ = dora.put("{step}/compatibility", compatibility_json(secret.text_at("id"), true))
+      _ = dora.post("{step}/begin", begin_json())
     }
 
     _ = dora.post("{own}/steps", scope_json(["signature"]))
@@ -1161,6 +1321,7 @@ fn set_up_customer(name: Str) -> Customer {
   stripping = studio.propose(["sky"], false)
   _ = studio.approve(stripping)
   _ = studio.review(cleaning, stripping)
+  _ = studio.begun_step(["boat"])
   (spare, unadmitted) = (sign_up("{name}spare"), join("{name}twin"))
   for person in [spare, unadmitted] {
     _ = olga.put("{path}/team/{person.name}", `{"conservator":true,"reviewer":true}`)

@@ -50,6 +50,7 @@ fn tells_of_step(event: Event, user: Str, id: Str, was: Step?, now: Step) -> Boo
     scope: now.scope,
     revision: now.revision,
     was_revised_over_refusal: now.was_revised_over_refusal,  // This has a rule of its own.
+    work: none,
   }
 
   earlier = was else return event == :step_proposed(proposal) and now == fresh
@@ -57,6 +58,8 @@ fn tells_of_step(event: Event, user: Str, id: Str, was: Step?, now: Step) -> Boo
 
   own = Version { step: id, revision: now.revision }
   if now == Step { ..earlier, is_canceled: true } { return event == :step_canceled(own) }
+
+  if now == Step { ..earlier, work: now.work } { return event == :work_begun(own) }
 
   if now == Step { ..earlier, consent: now.consent } {
     return match now.consent {

@@ -1,10 +1,10 @@
 // What the service says about a step.
 import json { Json }
-import ./state { lacks_approval, Needs, State, Viewer }
-import ./step { Consent, Scope, Version }
+import ./state { is_under_way, lacks_approval, Needs, State, Viewer }
+import ./step { Consent, Scope, Stage, Version, Work }
 import ./verdicts { Verdicts }
 
-pub type Status = cleared | waiting | declined | canceled
+pub type Status = cleared | waiting | declined | canceled | in_progress | halted
 
 // Another step that shares a region. `reviews` says who has found the two compatible, and who
 // hasn't.
@@ -22,6 +22,8 @@ spec fn WaitingFor.names_overlap(self, other: Version) -> Bool {
   }
 }
 
+pub data WorkReport { begun_by: Text, begun_at: Moment }
+
 pub data StepReport is Json {
   id: Text,
   revision: Int,
@@ -31,11 +33,15 @@ pub data StepReport is Json {
   approvals: Map<Text, Bool>,  // by the reviewer's name
   status: Status,
   waiting_for: WaitingFor?,  // left out for a canceled step
+  work: WorkReport?,         // left out until it has begun
 }
 
 pub fn StepReport.new(state: State, viewer: Viewer, id: Str) -> StepReport {
   claim succeeds == (state.saved_step(viewer, id) is not none)
   claim if succeeds { (result.status == :cleared) == state.may_begin(viewer, id) }
+  claim if succeeds {
+    (result.status == :in_progress) == state.may_go_on(viewer, id)
+  }
 
   // The scope that someone is shown is that of the revision which they'll name in their decision.
   claim if succeeds and state.saved_step(viewer, id) is some(saved) {
@@ -44,7 +50,9 @@ pub fn StepReport.new(state: State, viewer: Viewer, id: Str) -> StepReport {
       and result.scope == saved.scope
       and result.consent == saved.consent
       and (result.status == :canceled) == saved.is_canceled
-      and (result.status == :declined) == (not saved.is_canceled and saved.consent is :declined)
+      and (result.status == :declined)
+        == (not saved.is_canceled and saved.work is none and saved.consent is :declined)
+      and (result.status == :halted) == (is_under_way(saved) and not state.may_go_on(viewer, id))
       and (result.waiting_for is none) == saved.is_canceled
   }
 
@@ -61,7 +69,7 @@ pub fn StepReport.new(state: State, viewer: Viewer, id: Str) -> StepReport {
 
   // Nobody is left waiting without being told what for, or told to wait for a cleared step.
   claim if succeeds and result.waiting_for is some(listed) {
-    (result.status == :cleared)
+    (result.status is :cleared | :in_progress)
       == (not listed.owner_consent
         and not listed.reviewer_approval
         and listed.compatibility_with.is_empty())
@@ -76,20 +84,27 @@ pub fn StepReport.new(state: State, viewer: Viewer, id: Str) -> StepReport {
     scope: step.scope,
     consent: step.consent,
     approvals: by_name(state, step.approvals),
-    status: status(step.is_canceled, step.consent, needs.are_met()),
+    status: status(step.stage(), step.consent, needs.are_met()),
     waiting_for: if step.is_canceled {
       none
     } else {
       waiting_for(state, viewer, Version { step: id, revision: step.revision }, needs)
     },
+    work: step.work.map(work => work_report(state, work)),
   }
 }
 
-table status(is_canceled: Bool, consent: Consent, has_all_it_needs: Bool) -> Status {
-  true  | _         | _     => :canceled
-  false | :declined | _     => :declined
-  false | _         | true  => :cleared
-  false | _         | false => :waiting
+table status(stage: Stage, consent: Consent, has_all_it_needs: Bool) -> Status {
+  :canceled  | _         | _     => :canceled
+  :proposed  | :declined | _     => :declined
+  :proposed  | _         | true  => :cleared
+  :proposed  | _         | false => :waiting
+  :under_way | _         | true  => :in_progress
+  :under_way | _         | false => :halted
+}
+
+fn work_report(state: State, work: Work) -> WorkReport {
+  WorkReport { begun_by: state.name_of(work.begun_by), begun_at: work.begun_at }
 }
 
 fn waiting_for(state: State, viewer: Viewer, own: Version, needs: Needs) -> WaitingFor {

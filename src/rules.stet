@@ -127,6 +127,29 @@ pub State is saved_state.Stored {
     )
     proved require kept_compatibility
 
+    kept_beginnings = tx.keeps_rule(
+      "a conservator begins a step in their own name, and only while it's cleared",
+      steps.all_changes(before.steps, ((artwork, id), was, now) => {
+        (none, some(work)) = (was?.work, now?.work) else return true
+        work == Work { begun_by: user, begun_at: tx.now }
+          and before.is_conservator(artwork, user)
+          and before.has_all_it_needs(artwork, id, user)
+      }),
+    )
+    proved require kept_beginnings
+
+    kept_work = tx.keeps_rule(
+      "a step that has begun keeps its scope and its beginning, and isn't canceled",
+      steps.all_changes(before.steps, (_, was, now) => {
+        (some(earlier), some(step)) = (was, now) else return true
+        work = earlier.work else return true
+        step.work == work
+          and step.scope == earlier.scope
+          and step.is_canceled == earlier.is_canceled
+      }),
+    )
+    proved require kept_work
+
     kept_history = tx.keeps_rule(
       "the history only grows, and says truly who acted and when",
       history.all_changes(before.history, ((artwork, number), was, now) => {
@@ -213,6 +236,14 @@ spec fn State.is_unreviewed(self, artwork: Str, step: Str, revision: Int) -> Boo
 // The step as it was before a change, unless the change made a new revision, which starts afresh.
 fn same_revision(was: Step?, now: Step) -> Step? {
   if was is some(earlier) and earlier.revision == now.revision { earlier } else { none }
+}
+
+// Whether the step lacks nothing, as `person` would be told if they asked.
+fn State.has_all_it_needs(self, artwork: Str, id: Str, person: Str) -> Bool {
+  viewer = @viewer_as(person, artwork) catch _ { return false }
+  @steps.get((artwork, id)) is some(step)
+    and not step.is_canceled
+    and @needs(viewer, id, step).are_met()
 }
 
 fn State.is_conservator(self, artwork: Str, person: Str) -> Bool {

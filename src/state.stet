@@ -1,6 +1,6 @@
 // The stored data. Rows are kept in memory, and each change is synced to disk before its response
 // is sent. The tables are private, so that handlers can't skip a check of who is asking.
-part access, backed, changes, clearance, decisions, recorded, refusals, rules
+part access, backed, changes, clearance, decisions, recorded, refusals, rules, work
 
 import error
 import unicode
@@ -10,7 +10,7 @@ import server/saved_state { Tx }
 import server/store
 import ./event { Appointment, Dismissal, Entry, Event, NewRegion, Pair, Proposal }
 import ./paging { Paging }
-import ./step { Consent, Scope, Step, Version }
+import ./step { Consent, Scope, Step, Version, Work }
 import ./verdicts { Verdicts }
 import ./words { as_read, Description, Name }
 

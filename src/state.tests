@@ -234,6 +234,69 @@ test "a compatibility review is a reviewer's own, and is about the steps as they
   expect broken_by("remy", state => find_compatible_as(edit state, "remy", (1, 2))) == rule
 }
 
+// The sample, with the step "1" cleared and alone on the sky.
+fn cleared_state() -> State {
+  var state = sample_state()
+  for id in ["2", "9"] { state.steps.remove(("a", id)) }
+  set_consent(edit state, :given)
+  approve_as(edit state, "remy")
+  state
+}
+
+fn work_by(person: Str) -> Work { Work { begun_by: person, begun_at: Moment.epoch() } }
+
+fn begun_state() -> State {
+  var state = cleared_state()
+  edit_step(edit state, step => step.work = work_by("cora"))
+  state
+}
+
+// Like `broken_from`, for a change to the step "1" that's recorded as `event`.
+fn broken_on_step(before: State, user: Str, event: Event, make_edit: fn(edit Step)) -> Text {
+  broken_from(before, user, state => {
+    edit_step(edit state, make_edit)
+    state.history.put(("a", 2), Entry { at: Moment.epoch(), by: user, event })
+  })
+}
+
+fn broken_by_beginning(before: State, user: Str, work: Work) -> Text {
+  broken_on_step(before, user, :work_begun(version("1")), step => step.work = copy work)
+}
+
+test "a conservator begins a step in their own name, and only while it's cleared" {
+  rule = "a conservator begins a step in their own name, and only while it's cleared"
+  var before = cleared_state()
+  own = work_by("cora")
+  expect broken_by_beginning(before, "cora", own) == ""
+  expect broken_by_beginning(before, "olga", work_by("olga")) == rule
+  expect broken_by_beginning(before, "cora", work_by("olga")) == rule
+  expect broken_by_beginning(before, "cora", Work { ..own, begun_at: own.begun_at - 1h }) == rule
+  expect broken_on_step(before, "cora", :work_begun(version("1", 2)), step => step.work = copy own)
+    == "every change is recorded as what it is"
+
+  match each(0..4) {
+    0 => set_consent(edit before, :withdrawn)
+    1 => edit_step(edit before, step => step.approvals = Verdicts {})
+    2 => before.steps.put(("a", "2"), step_by("cora"))
+    else => cancel_step(edit before)
+  }
+
+  expect broken_by_beginning(before, "cora", own) == rule
+}
+
+test "a step that has begun keeps its scope and its beginning, and isn't canceled" {
+  rule = "a step that has begun keeps its scope and its beginning, and isn't canceled"
+  var revised = Step { ..step_by("cora"), revision: 2, work: work_by("cora") }
+  revised.scope.materials.push("acetone")
+  expect broken_from(begun_state(), "cora", state => state.steps.put(("a", "1"), revised)) == rule
+  expect broken_from(begun_state(), "cora", cancel_step) == rule
+  for work in [none, some(work_by("olga"))] {
+    expect broken_from(begun_state(), "cora", state => {
+      edit_step(edit state, step => step.work = copy work)
+    }) == rule
+  }
+}
+
 test "the history only grows, and says truly who acted and when" {
   rule = "the history only grows, and says truly who acted and when"
   rewritten = Entry { at: Moment.epoch(), by: "cora", event: :artwork_registered }

@@ -20,6 +20,8 @@ pub Version is Ordered
 
 pub type Consent = pending | given | declined | withdrawn
 
+pub data Work { begun_by: Text, begun_at: Moment }
+
 pub data Step {
   proposer: Text,
   scope: Scope,
@@ -28,6 +30,15 @@ pub data Step {
   approvals: Verdicts = Verdicts {},
   is_canceled: Bool = false,
   was_revised_over_refusal: Bool = false,
+  work: Work? = none,
+}
+
+pub fn Step.has_begun(self) -> Bool { @work is not none }
+
+pub type Stage = proposed | canceled | under_way
+
+pub fn Step.stage(self) -> Stage {
+  if @is_canceled { :canceled } else if @has_begun() { :under_way } else { :proposed }
 }
 
 // Its proposer says whether a step is reversible, so that mustn't get round a reviewer's refusal.

@@ -23,6 +23,7 @@ pub fn add_routes(edit router: http.Router<Text>) {
 
   // allow(mass-assignment): the sender names both fields of the Version, and each is checked.
   router.write("PUT /artworks/:artwork/steps/:step/compatibility", decide_compatibility)
+  router.write("POST /artworks/:artwork/steps/:step/begin", begin)
 }
 
 fn propose(by: Admitted, request: Request, artwork: Str, scope: Scope) -> Response {
@@ -145,6 +146,18 @@ fn decide_compatibility(
     viewer = state.writer(tx, artwork)
     seen = Pair { first: Version { step, revision: sent.revision }, second: sent.other }
     state.decide_compatibility(edit tx, viewer, seen, sent.compatible)
+    http.json_of(200, StepReport(state, viewer, step))
+  })
+}
+
+// ## The work
+
+data BeginningSent is Json { revision: Int }
+
+fn begin(by: Admitted, request: Request, artwork: Str, step: Str, sent: BeginningSent) -> Response {
+  database.write(request, by.caller, (state, tx) => {
+    viewer = state.writer(tx, artwork)
+    state.begin(edit tx, viewer, Version { step, revision: sent.revision })
     http.json_of(200, StepReport(state, viewer, step))
   })
 }
