@@ -187,7 +187,7 @@ pub fn State.revise(edit self, edit tx: Tx, viewer: Viewer, id: Str, sent: Scope
   claim saved_state.Tx.allow_when_full never called
 
   viewer.check_is_conservator()
-  step = @open_step(viewer, id)
+  step = @uncanceled_step(viewer, id)
   if step.proposer != viewer.person {
     fail error.forbidden("Only the step's proposer can revise it.", code: "not_proposer")
   }
@@ -241,7 +241,7 @@ pub fn State.cancel(edit self, edit tx: Tx, viewer: Viewer, id: Str) {
   @record(edit tx, viewer.artwork, canceled, stops_something: step.consent == :given)
 }
 
-fn State.open_step(self, viewer: Viewer, id: Str) -> Step {
+fn State.uncanceled_step(self, viewer: Viewer, id: Str) -> Step {
   step = @step(viewer, id)
   if step.is_canceled {
     fail error.conflict("The step has been canceled.", code: "canceled")

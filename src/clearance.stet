@@ -15,6 +15,11 @@ pub fn State.needs(self, viewer: Viewer, id: Str, step: Step) -> Needs {
   }
 }
 
+// Whether work on the step may begin or go on.
+fn State.has_all_it_needs(self, viewer: Viewer, id: Str, step: Step) -> Bool {
+  step.is_open() and @needs(viewer, id, step).are_met()
+}
+
 fn State.unresolved_overlaps(self, viewer: Viewer, id: Str, step: Step) -> List<Version> {
   claim every other in result { @holds_up(viewer, other, id, step) }
   claim every other: Version {
@@ -73,7 +78,9 @@ pub spec fn State.may_go_on(self, viewer: Viewer, id: Str) -> Bool {
     and @lacks_nothing(viewer, id)
 }
 
-pub spec fn is_under_way(step: Step) -> Bool { not step.is_canceled and step.work is not none }
+pub spec fn is_under_way(step: Step) -> Bool {
+  not step.is_canceled and step.work is some(work) and work.ending is none
+}
 
 spec fn State.lacks_nothing(self, viewer: Viewer, id: Str) -> Bool {
   @steps.row((viewer.artwork, id)) is some(step)
@@ -83,8 +90,8 @@ spec fn State.lacks_nothing(self, viewer: Viewer, id: Str) -> Bool {
     and every other: Version { not @holds_up(viewer, other, id, step) }
 }
 
-// Whether `other` is another open step as it is now, which shares a region with `step` and hasn't
-// been found compatible with it. Once `step` has begun, it has to have begun too.
+// Whether `other` is another uncanceled step as it is now, which shares a region with `step` and
+// hasn't been found compatible with it. Once `step` has begun, it has to have begun too.
 pub spec fn State.holds_up(self, viewer: Viewer, other: Version, id: Str, step: Step) -> Bool {
   own = Version { step: id, revision: step.revision }
   (first, second) = if id < other.step { (own, other) } else { (other, own) }
@@ -105,8 +112,8 @@ spec fn has_yes_and_no_objection(verdicts: Verdicts) -> Bool {
 
 // ## Harm that must never happen
 
-// Work never begins on a region that another open step also names, unless a reviewer has said that
-// those very revisions are compatible.
+// Work never begins on a region that another uncanceled step also names, unless a reviewer has said
+// that those very revisions are compatible.
 pub proof fn no_unreviewed_clash(
   state: State,
   viewer: Viewer,

@@ -4,7 +4,15 @@ part of state
 
 // Returns the step that someone is deciding about, provided that they saw it as it is now.
 fn State.step_as_seen(self, viewer: Viewer, seen: Version) -> Step {
-  step = @open_step(viewer, seen.step)
+  step = @uncanceled_step(viewer, seen.step)
+  check_is_current(step, seen)
+  step
+}
+
+// The same for a consent or an approval, which comes too late once the work has ended.
+fn State.open_step_as_seen(self, viewer: Viewer, seen: Version) -> Step {
+  step = @uncanceled_step(viewer, seen.step)
+  check_has_not_ended(step)
   check_is_current(step, seen)
   step
 }
@@ -42,7 +50,7 @@ pub fn State.decide_consent(edit self, edit tx: Tx, viewer: Viewer, seen: Versio
   }
 
   viewer.check_is_owner()
-  step = @step_as_seen(viewer, seen)
+  step = @open_step_as_seen(viewer, seen)
   consent: Consent = if consents { :given } else { :declined }
   if step.consent == consent { return }
 
@@ -109,7 +117,7 @@ pub fn State.decide_approval(
   }
 
   viewer.check_is_reviewer()
-  var step = @step_as_seen(viewer, seen)
+  var step = @open_step_as_seen(viewer, seen)
   if viewer.is_owner or viewer.person == step.proposer {
     fail error.forbidden(
       "The reviewer can't be the artwork's owner or the step's proposer.",
@@ -173,6 +181,10 @@ pub fn State.decide_compatibility(
     fail error.conflict("Those aren't two steps that share a region.", code: "no_overlap")
   }
 
+  if first.has_ended() and second.has_ended() {
+    fail error.conflict("Work on both steps has ended.", code: "ended")
+  }
+
   var verdicts = @compatibility_of(viewer, seen.first, seen.second)
   if verdicts.answers.get(viewer.person) == are_compatible { return }
 
@@ -206,7 +218,9 @@ spec fn State.is_within_quota(self, person: Str) -> Bool {
 }
 
 spec fn State.may_consent(self, viewer: Viewer, seen: Version) -> Bool {
-  viewer.is_owner and @is_as_seen(viewer, seen)
+  viewer.is_owner
+    and @is_as_seen(viewer, seen)
+    and @steps.row((viewer.artwork, seen.step))?.work?.ending is none
 }
 
 spec fn State.may_approve(self, viewer: Viewer, seen: Version) -> Bool {
@@ -215,6 +229,7 @@ spec fn State.may_approve(self, viewer: Viewer, seen: Version) -> Bool {
     and @is_as_seen(viewer, seen)
     and @steps.row((viewer.artwork, seen.step)) is some(step)
     and step.proposer != viewer.person
+    and step.work?.ending is none
     and is_under_review(step)
 }
 
@@ -225,6 +240,7 @@ spec fn State.may_compare(self, viewer: Viewer, seen: Pair) -> Bool {
     and seen.first.step != seen.second.step
     and @steps.row((viewer.artwork, seen.first.step)) is some(first)
     and @steps.row((viewer.artwork, seen.second.step)) is some(second)
+    and (first.work?.ending is none or second.work?.ending is none)
     and any region in first.scope.regions { second.scope.regions.has(region) }
 }
 

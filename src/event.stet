@@ -18,6 +18,8 @@ pub type Event =
   | found_compatible(Pair)
   | found_incompatible(Pair)
   | work_begun(Version)
+  | work_completed(Outcome)
+  | work_stopped(Outcome)
 
 pub Event is Json { tag = :member("type") }
 
@@ -26,6 +28,7 @@ pub data Dismissal { name: Text }
 pub data NewRegion { name: Text }
 pub data Proposal { step: Text, revision: Int, scope: Scope }
 pub data Pair { first: Version, second: Version }
+pub data Outcome { step: Text, revision: Int, note: Text }
 
 // Whether this may be saved past its author's quota, even if it stops nothing. That's so of every
 // no but an objection, since a few steps make very many pairs.
@@ -45,7 +48,9 @@ pub fn Event.is_allowed_past_quota(self) -> Bool {
       | :approval_given(_)
       | :found_compatible(_)
       | :found_incompatible(_)
-      | :work_begun(_) => false
+      | :work_begun(_)
+      | :work_completed(_)
+      | :work_stopped(_) => false
   }
 }
 
@@ -65,7 +70,9 @@ pub fn Event.decides_on(self) -> List<Version> {
       | :step_proposed(_)
       | :step_revised(_)
       | :step_canceled(_)
-      | :work_begun(_) => []
+      | :work_begun(_)
+      | :work_completed(_)
+      | :work_stopped(_) => []
   }
 }
 

@@ -652,6 +652,7 @@ test "any conservator begins a cleared step, once, and a refusal then halts it" 
     (path, begin) = (studio.step_path(id), "{studio.step_path(id)}/begin")
     expect not studio.consent(id).contains("begun")
     expect_conflict(studio.begin(id), "not_cleared")
+    expect_conflict(studio.end(id, each(true, false)), "not_begun")
 
     _ = studio.approve(id)
     for other in [studio.olga, studio.remy] {
@@ -704,7 +705,8 @@ test "a canceled step can't be begun" with scenarios {
   })
 }
 
-test "a withdrawal or a decline halts work until the owner consents again" with scenarios {
+test "a withdrawal or a decline halts work, which can then be stopped but not completed"
+    with scenarios {
   with_server(() => {
     studio = new_studio()
     id = studio.begun_step()
@@ -714,6 +716,7 @@ test "a withdrawal or a decline halts work until the owner consents again" with 
       shown = studio.cora.get(path)
       expect shown.text_at("status") == "halted"
       expect shown.json_at("waiting_for.owner_consent") == "true"
+      expect_conflict(studio.end(id), "halted")
       expect_conflict(studio.begin(id), "not_cleared")
       kill()
       start([])
@@ -722,6 +725,14 @@ test "a withdrawal or a decline halts work until the owner consents again" with 
     expect studio.consent(id).text_at("status") == "in_progress"
     declined = studio.olga.put("{path}/consent", consent_json(false))
     expect declined.text_at("status") == "halted" and declined.text_at("consent") == "declined"
+
+    expect studio.olga.post("{path}/end", end_json(true)).status() == 403
+    expect studio.remy.post("{path}/end", end_json(false)).status() == 403
+    stopped = studio.olga.post("{path}/end", end_json(false, "Left half cleaned"))
+    expect stopped.text_at("status") == "stopped" and not stopped.contains("waiting_for")
+    expect stopped.text_at("work.begun_by") == "cora" and stopped.text_at("work.ended_by") == "olga"
+    expect stopped.text_at("work.note") == "Left half cleaned"
+    expect summarize(studio.history()).last() == "olga work_stopped"
   })
 }
 
@@ -749,6 +760,87 @@ test "only a neighbor that has begun can halt work" with scenarios {
     _ = studio.review(x, y, compatible: false)
     studio.expect_held_up(x, "halted", [y])
     studio.expect_held_up(y, "halted", [x])
+
+    expect studio.end(x, completed: false).text_at("status") == "stopped"
+    studio.expect_held_up(y, "halted", [x])
+    expect studio.review(y, x).text_at("status") == "in_progress"
+    expect studio.end(y).text_at("status") == "completed"
+    for compatible in [false, true] { expect_conflict(studio.review(x, y, compatible), "ended") }
+  })
+}
+
+// ## Ending work
+
+fn end_json(completed: Bool, note: Str = "Grime removed") -> Text {
+  json.object().put("completed", completed).put("note", note).finish()
+}
+
+fn Studio.end(self, id: Str, completed: Bool = true, note: Str = "Grime removed") -> Reply {
+  @cora.post("{@step_path(id)}/end", end_json(completed, note))
+}
+
+test "an ending has to say how the work ended, and what was done" with scenarios {
+  with_server(() => {
+    studio = new_studio()
+    id = studio.begun_step()
+    for body in [
+      end_json(true, " "),
+      end_json(true, "a".repeat(4_001)),
+      `{"note":"Grime removed"}`,
+      `{"completed":true}`,
+    ] {
+      expect studio.cora.post("{studio.step_path(id)}/end", body).status() == 400
+    }
+
+    longest = "🎨".repeat(4_000)
+    expect studio.end(id, note: longest).text_at("work.note") == longest
+  })
+}
+
+test "an ending is final, though the owner can still withdraw" with scenarios {
+  with_server(() => {
+    studio = new_studio()
+    (carl, id) = (studio.add_carl(), studio.begun_step())
+    path = studio.step_path(id)
+    wait(1m)
+    completed = studio.end(id)
+    expect completed.status() == 200 and completed.text_at("status") == "completed"
+    for person in [studio.cora, carl] {
+      again = person.post("{path}/end", end_json(true))
+      expect again.status() == 200 and again.body == completed.body
+    }
+
+    for reply in [
+      studio.end(id, note: "Varnish removed"),
+      studio.end(id, completed: false),
+      studio.consent(id),
+      studio.olga.put("{path}/consent", consent_json(false)),
+      studio.approve(id),
+      studio.remy.put("{path}/approval", approval_json(false)),
+    ] {
+      expect_conflict(reply, "ended")
+    }
+
+    expect_conflict(studio.begin(id), "not_cleared")
+    expect_conflict(studio.cora.put(path, scope_json(["sea"])), "begun")
+    expect_conflict(studio.cora.post("{path}/cancel", ""), "begun")
+
+    withdrawn = studio.olga.delete("{path}/consent")
+    expect withdrawn.status() == 200 and withdrawn.text_at("status") == "completed"
+    expect withdrawn.text_at("consent") == "withdrawn"
+
+    history = studio.history()
+    expect summarize(history)[9..]
+      == ["cora work_begun", "cora work_completed", "olga consent_withdrawn"]
+    expect history.json_at("items.10.event")
+      == json.object()
+        .put("type", "work_completed")
+        .put("step", id)
+        .put("revision", 1)
+        .put("note", "Grime removed")
+        .finish()
+    expect withdrawn.text_at("work.begun_at") == history.text_at("items.9.at")
+    expect withdrawn.text_at("work.ended_at") == history.text_at("items.10.at")
   })
 }
 
@@ -1193,6 +1285,27 @@ test "a beginning that races with a withdrawal is either refused or halted" with
   })
 }
 
+test "of two endings that race with a withdrawal, just one is saved" with scenarios {
+  with_server(() => {
+    studio = new_studio()
+    id = studio.begun_step()
+    statuses = simulate(only: [], () => tasks.map_index(3, i => match i {
+      0 => studio.end(id).status()
+      1 => studio.olga.post("{studio.step_path(id)}/end", end_json(false)).status()
+      else => studio.olga.delete("{studio.step_path(id)}/consent").status()
+    }))
+
+    entries = summarize(studio.history())
+    if studio.status(id) == "completed" {
+      expect statuses == [200, 409, 200]
+      expect entries[9..] == ["cora work_completed", "olga consent_withdrawn"]
+    } else {
+      expect statuses == [409, 200, 200] and studio.status(id) == "stopped"
+      expect entries[9..].sorted() == ["olga consent_withdrawn", "olga work_stopped"]
+    }
+  })
+}
+
 // This has a crash, a power loss, a full disk or a failed sync, at each write and sync in turn.
 test "whatever fails, an acknowledged withdrawal holds, and the history agrees with the step"
     with scenarios {
@@ -1273,6 +1386,7 @@ test "someone who has left the team can't tell what its record holds now" with s
     for step in ["{path}/steps/{left}", "{own}/steps/{own_step}"] {
       _ = dora.put("{step}/compatibility", compatibility_json(secret.text_at("id"), true))
       _ = dora.post("{step}/begin", begin_json())
+      _ = dora.post("{step}/end", end_json(false))
     }
 
     _ = dora.post("{own}/steps", scope_json(["signature"]))
@@ -1321,7 +1435,11 @@ fn set_up_customer(name: Str) -> Customer {
   stripping = studio.propose(["sky"], false)
   _ = studio.approve(stripping)
   _ = studio.review(cleaning, stripping)
-  _ = studio.begun_step(["boat"])
+  (finished, dropped) = (studio.begun_step(["boat"]), studio.consented_step(["boat"]))
+  _ = studio.review(finished, dropped)
+  _ = studio.begin(dropped)
+  _ = studio.end(finished, note: "Cleaned for {name}")
+  _ = studio.end(dropped, completed: false)
   (spare, unadmitted) = (sign_up("{name}spare"), join("{name}twin"))
   for person in [spare, unadmitted] {
     _ = olga.put("{path}/team/{person.name}", `{"conservator":true,"reviewer":true}`)

@@ -59,7 +59,12 @@ fn tells_of_step(event: Event, user: Str, id: Str, was: Step?, now: Step) -> Boo
   own = Version { step: id, revision: now.revision }
   if now == Step { ..earlier, is_canceled: true } { return event == :step_canceled(own) }
 
-  if now == Step { ..earlier, work: now.work } { return event == :work_begun(own) }
+  if now == Step { ..earlier, work: now.work } {
+    ending = now.work?.ending else return event == :work_begun(own)
+    outcome = Outcome { step: id, revision: now.revision, note: ending.note }
+    return event
+      == if ending.is_completed { :work_completed(outcome) } else { :work_stopped(outcome) }
+  }
 
   if now == Step { ..earlier, consent: now.consent } {
     return match now.consent {

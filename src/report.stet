@@ -4,7 +4,15 @@ import ./state { is_under_way, lacks_approval, Needs, State, Viewer }
 import ./step { Consent, Scope, Stage, Version, Work }
 import ./verdicts { Verdicts }
 
-pub type Status = cleared | waiting | declined | canceled | in_progress | halted
+pub type Status =
+  | cleared
+  | waiting
+  | declined
+  | canceled
+  | in_progress
+  | halted
+  | completed
+  | stopped
 
 // Another step that shares a region. `reviews` says who has found the two compatible, and who
 // hasn't.
@@ -22,7 +30,14 @@ spec fn WaitingFor.names_overlap(self, other: Version) -> Bool {
   }
 }
 
-pub data WorkReport { begun_by: Text, begun_at: Moment }
+// The last three are left out until the work has ended.
+pub data WorkReport {
+  begun_by: Text,
+  begun_at: Moment,
+  ended_by: Text?,
+  ended_at: Moment?,
+  note: Text?,
+}
 
 pub data StepReport is Json {
   id: Text,
@@ -32,7 +47,7 @@ pub data StepReport is Json {
   consent: Consent,
   approvals: Map<Text, Bool>,  // by the reviewer's name
   status: Status,
-  waiting_for: WaitingFor?,  // left out for a canceled step
+  waiting_for: WaitingFor?,  // left out for a canceled or ended step
   work: WorkReport?,         // left out until it has begun
 }
 
@@ -53,7 +68,11 @@ pub fn StepReport.new(state: State, viewer: Viewer, id: Str) -> StepReport {
       and (result.status == :declined)
         == (not saved.is_canceled and saved.work is none and saved.consent is :declined)
       and (result.status == :halted) == (is_under_way(saved) and not state.may_go_on(viewer, id))
-      and (result.waiting_for is none) == saved.is_canceled
+      and (result.status == :completed)
+        == (not saved.is_canceled and saved.work?.ending?.is_completed == true)
+      and (result.status == :stopped)
+        == (not saved.is_canceled and saved.work?.ending?.is_completed == false)
+      and (result.waiting_for is none) == (saved.is_canceled or saved.work?.ending is not none)
   }
 
   // It lists all that the step lacks, and nothing else.
@@ -76,7 +95,7 @@ pub fn StepReport.new(state: State, viewer: Viewer, id: Str) -> StepReport {
   }
 
   step = state.step(viewer, id)
-  needs = state.needs(viewer, id, step)
+  needs: Needs? = if step.is_open() { state.needs(viewer, id, step) } else { none }
   StepReport {
     id,
     revision: step.revision,
@@ -84,12 +103,10 @@ pub fn StepReport.new(state: State, viewer: Viewer, id: Str) -> StepReport {
     scope: step.scope,
     consent: step.consent,
     approvals: by_name(state, step.approvals),
-    status: status(step.stage(), step.consent, needs.are_met()),
-    waiting_for: if step.is_canceled {
-      none
-    } else {
-      waiting_for(state, viewer, Version { step: id, revision: step.revision }, needs)
-    },
+    status: status(step.stage(), step.consent, needs is some(found) and found.are_met()),
+    waiting_for: needs.map(found => {
+      waiting_for(state, viewer, Version { step: id, revision: step.revision }, found)
+    }),
     work: step.work.map(work => work_report(state, work)),
   }
 }
@@ -101,10 +118,18 @@ table status(stage: Stage, consent: Consent, has_all_it_needs: Bool) -> Status {
   :proposed  | _         | false => :waiting
   :under_way | _         | true  => :in_progress
   :under_way | _         | false => :halted
+  :completed | _         | _     => :completed
+  :stopped   | _         | _     => :stopped
 }
 
 fn work_report(state: State, work: Work) -> WorkReport {
-  WorkReport { begun_by: state.name_of(work.begun_by), begun_at: work.begun_at }
+  WorkReport {
+    begun_by: state.name_of(work.begun_by),
+    begun_at: work.begun_at,
+    ended_by: work.ending.map(ending => state.name_of(ending.by)),
+    ended_at: work.ending?.at,
+    note: work.ending?.note,
+  }
 }
 
 fn waiting_for(state: State, viewer: Viewer, own: Version, needs: Needs) -> WaitingFor {

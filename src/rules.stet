@@ -133,7 +133,7 @@ pub State is saved_state.Stored {
         (none, some(work)) = (was?.work, now?.work) else return true
         work == Work { begun_by: user, begun_at: tx.now }
           and before.is_conservator(artwork, user)
-          and before.has_all_it_needs(artwork, id, user)
+          and before.is_free_to_work(artwork, id, user)
       }),
     )
     proved require kept_beginnings
@@ -143,12 +143,30 @@ pub State is saved_state.Stored {
       steps.all_changes(before.steps, (_, was, now) => {
         (some(earlier), some(step)) = (was, now) else return true
         work = earlier.work else return true
-        step.work == work
+        step.work?.begun_by == work.begun_by
+          and step.work?.begun_at == work.begun_at
           and step.scope == earlier.scope
           and step.is_canceled == earlier.is_canceled
       }),
     )
     proved require kept_work
+
+    kept_endings = tx.keeps_rule(
+      "a conservator completes work that lacks nothing, they or the owner stop it, and that's final",
+      steps.all_changes(before.steps, ((artwork, id), was, now) => {
+        if was?.work?.ending is some(earlier) { return now?.work?.ending == earlier }
+
+        ending = now?.work?.ending else return true
+        is_allowed = if ending.is_completed {
+          before.is_conservator(artwork, user) and before.is_free_to_work(artwork, id, user)
+        } else {
+          before.is_conservator(artwork, user) or artworks.get(artwork)?.owner == user
+        }
+
+        is_allowed and ending.by == user and ending.at == tx.now
+      }),
+    )
+    proved require kept_endings
 
     kept_history = tx.keeps_rule(
       "the history only grows, and says truly who acted and when",
@@ -238,12 +256,10 @@ fn same_revision(was: Step?, now: Step) -> Step? {
   if was is some(earlier) and earlier.revision == now.revision { earlier } else { none }
 }
 
-// Whether the step lacks nothing, as `person` would be told if they asked.
-fn State.has_all_it_needs(self, artwork: Str, id: Str, person: Str) -> Bool {
+// Whether `person` would be told that the step is cleared or in progress.
+fn State.is_free_to_work(self, artwork: Str, id: Str, person: Str) -> Bool {
   viewer = @viewer_as(person, artwork) catch _ { return false }
-  @steps.get((artwork, id)) is some(step)
-    and not step.is_canceled
-    and @needs(viewer, id, step).are_met()
+  @steps.get((artwork, id)) is some(step) and @has_all_it_needs(viewer, id, step)
 }
 
 fn State.is_conservator(self, artwork: Str, person: Str) -> Bool {

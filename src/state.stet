@@ -8,9 +8,9 @@ import server/http
 import server/members
 import server/saved_state { Tx }
 import server/store
-import ./event { Appointment, Dismissal, Entry, Event, NewRegion, Pair, Proposal }
+import ./event { Appointment, Dismissal, Entry, Event, NewRegion, Outcome, Pair, Proposal }
 import ./paging { Paging }
-import ./step { Consent, Scope, Step, Version, Work }
+import ./step { Consent, Ending, Note, Scope, Step, Version, Work }
 import ./verdicts { Verdicts }
 import ./words { as_read, Description, Name }
 

@@ -297,6 +297,52 @@ test "a step that has begun keeps its scope and its beginning, and isn't cancele
   }
 }
 
+fn ending_by(person: Str, is_completed: Bool) -> Ending {
+  Ending { by: person, at: Moment.epoch(), is_completed, note: "Done" }
+}
+
+fn ending_event(is_completed: Bool, note: Str = "Done") -> Event {
+  outcome = Outcome { step: "1", revision: 1, note }
+  if is_completed { :work_completed(outcome) } else { :work_stopped(outcome) }
+}
+
+fn end_with(edit step: Step, ending: Ending?) { step.work = Work { ..work_by("cora"), ending } }
+
+fn broken_by_ending(before: State, user: Str, ending: Ending) -> Text {
+  broken_on_step(
+    before,
+    user,
+    ending_event(ending.is_completed),
+    step => end_with(edit step, ending),
+  )
+}
+
+test "a conservator completes work that lacks nothing, they or the owner stop it, and that's final" {
+  rule =
+    "a conservator completes work that lacks nothing, they or the owner stop it, and that's final"
+  var before = begun_state(), halted = begun_state()
+  set_consent(edit halted, :withdrawn)
+  is_completed = each(false, true)
+  own = ending_by("cora", is_completed)
+  unless_stopped = if is_completed { rule } else { "" }
+  expect broken_by_ending(before, "cora", own) == ""
+  expect broken_by_ending(halted, "cora", own) == unless_stopped
+  expect broken_by_ending(before, "olga", ending_by("olga", is_completed)) == unless_stopped
+  expect broken_by_ending(before, "remy", ending_by("remy", is_completed)) == rule
+  expect broken_by_ending(before, "cora", ending_by("olga", is_completed)) == rule
+  expect broken_by_ending(before, "cora", Ending { ..own, at: own.at - 1h }) == rule
+
+  for event in [ending_event(not is_completed), ending_event(is_completed, "Other")] {
+    expect broken_on_step(before, "cora", event, step => end_with(edit step, own))
+      == "every change is recorded as what it is"
+  }
+
+  edit_step(edit before, step => end_with(edit step, own))
+  expect broken_by_ending(before, "cora", ending_by("cora", not is_completed)) == rule
+  expect broken_by_ending(before, "cora", Ending { ..own, note: "Other" }) == rule
+  expect broken_by_beginning(before, "cora", work_by("cora")) == rule
+}
+
 test "the history only grows, and says truly who acted and when" {
   rule = "the history only grows, and says truly who acted and when"
   rewritten = Entry { at: Moment.epoch(), by: "cora", event: :artwork_registered }
@@ -565,6 +611,28 @@ test "past their quota, a reviewer can object only to a pair that has a yes" {
   state.decide_compatibility(edit tx, remy, seen, false)
 }
 
+test "past their quota, nobody begins or ends work, except to ask for what is already so" {
+  var state = cleared_state(), tx = tx_of("cora")
+  state.seats.put(("a", "carl"), Seat { is_conservator: true })
+  var full = past_quota(edit state, "carl")
+  (cora, carl) = (state.writer(tx, "a"), state.writer(full, "a"))
+  is_completed = each(false, true)
+
+  var refused = copy state
+  expect refused.begin(edit full, carl, version("1")) fails error.Error { code: "over_quota", .. }
+  state.begin(edit tx, cora, version("1"))
+  state.begin(edit full, carl, version("1"))
+
+  refused = copy state
+  expect refused.end(edit full, carl, "1", is_completed, "Done") fails error.Error {
+    code: "over_quota",
+    ..,
+  }
+
+  state.end(edit tx, cora, "1", is_completed, "Done")
+  state.end(edit full, carl, "1", is_completed, "Done")
+}
+
 test "descriptions count toward their author's quota" {
   var state = sample_state(), tx = tx_of("cora")
   cora = state.writer(tx, "a")
@@ -653,5 +721,9 @@ test "whatever a person stores, their quota counts a fair share of it" (
   state.decide_compatibility(edit tx, viewer, pair(version(first, 2), version(second)), true)
   expect_counted(edit before, state, olga.id)
   state.decide_consent(edit tx, viewer, version(second), true)
+  expect_counted(edit before, state, olga.id)
+  state.begin(edit tx, viewer, version(second))
+  expect_counted(edit before, state, olga.id)
+  state.end(edit tx, viewer, second, true, long)
   expect_counted(edit before, state, olga.id)
 }

@@ -20,7 +20,11 @@ pub Version is Ordered
 
 pub type Consent = pending | given | declined | withdrawn
 
-pub data Work { begun_by: Text, begun_at: Moment }
+// What was done, in the words of whoever ended the work.
+pub type Note = Description where not it.is_blank(), "can't be blank"
+
+pub data Work { begun_by: Text, begun_at: Moment, ending: Ending? = none }
+pub data Ending { by: Text, at: Moment, is_completed: Bool, note: Note }
 
 pub data Step {
   proposer: Text,
@@ -34,11 +38,17 @@ pub data Step {
 }
 
 pub fn Step.has_begun(self) -> Bool { @work is not none }
+pub fn Step.has_ended(self) -> Bool { @work?.ending is not none }
+pub fn Step.is_open(self) -> Bool { not @is_canceled and not @has_ended() }
 
-pub type Stage = proposed | canceled | under_way
+pub type Stage = proposed | canceled | under_way | completed | stopped
 
 pub fn Step.stage(self) -> Stage {
-  if @is_canceled { :canceled } else if @has_begun() { :under_way } else { :proposed }
+  if @is_canceled { return :canceled }
+
+  work = @work else return :proposed
+  ending = work.ending else return :under_way
+  if ending.is_completed { :completed } else { :stopped }
 }
 
 // Its proposer says whether a step is reversible, so that mustn't get round a reviewer's refusal.

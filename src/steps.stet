@@ -9,7 +9,7 @@ import ./event { Pair }
 import ./paging { Listing, Paging }
 import ./report { StepReport }
 import ./state { database, State }
-import ./step { Scope, Version }
+import ./step { Note, Scope, Version }
 
 pub fn add_routes(edit router: http.Router<Text>) {
   router.write("POST /artworks/:artwork/steps", propose)
@@ -24,6 +24,7 @@ pub fn add_routes(edit router: http.Router<Text>) {
   // allow(mass-assignment): the sender names both fields of the Version, and each is checked.
   router.write("PUT /artworks/:artwork/steps/:step/compatibility", decide_compatibility)
   router.write("POST /artworks/:artwork/steps/:step/begin", begin)
+  router.write("POST /artworks/:artwork/steps/:step/end", end)
 }
 
 fn propose(by: Admitted, request: Request, artwork: Str, scope: Scope) -> Response {
@@ -158,6 +159,16 @@ fn begin(by: Admitted, request: Request, artwork: Str, step: Str, sent: Beginnin
   database.write(request, by.caller, (state, tx) => {
     viewer = state.writer(tx, artwork)
     state.begin(edit tx, viewer, Version { step, revision: sent.revision })
+    http.json_of(200, StepReport(state, viewer, step))
+  })
+}
+
+data EndingSent is Json { completed: Bool, note: Note }
+
+fn end(by: Admitted, request: Request, artwork: Str, step: Str, sent: EndingSent) -> Response {
+  database.write(request, by.caller, (state, tx) => {
+    viewer = state.writer(tx, artwork)
+    state.end(edit tx, viewer, step, sent.completed, sent.note)
     http.json_of(200, StepReport(state, viewer, step))
   })
 }
