@@ -138,6 +138,7 @@ pub proof fn no_clearance_off_the_record(state: State, viewer: Viewer, id: Text,
         and state.steps.row((artwork, other.step)) is some(neighbor)
         and not neighbor.is_canceled
         and neighbor.revision == other.revision
+        and not came_after(step, neighbor)
         and (any region in step.scope.regions { neighbor.scope.regions.has(region) }) {
       any reviewer: Text {
         state.last_said(artwork, reviewer, :compatibility(own, other), true)

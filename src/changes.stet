@@ -4,7 +4,7 @@ part of state
 
 const max_bytes_per_person = 100_000_000
 
-// A step's report looks at each of the others.
+// A step's report looks at each of the other open ones.
 const max_open_steps = 1_000
 
 // `stops_something` is for a no that ends a consent, opposes a yes or dismisses someone. The little
@@ -24,9 +24,11 @@ fn State.record(
     fail error.conflict("You have stored as much as one person may.", code: "over_quota")
   }
 
-  number = @history.count_under(artwork) + 1
-  @history.insert((artwork, number), Entry { at: tx.now, by: tx.user_id, event, other_bytes })
+  entry = Entry { at: tx.now, by: tx.user_id, event, other_bytes }
+  @history.insert((artwork, @next_entry(artwork)), entry)
 }
+
+fn State.next_entry(self, artwork: Str) -> Int { @history.count_under(artwork) + 1 }
 
 fn State.keep_name(edit self, person: Str, name: Str) {
   if not @names.has(person) { @names.insert(person, name) }
@@ -135,7 +137,11 @@ pub fn State.propose(edit self, edit tx: Tx, viewer: Viewer, sent: Scope) -> Tex
   // A new step has the scope that was sent, and nothing has been decided about it.
   claim if succeeds {
     @steps.row((viewer.artwork, result)) is some(now)
-      and now == Step { proposer: viewer.person, scope: now.scope }
+      and now == Step {
+        proposer: viewer.person,
+        scope: now.scope,
+        proposal_entry: (old self).next_number(viewer.artwork),
+      }
       and @is_as_sent(viewer, now.scope, sent)
       and @changes_only_step(old self, viewer, result)
   }
@@ -144,10 +150,18 @@ pub fn State.propose(edit self, edit tx: Tx, viewer: Viewer, sent: Scope) -> Tex
 
   viewer.check_is_conservator()
   if @steps.count_by(it => it.open, viewer.artwork) >= max_open_steps {
-    fail error.conflict("The artwork has too many steps. Cancel one first.", code: "too_many_steps")
+    fail error.conflict(
+      "The artwork has too many steps. Cancel or end one first.",
+      code: "too_many_steps",
+    )
   }
 
-  step = Step { proposer: viewer.person, scope: @with_known_regions(viewer, sent) }
+  step = Step {
+    proposer: viewer.person,
+    scope: @with_known_regions(viewer, sent),
+    proposal_entry: @next_entry(viewer.artwork),
+  }
+
   id = tx.new_id()
   @steps.insert((viewer.artwork, id), step)
   @record(edit tx, viewer.artwork, :step_proposed(Proposal {
@@ -202,6 +216,7 @@ pub fn State.revise(edit self, edit tx: Tx, viewer: Viewer, id: Str, sent: Scope
     scope,
     revision,
     was_revised_over_refusal: step.was_revised_over_refusal or step.approvals.have_a_no(),
+    proposal_entry: step.proposal_entry,
     work: none,
   })
 

@@ -26,12 +26,16 @@ fn State.unresolved_overlaps(self, viewer: Viewer, id: Str, step: Step) -> List<
     if @holds_up(viewer, other, id, step) { result.has(other) }
   }
 
+  // A step that ended after this one was proposed still counts, or finishing first would get round
+  // a reviewer's objection.
+  ended = @steps.all_by(it => it.ended).under(viewer.artwork)
   keys = @steps.all_with_key(it => it.open, viewer.artwork).keys()
+    + ended.from((viewer.artwork, step.proposal_entry)).keys()
   prove every other: Version {
     if @holds_up(viewer, other, id, step) { keys.has((viewer.artwork, other.step)) }
   }
 
-  keys.filter_map(key => @unresolved_overlap(viewer, id, step, key.1))
+  keys.filter_map(key => @unresolved_overlap(viewer, id, step, key.1)).sorted()
 }
 
 fn State.unresolved_overlap(self, viewer: Viewer, id: Str, step: Step, other_id: Str) -> Version? {
@@ -91,7 +95,8 @@ spec fn State.lacks_nothing(self, viewer: Viewer, id: Str) -> Bool {
 }
 
 // Whether `other` is another uncanceled step as it is now, which shares a region with `step` and
-// hasn't been found compatible with it. Once `step` has begun, it has to have begun too.
+// hasn't been found compatible with it. It mustn't have ended before `step` was proposed, and once
+// `step` has begun, it has to have begun too.
 pub spec fn State.holds_up(self, viewer: Viewer, other: Version, id: Str, step: Step) -> Bool {
   own = Version { step: id, revision: step.revision }
   (first, second) = if id < other.step { (own, other) } else { (other, own) }
@@ -100,9 +105,15 @@ pub spec fn State.holds_up(self, viewer: Viewer, other: Version, id: Str, step: 
     and not neighbor.is_canceled
     and neighbor.revision == other.revision
     and (step.work is none or neighbor.work is not none)
+    and not came_after(step, neighbor)
     and (any region in step.scope.regions { neighbor.scope.regions.has(region) })
     and not (@compatibility.row((viewer.artwork, first, second)) is some(verdicts)
       and has_yes_and_no_objection(verdicts))
+}
+
+// Whether `step` was proposed after `earlier` had ended.
+spec fn came_after(step: Step, earlier: Step) -> Bool {
+  earlier.work is some(work) and work.ending is some(ending) and step.proposal_entry > ending.entry
 }
 
 spec fn has_yes_and_no_objection(verdicts: Verdicts) -> Bool {
@@ -113,7 +124,7 @@ spec fn has_yes_and_no_objection(verdicts: Verdicts) -> Bool {
 // ## Harm that must never happen
 
 // Work never begins on a region that another uncanceled step also names, unless a reviewer has said
-// that those very revisions are compatible.
+// that those very revisions are compatible, or the other had ended before this one was proposed.
 pub proof fn no_unreviewed_clash(
   state: State,
   viewer: Viewer,
@@ -125,6 +136,7 @@ pub proof fn no_unreviewed_clash(
       and state.steps.row((viewer.artwork, other_id)) is some(other)
       and id != other_id
       and not other.is_canceled
+      and not came_after(step, other)
       and step.scope.regions.has(region)
       and other.scope.regions.has(region)
       and state.may_begin(viewer, id) {

@@ -185,6 +185,10 @@ pub fn State.decide_compatibility(
     fail error.conflict("Work on both steps has ended.", code: "ended")
   }
 
+  if first.ended_before_proposal_of(second) or second.ended_before_proposal_of(first) {
+    fail error.conflict("One step ended before the other was proposed.", code: "ended")
+  }
+
   var verdicts = @compatibility_of(viewer, seen.first, seen.second)
   if verdicts.answers.get(viewer.person) == are_compatible { return }
 
@@ -241,6 +245,8 @@ spec fn State.may_compare(self, viewer: Viewer, seen: Pair) -> Bool {
     and @steps.row((viewer.artwork, seen.first.step)) is some(first)
     and @steps.row((viewer.artwork, seen.second.step)) is some(second)
     and (first.work?.ending is none or second.work?.ending is none)
+    and not came_after(first, second)
+    and not came_after(second, first)
     and any region in first.scope.regions { second.scope.regions.has(region) }
 }
 

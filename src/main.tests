@@ -3,7 +3,9 @@ import json
 import tasks
 import server/access_test { Customer }
 import server/request_search
-import server/scenarios { Reply, TestClient, anonymous, as_user, kill, set_disk_fault, start, wait }
+import server/scenarios {
+  Reply, TestClient, anonymous, as_user, kill, move_clock, set_disk_fault, start, wait,
+}
 import server/two_worlds
 import ./model { Action, every_role, Model, Move, Person, Plan, Turn, Which }
 
@@ -841,6 +843,67 @@ test "an ending is final, though the owner can still withdraw" with scenarios {
         .finish()
     expect withdrawn.text_at("work.begun_at") == history.text_at("items.9.at")
     expect withdrawn.text_at("work.ended_at") == history.text_at("items.10.at")
+  })
+}
+
+// ## Steps that come after an ending
+
+test "finishing first doesn't get round an objection, even once the other step is revised"
+    with scenarios {
+  with_server(() => {
+    studio = new_studio()
+    (x, y) = (studio.begun_step(), studio.consented_step())
+    reviews = "waiting_for.compatibility_with.0.reviews"
+    _ = studio.review(x, y, compatible: false)
+    expect studio.end(x).text_at("status") == "completed"
+    studio.expect_held_up(y, "waiting", [x])
+    expect studio.cora.get(studio.step_path(y)).json_at(reviews) == `{"remy":false}`
+
+    _ = studio.cora.put(studio.step_path(y), scope_json(["sky"], method: "Scrape"))
+    _ = studio.consent(y, revision: 2)
+    for _ in 0..2 {
+      studio.expect_held_up(y, "waiting", [x])
+      expect studio.cora.get(studio.step_path(y)).json_at(reviews) == "\{}"
+      kill()
+      start([])
+    }
+
+    expect studio.review(x, y, revisions: (1, 2)).text_at("status") == "completed"
+    studio.expect_held_up(y, "cleared", [])
+  })
+}
+
+test "treatments of one region, one after another, need no reviews" with scenarios {
+  with_server(() => {
+    studio = new_studio()
+    ids = List.filled_by(8, _ => {
+      id = studio.propose(["sky"])
+      expect studio.consent(id).text_at("status") == "cleared"
+      expect studio.begin(id).text_at("status") == "in_progress"
+      expect studio.end(id).text_at("status") == "completed"
+      id
+    })
+
+    ninth = studio.propose(["sky"])
+    expect_conflict(studio.review(ninth, ids[0]), "ended")
+    expect_conflict(studio.review(ids[7], ninth), "ended")
+  })
+}
+
+test "what counts is when a step was first proposed, whatever the clock says" with scenarios {
+  with_server(() => {
+    studio = new_studio()
+    (x, earlier) = (studio.begun_step(), studio.propose(["sea"]))
+    move_clock(-1h)
+    _ = studio.end(x, completed: each(true, false))
+    move_clock(-1h)
+    later = studio.consented_step()
+    studio.expect_held_up(later, "cleared", [])
+
+    _ = studio.cora.put(studio.step_path(earlier), scope_json(["sky"]))
+    studio.expect_held_up(earlier, "waiting", [x, later])
+    _ = studio.cora.post("{studio.step_path(earlier)}/cancel", "")
+    studio.expect_held_up(studio.consented_step(), "waiting", [later])
   })
 }
 

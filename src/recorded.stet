@@ -50,6 +50,7 @@ fn tells_of_step(event: Event, user: Str, id: Str, was: Step?, now: Step) -> Boo
     scope: now.scope,
     revision: now.revision,
     was_revised_over_refusal: now.was_revised_over_refusal,  // This has a rule of its own.
+    proposal_entry: now.proposal_entry,                      // So has this.
     work: none,
   }
 

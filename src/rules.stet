@@ -168,6 +168,18 @@ pub State is saved_state.Stored {
     )
     proved require kept_endings
 
+    kept_order = tx.keeps_rule(
+      "a step's proposal and ending keep their true places in the history",
+      steps.all_changes(before.steps, ((artwork, _), was, now) => {
+        step = now else return true
+        next = before.history.count_under(artwork) + 1
+        step.proposal_entry == (was?.proposal_entry else next)
+          and (step.work?.ending is none
+            or step.work?.ending?.entry == (was?.work?.ending?.entry else next))
+      }),
+    )
+    proved require kept_order
+
     kept_history = tx.keeps_rule(
       "the history only grows, and says truly who acted and when",
       history.all_changes(before.history, ((artwork, number), was, now) => {

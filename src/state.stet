@@ -39,12 +39,16 @@ pub SeatIndexes is store.Indexes<(Text, Text), Seat> {
   fn add_keys(edit self, key: (Text, Text), _seat: Seat) { @person.add(key.1) }
 }
 
-// `open` finds an artwork's steps that haven't been canceled.
-pub data StepIndexes { open: store.Index<Text> }
+// `open` finds an artwork's steps that haven't been canceled or ended, and `ended` has the ended
+// ones in the order that they ended.
+pub data StepIndexes { open: store.Index<Text>, ended: store.Index<(Text, Int)> }
 
 pub StepIndexes is store.Indexes<(Text, Text), Step> {
   fn add_keys(edit self, key: (Text, Text), step: Step) {
-    if not step.is_canceled { @open.add(key.0) }
+    if step.is_open() { @open.add(key.0) }
+    if not step.is_canceled and step.work?.ending is some(ending) {
+      @ended.add((key.0, ending.entry))
+    }
   }
 }
 

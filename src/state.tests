@@ -14,7 +14,7 @@ fn step_by(proposer: Str, region: Name = "Sky") -> Step {
     is_reversible: false,
   }
 
-  Step { proposer, scope }
+  Step { proposer, scope, proposal_entry: 2 }  // That's the sample's next entry.
 }
 
 // Olga owns the artwork "a". Cora is its conservator, and has proposed the irreversible steps "1"
@@ -298,7 +298,7 @@ test "a step that has begun keeps its scope and its beginning, and isn't cancele
 }
 
 fn ending_by(person: Str, is_completed: Bool) -> Ending {
-  Ending { by: person, at: Moment.epoch(), is_completed, note: "Done" }
+  Ending { by: person, at: Moment.epoch(), entry: 2, is_completed, note: "Done" }
 }
 
 fn ending_event(is_completed: Bool, note: Str = "Done") -> Event {
@@ -341,6 +341,20 @@ test "a conservator completes work that lacks nothing, they or the owner stop it
   expect broken_by_ending(before, "cora", ending_by("cora", not is_completed)) == rule
   expect broken_by_ending(before, "cora", Ending { ..own, note: "Other" }) == rule
   expect broken_by_beginning(before, "cora", work_by("cora")) == rule
+}
+
+test "a step's proposal and ending keep their true places in the history" {
+  rule = "a step's proposal and ending keep their true places in the history"
+  wrong = each(1, 3)
+  misplaced = Step { ..step_by("cora"), proposal_entry: wrong }
+  expect broken_by("cora", state => state.steps.put(("a", "3"), misplaced)) == rule
+
+  var revised = Step { ..misplaced, revision: 2 }
+  revised.scope.materials.push("acetone")
+  expect broken_by("cora", state => state.steps.put(("a", "1"), revised)) == rule
+
+  ending = Ending { ..ending_by("cora", true), entry: wrong }
+  expect broken_by_ending(begun_state(), "cora", ending) == rule
 }
 
 test "the history only grows, and says truly who acted and when" {
@@ -541,14 +555,25 @@ test "a step that's proposed for a saved look-alike, or revised to it, keeps tha
 
 // ## Quotas
 
-test "an artwork has at most 1,000 steps that haven't been canceled" {
+test "an artwork has at most 1,000 steps that haven't been canceled or ended" {
   var state = sample_state(), tx = tx_of("cora")
   (cora, scope) = (state.writer(tx, "a"), step_by("cora").scope)
   for _ in 3..1_000 { _ = state.propose(edit tx, cora, scope) }
   expect state.propose(edit tx, cora, scope) fails error.Error { code: "too_many_steps", .. }
 
   state.cancel(edit tx, cora, "1")
+  state.add_region(edit tx, cora, region_named("Sea"))
+  alone =
+    state.propose(edit tx, cora, Scope { ..step_by("cora", "Sea").scope, is_reversible: true })
+
+  var owner_tx = tx_of("olga")
+  state.decide_consent(edit owner_tx, state.writer(owner_tx, "a"), version(alone), true)
+  state.begin(edit tx, cora, version(alone))
+  expect state.propose(edit tx, cora, scope) fails error.Error { code: "too_many_steps", .. }
+
+  state.end(edit tx, cora, alone, false, "Left half cleaned")
   _ = state.propose(edit tx, cora, scope)
+  expect state.propose(edit tx, cora, scope) fails error.Error { code: "too_many_steps", .. }
 }
 
 test "an owner who is over their quota can still say no" {

@@ -24,8 +24,11 @@ pub type Consent = pending | given | declined | withdrawn
 pub type Note = Description where not it.is_blank(), "can't be blank"
 
 pub data Work { begun_by: Text, begun_at: Moment, ending: Ending? = none }
-pub data Ending { by: Text, at: Moment, is_completed: Bool, note: Note }
+pub data Ending { by: Text, at: Moment, entry: Int, is_completed: Bool, note: Note }
 
+// `proposal_entry` and an ending's `entry` are numbers in the artwork's history, which unlike the
+// clock never goes back. A step that was saved before work was recorded has 0, which is rightly
+// before every ending.
 pub data Step {
   proposer: Text,
   scope: Scope,
@@ -34,12 +37,17 @@ pub data Step {
   approvals: Verdicts = Verdicts {},
   is_canceled: Bool = false,
   was_revised_over_refusal: Bool = false,
+  proposal_entry: Int = 0,
   work: Work? = none,
 }
 
 pub fn Step.has_begun(self) -> Bool { @work is not none }
 pub fn Step.has_ended(self) -> Bool { @work?.ending is not none }
 pub fn Step.is_open(self) -> Bool { not @is_canceled and not @has_ended() }
+
+pub fn Step.ended_before_proposal_of(self, other: Step) -> Bool {
+  @work?.ending is some(ending) and ending.entry < other.proposal_entry
+}
 
 pub type Stage = proposed | canceled | under_way | completed | stopped
 

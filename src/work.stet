@@ -70,7 +70,14 @@ pub fn State.end(edit self, edit tx: Tx, viewer: Viewer, id: Str, is_completed: 
     fail error.conflict("The work is halted, so it can only be stopped.", code: "halted")
   }
 
-  ending = Ending { by: viewer.person, at: tx.now, is_completed, note }
+  ending = Ending {
+    by: viewer.person,
+    at: tx.now,
+    entry: @next_entry(viewer.artwork),
+    is_completed,
+    note,
+  }
+
   @steps.put((viewer.artwork, id), Step { ..step, work: Work { ..work, ending } })
   outcome = Outcome { step: id, revision: step.revision, note }
   @record(
