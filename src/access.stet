@@ -98,13 +98,21 @@ pub fn State.is_current(self, viewer: Viewer, version: Version) -> Bool {
   @steps.read((viewer.artwork, version.step), step => step.revision) == version.revision
 }
 
+// `show` returns none to leave a step out. However large its items are, only the last page is
+// short.
 pub fn State.steps_page<T: Owned>(
   self,
   viewer: Viewer,
   paging: Paging,
-  show: fn(Str) -> T fails error.Error,
+  show: fn(Str, Step) -> T? fails error.Error,
 ) -> store.Page<T> {
-  @steps.all().under(viewer.artwork).page(paging.from, paging.limit, ((_, id), _) => show(id))
+  steps = @steps.all().under(viewer.artwork)
+  steps.page<T>(
+    paging.from,
+    paging.limit,
+    ((_, id), step) => show(id, step),
+    max_bytes: system.no_limit,
+  )
 }
 
 pub fn State.compatibility_of(self, viewer: Viewer, one: Version, other: Version) -> Verdicts {

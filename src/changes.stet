@@ -124,6 +124,13 @@ fn State.region_named(self, viewer: Viewer, name: Str) -> Region? {
   @regions.get(try alike.first())
 }
 
+// How the artwork spells a region, which is also how each scope that has it does.
+pub fn State.spelling_of(self, viewer: Viewer, name: Str) -> Name {
+  region = @region_named(viewer, name)
+    else fail error.bad_request("Add each region to the artwork first.", code: "unknown_region")
+  region.name
+}
+
 // ## Steps
 
 // Returns the new step's id.
@@ -276,11 +283,7 @@ fn State.with_known_regions(self, viewer: Viewer, sent: Scope) -> Scope {
   claim succeeds == @knows_regions(viewer, sent)
   claim if succeeds { @is_as_sent(viewer, result, sent) }
 
-  names = sent.regions.map(name => {
-    region = @region_named(viewer, name)
-      else fail error.bad_request("Add each region to the artwork first.", code: "unknown_region")
-    region.name
-  })
+  names = sent.regions.map(name => @spelling_of(viewer, name))
 
   Scope { ..sent, regions: Set.of(names) }
 }

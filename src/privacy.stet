@@ -15,7 +15,7 @@ pub type Get =
   | artwork
   | team(Paging)
   | regions(Paging)
-  | steps(Paging)
+  | steps(steps.Filter, Paging)
   | step(Text)
   | history(Paging)
 
@@ -24,7 +24,7 @@ fn read(state: State, caller: SignedIn<Text>, artwork: Str, get: Get) {
     :artwork => _ = artworks.read_artwork(state, caller, artwork)
     :team(paging) => _ = artworks.read_team(state, caller, artwork, paging)
     :regions(paging) => _ = artworks.read_regions(state, caller, artwork, paging)
-    :steps(paging) => _ = steps.read_steps(state, caller, artwork, paging)
+    :steps(filter, paging) => _ = steps.read_steps(state, caller, artwork, filter, paging)
     :step(id) => _ = steps.read_step(state, caller, artwork, id)
     :history(paging) => _ = history.read_history(state, caller, artwork, paging)
   }

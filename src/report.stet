@@ -1,7 +1,7 @@
 // What the service says about a step.
 import json { Json }
 import ./state { is_under_way, lacks_approval, Needs, State, Viewer }
-import ./step { Consent, Scope, Stage, Version, Work }
+import ./step { Consent, Scope, Stage, Step, Version, Work }
 import ./verdicts { Verdicts }
 
 pub type Status =
@@ -120,6 +120,14 @@ table status(stage: Stage, consent: Consent, has_all_it_needs: Bool) -> Status {
   :under_way | _         | false => :halted
   :completed | _         | _     => :completed
   :stopped   | _         | _     => :stopped
+}
+
+// Whether the step could have this status, depending on what it lacks. That's much quicker to tell
+// than whether it does.
+pub fn Status.is_possible_for(self, step: Step) -> Bool {
+  [true, false].any(
+    has_all_it_needs => status(step.stage(), step.consent, has_all_it_needs) == self
+  )
 }
 
 fn work_report(state: State, work: Work) -> WorkReport {

@@ -3,6 +3,7 @@
 part access, backed, changes, clearance, decisions, recorded, refusals, rules, work
 
 import error
+import system
 import unicode
 import server/http
 import server/members

@@ -7,9 +7,10 @@ import server/verbs { Verbs }
 import ./accounts { Admitted, admitted_role }
 import ./event { Pair }
 import ./paging { Listing, Paging }
-import ./report { StepReport }
+import ./report { Status, StepReport }
 import ./state { database, State }
 import ./step { Note, Scope, Version }
+import ./words { Name }
 
 pub fn add_routes(edit router: http.Router<Text>) {
   router.write("POST /artworks/:artwork/steps", propose)
@@ -35,18 +36,38 @@ fn propose(by: Admitted, request: Request, artwork: Str, scope: Scope) -> Respon
   })
 }
 
-fn list(by: Admitted, request: Request, artwork: Str, paging: Paging) -> Listing<StepReport> {
-  database.read(request, state => read_steps(state, by.caller, artwork, paging))
+// An empty value is refused, or a client's slip would list steps that aren't cleared.
+pub data Filter { status: Status? = none, region: Name? = none }
+pub Filter is http.Query { null_is_none = false }
+
+fn list(
+  by: Admitted,
+  request: Request,
+  artwork: Str,
+  filter: Filter,
+  paging: Paging,
+) -> Listing<StepReport> {
+  database.read(request, state => read_steps(state, by.caller, artwork, filter, paging))
 }
 
 pub fn read_steps(
   state: State,
   caller: SignedIn<Text>,
   artwork: Str,
+  filter: Filter,
   paging: Paging,
 ) -> Listing<StepReport> {
   viewer = state.viewer(caller, artwork)
-  Listing(state.steps_page(viewer, paging, id => StepReport(state, viewer, id)))
+  region = filter.region.map(name => state.spelling_of(viewer, name))
+  Listing(state.steps_page<StepReport>(viewer, paging, (id, step) => {
+    if region is some(name) and not step.scope.regions.has(name) { return none }
+
+    wanted = filter.status else return StepReport(state, viewer, id)
+    if not wanted.is_possible_for(step) { return none }
+
+    report = StepReport(state, viewer, id)
+    if report.status == wanted { report } else { none }
+  }))
 }
 
 fn show(by: Admitted, request: Request, artwork: Str, step: Str) -> StepReport {
