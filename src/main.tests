@@ -7,7 +7,8 @@ import server/scenarios {
   Reply, TestClient, anonymous, as_user, kill, move_clock, set_disk_fault, start, wait,
 }
 import server/two_worlds
-import ./model { Action, every_role, Model, Move, Person, Plan, Turn, Which }
+import ./model { Action, every_role, Finish, Model, Move, Person, Plan, Turn, Which }
+import ./report
 
 fn with_server(scenario: fn()) {
   registrar = ["REGISTRAR_NAME=registrar", "REGISTRAR_PASSWORD=registrar password"]
@@ -1100,6 +1101,10 @@ fn Cast.send(self, turn: Turn) -> (Reply, Int) {
       )
       (sender.put("{@step_path(one)}/compatibility", body), 200)
     }
+    :on_step(:begin(step)) =>
+      (sender.post("{@step_path(step)}/begin", begin_json(@model.revision(step) - lag)), 200)
+    :on_step(:end(step, finish)) =>
+      (sender.post("{@step_path(step)}/end", end_json(finish.is_completed, finish.note.name)), 200)
   }
 }
 
@@ -1122,7 +1127,7 @@ fn Cast.play(edit self, turn: Turn) {
 fn Cast.play_usual(edit self, other: Person, move: Move) {
   by: Person = match move {
     :on_step(:describe(step, _) | :cancel(step)) => @model.proposer(step) else other
-    :on_step(:approve(_, _) | :review(_, _, _)) => other
+    :on_step(:approve(_, _) | :review(_, _, _) | :begin(_) | :end(_, _)) => other
     else => :olga
   }
 
@@ -1138,6 +1143,15 @@ fn Cast.expect_report(self, step: Which) {
   expect shown.json_at("scope") == plan_json(plan)
   expect shown.text_at("consent") == @model.consent(step)
   expect shown.json_at("approvals") == json.encode(@model.approvals(step))
+  expect shown.contains("begun_by") == (@model.beginner(step) is not none)
+  if @model.beginner(step) is some(person) { expect shown.text_at("work.begun_by") == person.name }
+  expect shown.contains("ended_by") == (@model.ending(step) is not none)
+  if @model.ending(step) is some((person, finish)) {
+    expect shown.text_at("work.ended_by") == person.name
+    expect shown.text_at("work.note") == finish.note.name
+  }
+
+  expect shown.contains("waiting_for") == @model.is_open(step)
   if not @model.is_open(step) { return }
 
   expect shown.json_at("waiting_for.owner_consent") == "{@model.consent(step) != "given"}"
@@ -1221,6 +1235,59 @@ test "the server agrees with the model while a step is reviewed and revised" (dr
   })
 }
 
+// Takes a step one stage further, with every yes that it needs.
+fn Cast.advance(edit self, step: Which, plan: Plan, finish: Finish) {
+  if @model.revision(step) == 0 { return @play_usual(:cora, :on_step(:describe(step, plan))) }
+  if @model.beginner(step) is not none { return @play_usual(:ruth, :on_step(:end(step, finish))) }
+
+  @play_usual(:olga, :on_step(:consent(step, true)))
+  @play_usual(:remy, :on_step(:approve(step, true)))
+  for other in @model.clashes(step) { @play_usual(:remy, :on_step(:review(step, other, true))) }
+  @play_usual(:cora, :on_step(:begin(step)))
+}
+
+fn Cast.ids_with(self, status: Str) -> List<Text> {
+  ids_in(@reader.get("{@path}/steps?status={status}"))
+}
+
+fn Cast.expect_lists(self) {
+  proposed = [Which(0), 1, 2].filter(step => @model.revision(step) > 0)
+  for status in report.Status.all {
+    expect @ids_with(status.name)
+      == proposed
+        .filter(step => @model.status(step) == status.name)
+        .map(step => @ids[step])
+        .sorted()
+  }
+}
+
+// One step gets further, Remy may object to it and another, and then anyone tries anything.
+data Shift { step: Which, plan: Plan, finish: Finish, rival: Which?, other: (Person, Action) }
+
+test "the server agrees with the model while work begins and ends" (shifts: [Shift; 10])
+    with scenarios {
+  set_time_limit(5m)
+  with_server(() => {
+    var cast = new_cast()
+    for Shift { step, plan, finish, rival, other: (person, action) } in shifts {
+      halted = cast.ids_with("halted")
+      cast.advance(step, plan, finish)
+
+      // This doesn't go by the model. Nobody has said no, so no more work is halted.
+      expect cast.ids_with("halted").all(id => halted.has(id))
+
+      if rival is some(which) {
+        cast.play_usual(:remy, :on_step(:review(step, which, false)))
+      }
+
+      cast.play_usual(person, :on_step(action))
+    }
+
+    cast.expect_lists()
+    cast.expect_same_after_restart()
+  })
+}
+
 // Someone's standing changes, they try something, and then anyone tries anything.
 data Round { person: Person, change: Change, action: Action, other_turn: Turn }
 type Change = give(model.Roles) | dismiss | suspend | readmit
@@ -1287,7 +1354,8 @@ test "whatever has happened to an owner or their steps, they can take their cons
 
         // This doesn't go by the model, which could share a mistake with the server.
         shown = cast.reader.get(cast.step_path(step))
-        expect shown.text_at("consent") != "given" and shown.text_at("status") != "cleared"
+        expect shown.text_at("consent") != "given"
+          and shown.text_at("status") is not "cleared" | "in_progress"
       }
     }
   })
@@ -1323,6 +1391,7 @@ test "whoever loses a role or their place can do no more, and what they did stan
       :describe(1, Plan { ..plan, area: :both }),
       :describe(2, plan),
       :cancel(1),
+      :begin(0),
     ] {
       cast.play(Turn { by: :remy, move: :on_step(action) })
     }

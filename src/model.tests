@@ -9,6 +9,8 @@ pub const every_role = Roles { conservator: true, reviewer: true }
 pub type Which = Int where 0 <= it <= 2
 pub type Area = sky | sea | both
 pub data Plan { area: Area, is_reversible: Bool }
+pub type Remark = cleaned | retouched
+pub data Finish { is_completed: Bool, note: Remark }
 
 // The first `describe` of a step proposes it, and the others revise it.
 pub type Action =
@@ -18,6 +20,8 @@ pub type Action =
   | withdraw(Which)
   | approve(Which, Bool)
   | review(Which, Which, Bool)
+  | begin(Which)
+  | end(Which, Finish)
 
 // `admit` is always the registrar's move, and with false it suspends.
 pub type Move = on_step(Action) | appoint(Person, Roles) | dismiss(Person) | admit(Person, Bool)
@@ -72,12 +76,41 @@ fn Model.is_canceled(self, step: Which) -> Bool {
   @log.any(turn => turn.move == :on_step(:cancel(step)))
 }
 
-pub fn Model.is_open(self, step: Which) -> Bool { @revision(step) > 0 and not @is_canceled(step) }
+pub fn Model.beginner(self, step: Which) -> Person? {
+  @log.first_where(turn => turn.move == :on_step(:begin(step)))?.by
+}
+
+fn Model.has_begun(self, step: Which) -> Bool { @beginner(step) is not none }
+
+pub fn Model.ending(self, step: Which) -> (Person, Finish)? {
+  for turn in @log {
+    if turn.move is :on_step(:end(which, finish)) and which == step { return (turn.by, finish) }
+  }
+
+  none
+}
+
+fn Model.came_after(self, step: Which, earlier: Which) -> Bool {
+  proposed_at = @log.find_where(turn => turn.describes(step)) else return false
+  until_then = Model { log: @log[..proposed_at] }
+  until_then.ending(earlier) is not none
+}
+
+fn Model.stands(self, step: Which) -> Bool { @revision(step) > 0 and not @is_canceled(step) }
+
+pub fn Model.is_open(self, step: Which) -> Bool { @stands(step) and @ending(step) is none }
 
 fn Model.overlap(self, one: Which, other: Which) -> Bool {
   (some(first), some(second)) = (@plan(one), @plan(other)) else return false
   areas = [first.area, second.area]
-  one != other and @is_open(one) and @is_open(other) and (areas[0] == areas[1] or areas.has(:both))
+  one != other and @stands(one) and @stands(other) and (areas[0] == areas[1] or areas.has(:both))
+}
+
+fn Model.can_be_reviewed(self, one: Which, other: Which) -> Bool {
+  @overlap(one, other)
+    and (@is_open(one) or @is_open(other))
+    and not @came_after(one, other)
+    and not @came_after(other, one)
 }
 
 pub fn Model.consent(self, step: Which) -> Text {
@@ -138,14 +171,24 @@ pub fn Model.lacks_approval(self, step: Which) -> Bool {
 pub fn Model.clashes(self, step: Which) -> List<Which> {
   var steps: List<Which> = [0, 1, 2]
   steps.retain(other => @overlap(step, other) and not is_agreed(@reviews(step, other)))
-  steps.sorted_by(other => @log.find_where(turn => turn.describes(other)) else panic("it's open"))
+  steps.retain(other => not @came_after(step, other))
+  if @has_begun(step) { steps.retain(other => @has_begun(other)) }
+  steps.sorted_by(other => @log.find_where(turn => turn.describes(other)) else panic("it exists"))
 }
 
 pub fn Model.status(self, step: Which) -> Text {
   if @is_canceled(step) { return "canceled" }
-  if @consent(step) == "declined" { return "declined" }
+  if @ending(step) is some((_, finish)) {
+    return if finish.is_completed { "completed" } else { "stopped" }
+  }
 
   has_all = @consent(step) == "given" and not @lacks_approval(step) and @clashes(step).is_empty()
+  if @has_begun(step) {
+    return if has_all { "in_progress" } else { "halted" }
+  }
+
+  if @consent(step) == "declined" { return "declined" }
+
   if has_all { "cleared" } else { "waiting" }
 }
 
@@ -163,9 +206,13 @@ pub fn Model.refusals(self, turn: Turn) -> List<Int> {
   (is_allowed, exists, fits) = match move {
     :admit(_, _) | :appoint(_, _) => (by == :olga, true, true)
     :dismiss(person) => (by == :olga, @roles(person) is not none, person != :olga)
-    :on_step(:describe(step, _)) =>
-      (roles.conservator and (@proposer(step) else by) == by, true, not @is_canceled(step))
-    :on_step(:cancel(step)) => (by == :olga or @proposer(step) == by, @revision(step) > 0, true)
+    :on_step(:describe(step, _)) => (
+      roles.conservator and (@proposer(step) else by) == by,
+      true,
+      not @is_canceled(step) and not @has_begun(step),
+    )
+    :on_step(:cancel(step)) =>
+      (by == :olga or @proposer(step) == by, @revision(step) > 0, not @has_begun(step))
     :on_step(:withdraw(step)) => (by == :olga, @revision(step) > 0, true)
     :on_step(:consent(step, _)) =>
       (by == :olga, @revision(step) > 0, @is_open(step) and not is_late)
@@ -177,7 +224,21 @@ pub fn Model.refusals(self, turn: Turn) -> List<Int> {
     :on_step(:review(one, other, _)) => (
       roles.reviewer,
       @revision(one) > 0 and @revision(other) > 0,
-      @overlap(one, other) and not is_late,
+      @can_be_reviewed(one, other) and not is_late,
+    )
+    :on_step(:begin(step)) => (
+      roles.conservator,
+      @revision(step) > 0,
+      @status(step) is "cleared" | "in_progress" and not is_late,
+    )
+    :on_step(:end(step, finish)) => (
+      roles.conservator or (by == :olga and not finish.is_completed),
+      @revision(step) > 0,
+      match @status(step) {
+        "in_progress" => true
+        "halted" => not finish.is_completed
+        else => @ending(step)?.1 == finish
+      },
     )
   }
 
@@ -199,6 +260,8 @@ pub fn Model.apply(edit self, turn: Turn) {
     :on_step(:withdraw(step)) => @consent(step) != "given"
     :on_step(:approve(step, answer)) => @approvals(step).get(turn.by.name) == answer
     :on_step(:review(one, other, answer)) => @reviews(one, other).get(turn.by.name) == answer
+    :on_step(:begin(step)) => @has_begun(step)
+    :on_step(:end(step, _)) => @ending(step) is not none
   }
 
   if not is_already_so { @log.push(turn) }
@@ -222,6 +285,9 @@ pub fn Model.history(self) -> List<Text> {
       :on_step(:approve(step, false)) => ("approval_refused", [step])
       :on_step(:review(one, other, true)) => ("found_compatible", [one, other])
       :on_step(:review(one, other, false)) => ("found_incompatible", [one, other])
+      :on_step(:begin(_)) => ("work_begun", [])
+      :on_step(:end(_, finish)) if finish.is_completed => ("work_completed", [])
+      :on_step(:end(_, _)) => ("work_stopped", [])
     }
 
     star = if about.any(step => @last_change(step) > at) { "*" } else { "" }
