@@ -17,6 +17,10 @@ pub fn State.needs(self, viewer: Viewer, id: Str, step: Step) -> Needs {
 
 // Whether work on the step may begin or go on.
 fn State.has_all_it_needs(self, viewer: Viewer, id: Str, step: Step) -> Bool {
+  claim if identical(@steps.row((viewer.artwork, id)), some(step)) {
+    result == (@may_begin(viewer, id) or @may_go_on(viewer, id))
+  }
+
   step.is_open() and @needs(viewer, id, step).are_met()
 }
 
@@ -26,16 +30,36 @@ fn State.unresolved_overlaps(self, viewer: Viewer, id: Str, step: Step) -> List<
     if @holds_up(viewer, other, id, step) { result.has(other) }
   }
 
-  // A step that ended after this one was proposed still counts, or finishing first would get round
-  // a reviewer's objection.
-  ended = @steps.all_by(it => it.ended).under(viewer.artwork)
-  keys = @steps.all_with_key(it => it.open, viewer.artwork).keys()
-    + ended.from((viewer.artwork, step.proposal_entry)).keys()
+  keys = @possible_neighbors(viewer.artwork, step)
   prove every other: Version {
     if @holds_up(viewer, other, id, step) { keys.has((viewer.artwork, other.step)) }
   }
 
-  keys.filter_map(key => @unresolved_overlap(viewer, id, step, key.1)).sorted()
+  found = keys.filter_map(key => @unresolved_overlap(viewer, id, step, key.1))
+  prove every other in found { @holds_up(viewer, other, id, step) }
+  prove every other: Version {
+    if @holds_up(viewer, other, id, step) { found.has(other) }
+  }
+
+  found.sorted()  // Ids are in the order that the steps were proposed.
+}
+
+// The keys of the open steps, and of those that have ended since `step` was proposed.
+fn State.possible_neighbors(self, artwork: Str, step: Step) -> List<(Text, Text)> {
+  claim every key in result { key.0 == artwork and @steps.row(key)?.is_canceled == false }
+  claim every id: Text {
+    if @steps.row((artwork, id)) is some(other)
+        and not other.is_canceled
+        and not came_after(step, other) {
+      result.has((artwork, id))
+    }
+  }
+
+  ended = @steps
+    .all_by(it => it.ended)
+    .from((artwork, step.proposal_entry))
+    .through((artwork, Int.max_value()))
+  @steps.all_with_key(it => it.open, artwork).keys() + ended.keys()
 }
 
 fn State.unresolved_overlap(self, viewer: Viewer, id: Str, step: Step, other_id: Str) -> Version? {
@@ -51,8 +75,11 @@ fn State.unresolved_overlap(self, viewer: Viewer, id: Str, step: Step, other_id:
   if is_unresolved { other } else { none }
 }
 
-// A mere proposal mustn't interrupt work.
-fn can_hold_up(neighbor: Step, step: Step) -> Bool { neighbor.has_begun() or not step.has_begun() }
+// A mere proposal mustn't interrupt work. And a neighbor that has ended counts for every step that
+// was proposed before then, or finishing first would get round a reviewer's objection.
+fn can_hold_up(neighbor: Step, step: Step) -> Bool {
+  (neighbor.has_begun() or not step.has_begun()) and not neighbor.ended_before_proposal_of(step)
+}
 
 // ## The same in the spec's words
 // Only claims use these. They share nothing with the code above, so that one slip can't change

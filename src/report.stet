@@ -75,6 +75,18 @@ pub fn StepReport.new(state: State, viewer: Viewer, id: Str) -> StepReport {
       and (result.waiting_for is none) == (saved.is_canceled or saved.work?.ending is not none)
   }
 
+  // The work is shown as it was saved.
+  claim if succeeds and state.saved_step(viewer, id) is some(saved) {
+    result.work?.begun_at == saved.work?.begun_at
+      and result.work?.ended_at == saved.work?.ending?.at
+      and result.work?.note == saved.work?.ending?.note
+  }
+
+  // So a list that passes over the other steps misses none.
+  claim if succeeds and state.saved_step(viewer, id) is some(saved) {
+    result.status.is_possible_for(saved)
+  }
+
   // It lists all that the step lacks, and nothing else.
   claim if succeeds
       and state.saved_step(viewer, id) is some(saved)
