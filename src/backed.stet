@@ -116,10 +116,10 @@ spec fn is_pair(pair: Pair, one: Version, other: Version) -> Bool {
 
 // ## Harm that must never happen
 
-// Work is never cleared that the history doesn't justify. It shows what was proposed, the owner's
-// last word on that is yes, and so is a reviewer's wherever one is needed.
+// Work is never cleared or in progress that the history doesn't justify. It shows what was
+// proposed, the owner's last word on that is yes, and so is a reviewer's wherever one is needed.
 pub proof fn no_clearance_off_the_record(state: State, viewer: Viewer, id: Text, step: Step) {
-  require state.is_backed_by_history(), state.may_begin(viewer, id)
+  require state.is_backed_by_history(), state.may_begin(viewer, id) or state.may_go_on(viewer, id)
   require identical(state.steps.row((viewer.artwork, id)), some(step))
 
   spec artwork = viewer.artwork
@@ -138,6 +138,7 @@ pub proof fn no_clearance_off_the_record(state: State, viewer: Viewer, id: Text,
         and state.steps.row((artwork, other.step)) is some(neighbor)
         and not neighbor.is_canceled
         and neighbor.revision == other.revision
+        and (step.work is none or neighbor.work is not none)
         and not came_after(step, neighbor)
         and (any region in step.scope.regions { neighbor.scope.regions.has(region) }) {
       any reviewer: Text {

@@ -153,6 +153,17 @@ pub fn State.propose(edit self, edit tx: Tx, viewer: Viewer, sent: Scope) -> Tex
       and @changes_only_step(old self, viewer, result)
   }
 
+  // No step that has already ended holds it up.
+  claim if succeeds
+      and (old self).has_no_early_entries()
+      and @steps.row((viewer.artwork, result)) is some(now) {
+    every other: Version {
+      if (old @steps).row((viewer.artwork, other.step))?.work?.ending is not none {
+        not @holds_up(viewer, other, result, now)
+      }
+    }
+  }
+
   claim saved_state.Tx.allow_when_full never called
 
   viewer.check_is_conservator()

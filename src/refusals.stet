@@ -2,8 +2,8 @@
 // every change keeps it so (see the end of `State.rules`). None of this runs.
 part of state
 
-// If a reviewer's last word on any revision of a step was no, then work on it is never cleared
-// until someone who is neither its proposer nor the owner has approved it as it is now.
+// If a reviewer's last word on any revision of a step was no, then work on it is never cleared or
+// in progress until someone who is neither its proposer nor the owner has approved it as it is now.
 pub proof fn no_way_round_a_refusal(
   state: State,
   viewer: Viewer,
@@ -16,7 +16,7 @@ pub proof fn no_way_round_a_refusal(
   require identical(state.steps.row((viewer.artwork, refused.step)), some(step))
 
   spec own = Version { step: refused.step, revision: step.revision }
-  claim if state.may_begin(viewer, refused.step) {
+  claim if state.may_begin(viewer, refused.step) or state.may_go_on(viewer, refused.step) {
     any second: Text {
       second != step.proposer
         and state.artworks.row(viewer.artwork)?.owner != second

@@ -218,6 +218,11 @@ pub State is saved_state.Stored {
 
     if not tx.skips_proof {
       proved require if before.has_no_early_reviews() { after.has_no_early_reviews() }
+      proved require if before.is_numbered() and before.has_no_early_entries() {
+        after.has_no_early_entries()
+      }
+
+      proved require only_a_no_halts(before, after)
 
       // From the last of these, `stays_backed_by_history` shows that `after` is backed by the
       // history too. The others are parts of it, which are much quicker to prove one at a time.

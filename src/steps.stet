@@ -128,6 +128,7 @@ fn withdraw(edit state: State, edit tx: Tx, artwork: Str, step: Str) -> StepRepo
       and (old state).consent_to(artwork, step) is not none)
   claim if succeeds { state.consent_to(artwork, step) != :given }
   claim if succeeds { (result is not none) == (tx.role >= admitted_role) }
+  claim if succeeds and result is some(report) { report.status is not :cleared | :in_progress }
 
   is_admitted = tx.role >= admitted_role
   if not is_admitted and not state.is_owner(tx.user_id, artwork) {

@@ -17,6 +17,16 @@ pub fn State.begin(edit self, edit tx: Tx, viewer: Viewer, seen: Version) {
       and @changes_only_step(old self, viewer, seen.step)
   }
 
+  // No work is halted by it, since it was cleared against all that's under way.
+  claim if succeeds {
+    every anyone: Viewer, id: Text {
+      if (old self).lacks_nothing(anyone, id)
+          and @steps.row((anyone.artwork, id))?.work?.ending is none {
+        @lacks_nothing(anyone, id)
+      }
+    }
+  }
+
   claim saved_state.Tx.allow_when_full never called
 
   viewer.check_is_conservator()
@@ -56,6 +66,16 @@ pub fn State.end(edit self, edit tx: Tx, viewer: Viewer, id: Str, is_completed: 
       and @changes_only_step(old self, viewer, id)
   }
 
+  // Finishing first gets round no review: each other step is held up by just what it was before.
+  claim if succeeds and (old self).has_no_early_entries() {
+    every other_id: Text, neighbor: Version {
+      if other_id != id and @steps.row((viewer.artwork, other_id)) is some(other) {
+        @holds_up(viewer, neighbor, other_id, other)
+          == (old self).holds_up(viewer, neighbor, other_id, other)
+      }
+    }
+  }
+
   claim saved_state.Tx.allow_when_full never called
 
   if is_completed or not viewer.is_owner { viewer.check_is_conservator() }
@@ -92,3 +112,34 @@ fn check_has_not_ended(step: Step) {
     fail error.conflict("Work on the step has ended.", code: "ended")
   }
 }
+
+// ## Harm that must never happen
+// Every change keeps these true (see the end of `State.rules`). None of this runs.
+
+// Work that lacked nothing is halted by no change but one whose entry is someone's no.
+spec fn only_a_no_halts(before: State, after: State) -> Bool {
+  every viewer: Viewer, id: Text {
+    if before.lacks_nothing(viewer, id)
+        and after.steps.row((viewer.artwork, id)) is some(step)
+        and is_under_way(step)
+        and not after.lacks_nothing(viewer, id) {
+      after.history.row((viewer.artwork, before.next_number(viewer.artwork))) is some(entry)
+        and entry.event is :consent_withdrawn(_)
+          | :consent_declined(_)
+          | :approval_refused(_)
+          | :found_incompatible(_)
+    }
+  }
+}
+
+// Each step's proposal and ending come before the next entry, and so before any that's to come.
+spec fn State.has_no_early_entries(self) -> Bool {
+  every key: (Text, Text) {
+    if @steps.row(key) is some(step) {
+      step.proposal_entry < @next_number(key.0)
+        and if step.work?.ending is some(ending) { ending.entry < @next_number(key.0) }
+    }
+  }
+}
+
+pub proof fn new_state_has_no_early_entries() { claim State {}.has_no_early_entries() }
