@@ -10,18 +10,32 @@ pub fn Needs.are_met(self) -> Bool { not @consent and not @approval and @compati
 pub fn State.needs(self, viewer: Viewer, id: Str, step: Step) -> Needs {
   Needs {
     consent: step.consent != :given,
-    approval: step.needs_approval() and not step.approvals.are_in_favor(),
+    approval: step.awaits_approval(),
     compatibility: @unresolved_overlaps(viewer, id, step),
   }
 }
 
-// Whether work on the step may begin or go on.
-fn State.has_all_it_needs(self, viewer: Viewer, id: Str, step: Step) -> Bool {
+// Whether work on the step may begin or go on. Unlike `needs`, it stops at the first thing missing.
+pub fn State.has_all_it_needs(self, viewer: Viewer, id: Str, step: Step) -> Bool {
   claim if identical(@steps.row((viewer.artwork, id)), some(step)) {
     result == (@may_begin(viewer, id) or @may_go_on(viewer, id))
   }
 
-  step.is_open() and @needs(viewer, id, step).are_met()
+  step.is_open()
+    and step.consent == :given
+    and not step.awaits_approval()
+    and not @is_held_up(viewer, id, step)
+}
+
+fn State.is_held_up(self, viewer: Viewer, id: Str, step: Step) -> Bool {
+  claim result == any other: Version { @holds_up(viewer, other, id, step) }
+
+  keys = @possible_neighbors(viewer.artwork, step)
+  prove every other: Version {
+    if @holds_up(viewer, other, id, step) { keys.has((viewer.artwork, other.step)) }
+  }
+
+  keys.any(key => @unresolved_overlap(viewer, id, step, key.1) is not none)
 }
 
 fn State.unresolved_overlaps(self, viewer: Viewer, id: Str, step: Step) -> List<Version> {

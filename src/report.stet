@@ -82,9 +82,11 @@ pub fn StepReport.new(state: State, viewer: Viewer, id: Str) -> StepReport {
       and result.work?.note == saved.work?.ending?.note
   }
 
-  // So a list that passes over the other steps misses none.
+  // The quick test that a list uses agrees with the report.
   claim if succeeds and state.saved_step(viewer, id) is some(saved) {
-    result.status.is_possible_for(saved)
+    every wanted: Status {
+      has_status(state, viewer, id, saved, wanted) == (result.status == wanted)
+    }
   }
 
   // It lists all that the step lacks, and nothing else.
@@ -134,12 +136,13 @@ table status(stage: Stage, consent: Consent, has_all_it_needs: Bool) -> Status {
   :stopped   | _         | _     => :stopped
 }
 
-// Whether the step could have this status, depending on what it lacks. That's much quicker to tell
-// than whether it does.
-pub fn Status.is_possible_for(self, step: Step) -> Bool {
-  [true, false].any(
-    has_all_it_needs => status(step.stage(), step.consent, has_all_it_needs) == self
-  )
+// Much quicker than making the step's report. It only asks what the step lacks if that matters.
+pub fn has_status(state: State, viewer: Viewer, id: Str, step: Step, wanted: Status) -> Bool {
+  fits_with_all = status(step.stage(), step.consent, true) == wanted
+  fits_without = status(step.stage(), step.consent, false) == wanted
+  if fits_with_all == fits_without { return fits_with_all }
+
+  if state.has_all_it_needs(viewer, id, step) { fits_with_all } else { fits_without }
 }
 
 fn work_report(state: State, work: Work) -> WorkReport {

@@ -61,3 +61,4 @@ pub fn Step.stage(self) -> Stage {
 
 // Its proposer says whether a step is reversible, so that mustn't get round a reviewer's refusal.
 pub fn Step.needs_approval(self) -> Bool { not @scope.is_reversible or @was_revised_over_refusal }
+pub fn Step.awaits_approval(self) -> Bool { @needs_approval() and not @approvals.are_in_favor() }

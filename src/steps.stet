@@ -7,7 +7,7 @@ import server/verbs { Verbs }
 import ./accounts { Admitted, admitted_role }
 import ./event { Pair }
 import ./paging { Listing, Paging }
-import ./report { Status, StepReport }
+import ./report { has_status, Status, StepReport }
 import ./state { database, State }
 import ./step { Note, Scope, Version }
 import ./words { Name }
@@ -61,12 +61,11 @@ pub fn read_steps(
   region = filter.region.map(name => state.spelling_of(viewer, name))
   Listing(state.steps_page<StepReport>(viewer, paging, (id, step) => {
     if region is some(name) and not step.scope.regions.has(name) { return none }
+    if filter.status is some(wanted) and not has_status(state, viewer, id, step, wanted) {
+      return none
+    }
 
-    wanted = filter.status else return StepReport(state, viewer, id)
-    if not wanted.is_possible_for(step) { return none }
-
-    report = StepReport(state, viewer, id)
-    if report.status == wanted { report } else { none }
+    StepReport(state, viewer, id)
   }))
 }
 
