@@ -1,5 +1,6 @@
 // Tries the built server, with real sockets, files and password hashes, on an artwork that has as
-// many steps as it may. One of them has the largest scope that's allowed.
+// many open steps as it may. One of them has the largest scope that's allowed, and so has a full
+// page of completed ones, each with the longest note.
 import exec
 import json { Json }
 import settings
@@ -13,6 +14,10 @@ data Overlap { step: Text }
 data WaitingFor { compatibility_with: List<Overlap> }
 data Report is Json { id: Text, scope: Scope, consent: Text, status: Text, waiting_for: WaitingFor }
 data Reports is Json { items: List<Report> }
+data Ending is Json { completed: Bool, note: Text }
+data Work { note: Text }
+data Treatment { scope: Scope, work: Work }
+data Treatments is Json { items: List<Treatment>, next: Text? }
 
 const password: Literal = "a long password"
 
@@ -35,6 +40,13 @@ fn start() -> exec.Child {
 
 fn put(api: web.Client, path: Url, body: Str) {
   _ = api.request(path, web.Request { method: "PUT", body: :bytes("application/json", body) })
+}
+
+fn treat(api: web.Client, artwork: Str, scope: Scope, ending: Ending) {
+  step = api.post_json<Created>("/artworks/{artwork}/steps", json.encode(scope)).id
+  put(api, "/artworks/{artwork}/steps/{step}/consent", `{"revision":1,"consents":true}`)
+  _ = api.post_json<Created>("/artworks/{artwork}/steps/{step}/begin", `{"revision":1}`)
+  _ = api.post_json<Created>("/artworks/{artwork}/steps/{step}/end", json.encode(ending))
 }
 
 fn main() {
@@ -61,6 +73,9 @@ fn main() {
     reversible: true,
   }
 
+  ending = Ending { completed: true, note: "🎨".repeat(4_000) }
+  for _ in 0..100 { treat(api, artwork, largest, ending) }
+
   step = api.post_json<Created>("/artworks/{artwork}/steps", json.encode(largest)).id
   put(api, "/artworks/{artwork}/steps/{step}/consent", `{"revision":1,"consents":true}`)
   if api.get_json<Report>("/artworks/{artwork}/steps/{step}").status != "cleared" {
@@ -75,10 +90,21 @@ fn main() {
   // It's all really on the disk.
   _ = exec.stop(server, :kill, 0s)
   server = start()
-  first = api.get_json<Reports>("/artworks/{artwork}/steps?limit=100").items[0]
+  treatments = api.get_json<Treatments>("/artworks/{artwork}/steps?region={regions[0]}&limit=100")
+  if treatments.items
+      != List.filled(100, Treatment { scope: largest, work: Work { note: ending.note } }) {
+    panic("the page doesn't have all of the treatments")
+  }
+
+  next = treatments.next else panic("the open steps aren't listed")
+  first = api.get_json<Reports>("/artworks/{artwork}/steps?from={next}&limit=100").items[0]
   if first.scope != largest or first.consent != "given" { panic("the step is lost") }
   if first.status != "waiting" or first.waiting_for.compatibility_with.size != 999 {
     panic("the step isn't waiting for all of the others")
+  }
+
+  if not api.get_json<Reports>("/artworks/{artwork}/steps?status=cleared").items.is_empty() {
+    panic("a waiting step is listed as cleared")
   }
 
   if exec.stop(server, :term, 10s) is not :exited(0) { panic("the server didn't stop cleanly") }

@@ -139,6 +139,10 @@ fn withdraw_after(folder: Setting, flooder: Str, flood: fn(Person) fails error.E
   step = olga.propose(1)[0]
   expect_status(olga.send_to(step, "PUT", "consent", `{"revision":1,"consents":true}`), "cleared")
 
+  begun = olga.propose(1)[0]
+  expect_status(olga.send_to(begun, "PUT", "consent", `{"revision":1,"consents":true}`), "cleared")
+  expect_status(olga.send_to(begun, "POST", "begin", `{"revision":1}`), "in_progress")
+
   // These take about half of the room, so that the flood is soon over.
   bulky = json.object().put("title", "Harbor").put("description", "🎨".repeat(4_000)).finish()
   for _ in 0..1_500 {
@@ -152,6 +156,9 @@ fn withdraw_after(folder: Setting, flooder: Str, flood: fn(Person) fails error.E
   for _ in 0..2 {
     expect_status(olga.send_to(step, "DELETE", "consent"), "waiting")
   }
+
+  expect_status(olga.send_to(begun, "POST", "begin", `{"revision":1}`), "in_progress")
+  expect_status(olga.send_to(begun, "DELETE", "consent"), "halted")
 
   if rita.send("DELETE", "/admissions/mal") is none { panic("a suspension got 507") }
   _ = exec.stop(server, :kill, 0s)
