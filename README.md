@@ -1,6 +1,6 @@
 # Treatment Consent Record
 
-An HTTP service where conservators propose treatments for regions of an artwork, and collect the consent and reviews that they need before work can begin.
+An HTTP service where conservators propose treatments for regions of an artwork, collect the consent and reviews that they need, and record the work from its beginning to its end.
 
 ## Running it
 
@@ -27,7 +27,9 @@ Here Olga has Cora remove a varnish, with Remy as the reviewer:
     step=$art/steps/$(api $cora POST $art/steps "$scope" | field id)
     api $olga PUT $step/consent '{"revision": 1, "consents": true}'     # waiting, for a reviewer
     api $remy PUT $step/approval '{"revision": 1, "approves": true}'    # cleared
-    api $olga DELETE $step/consent                                      # waiting, for the owner
+    api $cora POST $step/begin '{"revision": 1}'                        # in_progress
+    api $olga DELETE $step/consent                                      # halted, for the owner
+    api $cora POST $step/end '{"completed": false, "note": "Half done"}'  # stopped
     api $olga GET $art/history
 
 ## Routes
@@ -46,22 +48,32 @@ ART is `/artworks/:artwork`, and STEP is `ART/steps/:step`. An artwork is a 404 
 | `PUT ART/team/:name`, or `DELETE` to dismiss | the owner | `conservator`, `reviewer`. With neither, they can only read |
 | `POST ART/regions` | the owner or a conservator | `name`, and optionally `description` |
 | `POST ART/steps` | a conservator | the scope: `method`, `materials`, `regions`, `reversible` |
-| `PUT STEP` | its proposer, while a conservator | a new scope, which makes a new revision |
-| `POST STEP/cancel` | its proposer or the owner | |
+| `PUT STEP` | its proposer, while a conservator, until work begins | a new scope, which makes a new revision |
+| `POST STEP/cancel` | its proposer or the owner, until work begins | |
 | `PUT STEP/consent` | the owner | `revision`, `consents` (false declines) |
 | `DELETE STEP/consent` | the owner, to withdraw. If they're suspended, the reply is 204 with no report | |
 | `PUT STEP/approval` | a reviewer who is neither its proposer nor the owner | `revision`, `approves` |
 | `PUT STEP/compatibility` | a reviewer, even of their own steps | `revision`, `other: {step, revision}`, `compatible` |
+| `POST STEP/begin` | a conservator | `revision` |
+| `POST STEP/end` | a conservator. An owner who isn't one can only stop it | `completed` (false stops it), and a `note` of what was done |
 | `GET /healthz` | anyone | |
 
-A step's report has a `status` of `cleared`, `waiting`, `declined` or `canceled`. Unless it's canceled, it also says what's missing:
+A step's report has a `status` of `cleared`, `waiting`, `declined` or `canceled` until work begins. Then it's `in_progress` or `halted`, and at last `completed` or `stopped`. Unless it's canceled or has ended, it also says what's missing:
 
     "waiting_for": {"owner_consent": false, "reviewer_approval": true,
                     "compatibility_with": [{"step": "…", "revision": 2, "reviews": {"remy": false}}]}
 
 A step needs a reviewer's approval if it's irreversible, or was ever revised while a reviewer's refusal of it was in force. Approving or refusing any other gets 409 `reversible`.
 
-A cleared step can go back to waiting, as when another is proposed for its region, so read it just before work begins. A decision about any revision but the current one gets 409 `wrong_revision`. In the history, a decision that a revision has voided has `"void": true`.
+A cleared step can go back to waiting, as when another is proposed for its region, so record the beginning before you touch the artwork. A decision or a beginning that names any revision but the current one gets 409 `wrong_revision`. In the history, a decision that a revision has voided has `"void": true`.
+
+**Beginning.** Only a `cleared` step can begin. Beginning one that's `in_progress` changes nothing, and any other gets 409 `not_cleared`. From then on its report has `work`, with `begun_by` and `begun_at`, and revising or canceling it gets 409 `begun`. The owner and reviewers decide as before, and it's `halted` while it lacks anything. Only a neighbor that has also begun, ended or not, can hold it up.
+
+**Ending.** An ending is final, and adds `ended_by`, `ended_at` and `note` to `work`. A different one gets 409 `ended`, as does a consent, a decline, an approval or a refusal. The owner can still withdraw, which leaves the status alone. Completing a halted step gets 409 `halted`, though it can be stopped, and ending one that never began gets 409 `not_begun`. The history shows `work_begun`, `work_completed` and `work_stopped`, which are never void.
+
+**Later steps.** A step that's proposed after another has ended needs no review against it, but one that was proposed before then still does. Reviewing a pair gets 409 `ended` if both have ended, or one ended before the other was proposed.
+
+`GET ART/steps` takes `status` and `region`, alone or together, as in `?status=cleared&region=sky`. An unknown one gets 400.
 
 A list is `{"items": […], "next": …}`. Pass `?from=NEXT` until `next` is null, and optionally a `limit` of up to 100. An error is `{"error": CODE, "message": …}`. A write with an `idempotency-key` header is safe to retry for a day. A repeat gets the first reply, whose `status` may be out of date, or a 409 if that reply is no longer given out. One person may use 100,000 keys a day, and past that even a withdrawal gets 429 until it's sent without one.
 
@@ -70,23 +82,26 @@ A list is `{"items": […], "next": …}`. Pass `?from=NEXT` until `next` is nul
 **For an owner:**
 - **Think before you make one person both a conservator and a reviewer.** They can find their own steps compatible, with no second opinion. They still can't approve their own step.
 - A refused step that's canceled and proposed again starts afresh. If it's now called reversible, your consent clears it with no approval, and only the history shows the refusal.
+- So does a step that's canceled and proposed again after a neighbor has ended. It needs no review against that work, even if a reviewer had objected to the pair, and only the history shows the objection.
 - A step that an older build revised over a refusal keeps its status. Only a saved refusal that's still in force counts, at the next revision.
 
 **For whoever runs the server.** Everything is kept in memory, and nothing is removed. Once three quarters of `STET_MEMORY` is in use, a write that adds data gets 507. A little is kept back for signing in, suspending and the noes that stop something, which NOTES.md lists.
-- **Enough noes that do stop something can still use that up, and then a withdrawal gets 507** and its step stays cleared. Each needs a yes or a seat from before the server filled, but one account can prepare those. With 64 MB, about 3,700 withdrawals did it. So at the first 507, restart with more memory.
+- **Enough noes that do stop something can still use that up, and then a withdrawal gets 507** and its step stays cleared or in progress. Each needs a yes or a seat from before the server filled, but one account can prepare those. With 64 MB, about 3,700 withdrawals did it. So at the first 507, restart with more memory.
 - **One person's full quota of 100 MB can take about 1.2 GB of memory.** That's the most that was measured, with the longest region names in characters that grow when they're normalized. Other long region names took about 530 MB, and steps, objections or artworks took 110 to 250 MB. The noes that a quota doesn't refuse come on top of that, and so do a day's replies to writes with an `idempotency-key`, which have taken 660 MB for one account.
 - On a full server, asking for what is already so succeeds, unless there's a new `idempotency-key` to store, which gets 507. With as little as 64 MB there's also no room to check a password, so signing in gets 503, though tokens still work.
+- A step is compared with each open step of its artwork, and each that has ended since it was proposed. With 100,000 of those, its report or a withdrawal took about 0.2 s. A `status` filter may do that for every step that has consent. With 1,000 cleared steps, `?status=waiting` took 0.6 s, and 28 s if each had 100 regions of its own with the longest names. A read gets 504 after 30 s.
 
 ## What's proved
 
 These take the store and sign-in libraries on trust, and treat each account as one person. The rules' numbers are those in NOTES.md.
 
 **Rules 1 to 3, 7 and 9: what's cleared.**
-- A step's status is `cleared` exactly when it isn't canceled, its owner's consent is in force, it's approved if it needs to be, and it's been found compatible with each uncanceled step that shares a region, as both are now. "Approved" and "compatible" each take a reviewer's yes and no reviewer's no.
-- `waiting_for` lists whichever of those is missing, and nothing else. The status is `canceled` exactly when the step is, and otherwise `declined` exactly when its owner's no is in force. The names and answers under `approvals` and `reviews` are only tested.
-- Whatever the route, a step that's revised over a refusal needs approval from then on, and no other reversible step does. If the history has a refusal as a reviewer's last word on any revision, the step is cleared only with a yes to its current one, from someone who is neither its proposer nor the owner.
+- A step's status is `cleared` exactly when it isn't canceled, hasn't begun and lacks nothing: its owner's consent is in force, it's approved if it needs to be, and it's been found compatible with each uncanceled step that shares a region, as both are now, except those that ended before it was proposed. "Approved" and "compatible" each take a reviewer's yes and no reviewer's no.
+- Work under way is `in_progress` exactly when it lacks none of those, counting only the neighbors that have begun, and is otherwise `halted`.
+- `waiting_for` lists whichever of those is missing, and nothing else. The status is `canceled` exactly when the step is, and otherwise `declined` exactly when it hasn't begun and its owner's no is in force. The names and answers under `approvals` and `reviews` are only tested.
+- Whatever the route, a step that's revised over a refusal needs approval from then on, and no other reversible step does. If the history has a refusal as a reviewer's last word on any revision, the step is cleared or in progress only with a yes to its current one, from someone who is neither its proposer nor the owner.
 - Whatever the route, only the owner consents or changes the team, only a conservator proposes or revises, and only they or the owner add a region. A reviewer records only their own answers, and neither the owner nor the proposer can approve.
-- A consent, an approval or a compatibility review is accepted from anyone who may give it, and saves the answer that was sent and no other. Only a yes, or an objection to a pair with no yes in force, can be refused for a quota. A valid proposal, revision or cancellation is accepted too, within the quotas, and a scope is saved as it was sent, but for the spelling of its regions. A name gets the region that it spells, and only if there's none, one that reads the same.
+- A consent, an approval or a compatibility review is accepted from anyone who may give it, unless an ending rules it out as above, and saves the answer that was sent and no other. Only a yes, or an objection to a pair with no yes in force, can be refused for a quota. A valid proposal, revision or cancellation is accepted too, within the quotas, and a scope is saved as it was sent, but for the spelling of its regions. A name gets the region that it spells, and only if there's none, one that reads the same.
 - No state of a step, no suspension and neither quota stops its owner from withdrawing, and a withdrawal leaves it without consent. Only an admitted owner gets the report back. **That proof starts once the owner is signed in.** An owner who has lost their password can't sign in. On a disk that takes no writes, or once the room that's kept back is gone, a withdrawal gets 507 and has to be sent again.
 
 **Rule 4: a yes covers what was seen.**
@@ -96,7 +111,7 @@ These take the store and sign-in libraries on trust, and treat each account as o
 **Rule 5: the history.**
 - Whatever the route, the history only grows at its end, each entry has its real author and time, and an author's name never changes.
 - Each change to a record adds an entry that says what changed, and no entry is added without a change. An entry leaves out an artwork's title, and any description.
-- Each step's scope is in the history, and so is each consent, approval and review that's in force, as its author's last word on that question. So no step is cleared unless the history has the owner's yes, and each reviewer's yes that it needs.
+- Each step's scope is in the history, and so is each consent, approval and review that's in force, as its author's last word on that question. So no step is cleared or in progress unless the history has the owner's yes, and each reviewer's yes that it needs.
 - An entry is shown as it was saved, and is `void` exactly when it's a decision about a revision that's no longer current.
 
 **Rule 6: only the team.**
@@ -106,7 +121,15 @@ These take the store and sign-in libraries on trust, and treat each account as o
 **Rule 8: room for a withdrawal.**
 - Each change to a record asks for the room that's kept back exactly when it's a no that stops something. That this leaves room for a withdrawal is only tested, on the built server with 64 MB, after floods of objections, declines and cancellations that stop nothing. So is that the registrar's objections get no more room than anyone's.
 
-**Where the proofs stop.** What's proved of a request or a reply is proved of the function that its route calls. That leaves out reading the request, the limit on idempotency keys and writing the JSON, and "accepted" doesn't rule out a panic or a failed disk. That what's in force is in the history, that no refusal in it is got round, and that a new revision has no review, are proved of a new server and kept by every change, so they don't cover data that was edited by other means.
+**Rules 10 to 12: the work.**
+- Whatever the route, work is begun only by a conservator, on a step that's cleared at that moment. It's completed only by a conservator, while it lacks nothing, and stopped only by a conservator or the owner. Each is saved with its real author and time.
+- Whatever the route, a step that has begun keeps its scope and its beginning, and isn't canceled. An ending never changes.
+- Whatever the route, work that's in progress is halted only by a withdrawal, a decline, a refusal or an objection. A step whose consent is withdrawn is never shown as cleared or in progress.
+- A beginning or an ending that those rules allow is accepted within the quota, provided that a beginning names the current revision. Past the quota, only a repeat is. A report shows the times and the note that were saved, and is `completed` or `stopped` as the ending said.
+- Ending a step doesn't change what holds up any other, and no step that has ended holds up a new proposal.
+- The `status` filter's test of a step agrees with that step's report. The `region` filter and paging are only tested.
+
+**Where the proofs stop.** What's proved of a request or a reply is proved of the function that its route calls. That leaves out reading the request, the limit on idempotency keys and writing the JSON, and "accepted" doesn't rule out a panic or a failed disk. That what's in force is in the history, that no refusal in it is got round, that a new revision has no review, and what an ending means for other steps, are proved of a new server and kept by every change, so they don't cover data that was edited by other means.
 
 **Checked at each change:** that a step spells its regions as its artwork does, which is how a shared region is recognized.
 
@@ -117,4 +140,4 @@ These take the store and sign-in libraries on trust, and treat each account as o
 - That a list has all of the right rows and no others, including `GET /artworks`, and that nothing an outsider does with their own artwork reveals another's. Those tests play a scene with and without a secret, and compare the outsiders' replies from every route.
 - That an owner's changes to the team are accepted, that the quotas count what's stored, and that a saved decision survives a crash.
 
-The tests also compare the server with a plain model of the spec while people lose roles, leave and are suspended, race decisions against a revision, and fail the disk.
+The tests also compare the server with a plain model of the spec while people lose roles, leave and are suspended, race decisions against a revision and a withdrawal against a beginning or an ending, and fail the disk.
