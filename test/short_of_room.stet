@@ -1,5 +1,6 @@
 // Fills the built server's memory with noes that stop nothing, and then has another artwork's owner
-// withdraw her consent. A scene can't do that, since its server has no memory limit.
+// withdraw her consent. A scene can't do that, since its server has no memory limit. Each flood
+// has a script of its own, room_after_….stet, so that they run side by side.
 import error
 import exec
 import json { Json }
@@ -33,7 +34,7 @@ fn start(folder: Setting) -> exec.Child {
   server
 }
 
-data Person { name: Text, api: web.Client }
+pub data Person { name: Text, api: web.Client }
 
 fn sign_in(path: Url, name: Str) -> Person {
   url = settings.url("URL") else panic("URL isn't set")
@@ -88,7 +89,7 @@ fn Person.send_to(self, step: Step, method: Literal, part: Str, body: Str = "") 
 const steps_per_artwork = 30
 
 // The steps come first, and have more pairs than the server could hold.
-fn Person.object_to_every_pair(self) {
+pub fn Person.object_to_every_pair(self) {
   artworks = List.filled_by(100, _ => @propose(steps_per_artwork))
   were_saved = tasks.map(artworks, max_tasks: 4, steps => @object_to_pairs(steps))
   if not were_saved.has(false) { panic("the objections didn't fill the server") }
@@ -109,7 +110,7 @@ fn Person.object_to_pairs(self, steps: [Step]) -> Bool {
   true
 }
 
-fn Person.propose_and_drop_steps(self) {
+pub fn Person.propose_and_drop_steps(self) {
   var steps = List<Step>()
   loop {
     more = @propose(steps_per_artwork)
@@ -129,7 +130,7 @@ fn expect_status(response: web.Response?, status: Str) {
 }
 
 // Rita is the registrar, and Mal is anyone else.
-fn withdraw_after(folder: Setting, flooder: Str, flood: fn(Person) fails error.Error) {
+pub fn withdraw_after(folder: Setting, flooder: Str, flood: fn(Person) fails error.Error) {
   Console.print(folder)
   server = start(folder)
   people = [sign_in("/login", "rita"), sign_in("/join", "olga"), sign_in("/join", "mal")]
@@ -162,10 +163,4 @@ fn withdraw_after(folder: Setting, flooder: Str, flood: fn(Person) fails error.E
 
   if rita.send("DELETE", "/admissions/mal") is none { panic("a suspension got 507") }
   _ = exec.stop(server, :kill, 0s)
-}
-
-fn main() {
-  withdraw_after("objections", "mal", person => person.object_to_every_pair())
-  withdraw_after("cancellations", "mal", person => person.propose_and_drop_steps())
-  withdraw_after("registrar", "rita", person => person.object_to_every_pair())
 }
