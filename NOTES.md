@@ -1,7 +1,7 @@
 # Notes
 
 ## Open questions
-None.
+- **Should someone's approval still count once the step is handed to them?** The ticket says that a handover voids nothing, but rules 2 and 9 ask for a reviewer who isn't the proposer. For now the rules win: the handover is accepted and the approval stays on record, but it doesn't count while they have the step. So a cleared step goes back to waiting if theirs was its only approval. This takes someone who is both a conservator and a reviewer.
 
 ## Rules that must always hold
 1. No work is cleared on my artwork unless I have consented to it, and I can always take my consent back.
@@ -16,12 +16,17 @@ None.
 10. Work is recorded as begun only on a revision that's cleared at that moment, and as completed only while it lacks nothing, my consent included.
 11. Once work has begun, its scope never changes and it can't be canceled. Once it has ended, nothing changes how it ended.
 12. Work under way is shown as halted as soon as I withdraw, and nothing but someone's no ever halts it.
+13. Only I can hand a step over, and only to someone who's a conservator on my team at that moment.
+14. A handover never changes the scope that I consented to, and the history still shows who wrote each revision.
 
 ## Other rules
 - The registrar is trusted to admit one account for each person. Being the registrar gives no access to any artwork.
 - An account can't be removed or renamed. A suspended person can do nothing with any artwork, except withdraw their consent.
 - What someone has proposed or decided still stands after they lose their role, leave the team or are suspended. The owner can withdraw, and another reviewer can say no.
 - An artwork's owner never changes, nobody resets a password, and only the owner takes someone off a team.
+- For rules 2 and 9, a step's proposer is whoever has it now, and also anyone who proposed it or wrote a revision of it, for good. None of them can approve or refuse it. Someone who only had it for a while, and wrote nothing, can once it's handed on.
+- A reviewer's refusal still stands when the step is handed to them, and they can't change it while they have the step.
+- A handover of a canceled or begun step gets `canceled` or `begun` whoever it names. Naming a step's proposer gets `no_such_conservator` if they're no longer a conservator on the team. A conservator can be handed a step even while they're suspended.
 - A reviewer may judge the compatibility of their own steps.
 - Declining a step doesn't keep it from holding up its neighbors, but canceling it does.
 - A step that was proposed before another ended needs a review against it in every revision that shares a region with it, even if it shared none at the time. Which came first goes by the history, and not by the clock.
