@@ -241,6 +241,26 @@ pub fn State.revise(edit self, edit tx: Tx, viewer: Viewer, id: Str, sent: Scope
   @record(edit tx, viewer.artwork, :step_revised(Proposal { step: id, revision, scope }))
 }
 
+// Puts a conservator in the proposer's place. `person` is none for a name that has no account.
+pub fn State.hand_over(edit self, edit tx: Tx, viewer: Viewer, id: Str, person: Text?) {
+  viewer.check_is_owner()
+  step = @uncanceled_step(viewer, id)
+  check_has_not_begun(step)
+  if person is not some(successor) or not @is_conservator(viewer.artwork, successor) {
+    fail error.conflict("No conservator on the team has that name.", code: "no_such_conservator")
+  }
+
+  if successor == step.proposer { return }
+
+  @steps.put((viewer.artwork, id), Step { ..step, proposer: successor })
+  @record(edit tx, viewer.artwork, :step_handed_over(Handover {
+    step: id,
+    revision: step.revision,
+    from: @name_of(step.proposer),
+    to: @name_of(successor),
+  }))
+}
+
 // Drops a proposal for good, so that it no longer holds up the steps that it overlaps.
 pub fn State.cancel(edit self, edit tx: Tx, viewer: Viewer, id: Str) {
   claim succeeds

@@ -9,6 +9,7 @@ pub type Event =
   | region_added(NewRegion)
   | step_proposed(Proposal)
   | step_revised(Proposal)
+  | step_handed_over(Handover)
   | step_canceled(Version)
   | consent_given(Version)
   | consent_declined(Version)
@@ -27,6 +28,7 @@ pub data Appointment { name: Text, conservator: Bool, reviewer: Bool }
 pub data Dismissal { name: Text }
 pub data NewRegion { name: Text }
 pub data Proposal { step: Text, revision: Int, scope: Scope }
+pub data Handover { step: Text, revision: Int, from: Text, to: Text }
 pub data Pair { first: Version, second: Version }
 pub data Outcome { step: Text, revision: Int, note: Text }
 
@@ -44,6 +46,7 @@ pub fn Event.is_allowed_past_quota(self) -> Bool {
       | :region_added(_)
       | :step_proposed(_)
       | :step_revised(_)
+      | :step_handed_over(_)
       | :consent_given(_)
       | :approval_given(_)
       | :found_compatible(_)
@@ -69,6 +72,7 @@ pub fn Event.decides_on(self) -> List<Version> {
       | :region_added(_)
       | :step_proposed(_)
       | :step_revised(_)
+      | :step_handed_over(_)
       | :step_canceled(_)
       | :work_begun(_)
       | :work_completed(_)

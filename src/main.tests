@@ -908,6 +908,142 @@ test "what counts is when a step was first proposed, whatever the clock says" wi
   })
 }
 
+// ## Handing a step over
+
+fn name_json(name: Str) -> Text { json.object().put("name", name).finish() }
+
+fn Studio.hand_over(self, id: Str, name: Str) -> Reply {
+  @olga.put("{@step_path(id)}/proposer", name_json(name))
+}
+
+fn Studio.handover_count(self) -> Int {
+  summarize(@history()).count(line => line.contains("step_handed_over"))
+}
+
+fn expect_forbidden(reply: Reply, code: Str) {
+  expect reply.status() == 403 and reply.text_at("error") == code
+}
+
+test "a step is handed on when its proposer has left, and the history shows who wrote what"
+    with scenarios {
+  with_server(() => {
+    studio = new_studio()
+    (carl, id) = (studio.add_carl(), studio.propose(["sky"]))
+    (path, scope) = (studio.step_path(id), scope_json(["sky"], method: "Scrape"))
+    expect studio.olga.delete("{studio.path}/team/cora").status() == 204
+    expect_forbidden(carl.put(path, scope), "not_proposer")
+    expect_conflict(studio.hand_over(id, "cora"), "no_such_conservator")
+
+    handed = studio.hand_over(id, each("carl", "CARL"))
+    expect handed.status() == 200
+    expect handed.text_at("proposed_by") == "carl" and handed.int_at("revision") == 1
+    revised = carl.put(path, scope)
+    expect revised.int_at("revision") == 2
+
+    for _ in 0..2 {
+      history = studio.history()
+      expect summarize(history)[7..] == [
+        "cora step_proposed",
+        "olga member_dismissed",
+        "olga step_handed_over",
+        "carl step_revised",
+      ]
+      expect history.json_at("items.9.event")
+        == `{"type":"step_handed_over","step":"` + id + `","revision":1,"from":"cora","to":"carl"}`
+      expect carl.get(path).body == revised.body
+      kill()
+      start([])
+    }
+  })
+}
+
+test "a handover voids nothing" with scenarios {
+  with_server(() => {
+    studio = new_studio()
+    (carl, x, y) = (studio.add_carl(), studio.propose(["sky"], false), studio.propose(["sky"]))
+    _ = studio.consent(x)
+    _ = studio.approve(x)
+    (cleared, other) = (studio.review(x, y), carl.get(studio.step_path(y)))
+    expect cleared.text_at("status") == "cleared"
+
+    expect studio.hand_over(x, "carl").body
+      == cleared.body.replace(`"proposed_by":"cora"`, `"proposed_by":"carl"`)
+    expect carl.get(studio.step_path(y)).body == other.body
+    expect not summarize(studio.history()).any(line => line.ends_with("*"))
+    expect carl.post("{studio.step_path(x)}/begin", begin_json()).text_at("status") == "in_progress"
+  })
+}
+
+test "only whoever has a step can revise or cancel it, and it can be handed back" with scenarios {
+  with_server(() => {
+    studio = new_studio()
+    (carl, id) = (studio.add_carl(), studio.propose(["sky"]))
+    (path, cancel) = (studio.step_path(id), "{studio.step_path(id)}/cancel")
+    expect studio.hand_over(id, "carl").status() == 200
+    expect_forbidden(studio.cora.put(path, scope_json(["sea"])), "not_proposer")
+    expect_forbidden(studio.cora.post(cancel, ""), "not_proposer")
+
+    expect studio.hand_over(id, "carl").status() == 200 and studio.handover_count() == 1
+    expect studio.hand_over(id, "cora").status() == 200 and studio.handover_count() == 2
+    expect_forbidden(carl.post(cancel, ""), "not_proposer")
+    expect studio.cora.post(cancel, "").status() == 200
+  })
+}
+
+test "only the owner hands a step over, and only to a conservator on the team" with scenarios {
+  with_server(() => {
+    studio = new_studio()
+    (carl, xena, id) = (studio.add_carl(), sign_up("xena"), studio.propose(["sky"]))
+    proposer = "{studio.step_path(id)}/proposer"
+    for name in ["carl", "nobody"] {
+      for other in [studio.cora, carl, studio.remy] {
+        expect_forbidden(other.put(proposer, name_json(name)), "not_owner")
+      }
+
+      expect xena.put(proposer, name_json(name)).status() == 404
+      expect studio.hand_over("nothing", name).status() == 404
+    }
+
+    _ = one_person_studio(xena)  // She's a conservator, but of another artwork.
+    for name in ["remy", "xena", "olga", "nobody", ""] {
+      expect_conflict(studio.hand_over(id, name), "no_such_conservator")
+    }
+
+    expect studio.olga.put(proposer, `{}`).status() == 400
+    expect studio.olga.delete("{studio.path}/team/carl").status() == 204
+    expect_conflict(studio.hand_over(id, "carl"), "no_such_conservator")
+    expect studio.olga.get(studio.step_path(id)).text_at("proposed_by") == "cora"
+    expect studio.handover_count() == 0
+  })
+}
+
+test "a step that's canceled or has begun can't be handed over" with scenarios {
+  with_server(() => {
+    studio = new_studio()
+    _ = studio.add_carl()
+    (x, name) = (studio.propose(["sky"]), each("carl", "cora", "nobody"))
+    _ = studio.cora.post("{studio.step_path(x)}/cancel", "")
+    expect_conflict(studio.hand_over(x, name), "canceled")
+
+    y = studio.begun_step()
+    expect_conflict(studio.hand_over(y, name), "begun")
+    expect studio.end(y).text_at("status") == "completed"
+    expect_conflict(studio.hand_over(y, name), "begun")
+  })
+}
+
+test "a handover doesn't free a step from a review against work that has ended" with scenarios {
+  with_server(() => {
+    studio = new_studio()
+    _ = studio.add_carl()
+    (x, y) = (studio.begun_step(), studio.consented_step())
+    expect studio.end(x).text_at("status") == "completed"
+    expect studio.hand_over(y, "carl").status() == 200
+    studio.expect_held_up(y, "waiting", [x])
+    expect studio.review(y, x).text_at("status") == "cleared"
+  })
+}
+
 // ## Filtering the steps
 
 fn ids_in(listed: Reply) -> List<Text> {
@@ -1561,6 +1697,7 @@ test "someone who has left the team can't tell what its record holds now" with s
     // These need several inputs to agree, so `two_worlds` wouldn't find them.
     for step in ["{path}/steps/{left}", "{own}/steps/{own_step}"] {
       _ = dora.put("{step}/compatibility", compatibility_json(secret.text_at("id"), true))
+      _ = dora.put("{step}/proposer", name_json("olga"))
       _ = dora.post("{step}/begin", begin_json())
       _ = dora.post("{step}/end", end_json(false))
     }
@@ -1605,6 +1742,11 @@ fn password_change(name: Str) -> Text {
 fn set_up_customer(name: Str) -> Customer {
   studio = new_studio(name)
   Studio { path, olga, cora, remy } = studio
+  (spare, unadmitted) = (sign_up("{name}spare"), join("{name}twin"))
+  for person in [spare, unadmitted] {
+    _ = olga.put("{path}/team/{person.name}", `{"conservator":true,"reviewer":true}`)
+  }
+
   cleaning =
     cora.post("{path}/steps", scope_json(["sky", "sea"], method: "Clean for {name}")).text_at("id")
   _ = studio.consent(cleaning)
@@ -1616,10 +1758,7 @@ fn set_up_customer(name: Str) -> Customer {
   _ = studio.begin(dropped)
   _ = studio.end(finished, note: "Cleaned for {name}")
   _ = studio.end(dropped, completed: false)
-  (spare, unadmitted) = (sign_up("{name}spare"), join("{name}twin"))
-  for person in [spare, unadmitted] {
-    _ = olga.put("{path}/team/{person.name}", `{"conservator":true,"reviewer":true}`)
-  }
+  _ = studio.hand_over(studio.propose(["boat"]), spare.name)
 
   owner = as_user("{name}olga").with_login(olga.put("/password", password_change("{name}olga")))
   Customer {

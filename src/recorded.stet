@@ -22,7 +22,7 @@ fn is_all_recorded(before: State, after: State, user: Str) -> Bool {
     })
     and after.steps.all_changes(before.steps, ((id, step_id), was, now) => {
       (some(event), some(step)) = (new_event(before, after, id), now) else return false
-      tells_of_step(event, user, step_id, was, step)
+      after.tells_of_step(event, user, step_id, was, step)
     })
     and after.compatibility.all_changes(before.compatibility, ((id, first, second), _, now) => {
       (pair, answer) = match new_event(before, after, id) {
@@ -43,7 +43,7 @@ fn new_event(before: State, after: State, artwork: Str) -> Event? {
 }
 
 // Whether `event` is all that has happened to the step `id`.
-fn tells_of_step(event: Event, user: Str, id: Str, was: Step?, now: Step) -> Bool {
+fn State.tells_of_step(self, event: Event, user: Str, id: Str, was: Step?, now: Step) -> Bool {
   proposal = Proposal { step: id, revision: now.revision, scope: now.scope }
   fresh = Step {
     proposer: user,
@@ -58,6 +58,14 @@ fn tells_of_step(event: Event, user: Str, id: Str, was: Step?, now: Step) -> Boo
   if now.revision != earlier.revision { return event == :step_revised(proposal) and now == fresh }
 
   own = Version { step: id, revision: now.revision }
+  if now.proposer != earlier.proposer {
+    return differ_only_in_proposer(earlier, now)
+      and event is :step_handed_over(Handover { step, revision, from, to })
+      and own == Version { step, revision }
+      and @names.get(earlier.proposer) == from
+      and @names.get(now.proposer) == to
+  }
+
   if now == Step { ..earlier, is_canceled: true } { return event == :step_canceled(own) }
 
   if now == Step { ..earlier, work: now.work } {

@@ -41,10 +41,25 @@ pub State is saved_state.Stored {
       steps.all_changes(before.steps, ((artwork, _), was, now) => match (was, now) {
         (_, none) => false
         (none, some(step)) => step.proposer == user and before.is_conservator(artwork, user)
-        (some(earlier), some(step)) => step.proposer == earlier.proposer
+        (some(_), some(_)) => true
       }),
     )
     proved require kept_proposals
+
+    kept_handovers = tx.keeps_rule(
+      "only the owner hands a step over, as it is, to a conservator, and before work begins",
+      steps.all_changes(before.steps, ((artwork, _), was, now) => {
+        (some(earlier), some(step)) = (was, now) else return true
+        if step.proposer == earlier.proposer { return true }
+
+        artworks.get(artwork)?.owner == user
+          and before.is_conservator(artwork, step.proposer)
+          and not earlier.is_canceled
+          and earlier.work is none
+          and differ_only_in_proposer(earlier, step)
+      }),
+    )
+    proved require kept_handovers
 
     tx.guard_rule(
       "a step names its regions exactly as its artwork does",
@@ -271,6 +286,10 @@ spec fn State.is_unreviewed(self, artwork: Str, step: Str, revision: Int) -> Boo
 // The step as it was before a change, unless the change made a new revision, which starts afresh.
 fn same_revision(was: Step?, now: Step) -> Step? {
   if was is some(earlier) and earlier.revision == now.revision { earlier } else { none }
+}
+
+fn differ_only_in_proposer(was: Step, now: Step) -> Bool {
+  now == Step { ..was, proposer: now.proposer }
 }
 
 // Whether `person` would be told that the step is cleared or in progress.

@@ -9,7 +9,9 @@ import server/http
 import server/members
 import server/saved_state { Tx }
 import server/store
-import ./event { Appointment, Dismissal, Entry, Event, NewRegion, Outcome, Pair, Proposal }
+import ./event {
+  Appointment, Dismissal, Entry, Event, Handover, NewRegion, Outcome, Pair, Proposal,
+}
 import ./paging { Paging }
 import ./step { Consent, Ending, Note, Scope, Step, Version, Work }
 import ./verdicts { Verdicts }

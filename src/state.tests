@@ -113,7 +113,6 @@ test "a conservator proposes a step in their own name, and it's never removed" {
   expect broken_with("cora", proposed, state => state.steps.put(("a", "3"), step_by("cora"))) == ""
   expect broken_by("cora", state => state.steps.put(("a", "3"), step_by("remy"))) == rule
   expect broken_by("remy", state => state.steps.put(("a", "3"), step_by("remy"))) == rule
-  expect broken_by("olga", state => state.steps.put(("a", "1"), step_by("olga"))) == rule
   expect broken_by("cora", state => state.steps.remove(("a", "1"))) == rule
 }
 
@@ -341,6 +340,63 @@ test "a conservator completes work that lacks nothing, they or the owner stop it
   expect broken_by_ending(before, "cora", ending_by("cora", not is_completed)) == rule
   expect broken_by_ending(before, "cora", Ending { ..own, note: "Other" }) == rule
   expect broken_by_beginning(before, "cora", work_by("cora")) == rule
+}
+
+// The sample, with Carl as a second conservator.
+fn state_with_carl() -> State {
+  var state = sample_state()
+  state.seats.put(("a", "carl"), Seat { is_conservator: true })
+  state.names.put("carl", "carl")
+  state
+}
+
+const cora_to_carl = Handover { step: "1", revision: 1, from: "cora", to: "carl" }
+
+fn give_to(edit step: Step, person: Str) { step.proposer = person }
+
+fn broken_by_handover(before: State, user: Str, said: Handover = cora_to_carl) -> Text {
+  broken_on_step(before, user, :step_handed_over(said), step => give_to(edit step, "carl"))
+}
+
+test "only the owner hands a step over, as it is, to a conservator, and before work begins" {
+  rule = "only the owner hands a step over, as it is, to a conservator, and before work begins"
+  var before = state_with_carl()
+  expect broken_by_handover(before, "olga") == ""
+  for other in ["cora", "carl"] { expect broken_by_handover(before, other) == rule }
+  for other in ["olga", "remy", "dora"] {
+    expect broken_by("olga", state => state.steps.put(("a", "1"), step_by(other))) == rule
+  }
+
+  change = each(0..4)
+  expect broken_on_step(before, "olga", :step_handed_over(cora_to_carl), step => {
+    give_to(edit step, "carl")
+    match change {
+      0 => step.scope.materials.push("acetone")
+      1 => step.revision = 2
+      2 => step.consent = :given
+      else => step.proposal_entry = 3
+    }
+  }) == rule
+
+  match change {
+    0 => cancel_step(edit before)
+    1 => edit_step(edit before, step => step.work = work_by("cora"))
+    2 => before.seats.put(("a", "carl"), Seat { is_reviewer: true })
+    else => before.seats.remove(("a", "carl"))
+  }
+
+  expect broken_by_handover(before, "olga") == rule
+}
+
+test "an entry that misstates a handover doesn't record it" {
+  said = each(
+    Handover { ..cora_to_carl, step: "2" },
+    Handover { ..cora_to_carl, revision: 2 },
+    Handover { ..cora_to_carl, from: "olga" },
+    Handover { ..cora_to_carl, to: "remy" },
+  )
+  expect broken_by_handover(state_with_carl(), "olga", said)
+    == "every change is recorded as what it is"
 }
 
 test "a step's proposal and ending keep their true places in the history" {
@@ -658,6 +714,14 @@ test "past their quota, nobody begins or ends work, except to ask for what is al
   state.end(edit full, carl, "1", is_completed, "Done")
 }
 
+test "past their quota, an owner hands nothing over, except to whoever has it" {
+  var state = state_with_carl()
+  var tx = past_quota(edit state, "olga")
+  olga = state.writer(tx, "a")
+  state.hand_over(edit tx, olga, "1", "cora")
+  expect state.hand_over(edit tx, olga, "1", "carl") fails error.Error { code: "over_quota", .. }
+}
+
 test "descriptions count toward their author's quota" {
   var state = sample_state(), tx = tx_of("cora")
   cora = state.writer(tx, "a")
@@ -744,6 +808,11 @@ test "whatever a person stores, their quota counts a fair share of it" (
   state.revise(edit tx, viewer, first, large)
   expect_counted(edit before, state, olga.id)
   state.decide_compatibility(edit tx, viewer, pair(version(first, 2), version(second)), true)
+  expect_counted(edit before, state, olga.id)
+  carl = members.add_account(edit tx, "carl", members.no_password(), database).to_member()
+  state.appoint(edit tx, viewer, carl, every_role)
+  expect_counted(edit before, state, olga.id)
+  state.hand_over(edit tx, viewer, second, carl.id)
   expect_counted(edit before, state, olga.id)
   state.decide_consent(edit tx, viewer, version(second), true)
   expect_counted(edit before, state, olga.id)

@@ -17,6 +17,7 @@ pub fn add_routes(edit router: http.Router<Text>) {
   router.read("GET /artworks/:artwork/steps", list)
   router.read("GET /artworks/:artwork/steps/:step", show)
   router.write("PUT /artworks/:artwork/steps/:step", revise)
+  router.write("PUT /artworks/:artwork/steps/:step/proposer", hand_over)
   router.write("POST /artworks/:artwork/steps/:step/cancel", cancel)
   router.write("PUT /artworks/:artwork/steps/:step/consent", decide_consent)
   router.write("DELETE /artworks/:artwork/steps/:step/consent", withdraw_consent)
@@ -81,6 +82,23 @@ fn revise(by: Admitted, request: Request, artwork: Str, step: Str, scope: Scope)
   database.write(request, by.caller, (state, tx) => {
     viewer = state.writer(tx, artwork)
     state.revise(edit tx, viewer, step, scope)
+    http.json_of(200, StepReport(state, viewer, step))
+  })
+}
+
+data HandoverSent is Json { name: Text }
+
+fn hand_over(
+  by: Admitted,
+  request: Request,
+  artwork: Str,
+  step: Str,
+  sent: HandoverSent,
+) -> Response {
+  database.write(request, by.caller, (state, tx) => {
+    viewer = state.writer(tx, artwork)
+    person = tx.members.by_name(sent.name)?.id
+    state.hand_over(edit tx, viewer, step, person)
     http.json_of(200, StepReport(state, viewer, step))
   })
 }
