@@ -191,8 +191,9 @@ pub fn State.propose(edit self, edit tx: Tx, viewer: Viewer, sent: Scope) -> Tex
   id
 }
 
-// Only the proposer may revise a step, so nobody else who has shaped it could go on to approve it.
-// Going back to an earlier scope makes a new revision too, so a void decision never counts again.
+// Only the proposer may revise a step, so a handover knows who has shaped it and mustn't approve
+// it. Going back to an earlier scope makes a new revision too, so a void decision never counts
+// again.
 pub fn State.revise(edit self, edit tx: Tx, viewer: Viewer, id: Str, sent: Scope) {
   // Its proposer can revise an open step that hasn't begun, and it then has the scope that was
   // sent.
@@ -236,6 +237,8 @@ pub fn State.revise(edit self, edit tx: Tx, viewer: Viewer, id: Str, sent: Scope
     was_revised_over_refusal: step.was_revised_over_refusal or step.approvals.have_a_no(),
     proposal_entry: step.proposal_entry,
     work: none,
+    is_inherited: false,
+    earlier_authors: step.earlier_authors,
   })
 
   @record(edit tx, viewer.artwork, :step_revised(Proposal { step: id, revision, scope }))
@@ -252,7 +255,7 @@ pub fn State.hand_over(edit self, edit tx: Tx, viewer: Viewer, id: Str, person: 
 
   if successor == step.proposer { return }
 
-  @steps.put((viewer.artwork, id), Step { ..step, proposer: successor })
+  @steps.put((viewer.artwork, id), step.handed_to(successor))
   @record(edit tx, viewer.artwork, :step_handed_over(Handover {
     step: id,
     revision: step.revision,

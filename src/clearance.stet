@@ -107,8 +107,11 @@ spec fn is_under_review(step: Step) -> Bool {
   not step.scope.is_reversible or step.was_revised_over_refusal
 }
 
-pub spec fn lacks_approval(step: Step) -> Bool {
-  is_under_review(step) and not has_yes_and_no_objection(step.approvals)
+pub spec fn lacks_approval(step: Step) -> Bool { is_under_review(step) and not is_approved(step) }
+
+spec fn is_approved(step: Step) -> Bool {
+  has_yes_and_no_objection(step.approvals)
+    and any reviewer, answer in step.approvals.answers { answer and reviewer != step.proposer }
 }
 
 pub spec fn State.may_begin(self, viewer: Viewer, id: Str) -> Bool {
@@ -131,7 +134,7 @@ spec fn State.lacks_nothing(self, viewer: Viewer, id: Str) -> Bool {
   @steps.row((viewer.artwork, id)) is some(step)
     and not step.is_canceled
     and step.consent is :given
-    and (not is_under_review(step) or has_yes_and_no_objection(step.approvals))
+    and (not is_under_review(step) or is_approved(step))
     and every other: Version { not @holds_up(viewer, other, id, step) }
 }
 

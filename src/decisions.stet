@@ -118,7 +118,7 @@ pub fn State.decide_approval(
 
   viewer.check_is_reviewer()
   var step = @open_step_as_seen(viewer, seen)
-  if viewer.is_owner or viewer.person == step.proposer {
+  if viewer.is_owner or viewer.person == step.proposer or step.earlier_authors.has(viewer.person) {
     fail error.forbidden(
       "The reviewer can't be the artwork's owner or the step's proposer.",
       code: "not_independent",
@@ -233,6 +233,7 @@ spec fn State.may_approve(self, viewer: Viewer, seen: Version) -> Bool {
     and @is_as_seen(viewer, seen)
     and @steps.row((viewer.artwork, seen.step)) is some(step)
     and step.proposer != viewer.person
+    and not step.earlier_authors.has(viewer.person)
     and step.work?.ending is none
     and is_under_review(step)
 }

@@ -1044,6 +1044,82 @@ test "a handover doesn't free a step from a review against work that has ended" 
   })
 }
 
+// ## Approving a step that has been handed over
+
+fn Studio.give_both_roles(self, names: [Str]) {
+  for name in names {
+    expect @olga.put("{@path}/team/{name}", `{"conservator":true,"reviewer":true}`).status() == 200
+  }
+}
+
+test "whoever wrote any revision of a step can't approve it once it's handed on" with scenarios {
+  with_server(() => {
+    studio = new_studio()
+    (carl, id) = (studio.add_carl(), studio.propose(["sky"], false))
+    (path, approval) = (studio.step_path(id), "{studio.step_path(id)}/approval")
+    studio.give_both_roles(["cora", "carl", "remy"])
+    _ = studio.hand_over(id, "carl")
+    for person in [studio.cora, carl] {
+      expect_forbidden(person.put(approval, approval_json(true)), "not_independent")
+    }
+
+    _ = carl.put(path, scope_json(["sky"], false, method: "Scrape"))
+    _ = studio.hand_over(id, "remy")
+    expect_forbidden(studio.approve(id, revision: 2), "not_independent")
+
+    studio.give_both_roles(["olga"])
+    expect studio.hand_over(id, "olga").text_at("proposed_by") == "olga"
+    kill()
+    start([])
+    for person in [studio.cora, carl] {
+      expect_forbidden(person.put(approval, approval_json(each(true, false), 2)), "not_independent")
+    }
+
+    // Remy had the step for a while, but wrote none of it.
+    expect_waits_for_approval(studio.consent(id, revision: 2))
+    expect studio.approve(id, revision: 2).text_at("status") == "cleared"
+  })
+}
+
+test "an approval doesn't count while its author has the step" with scenarios {
+  with_server(() => {
+    studio = new_studio()
+    (ruth, id) = (studio.add_ruth(), studio.refused_step())
+    path = studio.step_path(id)
+    studio.give_both_roles(["remy"])
+    _ = studio.cora.put(path, scope_json(["sky"], each(false, true), method: "Scrape"))
+    _ = studio.consent(id, revision: 2)
+    cleared = studio.approve(id, revision: 2)
+    expect cleared.text_at("status") == "cleared"
+
+    handed = studio.hand_over(id, "remy")
+    expect handed.text_at("status") == "waiting" and handed.json_at("approvals") == `{"remy":true}`
+    expect handed.json_at("waiting_for.reviewer_approval") == "true"
+    expect summarize(studio.history()).has("remy approval_given")
+    expect_conflict(studio.remy.post("{path}/begin", begin_json(2)), "not_cleared")
+    expect studio.hand_over(id, "cora").body == cleared.body
+
+    _ = ruth.put("{path}/approval", approval_json(true, 2))
+    expect studio.hand_over(id, "remy").text_at("status") == "cleared"
+  })
+}
+
+test "handing a step to the reviewer who refused it doesn't get round the refusal" with scenarios {
+  with_server(() => {
+    studio = new_studio()
+    (ruth, id) = (studio.add_ruth(), studio.refused_step())
+    path = studio.step_path(id)
+    studio.give_both_roles(["remy"])
+    _ = studio.consent(id)
+    _ = ruth.put("{path}/approval", approval_json(true))
+    expect studio.hand_over(id, "remy").text_at("status") == "waiting"
+
+    _ = studio.remy.put(path, scope_json(["sky"]))
+    expect studio.hand_over(id, "cora").status() == 200
+    expect_waits_for_approval(studio.consent(id, revision: 2))
+  })
+}
+
 // ## Filtering the steps
 
 fn ids_in(listed: Reply) -> List<Text> {

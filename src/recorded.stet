@@ -51,6 +51,8 @@ fn State.tells_of_step(self, event: Event, user: Str, id: Str, was: Step?, now: 
     revision: now.revision,
     was_revised_over_refusal: now.was_revised_over_refusal,  // This has a rule of its own.
     proposal_entry: now.proposal_entry,                      // So has this.
+    earlier_authors: now.earlier_authors,                    // And this.
+    is_inherited: false,
     work: none,
   }
 

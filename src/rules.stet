@@ -61,6 +61,23 @@ pub State is saved_state.Stored {
     )
     proved require kept_handovers
 
+    kept_authors = tx.keeps_rule(
+      "a step remembers who has written it, and nobody else",
+      steps.all_changes(before.steps, (_, was, now) => {
+        step = now else return true
+        earlier = was else return not step.is_inherited and step.earlier_authors.is_empty()
+        if step.proposer == earlier.proposer {
+          return step.earlier_authors == earlier.earlier_authors
+            and step.is_inherited == (earlier.is_inherited and step.revision == earlier.revision)
+        }
+
+        var authors = copy earlier.earlier_authors
+        if not earlier.is_inherited { authors.add(earlier.proposer) }
+        step.is_inherited and step.earlier_authors == authors
+      }),
+    )
+    proved require kept_authors
+
     tx.guard_rule(
       "a step names its regions exactly as its artwork does",
       steps.all_changes(before.steps, ((artwork, _), _, now) => {
@@ -125,6 +142,7 @@ pub State is saved_state.Stored {
           or (step.approvals.differ_only_for(earlier, user)
             and before.is_reviewer(artwork, user)
             and user != step.proposer
+            and not step.earlier_authors.has(user)
             and artworks.get(artwork)?.owner != user)
       }),
     )
@@ -288,8 +306,14 @@ fn same_revision(was: Step?, now: Step) -> Step? {
   if was is some(earlier) and earlier.revision == now.revision { earlier } else { none }
 }
 
+// This leaves out who has written the step too, which has a rule of its own.
 fn differ_only_in_proposer(was: Step, now: Step) -> Bool {
-  now == Step { ..was, proposer: now.proposer }
+  now == Step {
+    ..was,
+    proposer: now.proposer,
+    is_inherited: now.is_inherited,
+    earlier_authors: now.earlier_authors,
+  }
 }
 
 // Whether `person` would be told that the step is cleared or in progress.

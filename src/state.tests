@@ -352,7 +352,7 @@ fn state_with_carl() -> State {
 
 const cora_to_carl = Handover { step: "1", revision: 1, from: "cora", to: "carl" }
 
-fn give_to(edit step: Step, person: Str) { step.proposer = person }
+fn give_to(edit step: Step, person: Str) { step = step.handed_to(person) }
 
 fn broken_by_handover(before: State, user: Str, said: Handover = cora_to_carl) -> Text {
   broken_on_step(before, user, :step_handed_over(said), step => give_to(edit step, "carl"))
@@ -386,6 +386,48 @@ test "only the owner hands a step over, as it is, to a conservator, and before w
   }
 
   expect broken_by_handover(before, "olga") == rule
+}
+
+test "a step remembers who has written it, and nobody else" {
+  rule = "a step remembers who has written it, and nobody else"
+  (is_inherited, authors) =
+    (each(false, true), each(Set<Text>(), Set<Text>.of(["cora"]), Set<Text>.of(["cora", "carl"])))
+  names_cora_alone = authors == Set.of(["cora"])
+  var before = state_with_carl()
+
+  proposed = Step { ..step_by("cora"), is_inherited, earlier_authors: authors }
+  expect broken_with("cora", :step_proposed(proposal("3", proposed)), state => {
+    state.steps.put(("a", "3"), proposed)
+  }) == if not is_inherited and authors.is_empty() { "" } else { rule }
+
+  // Cora wrote it, and Carl has only been handed it, so handing it back doesn't add him.
+  for (from, to) in [("cora", "carl"), ("carl", "cora"), ("cora", "carl")] {
+    handed = Step { ..proposed, proposer: to }
+    said = Handover { ..cora_to_carl, from, to }
+    expect broken_on_step(before, "olga", :step_handed_over(said), step => step = copy handed)
+      == if is_inherited and names_cora_alone { "" } else { rule }
+    edit_step(edit before, step => give_to(edit step, to))
+  }
+
+  var revised = Step { ..proposed, proposer: "carl", revision: 2 }
+  revised.scope.materials.push("acetone")
+  expect broken_on_step(before, "carl", :step_revised(proposal("1", revised)), step => {
+    step = copy revised
+  }) == if not is_inherited and names_cora_alone { "" } else { rule }
+}
+
+test "nobody approves a step that they wrote before it was handed over" {
+  var before = state_with_carl()
+  edit_step(edit before, step => give_to(edit step, "carl"))
+  user = each("cora", "remy")
+  expect broken_on_step(before, user, :approval_given(version("1")), step => {
+    step.approvals.answers[user] = true
+  })
+    == if user == "remy" {
+      ""
+    } else {
+      "an approval is a reviewer's own, and never the owner's or the proposer's"
+    }
 }
 
 test "an entry that misstates a handover doesn't record it" {

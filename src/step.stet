@@ -29,6 +29,10 @@ pub data Ending { by: Text, at: Moment, entry: Int, is_completed: Bool, note: No
 // `proposal_entry` and an ending's `entry` are numbers in the artwork's history, which unlike the
 // clock never goes back. A step that was saved before work was recorded has 0, which is rightly
 // before every ending.
+//
+// `proposer` is whoever has the step now, and `is_inherited` says that they haven't revised it
+// since it was handed to them. `earlier_authors` has everyone who wrote a revision before a
+// handover.
 pub data Step {
   proposer: Text,
   scope: Scope,
@@ -39,6 +43,14 @@ pub data Step {
   was_revised_over_refusal: Bool = false,
   proposal_entry: Int = 0,
   work: Work? = none,
+  is_inherited: Bool = false,
+  earlier_authors: Set<Text> = Set(),
+}
+
+pub fn Step.handed_to(self, successor: Str) -> Step {
+  var step = Step { ..self, proposer: successor, is_inherited: true }
+  if not @is_inherited { step.earlier_authors.add(@proposer) }
+  step
 }
 
 pub fn Step.has_begun(self) -> Bool { @work is not none }
@@ -61,4 +73,8 @@ pub fn Step.stage(self) -> Stage {
 
 // Its proposer says whether a step is reversible, so that mustn't get round a reviewer's refusal.
 pub fn Step.needs_approval(self) -> Bool { not @scope.is_reversible or @was_revised_over_refusal }
-pub fn Step.awaits_approval(self) -> Bool { @needs_approval() and not @approvals.are_in_favor() }
+
+// Someone who approved a step and was then handed it isn't a second opinion while they have it.
+pub fn Step.awaits_approval(self) -> Bool {
+  @needs_approval() and (@approvals.have_a_no() or not @approvals.have_a_yes_besides(@proposer))
+}
