@@ -1292,6 +1292,8 @@ fn Cast.send(self, turn: Turn) -> (Reply, Int) {
     :on_step(:describe(step, plan)) if @model.revision(step) == 0 =>
       (sender.post("{@path}/steps", plan_json(plan)), 201)
     :on_step(:describe(step, plan)) => (sender.put(@step_path(step), plan_json(plan)), 200)
+    :on_step(:hand_over(step, person)) =>
+      (sender.put("{@step_path(step)}/proposer", name_json(person.name)), 200)
     :on_step(:cancel(step)) => (sender.post("{@step_path(step)}/cancel", ""), 200)
     :on_step(:withdraw(step)) => {
       accepted = if @model.suspended.has(turn.by) { 204 } else { 200 }
@@ -1397,7 +1399,7 @@ fn Cast.expect_same_after_restart(self) {
 // Random turns seldom clear a step, so each run starts and ends with every yes that there could be.
 fn Cast.all_agree(edit self) {
   for step in 0..3 {
-    reviewer: Person = if @model.proposer(step) == :remy { :ruth } else { :remy }
+    reviewer: Person = if @model.is_independent(:remy, step) { :remy } else { :ruth }
     for action in [
       Action.consent(step, true),
       :approve(step, true),
@@ -1441,6 +1443,46 @@ test "the server agrees with the model while a step is reviewed and revised" (dr
       for answer in draft.by_remy { cast.play_usual(:remy, :on_step(:approve(0, answer))) }
       for answer in draft.by_ruth { cast.play_usual(:ruth, :on_step(:approve(0, answer))) }
       cast.play_usual(draft.other.0, :on_step(draft.other.1))
+    }
+
+    cast.expect_same_after_restart()
+  })
+}
+
+// Olga hands a step over, it may be revised, some people approve it, and anything else happens.
+data Stint { successor: Person, plan: Plan?, approvers: [Person; 2], other: (Person, Action) }
+
+// This doesn't go by the model. Work that can't be undone is cleared only with a yes from someone
+// who isn't the owner or the proposer, and whom the history doesn't show writing any scope.
+fn Cast.expect_second_opinion(self) {
+  shown = @reader.get(@step_path(0))
+  if shown.text_at("status") != "cleared" or shown.json_at("scope.reversible") == "true" { return }
+
+  entries = summarize(@reader.get("{@path}/history?limit=100"))
+  expect ["cora", "remy", "ruth"].any(name => {
+    shown.json_at("approvals").contains("\"{name}\":true")
+      and shown.text_at("proposed_by") != name
+      and not entries.has("{name} step_proposed")
+      and not entries.has("{name} step_revised")
+  })
+}
+
+test "the server agrees with the model while a step changes hands" (stints: [Stint; 5])
+    with scenarios {
+  set_time_limit(5m)
+  with_server(() => {
+    var cast = new_cast()
+    cast.play_usual(:cora, :on_step(:describe(0, Plan { area: :sky, is_reversible: false })))
+    for Stint { successor, plan, approvers, other: (person, action) } in stints {
+      cast.play_usual(:olga, :on_step(:hand_over(0, successor)))
+      cast.expect_second_opinion()
+      if plan is some(next) { cast.play_usual(successor, :on_step(:describe(0, next))) }
+      cast.play_usual(:olga, :on_step(:consent(0, true)))
+      for approver in approvers { cast.play_usual(approver, :on_step(:approve(0, true))) }
+      cast.expect_second_opinion()
+
+      // Only step 0 is ever proposed, so that every scope in the history is its own.
+      if action is not :describe(1 | 2, _) { cast.play_usual(person, :on_step(action)) }
     }
 
     cast.expect_same_after_restart()
@@ -1690,6 +1732,33 @@ test "of two endings that race with a withdrawal, just one is saved" with scenar
     } else {
       expect statuses == [409, 200, 200] and studio.status(id) == "stopped"
       expect entries[9..].sorted() == ["olga consent_withdrawn", "olga work_stopped"]
+    }
+  })
+}
+
+test "a handover that races with a dismissal and a revision goes by which came first"
+    with scenarios {
+  with_server(() => {
+    studio = new_studio()
+    _ = studio.add_carl()
+    id = studio.propose(["sky"])
+    statuses = simulate(only: [], () => tasks.map_index(3, i => match i {
+      0 => studio.hand_over(id, "carl").status()
+      1 => studio.olga.delete("{studio.path}/team/carl").status()
+      else => studio.cora.put(studio.step_path(id), scope_json(["sea"])).status()
+    }))
+
+    (handed, dismissed, revised) =
+      ("olga step_handed_over", "olga member_dismissed", "cora step_revised")
+    entries = summarize(studio.history())
+    proposer = studio.olga.get(studio.step_path(id)).text_at("proposed_by")
+    expect proposer == if statuses[0] == 200 { "carl" } else { "cora" }
+    if statuses == [200, 204, 200] {
+      expect entries[8..] == [revised, handed, dismissed]
+    } else if statuses == [200, 204, 403] {
+      expect entries[8..] == [handed, dismissed]
+    } else {
+      expect statuses == [409, 204, 200] and entries[8..].sorted() == [revised, dismissed]
     }
   })
 }

@@ -15,6 +15,7 @@ pub data Finish { is_completed: Bool, note: Remark }
 // The first `describe` of a step proposes it, and the others revise it.
 pub type Action =
   | describe(Which, Plan)
+  | hand_over(Which, Person)
   | cancel(Which)
   | consent(Which, Bool)
   | withdraw(Which)
@@ -55,7 +56,18 @@ fn Turn.describes(self, step: Which) -> Bool {
 }
 
 pub fn Model.proposer(self, step: Which) -> Person? {
-  @log.first_where(turn => turn.describes(step))?.by
+  var proposer = @log.first_where(turn => turn.describes(step))?.by
+  for turn in @log {
+    if turn.move is :on_step(:hand_over(which, person)) and which == step { proposer = person }
+  }
+
+  proposer
+}
+
+pub fn Model.is_independent(self, person: Person, step: Which) -> Bool {
+  person != :olga
+    and @proposer(step) != person
+    and not @log.any(turn => turn.describes(step) and turn.by == person)
 }
 
 pub fn Model.plan(self, step: Which) -> Plan? {
@@ -164,7 +176,10 @@ fn Model.needs_approval(self, step: Which) -> Bool {
 }
 
 pub fn Model.lacks_approval(self, step: Which) -> Bool {
-  @needs_approval(step) and not is_agreed(@approvals(step))
+  answers = @approvals(step)
+  has_second_opinion =
+    Person.all.any(person => answers.get(person.name) == true and @is_independent(person, step))
+  @needs_approval(step) and not (is_agreed(answers) and has_second_opinion)
 }
 
 // These are in the order that they were proposed.
@@ -211,13 +226,18 @@ pub fn Model.refusals(self, turn: Turn) -> List<Int> {
       true,
       not @is_canceled(step) and not @has_begun(step),
     )
+    :on_step(:hand_over(step, person)) => (
+      by == :olga,
+      @revision(step) > 0,
+      not @is_canceled(step) and not @has_begun(step) and @roles(person)?.conservator == true,
+    )
     :on_step(:cancel(step)) =>
       (by == :olga or @proposer(step) == by, @revision(step) > 0, not @has_begun(step))
     :on_step(:withdraw(step)) => (by == :olga, @revision(step) > 0, true)
     :on_step(:consent(step, _)) =>
       (by == :olga, @revision(step) > 0, @is_open(step) and not is_late)
     :on_step(:approve(step, _)) => (
-      roles.reviewer and by != :olga and @proposer(step) != by,
+      roles.reviewer and @is_independent(by, step),
       @revision(step) > 0,
       @is_open(step) and not is_late and @needs_approval(step),
     )
@@ -255,6 +275,7 @@ pub fn Model.apply(edit self, turn: Turn) {
     :appoint(person, roles) => @roles(person) == roles
     :dismiss(_) => false
     :on_step(:describe(step, plan)) => @plan(step) == plan
+    :on_step(:hand_over(step, person)) => @proposer(step) == person
     :on_step(:cancel(step)) => @is_canceled(step)
     :on_step(:consent(step, answer)) => @consent(step) == if answer { "given" } else { "declined" }
     :on_step(:withdraw(step)) => @consent(step) != "given"
@@ -277,6 +298,7 @@ pub fn Model.history(self) -> List<Text> {
       :on_step(:describe(step, _)) if @log[..at].any(turn => turn.describes(step)) =>
         ("step_revised", [])
       :on_step(:describe(_, _)) => ("step_proposed", [])
+      :on_step(:hand_over(_, _)) => ("step_handed_over", [])
       :on_step(:cancel(_)) => ("step_canceled", [])
       :on_step(:consent(step, true)) => ("consent_given", [step])
       :on_step(:consent(step, false)) => ("consent_declined", [step])
