@@ -8,6 +8,7 @@ spec fn State.is_backed_by_history(self) -> Bool {
     and @has_each_artwork()
     and @has_independent_approvals()
     and @has_each_scope()
+    and @knows_each_author()
     and @has_each_answer()
 }
 
@@ -29,9 +30,37 @@ spec fn State.has_each_artwork(self) -> Bool {
 spec fn State.has_independent_approvals(self) -> Bool {
   every key: (Text, Text), person: Text {
     if @steps.row(key) is some(step) and step.approvals.answers.has(person) {
-      person != step.proposer and @artworks.row(key.0)?.owner != person
+      not is_author(step, person) and @artworks.row(key.0)?.owner != person
     }
   }
+}
+
+spec fn is_author(step: Step, person: Str) -> Bool {
+  step.earlier_authors.has(person) or (person == step.proposer and not step.is_inherited)
+}
+
+// A step knows of everyone whom the history shows proposing or revising it.
+spec fn State.knows_each_author(self) -> Bool {
+  every key: (Text, Int) {
+    if @history.row(key) is some(entry)
+        and entry.event is :step_proposed(said) | :step_revised(said) {
+      @steps.row((key.0, said.step)) is some(step) and is_author(step, entry.by)
+    }
+  }
+}
+
+// Whether `person` isn't the owner or the step's proposer, and the history doesn't show them
+// writing any revision of it.
+spec fn State.is_independent(self, artwork: Str, id: Str, person: Str) -> Bool {
+  @artworks.row(artwork)?.owner != person
+    and @steps.row((artwork, id))?.proposer != person
+    and every key: (Text, Int) {
+      if key.0 == artwork
+          and @history.row(key) is some(entry)
+          and entry.event is :step_proposed(said) | :step_revised(said) {
+        said.step != id or entry.by != person
+      }
+    }
 }
 
 spec fn State.has_each_scope(self) -> Bool {
@@ -43,7 +72,11 @@ spec fn State.has_each_scope(self) -> Bool {
 spec fn State.shows_scope(self, artwork: Str, id: Str, step: Step) -> Bool {
   any number: Int {
     @history.row((artwork, number)) is some(entry)
-      and entry.by == step.proposer
+      and (if step.is_inherited {
+        step.earlier_authors.has(entry.by)
+      } else {
+        entry.by == step.proposer
+      })
       and entry.event is :step_proposed(said) | :step_revised(said)
       and said.step == id
       and said.revision == step.revision
@@ -128,8 +161,7 @@ pub proof fn no_clearance_off_the_record(state: State, viewer: Viewer, id: Text,
   claim state.artworks.row(artwork) is some(found)
     and state.last_said(artwork, found.owner, :consent(own), true)
   claim step.scope.is_reversible or any second: Text {
-    second != step.proposer
-      and state.artworks.row(artwork)?.owner != second
+    state.is_independent(artwork, id, second)
       and state.last_said(artwork, second, :approval(own), true)
   }
 
@@ -147,6 +179,28 @@ pub proof fn no_clearance_off_the_record(state: State, viewer: Viewer, id: Text,
       }
     }
   }
+
+  if is_approved(step) { approval_is_independent(state, artwork, id, step) }
+}
+
+proof fn approval_is_independent(state: State, artwork: Text, id: Text, step: Step) {
+  require state.has_independent_approvals(), state.knows_each_author(), state.has_each_answer()
+  require identical(state.steps.row((artwork, id)), some(step)), is_approved(step)
+
+  spec own = Version { step: id, revision: step.revision }
+  claim any second: Text {
+    state.is_independent(artwork, id, second)
+      and state.last_said(artwork, second, :approval(own), true)
+  }
+
+  prove every second, _ in step.approvals.answers {
+    if second != step.proposer { state.is_independent(artwork, id, second) }
+  }
+
+  prove every second, answer in step.approvals.answers {
+    state.answer_in_force(artwork, second, :approval(own)) == answer
+      and state.last_said(artwork, second, :approval(own), answer)
+  }
 }
 
 // ## Why each change leaves the state backed by the history
@@ -156,6 +210,7 @@ spec fn keeps_history_in_step(before: State, after: State) -> Bool {
     and after.has_each_artwork()
     and after.has_independent_approvals()
     and after.has_each_scope()
+    and after.knows_each_author()
     and adds_at_end(before, after)
     and follows_new_entries(before, after)
 }

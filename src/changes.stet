@@ -246,6 +246,42 @@ pub fn State.revise(edit self, edit tx: Tx, viewer: Viewer, id: Str, sent: Scope
 
 // Puts a conservator in the proposer's place. `person` is none for a name that has no account.
 pub fn State.hand_over(edit self, edit tx: Tx, viewer: Viewer, id: Str, person: Text?) {
+  claim succeeds
+    == (viewer.is_owner
+      and (old @steps).row((viewer.artwork, id)) is some(was)
+      and not was.is_canceled
+      and was.work is none
+      and person is some(named)
+      and (old @seats).row((viewer.artwork, named))?.is_conservator == true
+      and (named == was.proposer or (old self).is_within_quota(tx.user_id)))
+
+  // The person who was named has the step, and nothing that was decided about it changes.
+  claim if succeeds {
+    (old @steps).row((viewer.artwork, id)) is some(was)
+      and @steps.row((viewer.artwork, id)) is some(now)
+      and person == now.proposer
+      and now == Step {
+        ..was,
+        proposer: now.proposer,
+        is_inherited: now.is_inherited,
+        earlier_authors: now.earlier_authors,
+      }
+      and @changes_only_step(old self, viewer, id)
+  }
+
+  // No step loses its clearance, unless it's this one and its new proposer had approved it.
+  claim if succeeds and person is some(named) {
+    every any_id: Text {
+      if (old self).may_begin(viewer, any_id) and not @may_begin(viewer, any_id) {
+        any_id == id
+          and @steps.row((viewer.artwork, id)) is some(now)
+          and now.approvals.answers.get(named) == true
+      }
+    }
+  }
+
+  claim saved_state.Tx.allow_when_full never called
+
   viewer.check_is_owner()
   step = @uncanceled_step(viewer, id)
   check_has_not_begun(step)

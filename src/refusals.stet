@@ -3,7 +3,7 @@
 part of state
 
 // If a reviewer's last word on any revision of a step was no, then work on it is never cleared or
-// in progress until someone who is neither its proposer nor the owner has approved it as it is now.
+// in progress until someone independent has approved it as it is now.
 pub proof fn no_way_round_a_refusal(
   state: State,
   viewer: Viewer,
@@ -18,10 +18,13 @@ pub proof fn no_way_round_a_refusal(
   spec own = Version { step: refused.step, revision: step.revision }
   claim if state.may_begin(viewer, refused.step) or state.may_go_on(viewer, refused.step) {
     any second: Text {
-      second != step.proposer
-        and state.artworks.row(viewer.artwork)?.owner != second
+      state.is_independent(viewer.artwork, refused.step, second)
         and state.last_said(viewer.artwork, second, :approval(own), true)
     }
+  }
+
+  if is_approved(step) {
+    approval_is_independent(state, viewer.artwork, refused.step, step)
   }
 }
 

@@ -62,6 +62,7 @@ pub fn StepReport.new(state: State, viewer: Viewer, id: Str) -> StepReport {
   claim if succeeds and state.saved_step(viewer, id) is some(saved) {
     result.id == id
       and result.revision == saved.revision
+      and result.proposed_by == state.name_of(saved.proposer)
       and result.scope == saved.scope
       and result.consent == saved.consent
       and (result.status == :canceled) == saved.is_canceled

@@ -265,6 +265,7 @@ pub State is saved_state.Stored {
       }
 
       proved require if before.has_each_scope() { after.has_each_scope() }
+      proved require if before.knows_each_author() { after.knows_each_author() }
       proved require adds_at_end(before, after)
       proved require if before.is_numbered() and before.has_each_artwork() {
         follows_new_entries(before, after)
