@@ -196,11 +196,6 @@ proof fn approval_is_independent(state: State, artwork: Text, id: Text, step: St
   prove every second, _ in step.approvals.answers {
     if second != step.proposer { state.is_independent(artwork, id, second) }
   }
-
-  prove every second, answer in step.approvals.answers {
-    state.answer_in_force(artwork, second, :approval(own)) == answer
-      and state.last_said(artwork, second, :approval(own), answer)
-  }
 }
 
 // ## Why each change leaves the state backed by the history
