@@ -1,6 +1,6 @@
 // Tries the built server, with real sockets, files and password hashes, on an artwork that has as
-// many open steps as it may. One of them has the largest scope that's allowed, and so has a full
-// page of completed ones, each with the longest note.
+// many open steps as it may. One of them has the largest scope that's allowed, and is handed over.
+// A full page of completed ones have that scope too, each with the longest note.
 import exec
 import json { Json }
 import settings
@@ -12,7 +12,16 @@ data Created is Json { id: Text }
 data Scope is Json { method: Text, materials: List<Text>, regions: List<Text>, reversible: Bool }
 data Overlap { step: Text }
 data WaitingFor { compatibility_with: List<Overlap> }
-data Report is Json { id: Text, scope: Scope, consent: Text, status: Text, waiting_for: WaitingFor }
+
+data Report is Json {
+  id: Text,
+  proposed_by: Text,
+  scope: Scope,
+  consent: Text,
+  status: Text,
+  waiting_for: WaitingFor,
+}
+
 data Reports is Json { items: List<Report> }
 data Ending is Json { completed: Bool, note: Text }
 data Work { note: Text }
@@ -87,6 +96,10 @@ fn main() {
     _ = api.post_json<Created>("/artworks/{artwork}/steps", json.encode(small))
   }
 
+  _ = api.post_json<Session>("/join", json.encode(Login { name: "carl", password }))
+  put(api, "/artworks/{artwork}/team/carl", `{"conservator":true}`)
+  put(api, "/artworks/{artwork}/steps/{step}/proposer", `{"name":"carl"}`)
+
   // It's all really on the disk.
   _ = exec.stop(server, :kill, 0s)
   server = start()
@@ -99,6 +112,7 @@ fn main() {
   next = treatments.next else panic("the open steps aren't listed")
   first = api.get_json<Reports>("/artworks/{artwork}/steps?from={next}&limit=100").items[0]
   if first.scope != largest or first.consent != "given" { panic("the step is lost") }
+  if first.proposed_by != "carl" { panic("the handover is lost") }
   if first.status != "waiting" or first.waiting_for.compatibility_with.size != 999 {
     panic("the step isn't waiting for all of the others")
   }
