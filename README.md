@@ -49,10 +49,11 @@ ART is `/artworks/:artwork`, and STEP is `ART/steps/:step`. An artwork is a 404 
 | `POST ART/regions` | the owner or a conservator | `name`, and optionally `description` |
 | `POST ART/steps` | a conservator | the scope: `method`, `materials`, `regions`, `reversible` |
 | `PUT STEP` | its proposer, while a conservator, until work begins | a new scope, which makes a new revision |
+| `PUT STEP/proposer` | the owner, until work begins | the `name` of a conservator on the team, who takes the proposer's place |
 | `POST STEP/cancel` | its proposer or the owner, until work begins | |
 | `PUT STEP/consent` | the owner | `revision`, `consents` (false declines) |
 | `DELETE STEP/consent` | the owner, to withdraw. If they're suspended, the reply is 204 with no report | |
-| `PUT STEP/approval` | a reviewer who is neither its proposer nor the owner | `revision`, `approves` |
+| `PUT STEP/approval` | a reviewer who is neither its proposer nor the owner, and wrote no revision of it | `revision`, `approves` |
 | `PUT STEP/compatibility` | a reviewer, even of their own steps | `revision`, `other: {step, revision}`, `compatible` |
 | `POST STEP/begin` | a conservator | `revision` |
 | `POST STEP/end` | a conservator. An owner who isn't one can only stop it | `completed` (false stops it), and a `note` of what was done |
@@ -67,6 +68,8 @@ A step needs a reviewer's approval if it's irreversible, or was ever revised whi
 
 A cleared step can go back to waiting, as when another is proposed for its region, so record the beginning before you touch the artwork. A decision or a beginning that names any revision but the current one gets 409 `wrong_revision`. In the history, a decision that a revision has voided has `"void": true`.
 
+**Handing over.** A step's proposer is whoever has it now. They're shown as `proposed_by`, and the one before can no longer revise or cancel it. A handover makes no revision and voids nothing. Naming anyone but a conservator on the team gets 409 `no_such_conservator`, a canceled step gets 409 `canceled`, and one that has begun gets 409 `begun`. The history shows `step_handed_over`, with the names `from` and `to`, which is never void.
+
 **Beginning.** Only a `cleared` step can begin. Beginning one that's `in_progress` changes nothing, and any other gets 409 `not_cleared`. From then on its report has `work`, with `begun_by` and `begun_at`, and revising or canceling it gets 409 `begun`. The owner and reviewers decide as before, and it's `halted` while it lacks anything. Only a neighbor that has also begun, ended or not, can hold it up.
 
 **Ending.** An ending is final, and adds `ended_by`, `ended_at` and `note` to `work`. A different one gets 409 `ended`, as does a consent, a decline, an approval or a refusal. The owner can still withdraw, which leaves the status alone. Completing a halted step gets 409 `halted`, though it can be stopped, and ending one that never began gets 409 `not_begun`. The history shows `work_begun`, `work_completed` and `work_stopped`, which are never void.
@@ -80,7 +83,8 @@ A list is `{"items": […], "next": …}`. Pass `?from=NEXT` until `next` is nul
 ## Limits
 
 **For an owner:**
-- **Think before you make one person both a conservator and a reviewer.** They can find their own steps compatible, with no second opinion. They still can't approve their own step.
+- **Think before you make one person both a conservator and a reviewer.** They can find their own steps compatible, with no second opinion. They still can't approve a step that they have, or ever proposed or revised.
+- **If you hand a step to someone who approved it, their approval doesn't count while they have it.** It's still listed under `approvals`, but the step waits until another reviewer approves, or you hand it on before they revise it.
 - A refused step that's canceled and proposed again starts afresh. If it's now called reversible, your consent clears it with no approval, and only the history shows the refusal.
 - So does a step that's canceled and proposed again after a neighbor has ended. It needs no review against that work, even if a reviewer had objected to the pair, and only the history shows the objection.
 - A step that an older build revised over a refusal keeps its status. Only a saved refusal that's still in force counts, at the next revision.
@@ -96,11 +100,12 @@ A list is `{"items": […], "next": …}`. Pass `?from=NEXT` until `next` is nul
 These take the store and sign-in libraries on trust, and treat each account as one person. The rules' numbers are those in NOTES.md.
 
 **Rules 1 to 3, 7 and 9: what's cleared.**
-- A step's status is `cleared` exactly when it isn't canceled, hasn't begun and lacks nothing: its owner's consent is in force, it's approved if it needs to be, and it's been found compatible with each uncanceled step that shares a region, as both are now, except those that ended before it was proposed. "Approved" and "compatible" each take a reviewer's yes and no reviewer's no.
+- A step's status is `cleared` exactly when it isn't canceled, hasn't begun and lacks nothing: its owner's consent is in force, it's approved if it needs to be, and it's been found compatible with each uncanceled step that shares a region, as both are now, except those that ended before it was proposed. "Approved" and "compatible" each take a reviewer's yes and no reviewer's no, and the yes of whoever has the step doesn't count as an approval.
 - Work under way is `in_progress` exactly when it lacks none of those, counting only the neighbors that have begun, and is otherwise `halted`.
 - `waiting_for` lists whichever of those is missing, and nothing else. The status is `canceled` exactly when the step is, and otherwise `declined` exactly when it hasn't begun and its owner's no is in force. The names and answers under `approvals` and `reviews` are only tested.
-- Whatever the route, a step that's revised over a refusal needs approval from then on, and no other reversible step does. If the history has a refusal as a reviewer's last word on any revision, the step is cleared or in progress only with a yes to its current one, from someone who is neither its proposer nor the owner.
-- Whatever the route, only the owner consents or changes the team, only a conservator proposes or revises, and only they or the owner add a region. A reviewer records only their own answers, and neither the owner nor the proposer can approve.
+- Whatever the route, a step that's revised over a refusal needs approval from then on, and no other reversible step does.
+- If a step is irreversible, or the history has a refusal as a reviewer's last word on any revision of it, it's cleared or in progress only with a yes to its current revision. That yes is from someone who is neither its proposer nor the owner, and whom the history doesn't show writing any revision of it.
+- Whatever the route, only the owner consents or changes the team, only a conservator proposes or revises, and only they or the owner add a region. A reviewer records only their own answers, and neither the owner, the proposer nor anyone who wrote a revision can approve.
 - A consent, an approval or a compatibility review is accepted from anyone who may give it, unless an ending rules it out as above, and saves the answer that was sent and no other. Only a yes, or an objection to a pair with no yes in force, can be refused for a quota. A valid proposal, revision or cancellation is accepted too, within the quotas, and a scope is saved as it was sent, but for the spelling of its regions. A name gets the region that it spells, and only if there's none, one that reads the same.
 - No state of a step, no suspension and neither quota stops its owner from withdrawing, and a withdrawal leaves it without consent. Only an admitted owner gets the report back. **That proof starts once the owner is signed in.** An owner who has lost their password can't sign in. On a disk that takes no writes, or once the room that's kept back is gone, a withdrawal gets 507 and has to be sent again.
 
@@ -129,7 +134,12 @@ These take the store and sign-in libraries on trust, and treat each account as o
 - Ending a step doesn't change what holds up any other, and no step that has ended holds up a new proposal.
 - The `status` filter's test of a step agrees with that step's report. The `region` filter and paging are only tested.
 
-**Where the proofs stop.** What's proved of a request or a reply is proved of the function that its route calls. That leaves out reading the request, the limit on idempotency keys and writing the JSON, and "accepted" doesn't rule out a panic or a failed disk. That what's in force is in the history, that no refusal in it is got round, that a new revision has no review, and what an ending means for other steps, are proved of a new server and kept by every change, so they don't cover data that was edited by other means.
+**Rules 13 and 14: handing over.**
+- Whatever the route, only the owner changes a step's proposer, only to someone who's a conservator on the team at that moment, and only while the step hasn't begun and isn't canceled. Its scope, revision, consent and approvals stay as they were, and the entry names both people. Each revision's entry keeps its real author, as in rule 5.
+- A handover that those rules allow is accepted within the owner's quota, and gives the step to the person who was named. Past the quota, only one to its proposer is. Finding that person by their name, and which error a refusal gets, are only tested.
+- A handover changes no compatibility review and no other step. Each step that was cleared still is, unless it was handed to someone who had approved it.
+
+**Where the proofs stop.** What's proved of a request or a reply is proved of the function that its route calls. That leaves out reading the request, the limit on idempotency keys and writing the JSON, and "accepted" doesn't rule out a panic or a failed disk. That what's in force is in the history, that no refusal in it is got round, that an approval is from none of a step's authors, that a new revision has no review, and what an ending means for other steps, are proved of a new server and kept by every change, so they don't cover data that was edited by other means.
 
 **Checked at each change:** that a step spells its regions as its artwork does, which is how a shared region is recognized.
 
@@ -140,4 +150,4 @@ These take the store and sign-in libraries on trust, and treat each account as o
 - That a list has all of the right rows and no others, including `GET /artworks`, and that nothing an outsider does with their own artwork reveals another's. Those tests play a scene with and without a secret, and compare the outsiders' replies from every route.
 - That an owner's changes to the team are accepted, that the quotas count what's stored, and that a saved decision survives a crash.
 
-The tests also compare the server with a plain model of the spec while people lose roles, leave and are suspended, race decisions against a revision and a withdrawal against a beginning or an ending, and fail the disk.
+The tests also compare the server with a plain model of the spec while people lose roles, leave and are suspended, race decisions against a revision, a withdrawal against a beginning or an ending, and a handover against a dismissal and a revision, and fail the disk.
