@@ -97,57 +97,74 @@ A list is `{"items": […], "next": …}`. Pass `?from=NEXT` until `next` is nul
 
 ## What's proved
 
-These take the store and sign-in libraries on trust, and treat each account as one person. The rules' numbers are those in NOTES.md.
+The rules' numbers are those in NOTES.md. "Where the proofs stop", below, applies to all of them.
 
-**Rules 1 to 3, 7 and 9: what's cleared.**
-- A step's status is `cleared` exactly when it isn't canceled, hasn't begun and lacks nothing: its owner's consent is in force, it's approved if it needs to be, and it's been found compatible with each uncanceled step that shares a region, as both are now, except those that ended before it was proposed. "Approved" and "compatible" each take a reviewer's yes and no reviewer's no, and the yes of whoever has the step doesn't count as an approval.
-- Work under way is `in_progress` exactly when it lacks none of those, counting only the neighbors that have begun, and is otherwise `halted`.
-- `waiting_for` lists whichever of those is missing, and nothing else. The status is `canceled` exactly when the step is, and otherwise `declined` exactly when it hasn't begun and its owner's no is in force. The names and answers under `approvals` and `reviews` are only tested.
-- Whatever the route, a step that's revised over a refusal needs approval from then on, and no other reversible step does.
-- If a step is irreversible, or the history has a refusal as a reviewer's last word on any revision of it, it's cleared or in progress only with a yes to its current revision. That yes is from someone who is neither its proposer nor the owner, and whom the history doesn't show writing any revision of it.
-- Whatever the route, only the owner consents or changes the team, only a conservator proposes or revises, and only they or the owner add a region. A reviewer records only their own answers, and neither the owner, the proposer nor anyone who wrote a revision can approve.
-- A consent, an approval or a compatibility review is accepted from anyone who may give it, unless an ending rules it out as above, and saves the answer that was sent and no other. Only a yes, or an objection to a pair with no yes in force, can be refused for a quota. A valid proposal, revision or cancellation is accepted too, within the quotas, and a scope is saved as it was sent, but for the spelling of its regions. A name gets the region that it spells, and only if there's none, one that reads the same.
-- No state of a step, no suspension and neither quota stops its owner from withdrawing, and a withdrawal leaves it without consent. Only an admitted owner gets the report back. **That proof starts once the owner is signed in.** An owner who has lost their password can't sign in. On a disk that takes no writes, or once the room that's kept back is gone, a withdrawal gets 507 and has to be sent again.
+**Rules 1 to 3, 7 and 9: what's cleared.** A step needs three things:
+1. Its owner's consent.
+2. An approval, if it's irreversible or was ever revised over a refusal. That takes a yes from a reviewer who doesn't have the step, and no reviewer's no.
+3. A finding that it's compatible with each step that shares a region, as both are now. That takes a reviewer's yes, and no reviewer's no. Canceled steps don't count, and nor do those that ended before it was proposed. Once it has begun, only steps that have also begun count.
+
+These are proved:
+- Until a step is begun or canceled, it's `cleared` exactly when it has all three, and `declined` exactly when its owner has declined it. It's shown as `canceled` exactly when it is.
+- Work under way is `in_progress` when it has all three, and otherwise `halted`.
+- `waiting_for` lists what's missing, and nothing else.
+- Once a step is revised over a refusal, it needs approval for good. No other reversible step needs it.
+- An irreversible step is cleared or in progress only with an independent yes to its current revision. So is a step with a refusal in its history, unless that reviewer changed it to a yes before the next revision. An independent reviewer isn't the owner, doesn't have the step, and wrote no revision of it.
+- Only the owner consents or changes the team. Only a conservator proposes or revises a step. Only the owner or a conservator adds a region. A reviewer records only their own answers, and approves only if they're independent.
+- A consent, an approval or a compatibility review is accepted from anyone who may give it, unless an ending rules it out. The answer that was sent is saved, and no other. Only a yes, or an objection to a pair with no yes in force, can be refused for a quota.
+- A valid proposal, revision or cancellation is accepted, within the quota and the limit of 1,000 steps. A scope is saved as it was sent, with each region spelled as the artwork spells it. If two saved regions read the same, a name gets the one that it spells.
+- A signed-in owner can withdraw from a step in any state, even when suspended or past their quota, and that leaves it without consent. A suspended owner doesn't get the report back.
 
 **Rule 4: a yes covers what was seen.**
-- A report shows the scope of the revision that it names, and a decision is accepted only if it names the current revision.
+- A report shows the scope of the revision that it names. Any decision but a withdrawal is accepted only if it names the current revision.
 - A change of scope makes a new revision, with no consent, approval or compatibility review.
 
 **Rule 5: the history.**
-- Whatever the route, the history only grows at its end, each entry has its real author and time, and an author's name never changes.
+- The history only grows at its end. Each entry has its real author and time, and an author's name never changes.
 - Each change to a record adds an entry that says what changed, and no entry is added without a change. An entry leaves out an artwork's title, and any description.
-- Each step's scope is in the history, and so is each consent, approval and review that's in force, as its author's last word on that question. So no step is cleared or in progress unless the history has the owner's yes, and each reviewer's yes that it needs.
+- Each step's scope is in the history, and so is each consent, approval and review that's in force. So a step is cleared or in progress only if the history has each yes that it needs, as its author's last word on that question.
 - An entry is shown as it was saved, and is `void` exactly when it's a decision about a revision that's no longer current.
 
 **Rule 6: only the team.**
-- Whatever the route, only someone on an artwork's team changes its record.
-- Anyone else who is admitted gets the same 404 from each GET under `ART`, whatever the record holds and whether or not the artwork exists. The check that each write begins with gives them that 404 too. This covers the routes that src/privacy.stet lists, and says nothing of how long a reply takes.
+- Only someone on an artwork's team changes its record.
+- Anyone else who is admitted gets the same 404, whatever the record holds and whether or not the artwork exists. That's proved of each GET that src/privacy.stet lists, and of the check that each write begins with. It says nothing of how long a reply takes.
 
-**Rule 8: room for a withdrawal.**
-- Each change to a record asks for the room that's kept back exactly when it's a no that stops something. That this leaves room for a withdrawal is only tested, on the built server with 64 MB, after floods of objections, declines and cancellations that stop nothing. So is that the registrar's objections get no more room than anyone's.
+**Rule 8: room for a withdrawal.** Only part of this rule is proved.
+- A change to a record may use the room that a full server keeps back exactly when it's one of the noes that NOTES.md lists as stopping something.
+- That this leaves room for a withdrawal is only tested. The tests fill a 64 MB server with objections, declines and cancellations that stop nothing, and with the registrar's objections.
 
 **Rules 10 to 12: the work.**
-- Whatever the route, work is begun only by a conservator, on a step that's cleared at that moment. It's completed only by a conservator, while it lacks nothing, and stopped only by a conservator or the owner. Each is saved with its real author and time.
-- Whatever the route, a step that has begun keeps its scope and its beginning, and isn't canceled. An ending never changes.
-- Whatever the route, work that's in progress is halted only by a withdrawal, a decline, a refusal or an objection. A step whose consent is withdrawn is never shown as cleared or in progress.
-- A beginning or an ending that those rules allow is accepted within the quota, provided that a beginning names the current revision. Past the quota, only a repeat is. A report shows the times and the note that were saved, and is `completed` or `stopped` as the ending said.
+- Only a conservator begins work, and only on a step that's cleared at that moment. Only a conservator completes it, and only while it lacks nothing. Only a conservator or the owner stops it. Each is saved with its real author and time.
+- A step that has begun keeps its scope and its beginning, and can't be canceled. An ending never changes.
+- Only a withdrawal, a decline, a refusal or an objection halts work. A step whose consent is withdrawn is never shown as cleared or in progress.
+- An ending that those rules allow is accepted, and so is a beginning that names the current revision. Past the sender's quota, only a repeat is.
+- A report shows the times and the note that were saved, and is `completed` or `stopped` as the ending said.
 - Ending a step doesn't change what holds up any other, and no step that has ended holds up a new proposal.
-- The `status` filter's test of a step agrees with that step's report. The `region` filter and paging are only tested.
+- The `status` filter judges a step as its report does.
 
 **Rules 13 and 14: handing over.**
-- Whatever the route, only the owner changes a step's proposer, only to someone who's a conservator on the team at that moment, and only while the step hasn't begun and isn't canceled. Its scope, revision, consent and approvals stay as they were, and the entry names both people. Each revision's entry keeps its real author, as in rule 5.
-- A handover that those rules allow is accepted within the owner's quota, and gives the step to the person who was named. Past the quota, only one to its proposer is. Finding that person by their name, and which error a refusal gets, are only tested.
-- A handover changes no compatibility review and no other step. Each step that was cleared still is, unless it was handed to someone who had approved it.
+- Only the owner hands a step over, and only to someone who's a conservator on the team at that moment. A step that has begun or is canceled can't be handed over.
+- A handover that those rules allow is accepted, and gives the step to the person who was named. Past the owner's quota, it's accepted only if they already have the step.
+- A handover changes no scope, revision, consent, approval or compatibility review. Its entry names both people, and each revision's entry keeps its real author.
+- Each step that was cleared still is, unless it was handed to someone who had approved it.
 
-**Where the proofs stop.** What's proved of a request or a reply is proved of the function that its route calls. That leaves out reading the request, the limit on idempotency keys and writing the JSON, and "accepted" doesn't rule out a panic or a failed disk. That what's in force is in the history, that no refusal in it is got round, that an approval is from none of a step's authors, that a new revision has no review, and what an ending means for other steps, are proved of a new server and kept by every change, so they don't cover data that was edited by other means.
+**Where the proofs stop.**
+- **"Shares a region" means that both steps name the same saved region.** Telling that two typed names are one region is only tested, and rule 3 depends on it. The tests cover case, spacing and unseen characters, but REVIEWS.md has names that still get through.
+- **"Accepted" and "can withdraw" assume that the server can save the change.** They don't rule out a panic, a failed disk or a lack of room. Even a withdrawal gets 507 if the disk takes no writes or the room that's kept back is gone, and has to be sent again. An owner who has lost their password can't sign in to withdraw.
+- **Some proofs cover only data that this build has written from the start,** and not data from an older build or data that was edited by hand. They're the proofs that what's in force is in the history, that no refusal is got round, that an approval is from none of a step's authors, that a new revision has no review, and of what an ending means for other steps. A step that an older build revised over a refusal really can be cleared with no approval.
+- Who may change what is proved for every route. What a request gets back is proved of the function that its route calls. That leaves out reading the request, the limit on idempotency keys and writing the JSON.
+- The store and sign-in libraries are taken on trust, and each account is taken to be one person.
 
 **Checked at each change:** that a step spells its regions as its artwork does, which is how a shared region is recognized.
 
 **Only tested:**
-- That names which read the same are one region, whatever their case, spacing or unseen characters. Rule 3 depends on it.
 - That only the registrar admits and suspends, and can't suspend a registrar.
-- That an account that isn't admitted gets 403 for anything but withdrawing its own consent, that each route passes on the real caller and what they sent, and that a person is shown by their account's name.
-- That a list has all of the right rows and no others, including `GET /artworks`, and that nothing an outsider does with their own artwork reveals another's. Those tests play a scene with and without a secret, and compare the outsiders' replies from every route.
-- That an owner's changes to the team are accepted, that the quotas count what's stored, and that a saved decision survives a crash.
+- That an account that isn't admitted can withdraw its own consent, and gets 403 for anything else about an artwork.
+- That each route passes on the real caller and what they sent, that a name finds the right person, and that a person is shown by their account's name.
+- Which error a refused request gets, apart from an outsider's 404.
+- Who a report says began and ended the work, and the names and answers under `approvals` and `reviews`.
+- That a list has all of the right rows and no others, including `GET /artworks`, the `region` filter and paging.
+- That nothing an outsider does with their own artwork reveals another's. Those tests play a scene with and without a secret, and compare the outsiders' replies from every route.
+- That an owner's changes to the team are accepted, that the quota counts what's stored, and that a saved decision survives a crash.
 
-The tests also compare the server with a plain model of the spec while people lose roles, leave and are suspended, race decisions against a revision, a withdrawal against a beginning or an ending, and a handover against a dismissal and a revision, and fail the disk.
+The tests also compare the server with a plain model of the spec, while people lose roles, leave and are suspended. They race decisions against a revision, a withdrawal against a beginning or an ending, and a handover against a dismissal and a revision. They also make the disk fail.
