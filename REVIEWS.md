@@ -40,3 +40,36 @@ All of it was on the built server.
 - **Repeats and races.** Keys that were sent again after a suspension, and after another owner's dismissal. 150 races of a handover, a beginning, a withdrawal, a revision and a proposal.
 - **Stored data.** Data from 04f44ca, before work and handovers, reads the same, and its steps can be handed over and begun. A full server restarts. A second server on the same folder won't start, and nor will one whose log is emptied or has a flipped bit. A log that's cut short by hand opens with a warning and without its last changes, so a lost withdrawal leaves its step `cleared`.
 - **Load.** Listing 999 steps on one region took 3 s. A withdrawal took under 30 ms while 40 slow lists were running.
+
+## 2027-01-07, second review, at 63afa70
+
+This one looked where the first didn't: accounts, a failing disk, the clock and the largest records. It found one more bug. The code hasn't changed since the first review, so its two bugs are still open.
+
+### Bugs
+
+**3. Someone who joins with an email address as their name can never be admitted.**
+- **Input.** `POST /join` with `name=cora@museum.org&password=a+long+password`. Then the registrar sends `PUT /admissions/cora@museum.org`.
+- **Right answer.** 204, and Cora can then be put on a team. README.md says that anyone may join and that the registrar admits them, and it gives no rule for names. If such a name isn't allowed, joining should get 400 `bad_name`, as "a/b" does.
+- **What it did.** Joining and signing in got 200, but admitting her got 404 `not_found`, as if she had no account. So did an owner's `PUT ART/team/cora@museum.org`. Escaping the @, using her id and restarting didn't help. She gets 403 from `POST /artworks`, and 409 `taken` if she joins again. The only hint is `"unconfirmed": true` in her reply, and no route confirms anything. She has to join under another name.
+- The same happened with "Cora@Louvre" and "a@b". "@olga" works, and so does a registrar named "rita@museum.org".
+
+### For the owner to decide
+
+Each of these was seen, and is new. They aren't counted as bugs.
+- **A withdrawal that reuses a key says that it worked, and withdraws nothing.** Olga withdraws with an `idempotency-key`, consents again, and then withdraws with the same key. She gets 200 with `"consent": "withdrawn"`, but the step is still `cleared`. README.md warns that a repeat's `status` may be out of date. A withdrawal has no body, so a client that makes its key from the request would always do this.
+- **A suspended owner can withdraw only if they already have the ids.** `GET /artworks` and `GET ART/steps` get 403, so they can't find out what they've consented to, though rule 1 says that they can always take it back.
+- **Anyone admitted can put you on their team, and you can't leave.** Their artwork then shows in your `GET /artworks`, and can have the same title as yours. NOTES.md says that only its owner takes someone off.
+- **An owner can seat an account that was never admitted, and hand it a step.** Both get 200, and the seat looks like any other. The account can do nothing until it's admitted. "Mary Smith" and "mary  smith", with two spaces, are different accounts.
+- **The record can show work ending before it began.** With the clock set back two days in between, `ended_at` was two days before `begun_at`. The statuses and the order of the history were right.
+
+### What was tried
+
+The clock was tried in a test that isn't committed, and the rest on the built server.
+- **Accounts.** 34 odd names through joining, admission and a team. Signing out and a new password both held after a kill. A suspended owner can change their password and still withdraw. Joining with a `role`, or restarting with a member's name as `REGISTRAR_NAME`, makes nobody a registrar. A dozen wrong passwords at once didn't keep the owner out.
+- **A failing disk.** Writes and syncs were made to fail during a withdrawal. It got 503 or 507, and never 200 unless it was saved. The server recovered with no restart, and a retry left one entry in the history. `/healthz` said "ok" throughout.
+- **Odd requests.** Empty and form bodies, repeated and empty filters, extreme revisions, very long ids, and cursors for the longest region names.
+- **README.md's figures held.** With 100,000 ended steps, a report or a withdrawal took 0.1 s, or 0.3 s if all of them held the step up. One full quota of the worst region names took 870 MB, and a restart took 11 s.
+- **Past those figures.** With 24,000 ended steps of 100 long regions each, a withdrawal took 0.6 s. One report got 500 `over_cpu` there, with memory nearly full. It was the only one at that size, and no smaller record gave that error.
+- **Slow writes.** While one account sent slow withdrawals on 400 connections, another owner's took 0.2 s.
+
+Not tried: backups and restores, a proxy in front, and data from older builds, which the first review covered.
