@@ -1164,6 +1164,79 @@ test "an unknown status or region is refused, but an outsider can't tell which r
   })
 }
 
+// ## Idempotency keys
+
+fn with_key(person: TestClient, key: Str) -> TestClient {
+  person.with_header("idempotency-key", key)
+}
+
+test "a withdrawal is carried out whatever its key, and a repeated consent isn't" with scenarios {
+  with_server(() => {
+    studio = new_studio()
+    id = studio.propose(["sky"])
+    consent = "{studio.step_path(id)}/consent"
+    (with_a, with_b) = (with_key(studio.olga, "a"), with_key(studio.olga, "b"))
+    first = with_a.put(consent, consent_json(true))
+    expect with_b.delete(consent).status() == 200
+    expect with_a.put(consent, consent_json(true)).body == first.body
+    expect studio.status(id) == "waiting"
+
+    for keyed in [with_b, with_a] {
+      expect studio.consent(id).text_at("status") == "cleared"
+      withdrawn = keyed.delete(consent)
+      expect withdrawn.status() == 200 and withdrawn.text_at("consent") == "withdrawn"
+      expect studio.status(id) == "waiting"
+      expect_conflict(studio.begin(id), "not_cleared")
+    }
+
+    expect summarize(studio.history()).count(line => line == "olga consent_withdrawn") == 3
+  })
+}
+
+test "a decline, a refusal and an objection are carried out again under the same key"
+    with scenarios {
+  with_server(() => {
+    studio = new_studio()
+    (id, other) = studio.cleared_pair()
+    (person, part, no, yes, statuses) = each(
+      (studio.olga, "consent", consent_json(false), consent_json(true), ["declined", "cleared"]),
+      (studio.remy, "approval", approval_json(false), approval_json(true), ["waiting", "cleared"]),
+      (
+        studio.remy,
+        "compatibility",
+        compatibility_json(other, false),
+        compatibility_json(other, true),
+        ["waiting", "waiting"],
+      ),
+    )
+
+    path = "{studio.step_path(id)}/{part}"
+    for _ in 0..2 {
+      expect with_key(person, "k").put(path, no).status() == 200
+      expect studio.status(id) == statuses[0] and studio.status(other) == statuses[1]
+      expect person.put(path, yes).text_at("status") == "cleared"
+    }
+  })
+}
+
+test "a dismissal and a suspension are carried out again under the same key" with scenarios {
+  with_server(() => {
+    studio = new_studio()
+    carl = studio.add_carl()
+    (person, path, yes, refusal) = each(
+      (studio.olga, "{studio.path}/team/carl", `{"conservator":true}`, 404),
+      (log_in("registrar"), "/admissions/carl", "", 403),
+    )
+
+    for _ in 0..2 {
+      expect with_key(person, "k").delete(path).status() == 204
+      expect carl.get(studio.path).status() == refusal
+      _ = person.put(path, yes)
+      expect carl.get(studio.path).status() == 200
+    }
+  })
+}
+
 // ## History
 
 test "the history says who did what, and leaves out a request that changed nothing" with scenarios {
