@@ -1,4 +1,5 @@
 // These tests run the real server on a simulated network, disk and clock.
+import codec
 import json
 import tasks
 import server/access_test { Customer }
@@ -1350,13 +1351,18 @@ fn new_cast() -> Cast {
 
 fn Cast.step_path(self, step: Which) -> Text { "{@path}/steps/{@ids[step]}" }
 
+fn Cast.sender_of(self, turn: Turn) -> TestClient {
+  if turn.move is :admit(_, _) { @registrar } else { @people[Int(turn.by)] }
+}
+
 // Returns the reply, and the status that it should have if it's accepted.
-fn Cast.send(self, turn: Turn) -> (Reply, Int) {
-  sender = @people[Int(turn.by)]
+fn Cast.send(self, turn: Turn, key: Text? = none) -> (Reply, Int) {
+  client = @sender_of(turn)
+  sender = if key is some(text) { with_key(client, text) } else { client }
   lag = if turn.is_late { 1 } else { 0 }
   match turn.move {
-    :admit(person, true) => (@registrar.put("/admissions/{person.name}", ""), 204)
-    :admit(person, false) => (@registrar.delete("/admissions/{person.name}"), 204)
+    :admit(person, true) => (sender.put("/admissions/{person.name}", ""), 204)
+    :admit(person, false) => (sender.delete("/admissions/{person.name}"), 204)
     :appoint(person, roles) => {
       body = json.object().put("conservator", roles.conservator).put("reviewer", roles.reviewer)
       (sender.put("{@path}/team/{person.name}", body.finish()), 200)
@@ -1395,12 +1401,15 @@ fn Cast.send(self, turn: Turn) -> (Reply, Int) {
   }
 }
 
-fn Cast.play(edit self, turn: Turn) {
-  (reply, accepted) = @send(turn)
+fn Cast.play(edit self, turn: Turn, key: Text? = none) {
+  (reply, accepted) = @send(turn, key)
   refusals = @model.refusals(turn)
-  if refusals.is_empty() {
+  if @model.skips(turn, key) {
+    // Whatever it's told, the reports below show that it did nothing.
+    expect reply.status() < 500
+  } else if refusals.is_empty() {
     expect reply.status() == accepted
-    @model.apply(turn)
+    @model.apply(turn, key)
     if turn.move is :on_step(:describe(step, _)) { @ids[step] = reply.text_at("id") }
   } else {
     expect refusals.has(reply.status())
@@ -1651,6 +1660,59 @@ test "the server agrees with the model while the team changes" (
     }
 
     cast.all_agree()
+    cast.expect_same_after_restart()
+  })
+}
+
+// Something that can be given and taken back.
+type Matter = consent | withdrawal | approval | compatibility | seat | admission
+
+fn Matter.turn(self, is_yes: Bool) -> Turn {
+  (by, move): (Person, Move) = match self {
+    :withdrawal if not is_yes => (:olga, :on_step(:withdraw(0)))
+    :consent | :withdrawal => (:olga, :on_step(:consent(0, is_yes)))
+    :approval => (:remy, :on_step(:approve(0, is_yes)))
+    :compatibility => (:remy, :on_step(:review(0, 1, is_yes)))
+    :seat => (:olga, if is_yes { :appoint(:ruth, every_role) } else { :dismiss(:ruth) })
+    :admission => (:olga, :admit(:ruth, is_yes))
+  }
+
+  Turn { by, move }
+}
+
+// How a client chooses its idempotency key.
+type Keying = no_key | always_the_same | from_the_request
+
+fn Keying.key_for(self, turn: Turn) -> Text? {
+  match self {
+    :no_key => none
+    :always_the_same => "k"
+    :from_the_request => codec.hex("{turn.move}")
+  }
+}
+
+// Someone says yes and no in any order, and then anyone tries anything.
+data Wavering { matter: Matter, answers: [(Bool, Keying); 5], other: (Turn, Keying) }
+
+test "the server agrees with the model whatever keys are sent" (waverings: [Wavering; 4])
+    with scenarios {
+  set_time_limit(5m)
+  with_server(() => {
+    var cast = new_cast()
+    for step in 0..2 {
+      cast.play_usual(:cora, :on_step(:describe(step, Plan { area: :sky, is_reversible: false })))
+    }
+
+    cast.all_agree()
+    for Wavering { matter, answers, other } in waverings {
+      for (is_yes, keying) in answers {
+        turn = matter.turn(is_yes)
+        cast.play(turn, keying.key_for(turn))
+      }
+
+      cast.play(other.0, other.1.key_for(other.0))
+    }
+
     cast.expect_same_after_restart()
   })
 }

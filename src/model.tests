@@ -30,7 +30,12 @@ pub type Move = on_step(Action) | appoint(Person, Roles) | dismiss(Person) | adm
 // A late decision names the revision before the current one.
 pub data Turn { by: Person, move: Move, is_late: Bool = false }
 
-pub data Model { log: List<Turn> = [], suspended: Set<Person> = Set() }
+// `used_keys` has each idempotency key with its sender, who is none if it's the registrar.
+pub data Model {
+  log: List<Turn> = [],
+  suspended: Set<Person> = Set(),
+  used_keys: Set<(Person?, Text)> = Set(),
+}
 
 // ## The team
 
@@ -209,6 +214,23 @@ pub fn Model.status(self, step: Which) -> Text {
 
 // ## Turns
 
+// The key that this turn uses up. A withdrawal, a decline, a refusal, an objection, a dismissal and
+// a suspension are each just as if they had none.
+fn Turn.key_used(self, key: Text?) -> (Person?, Text)? {
+  match @move {
+    :on_step(:withdraw(_) | :consent(_, false) | :approve(_, false) | :review(_, _, false))
+      | :dismiss(_)
+      | :admit(_, false) => none
+    :admit(_, true) => (none, try key)
+    else => (some(@by), try key)
+  }
+}
+
+// Whether the turn does nothing, because its key has been used.
+pub fn Model.skips(self, turn: Turn, key: Text?) -> Bool {
+  turn.key_used(key) is some(used) and @used_keys.has(used)
+}
+
 // The status for each reason to refuse this turn. The spec doesn't say which of them comes first.
 pub fn Model.refusals(self, turn: Turn) -> List<Int> {
   Turn { by, move, is_late } = turn
@@ -266,7 +288,9 @@ pub fn Model.refusals(self, turn: Turn) -> List<Int> {
 }
 
 // Takes a turn that nothing refuses.
-pub fn Model.apply(edit self, turn: Turn) {
+pub fn Model.apply(edit self, turn: Turn, key: Text?) {
+  if turn.key_used(key) is some(used) { @used_keys.add(used) }
+
   is_already_so = match turn.move {
     :admit(person, is_admitted) => {
       if is_admitted { _ = @suspended.swap_remove(person) } else { @suspended.add(person) }
