@@ -18,6 +18,7 @@
 12. Work under way is shown as halted as soon as I withdraw, and nothing but someone's no ever halts it.
 13. Only I can hand a step over, and only to someone who's a conservator on my team at that moment.
 14. A handover never changes the scope that I consented to, and the history still shows who wrote each revision.
+15. When I'm told that my withdrawal, decline, refusal, objection, dismissal or suspension went through, it was in force at that moment, whatever key I sent.
 
 ## Other rules
 - The registrar is trusted to admit one account for each person. Being the registrar gives no access to any artwork.
@@ -40,6 +41,7 @@
 - A step that's revised while any reviewer's refusal of it is in force needs approval in every later revision, reversible or not, and any independent reviewer may give it. A refusal that its author had changed to a yes doesn't bring this on, and nor does a decline or an objection to a pair.
 - An artwork's title and description never change, and nor does a region. Region names ignore case, surrounding spaces, the kind and amount of space between words, and characters that can't be seen. Two regions that were already saved with such a difference stay two.
 - Steps overlap only if they name the same region. The service doesn't know that "face" lies inside "figure", or that a Cyrillic "е" looks like a Latin one.
+- A no that ignores its `idempotency-key` doesn't use that key up. Canceling a step, stopping work and taking away a role aren't among those noes, and are done once for each key.
 - Asking for what is already so succeeds and adds nothing to the history. That includes withdrawing a consent that isn't in force.
 - A title, a region's name or a material has up to 200 characters, and a description, a method or a note up to 4,000. A step has up to 50 materials and 1 to 100 regions.
 - An artwork has at most 1,000 steps that haven't been canceled or ended, and one person may write about 100 MB, counting titles, descriptions and notes. Past their quota, a reviewer's objection to a pair with no yes in force gets 409 `over_quota`. No other no is refused for a quota.

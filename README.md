@@ -78,7 +78,9 @@ A cleared step can go back to waiting, as when another is proposed for its regio
 
 `GET ART/steps` takes `status` and `region`, alone or together, as in `?status=cleared&region=sky`. An unknown one gets 400.
 
-A list is `{"items": […], "next": …}`. Pass `?from=NEXT` until `next` is null, and optionally a `limit` of up to 100. An error is `{"error": CODE, "message": …}`. A write with an `idempotency-key` header is safe to retry for a day. A repeat gets the first reply, whose `status` may be out of date, or a 409 if that reply is no longer given out. One person may use 100,000 keys a day, and past that even a withdrawal gets 429 until it's sent without one.
+A list is `{"items": […], "next": …}`. Pass `?from=NEXT` until `next` is null, and optionally a `limit` of up to 100. An error is `{"error": CODE, "message": …}`.
+
+**Retrying.** A withdrawal, a decline, a refusal, an objection, a dismissal and a suspension ignore an `idempotency-key` header, and are carried out whenever they're sent. Any other write with that header is done once, and is safe to retry for a day. A repeat gets the first reply, whose `status` may be out of date, or a 409 if that reply is no longer given out. One person may use 100,000 keys a day, and past that a write with a new one gets 429.
 
 ## Limits
 

@@ -9,6 +9,7 @@ import server/account
 import server/http { Anyone, NoLimit, Request, Response, SignedIn }
 import server/members
 import server/verbs { Verbs }
+import ./retries
 import ./state { database }
 
 const waiting_role = 0
@@ -69,11 +70,12 @@ fn suspend(registrar: Registrar, request: Request, name: Str) -> Response {
 }
 
 fn set_role(registrar: Registrar, request: Request, name: Str, role: Int) -> Response {
-  database.write(request, registrar.caller, (_, tx) => {
+  is_suspension = role == waiting_role
+  database.write(request, retries.sender(registrar.caller, is_a_no: is_suspension), (_, tx) => {
     member = error.found(tx.members.by_name(name))
     if member.role >= registrar_role { fail error.forbidden("outranked", code: "outranked") }
 
-    if role == waiting_role { tx.allow_when_full() }
+    if is_suspension { tx.allow_when_full() }
     members.set_role(edit tx, member.id, role, members.allowed_by_app(), database)
     http.empty(204)
   })

@@ -5,6 +5,7 @@ import server/http { Created, Request, Response, SignedIn }
 import server/verbs { Verbs }
 import ./accounts { Admitted }
 import ./paging { Listing, Paging }
+import ./retries
 import ./state { Artwork, database, Region, Seat, State }
 import ./words { Description, Name }
 
@@ -87,7 +88,7 @@ fn appoint(by: Admitted, request: Request, artwork: Str, name: Str, roles: Roles
 }
 
 fn dismiss(by: Admitted, request: Request, artwork: Str, name: Str) -> Response {
-  database.write(request, by.caller, (state, tx) => {
+  database.write(request, retries.sender(by.caller, is_a_no: true), (state, tx) => {
     viewer = state.writer(tx, artwork)
     member = error.found(tx.members.by_name(name))
     state.dismiss(edit tx, viewer, member.id)

@@ -258,14 +258,12 @@ test "a withdrawal shows nothing of a record to someone who isn't admitted" with
     (studio, registrar, twin) = (new_studio(), log_in("registrar"), join("twin"))
     id = studio.propose(["sky"])
     consent = "{studio.step_path(id)}/consent"
-    keyed = studio.olga.with_header("idempotency-key", "k")
+    keyed = with_key(studio.olga, "k")
     expect keyed.delete(consent).contains("sky")
-    _ = studio.consent(id)
+    expect keyed.put(consent, consent_json(true)).contains("sky")
     for name in ["olga", "cora"] {
       expect registrar.delete("/admissions/{name}").status() == 204
     }
-
-    expect keyed.delete(consent).text_at("error") == "role_lowered"
 
     usual = twin.get(studio.path).body
     for person in [twin, studio.cora] {
@@ -280,6 +278,11 @@ test "a withdrawal shows nothing of a record to someone who isn't admitted" with
     }
 
     expect studio.remy.get(studio.step_path(id)).text_at("status") == "cleared"
+
+    expect keyed.put(consent, consent_json(true)).body == usual
+    again = keyed.delete(consent)
+    expect again.status() == 204 and again.body == ""
+    expect studio.remy.get(studio.step_path(id)).text_at("status") == "waiting"
   })
 }
 
@@ -1194,6 +1197,16 @@ test "a withdrawal is carried out whatever its key, and a repeated consent isn't
   })
 }
 
+test "a withdrawal is carried out even if its key is malformed" with scenarios {
+  with_server(() => {
+    studio = new_studio()
+    id = studio.consented_step()
+    keyed = with_key(studio.olga, each("", "a b", "é", "k".repeat(5_000)))
+    expect keyed.delete("{studio.step_path(id)}/consent").status() == 200
+    expect studio.status(id) == "waiting"
+  })
+}
+
 test "a decline, a refusal and an objection are carried out again under the same key"
     with scenarios {
   with_server(() => {
@@ -1914,11 +1927,32 @@ test "whatever fails, an acknowledged withdrawal holds, and the history agrees w
   })
 }
 
+test "of repeats that race, the withdrawal is carried out and the consent isn't" with scenarios {
+  with_server(() => {
+    studio = new_studio()
+    id = studio.propose(["sky"])
+    consent = "{studio.step_path(id)}/consent"
+    (yes, no) = (with_key(studio.olga, "a"), with_key(studio.olga, "b"))
+    _ = no.delete(consent)
+    _ = yes.put(consent, consent_json(true))
+    statuses = simulate(only: [], () => tasks.map_index(3, i => {
+      if i == 0 {
+        yes.put(consent, consent_json(true)).status()
+      } else {
+        no.delete(consent).status()
+      }
+    }))
+
+    expect statuses == [200, 200, 200] and studio.status(id) == "waiting"
+    expect summarize(studio.history())[7..] == ["olga consent_given", "olga consent_withdrawn"]
+  })
+}
+
 test "whatever fails, a retry with the same key doesn't propose a step twice" with scenarios {
   set_time_limit(5m)
   with_server(() => {
     Studio { path, cora, .. } = new_studio()
-    keyed = cora.with_header("idempotency-key", "k")
+    keyed = with_key(cora, "k")
     _ = simulate(() => keyed.post("{path}/steps", scope_json(["sky"])))
     expect keyed.post("{path}/steps", scope_json(["sky"])).status() == 201
     expect cora.get("{path}/steps").int_at("items.size") == 1
@@ -2004,7 +2038,7 @@ test "nobody off the team can tell that an artwork exists" with scenarios {
 test "a repeated write shows nothing to someone who has since been dismissed" with scenarios {
   with_server(() => {
     Studio { path, olga, cora, .. } = new_studio()
-    keyed = cora.with_header("idempotency-key", "k")
+    keyed = with_key(cora, "k")
     expect keyed.post("{path}/steps", scope_json(["sky"])).status() == 201
     expect olga.delete("{path}/team/cora").status() == 204
     expect keyed.post("{path}/steps", scope_json(["sky"])).text_at("error") == "already_done"

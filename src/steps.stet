@@ -8,6 +8,7 @@ import ./accounts { Admitted, admitted_role }
 import ./event { Pair }
 import ./paging { Listing, Paging }
 import ./report { has_status, Status, StepReport }
+import ./retries
 import ./state { database, State }
 import ./step { Note, Scope, Version }
 import ./words { Name }
@@ -123,7 +124,7 @@ fn decide_consent(
   step: Str,
   sent: ConsentSent,
 ) -> Response {
-  database.write(request, by.caller, (state, tx) => {
+  database.write(request, retries.sender(by.caller, is_a_no: not sent.consents), (state, tx) => {
     viewer = state.writer(tx, artwork)
     state.decide_consent(edit tx, viewer, Version { step, revision: sent.revision }, sent.consents)
     http.json_of(200, StepReport(state, viewer, step))
@@ -132,7 +133,7 @@ fn decide_consent(
 
 // This alone doesn't ask for an admitted caller, or a suspension would keep a consent in force.
 fn withdraw_consent(caller: SignedIn<Text>, request: Request, artwork: Str, step: Str) -> Response {
-  database.write(request, caller, (state, tx) => {
+  database.write(request, retries.sender(caller, is_a_no: true), (state, tx) => {
     report = withdraw(edit state, edit tx, artwork, step) else return http.empty(204)
     http.json_of(200, report)
   })
@@ -166,7 +167,7 @@ fn decide_approval(
   step: Str,
   sent: ApprovalSent,
 ) -> Response {
-  database.write(request, by.caller, (state, tx) => {
+  database.write(request, retries.sender(by.caller, is_a_no: not sent.approves), (state, tx) => {
     viewer = state.writer(tx, artwork)
     state.decide_approval(edit tx, viewer, Version { step, revision: sent.revision }, sent.approves)
     http.json_of(200, StepReport(state, viewer, step))
@@ -182,7 +183,7 @@ fn decide_compatibility(
   step: Str,
   sent: CompatibilitySent,
 ) -> Response {
-  database.write(request, by.caller, (state, tx) => {
+  database.write(request, retries.sender(by.caller, is_a_no: not sent.compatible), (state, tx) => {
     viewer = state.writer(tx, artwork)
     seen = Pair { first: Version { step, revision: sent.revision }, second: sent.other }
     state.decide_compatibility(edit tx, viewer, seen, sent.compatible)
