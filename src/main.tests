@@ -399,6 +399,39 @@ test "a region's name that was pasted with an unseen character is still that reg
   })
 }
 
+fn Studio.add_region(self, name: Str) -> Reply { @cora.post("{@path}/regions", name_json(name)) }
+
+test "a region is the same whichever i, quotation mark, dash or blank it's typed with"
+    with scenarios {
+  with_server(() => {
+    studio = new_studio()
+    for name in ["Mary's robe", "Kırmızı", "İkon", "upper-left", `the "halo"`] {
+      expect studio.add_region(name).status() == 201
+    }
+
+    for name in [
+      "Mary’s robe",
+      "KIRMIZI",
+      "ikon",
+      "upper\u{2013}left",
+      "the “halo”",
+      "sky\u{2800}",
+      "sky\u{fff9}",
+      "sky\u{fffc}",
+    ] {
+      expect_conflict(studio.add_region(name), "region_exists")
+    }
+
+    for name in ["upper left", "Marys robe"] { expect studio.add_region(name).status() == 201 }
+
+    (x, y) = (studio.consented_step(["Mary's robe"]), studio.consented_step(["Mary’s robe"]))
+    expect studio.cora.get(studio.step_path(y)).text_at("scope.regions.0") == "Mary's robe"
+    studio.expect_held_up(x, "waiting", [y])
+    studio.expect_held_up(y, "waiting", [x])
+    expect ids_in(studio.remy.get("{studio.path}/steps?region=Mary%E2%80%99s%20robe")) == [x, y]
+  })
+}
+
 test "each pair of steps needs its own review" with scenarios {
   with_server(() => {
     studio = new_studio()
