@@ -557,18 +557,38 @@ fn tx_of(user: Str) -> Tx { saved_state.fake_tx(user, Moment.epoch()) }
 
 // ## Which names are one region
 
-type Word = sky | upper | cafe | rays | two
+type Word = sky | upper | cafe | rays | two | red | icon | marys | quoted | hyphenated
 
 table spelling(word: Word, is_other_way: Bool) -> Str {
-  :sky   | false => "sky"
-  :sky   | true  => "SKY"
-  :upper | false => "upper"
-  :upper | true  => "Upper"
-  :cafe  | false => "caf\u{e9}"
-  :cafe  | true  => "CAFE\u{301}"
-  :rays  | false => "\u{3b1}\u{3ba}\u{3c4}\u{3af}\u{3c2}"
-  :rays  | true  => "\u{391}\u{39a}\u{3a4}\u{399}\u{301}\u{3a3}"
-  :two   | _     => "2"
+  :sky        | false => "sky"
+  :sky        | true  => "SKY"
+  :upper      | false => "upper"
+  :upper      | true  => "Upper"
+  :cafe       | false => "caf\u{e9}"
+  :cafe       | true  => "CAFE\u{301}"
+  :rays       | false => "\u{3b1}\u{3ba}\u{3c4}\u{3af}\u{3c2}"
+  :rays       | true  => "\u{391}\u{39a}\u{3a4}\u{399}\u{301}\u{3a3}"
+  :two        | _     => "2"
+  :red        | false => "k\u{131}rm\u{131}z\u{131}"
+  :red        | true  => "KIRMIZI"
+  :icon       | false => "\u{ed}con"
+  :icon       | true  => "I\u{301}CON"
+  :marys      | _     => "Mary's"
+  :quoted     | _     => `"sky"`
+  :hyphenated | _     => "up-per"
+}
+
+// The characters in each of these are one letter or one mark.
+const alike: List<Text> = [
+  "iI\u{131}\u{130}",
+  "'\u{2018}\u{2019}\u{2bc}",
+  "\"\u{201c}\u{201d}",
+  "-\u{2010}\u{2011}\u{2012}\u{2013}\u{2014}\u{2015}\u{2212}",
+]
+
+fn one_like(char: Char, choice: u8) -> Char {
+  choices = (alike.first_where(group => group.char_list().has(char)) else return char).char_list()
+  choices[Int(choice) % choices.size]
 }
 
 // A character that has one of Unicode's properties. `range` and `offset` choose which.
@@ -582,17 +602,20 @@ fn Pick.char(self, property: Str) -> Char {
 }
 
 // One way to type a word, with some whitespace before it, and something unseen after each of its
-// characters.
-data Typing { is_other_way: Bool, space: Pick, has_two_spaces: Bool, unseen: Unseen }
-type Unseen = nothing | ignorable(Pick) | control(Pick)
+// characters. With no `space`, it's U+2800.
+data Typing { is_other_way: Bool, choice: u8, space: Pick?, has_two_spaces: Bool, unseen: Unseen }
+type Unseen = nothing | ignorable(Pick) | control(Pick) | format(Pick) | lost_picture
 
 fn Typing.of(self, word: Word) -> Text {
-  var typed = "{@space.char("White_Space")}".repeat(if @has_two_spaces { 2 } else { 1 })
+  space = @space.map(pick => pick.char("White_Space")) else '\u{2800}'
+  var typed = "{space}".repeat(if @has_two_spaces { 2 } else { 1 })
   for char in spelling(word, @is_other_way).chars {
-    typed.push_char(char)
+    typed.push_char(one_like(char, @choice))
     match @unseen {
       :ignorable(pick) => typed.push_char(pick.char("Default_Ignorable_Code_Point"))
       :control(pick) if not pick.char("Cc").is_space() => typed.push_char(pick.char("Cc"))
+      :format(pick) => typed.push_char(pick.char("Cf"))
+      :lost_picture => typed.push_char('\u{fffc}')
       else => {}
     }
   }
@@ -626,6 +649,53 @@ test "two steps hold each other up exactly when their regions read the same" (
 
   expect holds_up(state, ids[0], ids[1]) and holds_up(state, ids[1], ids[0])
   expect holds_up(state, ids[0], ids[2]) == (other_word == words[1])
+}
+
+fn chars_with(property: Str) -> List<Char> {
+  bounds = unicode.property_ranges(property) else panic("Unicode has that property")
+  var chars = List<Char>()
+  for range in bounds.chunks(2) {
+    for code in range[0]..=range[1] {
+      chars.push(Char.of(u32(code)) else panic("it's a character"))
+    }
+  }
+
+  chars
+}
+
+test "every letter reads the same in either case, and every format character reads as nothing" {
+  for letter in chars_with("Lu") + chars_with("Ll") + chars_with("Lt") {
+    for other in [unicode.upper("{letter}"), unicode.lower("{letter}")] {
+      expect as_read(other) == as_read("{letter}")
+    }
+  }
+
+  for char in chars_with("Cf") { expect as_read("s{char}ky") == "sky" }
+}
+
+test "an accent makes another region, and it's the same accent on any i" {
+  for accent in chars_with("Mn").filter(char => not unicode.is_default_ignorable(char)) {
+    expect as_read("z{accent}") != as_read("z")
+    for letter in alike[0].chars { expect as_read("{letter}{accent}") == as_read("i{accent}") }
+
+    // An I with a dot above is İ.
+    expect (as_read("i{accent}") == as_read("i")) == (accent == '\u{307}')
+  }
+
+  expect as_read("\u{ed}\u{307}") != as_read("\u{ed}")
+}
+
+test "two punctuation marks or symbols read the same only if they're listed as alike" {
+  var first_to_read = Map<Text, Char>()
+  for char in chars_with("P") + chars_with("S") + chars_with("Lm") {
+    first = first_to_read.get_or_insert(as_read("a{char}z"), char)
+    expect unicode.name_key("{char}") == unicode.name_key("{first}")
+      or alike.any(group => group.char_list().has(char) and group.char_list().has(first))
+  }
+
+  for group in alike {
+    expect Set.of(group.char_list().map(char => as_read("a{char}z"))).size == 1
+  }
 }
 
 test "saved regions that read the same can each still be named" {
