@@ -39,7 +39,9 @@
 - Every part of a scope counts: the method, the materials and their order, the set of regions, and whether it's reversible. Sending the same scope again voids nothing.
 - A revision voids a refusal as it does an approval, so a declined step goes back to waiting.
 - A step that's revised while any reviewer's refusal of it is in force needs approval in every later revision, reversible or not, and any independent reviewer may give it. A refusal that its author had changed to a yes doesn't bring this on, and nor does a decline or an objection to a pair.
-- An artwork's title and description never change, and nor does a region. Region names ignore case, surrounding spaces, the kind and amount of space between words, and characters that can't be seen. Two regions that were already saved with such a difference stay two.
+- An artwork's title and description never change, and nor does a region.
+- Two regions that were already saved stay two, even if their names now count as one. A name means the one that it spells, or else one that it spells but for spacing and unseen characters, or else always the same one of them.
+- In a region's name, a dot above an i is ignored, since that's how İ is written in lower case.
 - Steps overlap only if they name the same region. The service doesn't know that "face" lies inside "figure", or that a Cyrillic "е" looks like a Latin one.
 - A no that ignores its `idempotency-key` doesn't use that key up. Canceling a step, stopping work and taking away a role aren't among those noes, and are done once for each key.
 - Asking for what is already so succeeds and adds nothing to the history. That includes withdrawing a consent that isn't in force.

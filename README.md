@@ -68,6 +68,15 @@ A step needs a reviewer's approval if it's irreversible, or was ever revised whi
 
 A cleared step can go back to waiting, as when another is proposed for its region, so record the beginning before you touch the artwork. A decision or a beginning that names any revision but the current one gets 409 `wrong_revision`. In the history, a decision that a revision has voided has `"void": true`.
 
+**Regions.** Names that differ only in these ways are one region, in a scope or a filter, and adding the second gets 409 `region_exists`:
+- Case, and whether an accented letter is typed as one character or two. i, I, ı and İ are one letter.
+- Surrounding spaces, and the kind and amount of space between words. U+2800 is a space.
+- Characters that can't be seen, including U+FFFC and Unicode's format characters.
+- ' ‘ ’ and ʼ (U+02BC) are one mark, and so are " “ and ”.
+- A hyphen, U+2010 to U+2015, and U+2212 are one mark.
+
+Any other difference, such as an accent, makes another region, and steps on the two need no review. Two regions that an older build saved with one of the differences above stay two, each found by its own spelling.
+
 **Handing over.** A step's proposer is whoever has it now. They're shown as `proposed_by`, and the one before can no longer revise or cancel it. A handover makes no revision and voids nothing. Naming anyone but a conservator on the team gets 409 `no_such_conservator`, a canceled step gets 409 `canceled`, and one that has begun gets 409 `begun`. The history shows `step_handed_over`, with the names `from` and `to`, which is never void.
 
 **Beginning.** Only a `cleared` step can begin. Beginning one that's `in_progress` changes nothing, and any other gets 409 `not_cleared`. From then on its report has `work`, with `begun_by` and `begun_at`, and revising or canceling it gets 409 `begun`. The owner and reviewers decide as before, and it's `halted` while it lacks anything. Only a neighbor that has also begun, ended or not, can hold it up.
@@ -151,7 +160,7 @@ These are proved:
 - Each step that was cleared still is, unless it was handed to someone who had approved it.
 
 **Where the proofs stop.**
-- **"Shares a region" means that both steps name the same saved region.** Telling that two typed names are one region is only tested, and rule 3 depends on it. The tests cover case, spacing and unseen characters, but REVIEWS.md has names that still get through.
+- **"Shares a region" means that both steps name the same saved region.** Telling that two typed names are one region is only tested, and rule 3 depends on it. The tests cover each difference that's listed under "Regions", and go through all of Unicode's cased letters, accents, punctuation and format characters.
 - **"Accepted" and "can withdraw" assume that the server can save the change.** They don't rule out a panic, a failed disk or a lack of room. Even a withdrawal gets 507 if the disk takes no writes or the room that's kept back is gone, and has to be sent again. An owner who has lost their password can't sign in to withdraw.
 - **Some proofs cover only data that this build has written from the start,** and not data from an older build or data that was edited by hand. They're the proofs that what's in force is in the history, that no refusal is got round, that an approval is from none of a step's authors, that a new revision has no review, and of what an ending means for other steps. A step that an older build revised over a refusal really can be cleared with no approval.
 - Who may change what is proved for every route. What a request gets back is proved of the function that its route calls. That leaves out reading the request, the limit on idempotency keys and writing the JSON.

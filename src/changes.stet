@@ -110,7 +110,8 @@ pub fn State.add_region(edit self, edit tx: Tx, viewer: Viewer, region: Region) 
   @record(edit tx, viewer.artwork, :region_added(added), other_bytes: region.description.size)
 }
 
-// The region that's spelled this way, or else one whose name reads the same.
+// The region that's spelled this way, or else one whose name reads the same. If saved data has
+// several of those, a stray space doesn't turn the name of one into another's.
 fn State.region_named(self, viewer: Viewer, name: Str) -> Region? {
   claim (result is not none) == any key: Text { @region_at(viewer, key, name) is not none }
   claim if result is not none {
@@ -121,7 +122,8 @@ fn State.region_named(self, viewer: Viewer, name: Str) -> Region? {
   if @regions.get((viewer.artwork, key)) is some(region) { return region }
 
   alike = @regions.all_with_key(it => it.reading, (viewer.artwork, as_read(key))).keys()
-  @regions.get(try alike.first())
+  spelling = as_spelled(key)
+  @regions.get(try (alike.first_where(it => as_spelled(it.1) == spelling) else alike.first()))
 }
 
 // How the artwork spells a region, which is also how each scope that has it does.

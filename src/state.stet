@@ -15,7 +15,7 @@ import ./event {
 import ./paging { Paging }
 import ./step { Consent, Ending, Note, Scope, Step, Version, Work }
 import ./verdicts { Verdicts }
-import ./words { as_read, Description, Name }
+import ./words { as_read, as_spelled, Description, Name }
 
 pub data Artwork { owner: Text, title: Name, description: Description }
 

@@ -721,6 +721,33 @@ test "a step that's proposed for a saved look-alike, or revised to it, keeps tha
   expect state.step(cora, id).scope.regions == Set.of([second])
 }
 
+test "regions that were saved with different marks stay two, each found by its own spelling" {
+  var state = sample_state(), tx = tx_of("cora"), owner_tx = tx_of("olga")
+  (cora, olga) = (state.writer(tx, "a"), state.writer(owner_tx, "a"))
+  names: List<Name> = each(
+    ["Mary's robe", "Mary’s robe"],
+    ["Kırmızı robe", "KIRMIZI robe"],
+    ["upper sky", "upper sky\u{2800}"],
+  )
+  for name in names {
+    state.regions.insert(("a", unicode.name_key(name)), region_named(name))
+  }
+
+  ids = names.map(name => {
+    id = state.propose(edit tx, cora, Scope { ..step_by("cora", name).scope, is_reversible: true })
+    state.decide_consent(edit owner_tx, olga, version(id), true)
+    id
+  })
+
+  for i, name in names {
+    step = state.step(cora, ids[i])
+    expect step.scope.regions == Set.of([name]) and state.has_all_it_needs(cora, ids[i], step)
+    for typed in [name, name.replace("robe", "ROBE"), name.replace(" ", "  "), "{name}\u{200b}"] {
+      expect state.spelling_of(cora, typed) == name
+    }
+  }
+}
+
 // ## Quotas
 
 test "an artwork has at most 1,000 steps that haven't been canceled or ended" {
