@@ -1081,6 +1081,22 @@ test "a handover doesn't free a step from a review against work that has ended" 
   })
 }
 
+test "someone who joins with an email address is admitted, seated and handed a step by it"
+    with scenarios {
+  with_server(() => {
+    (studio, registrar, dora) = (new_studio(), log_in("registrar"), join("dora@museum.org"))
+    (id, seat) = (studio.propose(["sky"]), "{studio.path}/team/dora@museum.org")
+    expect registrar.put("/admissions/Dora@Museum.org", "").status() == 204
+    expect studio.olga.put(seat, `{"conservator":true}`).status() == 200
+    expect studio.hand_over(id, "dora@museum.org").text_at("proposed_by") == "dora@museum.org"
+    expect dora.put(studio.step_path(id), scope_json(["sea"])).status() == 200
+
+    expect studio.olga.delete(seat).status() == 204
+    expect registrar.delete("/admissions/dora@museum.org").status() == 204
+    expect dora.post("/artworks", `{"title":"Harbor"}`).status() == 403
+  })
+}
+
 // ## Approving a step that has been handed over
 
 fn Studio.give_both_roles(self, names: [Str]) {

@@ -40,7 +40,7 @@ fn plain_form(char: Char) -> Char? {
     '‘' | '’' | '\u{2bc}' => '\''
     '“' | '”' => '"'
     '\u{2010}'..='\u{2015}' | '\u{2212}' => '-'
-    '\u{2800}' => ' '  // Braille's blank
+    '\u{2800}' => ' '   // Braille's blank
     '\u{fffc}' => none  // what's left of a picture in pasted text
     else => if unicode.category(char) is :format { none } else { char }
   }
