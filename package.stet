@@ -8,3 +8,5 @@ limits src/main.stet
   may edit ($DATA or data) including $MORE_DATA
   nobody may use saved_state.Tx.skip_proof
   only src/accounts may use members.allowed_by_app
+  // It doesn't find someone whose name is an email address. Use `accounts.named`.
+  nobody may use members.Members.by_name

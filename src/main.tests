@@ -62,6 +62,48 @@ test "a new password ends the old tokens" with scenarios {
   })
 }
 
+// A name is made of these, so that it often looks like an address or has a meaning in a path.
+type NamePart = word | address | punctuation(u8) | any(Char)
+type NameParts = List<NamePart> where 1 <= it.size <= 4
+
+fn NamePart.typed(self) -> Text {
+  marks = ` !"#$%&'()*+,-./:;<=>?@[\]^_{|}~`
+  match self {
+    :word => "Dora"
+    :address => "d@museum.org"
+    :punctuation(which) => "{Char(marks[Int(which) % marks.size])}"
+    :any(char) => "{char}"
+  }
+}
+
+test "whatever name is accepted at joining finds that person on every route" (parts: NameParts)
+    with scenarios {
+  set_time_limit(5m)
+  with_server(() => {
+    name = parts.map(part => part.typed()).join("")
+    login = json.object().put("name", name).put("password", "a long password").finish()
+    joined = anonymous().post("/join", login)
+    if joined.status() != 200 {
+      expect joined.status() == 400
+      return
+    }
+
+    (studio, registrar) = (new_studio(), log_in("registrar"))
+    person = as_user("newcomer").with_login(anonymous().post("/login", login))
+    (admission, seat) =
+      ("/admissions/{name.percent_encode()}", "{studio.path}/team/{name.percent_encode()}")
+    expect registrar.put(admission, "").status() == 204
+    expect studio.olga.put(seat, `{"conservator":true}`).status() == 200
+    expect person.get(studio.path).status() == 200
+    expect studio.hand_over(studio.propose(["sky"]), name).text_at("proposed_by") == name
+
+    expect studio.olga.delete(seat).status() == 204
+    expect person.get(studio.path).status() == 404
+    expect registrar.delete(admission).status() == 204
+    expect person.get(studio.path).status() == 403
+  })
+}
+
 // ## Artworks
 
 test "an artwork needs a title, and someone who is signed in" with scenarios {
