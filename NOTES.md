@@ -19,6 +19,7 @@
 13. Only I can hand a step over, and only to someone who's a conservator on my team at that moment.
 14. A handover never changes the scope that I consented to, and the history still shows who wrote each revision.
 15. When I'm told that my withdrawal, decline, refusal, objection, dismissal or suspension went through, it was in force at that moment, whatever key I sent.
+16. Anyone whose name was accepted at joining can be admitted, suspended and put on a team by that name.
 
 ## Other rules
 - The registrar is trusted to admit one account for each person. Being the registrar gives no access to any artwork.

@@ -7,7 +7,7 @@ An HTTP service where conservators propose treatments for regions of an artwork,
     stet build
     REGISTRAR_NAME=rita REGISTRAR_PASSWORD='a long password' tmp/main
 
-It listens on `HOST` and `PORT` (127.0.0.1:8080), and keeps its data in the folder `DATA` (data/). Those two variables create the registrar, who admits one account for each real person. An account can't touch an artwork until it's admitted.
+It listens on `HOST` and `PORT` (127.0.0.1:8080), and keeps its data in the folder `DATA` (data/). Those two variables create the registrar, who admits one account for each real person. An account can't touch an artwork until it's admitted. A name can be an email address, but **nothing checks whose address it is, so the registrar has to** before admitting it.
 
 Here Olga has Cora remove a varnish, with Remy as the reviewer:
 

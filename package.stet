@@ -7,6 +7,6 @@ limits src/main.stet
   // `including` lets an operator link a subfolder to another disk, which they name in MORE_DATA.
   may edit ($DATA or data) including $MORE_DATA
   nobody may use saved_state.Tx.skip_proof
-  only src/accounts may use members.allowed_by_app
+  only src/accounts may use members.allowed_by_app, members.Members.any_by_name
   // It doesn't find someone whose name is an email address. Use `accounts.named`.
   nobody may use members.Members.by_name

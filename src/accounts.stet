@@ -8,6 +8,7 @@ import json
 import server/account
 import server/http { Anyone, NoLimit, Request, Response, SignedIn }
 import server/members
+import server/saved_state { Tx }
 import server/verbs { Verbs }
 import ./retries
 import ./state { database }
@@ -61,6 +62,10 @@ fn change_password(caller: SignedIn<Text>, request: Request, sent: NewPassword) 
   )
 }
 
+// A name that looks like an email address is just a name. Nothing confirms the address, so it's for
+// the registrar to check whose account it is, as with any other.
+pub fn named(tx: Tx, name: Str) -> members.Member? { tx.members.any_by_name(name) }
+
 fn admit(registrar: Registrar, request: Request, name: Str) -> Response {
   set_role(registrar, request, name, admitted_role)
 }
@@ -72,7 +77,7 @@ fn suspend(registrar: Registrar, request: Request, name: Str) -> Response {
 fn set_role(registrar: Registrar, request: Request, name: Str, role: Int) -> Response {
   is_suspension = role == waiting_role
   database.write(request, retries.sender(registrar.caller, is_a_no: is_suspension), (_, tx) => {
-    member = error.found(tx.members.by_name(name))
+    member = error.found(named(tx, name))
     if member.role >= registrar_role { fail error.forbidden("outranked", code: "outranked") }
 
     if is_suspension { tx.allow_when_full() }

@@ -80,7 +80,7 @@ pub fn read_team(
 fn appoint(by: Admitted, request: Request, artwork: Str, name: Str, roles: Roles) -> Response {
   database.write(request, by.caller, (state, tx) => {
     viewer = state.writer(tx, artwork)
-    member = error.found(tx.members.by_name(name))
+    member = error.found(accounts.named(tx, name))
     seat = Seat { is_conservator: roles.conservator, is_reviewer: roles.reviewer }
     state.appoint(edit tx, viewer, member, seat)
     http.json_of(200, seat_reply(state, member.id, seat))
@@ -90,7 +90,7 @@ fn appoint(by: Admitted, request: Request, artwork: Str, name: Str, roles: Roles
 fn dismiss(by: Admitted, request: Request, artwork: Str, name: Str) -> Response {
   database.write(request, retries.sender(by.caller, is_a_no: true), (state, tx) => {
     viewer = state.writer(tx, artwork)
-    member = error.found(tx.members.by_name(name))
+    member = error.found(accounts.named(tx, name))
     state.dismiss(edit tx, viewer, member.id)
     http.empty(204)
   })

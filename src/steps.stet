@@ -98,7 +98,7 @@ fn hand_over(
 ) -> Response {
   database.write(request, by.caller, (state, tx) => {
     viewer = state.writer(tx, artwork)
-    person = tx.members.by_name(sent.name)?.id
+    person = accounts.named(tx, sent.name)?.id
     state.hand_over(edit tx, viewer, step, person)
     http.json_of(200, StepReport(state, viewer, step))
   })
