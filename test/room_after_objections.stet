@@ -1,6 +1,4 @@
 // Objections that stop nothing leave room for a withdrawal.
-import ./short_of_room { withdraw_after }
+import ./short_of_room { object_to_every_pair, withdraw_after }
 
-fn main() {
-  withdraw_after("objections", "mal", person => person.object_to_every_pair())
-}
+fn main() { withdraw_after("objections", "mal", object_to_every_pair) }

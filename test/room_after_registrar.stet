@@ -1,6 +1,4 @@
 // The registrar's objections get no more room than anyone's.
-import ./short_of_room { withdraw_after }
+import ./short_of_room { object_to_every_pair, withdraw_after }
 
-fn main() {
-  withdraw_after("registrar", "rita", person => person.object_to_every_pair())
-}
+fn main() { withdraw_after("registrar", "rita", object_to_every_pair) }
