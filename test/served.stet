@@ -77,3 +77,15 @@ pub fn Person.propose(self, count: Int) -> List<Step> {
 pub fn Person.send_to(self, step: Step, method: Literal, part: Str, body: Str = "") -> web.Response? {
   @send(method, "/artworks/{step.artwork}/steps/{step.id}/{part}", body)
 }
+
+// Unlike `send`, this returns a refusal too.
+pub fn Person.send_with_key(self, key: Str, method: Literal, path: Url, body: Str = "") -> web.Response {
+  request = web.Request {
+    method,
+    headers: [("idempotency-key", key)],
+    body: :bytes("application/json", body),
+  }
+
+  :response(response) = @api.send(path, request) else panic("the server didn't answer")
+  response
+}

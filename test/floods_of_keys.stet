@@ -1,0 +1,31 @@
+// Sends one write under many idempotency keys, and finds what the server has stored for each by
+// asking for it again.
+import ./served { Person }
+
+const max_bytes_per_account = 250_000_000
+
+// A key was measured to take up to 1,700 bytes more than its reply.
+const bytes_per_key = 2_000
+
+// Sends it up to `count` times, and returns how many keys were accepted. The rest have to get 429.
+pub fn flood(person: Person, count: Int, path: Url, body: Str) -> Int {
+  var accepted = 0, stored = 0
+  for i in 0..count {
+    first = person.send_with_key("flood-{i}", "PUT", path, body)
+    if first.status == 429 { continue }
+    if first.status != 200 { panic("a write with a new key was refused") }
+
+    again = person.send_with_key("flood-{i}", "PUT", path, body)
+    if again.status == 200 and again.body == first.body {
+      stored += first.body.size
+    } else if not again.already_done or first.body.size <= 8_192 {
+      panic("a repeat didn't get the first reply")
+    }
+
+    accepted += 1
+    stored += bytes_per_key
+    if stored >= max_bytes_per_account { panic("one account's keys have taken 250 MB") }
+  }
+
+  accepted
+}
