@@ -89,7 +89,7 @@ Any other difference, such as an accent, makes another region, and steps on the 
 
 A list is `{"items": […], "next": …}`. Pass `?from=NEXT` until `next` is null, and optionally a `limit` of up to 100. An error is `{"error": CODE, "message": …}`.
 
-**Retrying.** A withdrawal, a decline, a refusal, an objection, a dismissal and a suspension ignore an `idempotency-key` header, and are carried out whenever they're sent. Any other write with that header is done once, and is safe to retry for a day. A repeat gets the first reply, whose `status` may be out of date, or a 409 if that reply is no longer given out. One person may use 100,000 keys a day, and past that a write with a new one gets 429.
+**Retrying.** A withdrawal, a decline, a refusal, an objection, a dismissal and a suspension ignore an `idempotency-key` header, and are carried out whenever they're sent. Any other write with that header is done once, and is safe to retry for a day. A repeat gets the first reply, whose `status` may be out of date, or 409 `already_done` if that reply was over 8 KB (8,192 bytes) or is no longer given out. One person may use 10,000 keys a day, and past that a write with a new one gets 429. The six noes use none, and never get that.
 
 ## Limits
 
@@ -102,8 +102,9 @@ A list is `{"items": […], "next": …}`. Pass `?from=NEXT` until `next` is nul
 
 **For whoever runs the server.** Everything is kept in memory, and nothing is removed. Once three quarters of `STET_MEMORY` is in use, a write that adds data gets 507. A little is kept back for signing in, suspending and the noes that stop something, which NOTES.md lists.
 - **Enough noes that do stop something can still use that up, and then a withdrawal gets 507** and its step stays cleared or in progress. Each needs a yes or a seat from before the server filled, but one account can prepare those. With 64 MB, about 3,700 withdrawals did it. So at the first 507, restart with more memory.
-- **One person's full quota of 100 MB can take about 1.2 GB of memory.** That's the most that was measured, with the longest region names in characters that grow when they're normalized. Other long region names took about 530 MB, and steps, objections or artworks took 110 to 250 MB. The noes that a quota doesn't refuse come on top of that, and so do a day's replies to writes with an `idempotency-key`, which have taken 660 MB for one account.
-- On a full server, asking for what is already so succeeds, unless there's a new `idempotency-key` to store, which gets 507. With as little as 64 MB there's also no room to check a password, so signing in gets 503, though tokens still work.
+- **One person's full quota of 100 MB can take about 1.2 GB of memory.** That's the most that was measured, with the longest region names in characters that grow when they're normalized. Other long region names took about 530 MB, and steps, objections or artworks took 110 to 250 MB. The noes that a quota doesn't refuse come on top of that.
+- **One account's idempotency keys and stored replies take under 250 MB,** on top of its quota. The most that it can have, 10,000 replies of 8 KB, took about 100 MB. Once memory is half full, only replies of up to 2,000 bytes are stored.
+- On a full server, asking for what is already so succeeds, unless there's a new `idempotency-key` to store, which gets 507. The six noes that ignore a key store none. With as little as 64 MB there's also no room to check a password, so signing in gets 503, though tokens still work.
 - A step is compared with each open step of its artwork, and each that has ended since it was proposed. With 100,000 of those, its report or a withdrawal took about 0.2 s. A `status` filter may do that for every step that has consent. With 1,000 cleared steps, `?status=waiting` took 0.6 s, and 28 s if each had 100 regions of its own with the longest names. A read gets 504 after 30 s.
 
 ## What's proved

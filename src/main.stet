@@ -12,6 +12,7 @@ import ./accounts
 import ./artworks
 import ./history
 import ./privacy
+import ./retries
 import ./state { database }
 import ./steps
 
@@ -37,12 +38,15 @@ fn main() {
   // keeps back for a withdrawal, and the registrar can be on a team.
   http_config = http.Config {
     max_body: 512 << 10,  // The largest scope fits, even with every character escaped.
+    max_kept_response: retries.max_stored_reply_bytes,
     logged_params: ["artwork", "name", "step"],
   }
 
+  store_options = saved_state.Options { max_idempotency_keys_per_caller: retries.max_keys_per_day }
+
   // Check the settings first, since opening the data may upgrade it, and that can't be undone.
   http_config.validate(host)
-  with saved_state.Store = database.open() {
+  with saved_state.Store = database.open(store_options) {
     members.add_admin_from_env(
       "REGISTRAR_NAME",
       "REGISTRAR_PASSWORD",

@@ -1342,6 +1342,25 @@ test "a dismissal and a suspension are carried out again under the same key" wit
   })
 }
 
+test "a proposal is made once for its key, even if its reply is too long to store" with scenarios {
+  with_server(() => {
+    Studio { path, cora, .. } = new_studio()
+    (keyed, is_long) = (with_key(cora, "k"), each(false, true))
+    scope = scope_json(["sky"], method: "🎨".repeat(if is_long { 2_100 } else { 1_900 }))
+    first = keyed.post("{path}/steps", scope)
+    expect first.status() == 201
+
+    again = keyed.post("{path}/steps", scope)
+    if is_long {
+      expect_conflict(again, "already_done")
+    } else {
+      expect again.status() == 201 and again.body == first.body
+    }
+
+    expect cora.get("{path}/steps").int_at("items.size") == 1
+  })
+}
+
 // ## History
 
 test "the history says who did what, and leaves out a request that changed nothing" with scenarios {

@@ -2,6 +2,10 @@
 import server/http { SignedIn }
 import server/rules
 
+// No quota counts keys or their replies, so these keep one account's under 250 MB.
+pub const max_keys_per_day = 10_000
+pub const max_stored_reply_bytes = 8 << 10
+
 // Who to make a write for, if it may be a no. A no is carried out whenever it's sent, since the
 // stored reply to an earlier one would say that it's in force when it may not be. Anything else is
 // done once for each key, so that a late repeat never brings a yes back.

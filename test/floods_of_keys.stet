@@ -5,7 +5,7 @@ import ./served { Person }
 
 pub const max_bytes_per_account = 250_000_000
 
-// A key was measured to take up to 1,700 bytes more than its reply.
+// A key was measured to take about 1,400 bytes more than its reply.
 const bytes_per_key = 2_000
 
 // A repeat has to get the first reply, unless that was over 8 KB.

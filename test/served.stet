@@ -74,12 +74,24 @@ pub fn Person.propose(self, count: Int) -> List<Step> {
   steps
 }
 
-pub fn Person.send_to(self, step: Step, method: Literal, part: Str, body: Str = "") -> web.Response? {
+pub fn Person.send_to(
+  self,
+  step: Step,
+  method: Literal,
+  part: Str,
+  body: Str = "",
+) -> web.Response? {
   @send(method, "/artworks/{step.artwork}/steps/{step.id}/{part}", body)
 }
 
 // Unlike `send`, this returns a refusal too.
-pub fn Person.send_with_key(self, key: Str, method: Literal, path: Url, body: Str = "") -> web.Response {
+pub fn Person.send_with_key(
+  self,
+  key: Str,
+  method: Literal,
+  path: Url,
+  body: Str = "",
+) -> web.Response {
   request = web.Request {
     method,
     headers: [("idempotency-key", key)],
