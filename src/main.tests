@@ -154,6 +154,26 @@ test "only the team sees an artwork, and only its owner changes the team" with s
   })
 }
 
+test "dismissing someone again succeeds, but naming someone who was never on the team doesn't"
+    with scenarios {
+  with_server(() => {
+    studio = new_studio()
+    (Studio { path, olga, .. }, carl) = (studio, studio.add_carl())
+    _ = sign_up("xena")
+    elsewhere = "{one_person_studio(olga)}/team/xena"
+    expect olga.put(elsewhere, `{}`).status() == 200 and olga.delete(elsewhere).status() == 204
+
+    for _ in 0..2 {
+      for name in ["cora", "CORA"] { expect olga.delete("{path}/team/{name}").status() == 204 }
+      for name in ["xena", "nobody"] { expect olga.delete("{path}/team/{name}").status() == 404 }
+      expect_forbidden(carl.delete("{path}/team/cora"), "not_owner")
+      expect summarize(studio.history()).count(line => line == "olga member_dismissed") == 1
+      kill()
+      start([])
+    }
+  })
+}
+
 test "a list comes in pages" with scenarios {
   with_server(() => {
     Studio { path, olga, .. } = new_studio()
