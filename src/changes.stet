@@ -73,6 +73,14 @@ pub fn State.appoint(edit self, edit tx: Tx, viewer: Viewer, member: members.Mem
 }
 
 pub fn State.dismiss(edit self, edit tx: Tx, viewer: Viewer, person: Str) {
+  // The owner can dismiss anyone else who is or was on the team, and they're then off it.
+  claim succeeds
+    == (viewer.is_owner
+      and person != viewer.person
+      and ((old self).is_on_team(person, viewer.artwork)
+        or (old self).shows_dismissal(viewer.artwork, person)))
+  claim if succeeds { not @is_on_team(person, viewer.artwork) }
+
   claim if succeeds { saved_state.Tx.allow_when_full called }
 
   viewer.check_is_owner()
@@ -361,6 +369,12 @@ fn State.with_known_regions(self, viewer: Viewer, sent: Scope) -> Scope {
 }
 
 // ## Terms for the claims above
+
+spec fn State.shows_dismissal(self, artwork: Str, person: Str) -> Bool {
+  @names.row(person) is some(name) and any number: Int {
+    @history.row((artwork, number))?.event == :member_dismissed(Dismissal { name })
+  }
+}
 
 spec fn State.may_revise(self, viewer: Viewer, id: Str, sent: Scope) -> Bool {
   viewer.seat.is_conservator

@@ -1562,16 +1562,18 @@ fn Cast.play(edit self, turn: Turn, key: Text? = none) {
   if turn.move is not :on_step(_) { @expect_access() }
 }
 
-// Has a move made by the person whose job it is, or by `other` if that could be anyone.
-fn Cast.play_usual(edit self, other: Person, move: Move) {
+// A move by the person whose job it is, or by `other` if that could be anyone.
+fn Cast.usual_turn(self, other: Person, move: Move) -> Turn {
   by: Person = match move {
     :on_step(:describe(step, _) | :cancel(step)) => @model.proposer(step) else other
     :on_step(:approve(_, _) | :review(_, _, _) | :begin(_) | :end(_, _)) => other
     else => :olga
   }
 
-  @play(Turn { by, move })
+  Turn { by, move }
 }
+
+fn Cast.play_usual(edit self, other: Person, move: Move) { @play(@usual_turn(other, move)) }
 
 fn Cast.expect_report(self, step: Which) {
   (some(proposer), some(plan)) = (@model.proposer(step), @model.plan(step)) else return
@@ -1857,6 +1859,32 @@ test "the server agrees with the model whatever keys are sent" (waverings: [Wave
     }
 
     cast.expect_same_after_restart()
+  })
+}
+
+test "whatever has just succeeded succeeds again, and adds nothing to the history" (
+  moves: [(Person, Move); 16],
+) with scenarios {
+  set_time_limit(5m)
+  with_server(() => {
+    var cast = new_cast()
+    for step in 0..2 {
+      cast.play_usual(:cora, :on_step(:describe(step, Plan { area: :sky, is_reversible: false })))
+    }
+
+    cast.all_agree()
+    history = "{cast.path}/history?limit=100"
+    for (person, move) in moves {
+      turn = cast.usual_turn(person, move)
+      is_accepted = cast.model.refusals(turn).is_empty()
+      cast.play(turn)
+      if not is_accepted { continue }
+
+      // The model doesn't say how this is answered. A proposal is sent again as a revision.
+      before = cast.reader.get(history).body
+      (again, accepted) = cast.send(turn)
+      expect again.status() == accepted and cast.reader.get(history).body == before
+    }
   })
 }
 

@@ -242,7 +242,7 @@ pub fn Model.refusals(self, turn: Turn) -> List<Int> {
   roles = @roles(by) else panic("they have access")
   (is_allowed, exists, fits) = match move {
     :admit(_, _) | :appoint(_, _) => (by == :olga, true, true)
-    :dismiss(person) => (by == :olga, @roles(person) is not none, person != :olga)
+    :dismiss(person) => (by == :olga, true, person != :olga)  // All four have been on the team.
     :on_step(:describe(step, _)) => (
       roles.conservator and (@proposer(step) else by) == by,
       true,
@@ -297,7 +297,7 @@ pub fn Model.apply(edit self, turn: Turn, key: Text?) {
       return
     }
     :appoint(person, roles) => @roles(person) == roles
-    :dismiss(_) => false
+    :dismiss(person) => @roles(person) is none
     :on_step(:describe(step, plan)) => @plan(step) == plan
     :on_step(:hand_over(step, person)) => @proposer(step) == person
     :on_step(:cancel(step)) => @is_canceled(step)
