@@ -49,5 +49,5 @@
 - A title, a region's name or a material has up to 200 characters, and a description, a method or a note up to 4,000. A step has up to 50 materials and 1 to 100 regions.
 - An artwork has at most 1,000 steps that haven't been canceled or ended, and one person may write about 100 MB, counting titles, descriptions and notes. Past their quota, a reviewer's objection to a pair with no yes in force gets 409 `over_quota`. No other no is refused for a quota.
 - Stopping work is a record of what was done, and doesn't count as a no. Like beginning and completing, it's refused for a quota or for room as a proposal is. The owner can still halt the work by withdrawing.
-- When the server is short of room, what it keeps back goes to signing in, suspending and a no that stops something. That's a withdrawal, even from a canceled or ended step, a decline or cancellation of a step whose consent is in force, a reviewer's no where a yes is in force, or a dismissal. Any other no gets 507 when a proposal would, even the registrar's.
+- When the server is short of room, what it keeps back goes to signing in, suspending and a no that stops something. That's a withdrawal, even from a canceled or ended step, a decline or cancellation of a step whose consent is in force, a reviewer's no where a yes is in force, or a dismissal of someone who's on the team. Any other no gets 507 when a proposal would, even the registrar's.
 - A reviewer's answer is in force until they change it or a step that it's about is revised, even while another reviewer disagrees.

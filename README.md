@@ -45,7 +45,7 @@ ART is `/artworks/:artwork`, and STEP is `ART/steps/:step`. An artwork is a 404 
 | `POST /artworks` | anyone admitted, who becomes its owner | `title`, and optionally `description` |
 | `GET /artworks` | anyone admitted, for the teams they're on | |
 | `GET ART`, `ART/team`, `ART/regions`, `ART/steps`, `ART/history`, `STEP` | the team | |
-| `PUT ART/team/:name`, or `DELETE` to dismiss | the owner | `conservator`, `reviewer`. With neither, they can only read |
+| `PUT ART/team/:name`, or `DELETE` to dismiss | the owner | `conservator`, `reviewer`. With neither, they can only read. Dismissing someone again gets 204, and someone who was never on the team gets 404 |
 | `POST ART/regions` | the owner or a conservator | `name`, and optionally `description` |
 | `POST ART/steps` | a conservator | the scope: `method`, `materials`, `regions`, `reversible` |
 | `PUT STEP` | its proposer, while a conservator, until work begins | a new scope, which makes a new revision |

@@ -81,14 +81,21 @@ pub fn State.dismiss(edit self, edit tx: Tx, viewer: Viewer, person: Str) {
         or (old self).shows_dismissal(viewer.artwork, person)))
   claim if succeeds { not @is_on_team(person, viewer.artwork) }
 
-  claim if succeeds { saved_state.Tx.allow_when_full called }
+  // Only a no that stops something gets the room that a nearly full store keeps back.
+  claim if succeeds {
+    (saved_state.Tx.allow_when_full called) == (old self).is_on_team(person, viewer.artwork)
+  }
 
   viewer.check_is_owner()
   if person == viewer.person {
     fail error.conflict("The owner can't leave the team.", code: "is_owner")
   }
 
-  _ = error.found(@seats.get((viewer.artwork, person)))
+  if not @seats.has((viewer.artwork, person)) {
+    if @has_dismissed(viewer.artwork, person) { return }
+    fail error.not_found()
+  }
+
   @seats.remove((viewer.artwork, person))
   @record(
     edit tx,
@@ -97,6 +104,11 @@ pub fn State.dismiss(edit self, edit tx: Tx, viewer: Viewer, person: Str) {
     stops_something: true,
   )
   tx.withhold_stored_responses(person)
+}
+
+fn State.has_dismissed(self, artwork: Str, person: Str) -> Bool {
+  name = @names.get(person) else return false
+  @history.count_by(it => it.dismissed, (artwork, name)) > 0
 }
 
 // ## Regions

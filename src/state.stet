@@ -56,12 +56,13 @@ pub StepIndexes is store.Indexes<(Text, Text), Step> {
 }
 
 // `bytes` adds up about how much each person has stored, in all of the tables, since every change
-// has an entry.
-pub data EntryIndexes { bytes: store.Index<Text> }
+// has an entry. `dismissed` finds an artwork's dismissals by the person's name.
+pub data EntryIndexes { bytes: store.Index<Text>, dismissed: store.Index<(Text, Text)> }
 
 pub EntryIndexes is store.Indexes<(Text, Int), Entry> {
-  fn add_keys(edit self, _key: (Text, Int), entry: Entry) {
+  fn add_keys(edit self, key: (Text, Int), entry: Entry) {
     @bytes.add_amount(entry.by, entry.size())
+    if entry.event is :member_dismissed(dismissal) { @dismissed.add((key.0, dismissal.name)) }
   }
 }
 
