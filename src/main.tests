@@ -1196,6 +1196,21 @@ test "whoever wrote any revision of a step can't approve it once it's handed on"
   })
 }
 
+test "someone who proposed a step that was handed on is told why they can't approve it"
+    with scenarios {
+  with_server(() => {
+    studio = new_studio()
+    _ = studio.add_carl()
+    id = studio.propose(["sky"], false)
+    studio.give_both_roles(["cora"])
+    expect studio.hand_over(id, "carl").status() == 200
+
+    refusal = studio.cora.put("{studio.step_path(id)}/approval", approval_json(true))
+    expect_forbidden(refusal, "not_independent")
+    expect refusal.text_at("message").contains("proposed the step or wrote a revision of it")
+  })
+}
+
 test "an approval doesn't count while its author has the step" with scenarios {
   with_server(() => {
     studio = new_studio()
