@@ -120,7 +120,7 @@ pub fn State.decide_approval(
   var step = @open_step_as_seen(viewer, seen)
   if viewer.is_owner or viewer.person == step.proposer or step.earlier_authors.has(viewer.person) {
     fail error.forbidden(
-      "The reviewer can't be the artwork's owner or the step's proposer.",
+      "The reviewer can't be the owner, the step's proposer, or anyone who proposed the step or wrote a revision of it.",
       code: "not_independent",
     )
   }
