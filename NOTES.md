@@ -1,7 +1,7 @@
 # Notes
 
 ## Open questions
-- **Should someone's approval still count once the step is handed to them?** The ticket says that a handover voids nothing, but rules 2 and 9 ask for a reviewer who isn't the proposer. For now the rules win: the handover is accepted and the approval stays on record, but it doesn't count while they have the step. So a cleared step goes back to waiting if theirs was its only approval. This takes someone who is both a conservator and a reviewer.
+- **Should taking away a role ignore its key, as a dismissal does?** The ticket names six noes, and says that every other write is done once for each key, so for now it doesn't. If an owner takes a role away, gives it back, and takes it away again with the first key, she gets the first reply and the person keeps the role.
 
 ## Rules that must always hold
 1. No work is cleared on my artwork unless I have consented to it, and I can always take my consent back.
@@ -20,6 +20,7 @@
 14. A handover never changes the scope that I consented to, and the history still shows who wrote each revision.
 15. When I'm told that my withdrawal, decline, refusal, objection, dismissal or suspension went through, it was in force at that moment, whatever key I sent.
 16. Anyone whose name was accepted at joining can be admitted, suspended and put on a team by that name.
+17. An approval doesn't count while its giver has the step. It stays on record, and counts again if the step is handed on unrevised.
 
 ## Other rules
 - The registrar is trusted to admit one account for each person. Being the registrar gives no access to any artwork.
@@ -44,7 +45,7 @@
 - Two regions that were already saved stay two, even if their names now count as one. A name means the one that it spells, or else one that it spells but for spacing and unseen characters, or else always the same one of them.
 - In a region's name, a dot above an i is ignored, since that's how İ is written in lower case.
 - Steps overlap only if they name the same region. The service doesn't know that "face" lies inside "figure", or that a Cyrillic "е" looks like a Latin one.
-- A no that ignores its `idempotency-key` doesn't use that key up. Canceling a step, stopping work and taking away a role aren't among those noes, and are done once for each key.
+- A no that ignores its `idempotency-key` doesn't use that key up, and isn't refused for a malformed one.
 - Asking for what is already so succeeds and adds nothing to the history. That includes withdrawing a consent that isn't in force.
 - A title, a region's name or a material has up to 200 characters, and a description, a method or a note up to 4,000. A step has up to 50 materials and 1 to 100 regions.
 - An artwork has at most 1,000 steps that haven't been canceled or ended, and one person may write about 100 MB, counting titles, descriptions and notes. Past their quota, a reviewer's objection to a pair with no yes in force gets 409 `over_quota`. No other no is refused for a quota.

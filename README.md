@@ -111,7 +111,7 @@ A list is `{"items": […], "next": …}`. Pass `?from=NEXT` until `next` is nul
 
 The rules' numbers are those in NOTES.md. "Where the proofs stop", below, applies to all of them.
 
-**Rules 1 to 3, 7 and 9: what's cleared.** A step needs three things:
+**Rules 1 to 3, 7, 9 and 17: what's cleared.** A step needs three things:
 1. Its owner's consent.
 2. An approval, if it's irreversible or was ever revised over a refusal. That takes a yes from a reviewer who doesn't have the step, and no reviewer's no.
 3. A finding that it's compatible with each step that shares a region, as both are now. That takes a reviewer's yes, and no reviewer's no. Canceled steps don't count, and nor do those that ended before it was proposed. Once it has begun, only steps that have also begun count.
