@@ -124,7 +124,7 @@ These are proved:
 - An irreversible step is cleared or in progress only with an independent yes to its current revision. So is a step with a refusal in its history, unless that reviewer changed it to a yes before the next revision. An independent reviewer isn't the owner, doesn't have the step, and wrote no revision of it.
 - Only the owner consents or changes the team. Only a conservator proposes or revises a step. Only the owner or a conservator adds a region. A reviewer records only their own answers, and approves only if they're independent.
 - A consent, an approval or a compatibility review is accepted from anyone who may give it, unless an ending rules it out. The answer that was sent is saved, and no other. Only a yes, or an objection to a pair with no yes in force, can be refused for a quota.
-- A valid proposal, revision or cancellation is accepted, within the quota and the limit of 1,000 steps. A scope is saved as it was sent, with each region spelled as the artwork spells it. If two saved regions read the same, a name gets the one that it spells.
+- A valid proposal, revision or cancellation is accepted, within the quota and the limit of 1,000 steps. A scope is saved as it was sent, with each region spelled as the artwork spells it. If two saved regions read the same, a name gets the one that it spells, apart from case and surrounding spaces. Which of them any other name gets is only tested.
 - A signed-in owner can withdraw from a step in any state, even when suspended or past their quota, and that leaves it without consent. A suspended owner doesn't get the report back.
 
 **Rule 4: a yes covers what was seen.**
@@ -139,7 +139,8 @@ These are proved:
 
 **Rule 6: only the team.**
 - Only someone on an artwork's team changes its record.
-- Anyone else who is admitted gets the same 404, whatever the record holds and whether or not the artwork exists. That's proved of each GET that src/privacy.stet lists, and of the check that each write begins with. It says nothing of how long a reply takes.
+- The owner can dismiss anyone else who is on the team, or whom its history shows dismissed, and nobody besides. They're then off the team.
+- Anyone off the team who is admitted gets the same 404, whatever the record holds and whether or not the artwork exists. That's proved of each GET that src/privacy.stet lists, and of the check that each write begins with. It says nothing of how long a reply takes.
 
 **Rule 8: room for a withdrawal.** Only part of this rule is proved.
 - A change to a record may use the room that a full server keeps back exactly when it's one of the noes that NOTES.md lists as stopping something.
@@ -164,12 +165,15 @@ These are proved:
 - **"Shares a region" means that both steps name the same saved region.** Telling that two typed names are one region is only tested, and rule 3 depends on it. The tests cover each difference that's listed under "Regions", and go through all of Unicode's cased letters, accents, punctuation and format characters.
 - **"Accepted" and "can withdraw" assume that the server can save the change.** They don't rule out a panic, a failed disk or a lack of room. Even a withdrawal gets 507 if the disk takes no writes or the room that's kept back is gone, and has to be sent again. An owner who has lost their password can't sign in to withdraw.
 - **Some proofs cover only data that this build has written from the start,** and not data from an older build or data that was edited by hand. They're the proofs that what's in force is in the history, that no refusal is got round, that an approval is from none of a step's authors, that a new revision has no review, and of what an ending means for other steps. A step that an older build revised over a refusal really can be cleared with no approval.
-- Who may change what is proved for every route. What a request gets back is proved of the function that its route calls. That leaves out reading the request, the limit on idempotency keys and writing the JSON.
+- Who may change what is proved for every route. What a request gets back is proved of the function that its route calls. That leaves out reading the request, idempotency keys and writing the JSON.
 - The store and sign-in libraries are taken on trust, and each account is taken to be one person.
 
 **Checked at each change:** that a step spells its regions as its artwork does, which is how a shared region is recognized.
 
 **Only tested:**
+- Rule 15: that each of the six noes is carried out whatever its key, and that any other write is done once for each key.
+- Rule 16: that any name which is accepted at joining finds its person on each route. The tests draw names from words, addresses, punctuation and any other character.
+- That one account's keys and stored replies stay under 250 MB. The tests add up the replies that repeats get back, and the memory was measured by hand.
 - That only the registrar admits and suspends, and can't suspend a registrar.
 - That an account that isn't admitted can withdraw its own consent, and gets 403 for anything else about an artwork.
 - That each route passes on the real caller and what they sent, that a name finds the right person, and that a person is shown by their account's name.
@@ -177,6 +181,6 @@ These are proved:
 - Who a report says began and ended the work, and the names and answers under `approvals` and `reviews`.
 - That a list has all of the right rows and no others, including `GET /artworks`, the `region` filter and paging.
 - That nothing an outsider does with their own artwork reveals another's. Those tests play a scene with and without a secret, and compare the outsiders' replies from every route.
-- That an owner's changes to the team are accepted, that the quota counts what's stored, and that a saved decision survives a crash.
+- That an owner's appointments to the team are accepted, that the quota counts what's stored, and that a saved decision survives a crash.
 
-The tests also compare the server with a plain model of the spec, while people lose roles, leave and are suspended. They race decisions against a revision, a withdrawal against a beginning or an ending, and a handover against a dismissal and a revision. They also make the disk fail.
+The tests also compare the server with a plain model of the spec, while people lose roles, leave, are suspended and reuse keys. They race decisions against a revision, a withdrawal against a beginning or an ending, and a handover against a dismissal and a revision. They also make the disk fail.
