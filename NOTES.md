@@ -1,8 +1,5 @@
 # Notes
 
-## Open questions
-- **Should taking away a role ignore its key, as a dismissal does?** The ticket names six noes, and says that every other write is done once for each key, so for now it doesn't. If an owner takes a role away, gives it back, and takes it away again with the first key, she gets the first reply and the person keeps the role.
-
 ## Rules that must always hold
 1. No work is cleared on my artwork unless I have consented to it, and I can always take my consent back.
 2. Nothing irreversible is cleared until two different people agree: the owner, and a reviewer who didn't propose it.

@@ -91,6 +91,8 @@ A list is `{"items": […], "next": …}`. Pass `?from=NEXT` until `next` is nul
 
 **Retrying.** A withdrawal, a decline, a refusal, an objection, a dismissal and a suspension ignore an `idempotency-key` header, and are carried out whenever they're sent. Any other write with that header is done once, and is safe to retry for a day. A repeat gets the first reply, whose `status` may be out of date, or 409 `already_done` if that reply was over 8 KB (8,192 bytes) or is no longer given out. One person may use 10,000 keys a day, and past that a write with a new one gets 429. The six noes use none, and never get that.
 
+**Give each new write a new key.** That includes a change of someone's roles, which is done once for each key because it can give a role as well as take one away. If an owner takes a role away, gives it back, and takes it away again with the first key, she gets the first reply and the person keeps the role.
+
 ## Limits
 
 **For an owner:**
