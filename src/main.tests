@@ -5,32 +5,23 @@ import tasks
 import server/access_test { Customer }
 import server/request_search
 import server/scenarios {
-  Reply, TestClient, anonymous, as_user, kill, move_clock, set_disk_fault, start, wait,
+  anonymous, as_user, kill, move_clock, Reply, set_disk_fault, start, TestClient, wait,
 }
 import server/two_worlds
-import ./model { Action, every_role, Finish, Model, Move, Person, Plan, Turn, Which }
 import ./report
+import ./scenes/bodies {
+  approval_json, begin_json, compatibility_json, consent_json, end_json, name_json, scope_json,
+}
+import ./scenes/clients { join, log_in, sign_up, with_key }
+import ./model { Action, every_role, Finish, Model, Move, Person, Plan, Turn, Which }
+import ./scenes/replies {
+  expect_conflict, expect_forbidden, expect_waits_for_approval, ids_in, summarize,
+}
+import ./scenes/studio { new_studio, one_person_studio, Studio }
 
 fn with_server(scenario: fn()) {
   registrar = ["REGISTRAR_NAME=registrar", "REGISTRAR_PASSWORD=registrar password"]
   scenarios.run(main, settings: registrar, scenario)
-}
-
-fn credentials(name: Str) -> Text { "name={name}&password={name}+password" }
-
-fn join(name: Str) -> TestClient {
-  as_user(name).with_login(anonymous().post("/join", credentials(name), :form))
-}
-
-fn log_in(name: Str) -> TestClient {
-  as_user(name).with_login(anonymous().post("/login", credentials(name), :form))
-}
-
-// Returns someone who has joined and been admitted.
-fn sign_up(name: Str) -> TestClient {
-  person = join(name)
-  expect log_in("registrar").put("/admissions/{name}", "").status() == 204
-  person
 }
 
 // ## Accounts
@@ -115,24 +106,6 @@ test "an artwork needs a title, and someone who is signed in" with scenarios {
   })
 }
 
-// Olga owns the artwork at `path`. Cora is its conservator, and Remy is its reviewer. Its regions
-// are the sky, the sea and the boat.
-data Studio { path: Text, olga: TestClient, cora: TestClient, remy: TestClient }
-
-// `prefix` goes before each person's name.
-fn new_studio(prefix: Str = "") -> Studio {
-  (olga, cora, remy) = (sign_up("{prefix}olga"), sign_up("{prefix}cora"), sign_up("{prefix}remy"))
-  id = olga.post("/artworks", json.object().put("title", "{prefix}Harbor").finish()).text_at("id")
-  path = "/artworks/{id}"
-  expect olga.put("{path}/team/{prefix}cora", `{"conservator":true}`).status() == 200
-  expect olga.put("{path}/team/{prefix}remy", `{"reviewer":true}`).status() == 200
-  for name in ["sky", "sea", "boat"] {
-    expect cora.post("{path}/regions", json.object().put("name", name).finish()).status() == 201
-  }
-
-  Studio { path, olga, cora, remy }
-}
-
 test "only the team sees an artwork, and only its owner changes the team" with scenarios {
   with_server(() => {
     Studio { path, olga, cora, remy } = new_studio()
@@ -201,22 +174,6 @@ test "the owner and conservators add regions, and no two have the same name" wit
 
 // ## Steps
 
-fn scope_json(regions: [Str], reversible: Bool = true, method: Str = "Surface clean") -> Text {
-  json.object()
-    .put("method", method)
-    .put("materials", ["water"])
-    .put("regions", regions)
-    .put("reversible", reversible)
-    .finish()
-}
-
-// Cora proposes a step. Returns its id.
-fn Studio.propose(self, regions: [Str], reversible: Bool = true) -> Text {
-  @cora.post("{@path}/steps", scope_json(regions, reversible)).text_at("id")
-}
-
-fn Studio.step_path(self, id: Str) -> Text { "{@path}/steps/{id}" }
-
 test "only a conservator proposes a step, and the team sees its scope" with scenarios {
   with_server(() => {
     studio = new_studio()
@@ -247,16 +204,6 @@ test "a scope has to be complete, and name the artwork's regions" with scenarios
 }
 
 // ## Consent
-
-fn consent_json(consents: Bool, revision: Int = 1) -> Text {
-  json.object().put("revision", revision).put("consents", consents).finish()
-}
-
-fn Studio.consent(self, id: Str, revision: Int = 1) -> Reply {
-  @olga.put("{@step_path(id)}/consent", consent_json(true, revision))
-}
-
-fn Studio.status(self, id: Str) -> Text { @cora.get(@step_path(id)).text_at("status") }
 
 test "a reversible step is cleared while its owner consents" with scenarios {
   with_server(() => {
@@ -350,14 +297,6 @@ test "a withdrawal shows nothing of a record to someone who isn't admitted" with
 
 // ## Irreversible steps
 
-fn approval_json(approves: Bool, revision: Int = 1) -> Text {
-  json.object().put("revision", revision).put("approves", approves).finish()
-}
-
-fn Studio.approve(self, id: Str, revision: Int = 1) -> Reply {
-  @remy.put("{@step_path(id)}/approval", approval_json(true, revision))
-}
-
 test "an irreversible step needs both the owner and a reviewer, in either order" with scenarios {
   with_server(() => {
     studio = new_studio()
@@ -408,24 +347,6 @@ test "one reviewer's refusal stands against another's approval, even once they'v
 
 // ## Steps that share a region
 
-fn compatibility_json(other: Str, compatible: Bool, revisions: (Int, Int) = (1, 1)) -> Text {
-  json.object()
-    .put("revision", revisions.0)
-    .object("other", json.object().put("step", other).put("revision", revisions.1))
-    .put("compatible", compatible)
-    .finish()
-}
-
-fn Studio.review(
-  self,
-  id: Str,
-  other: Str,
-  compatible: Bool = true,
-  revisions: (Int, Int) = (1, 1),
-) -> Reply {
-  @remy.put("{@step_path(id)}/compatibility", compatibility_json(other, compatible, revisions))
-}
-
 test "steps that share a region both wait until they're found compatible" with scenarios {
   with_server(() => {
     studio = new_studio()
@@ -460,8 +381,6 @@ test "a region's name that was pasted with an unseen character is still that reg
     expect added.text_at("error") == "region_exists"
   })
 }
-
-fn Studio.add_region(self, name: Str) -> Reply { @cora.post("{@path}/regions", name_json(name)) }
 
 test "a region is the same whichever i, quotation mark, dash or blank it's typed with"
     with scenarios {
@@ -522,18 +441,6 @@ test "only a reviewer judges compatibility, and only of steps that overlap" with
 
 // ## Revisions
 
-// Returns two irreversible steps that share the sky, and are both cleared.
-fn Studio.cleared_pair(self) -> (Text, Text) {
-  (first, second) = (@propose(["sky", "sea"], false), @propose(["sky"], false))
-  _ = @review(first, second)
-  for id in [first, second] {
-    _ = @consent(id)
-    expect @approve(id).text_at("status") == "cleared"
-  }
-
-  (first, second)
-}
-
 test "a change to any part of a scope voids what was decided, even once it's changed back"
     with scenarios {
   with_server(() => {
@@ -592,26 +499,6 @@ test "the same scope again voids nothing, and only the proposer can send one" wi
 }
 
 // ## Revising a refused step
-
-// Ruth joins the team as a second reviewer.
-fn Studio.add_ruth(self) -> TestClient {
-  ruth = sign_up("ruth")
-  expect @olga.put("{@path}/team/ruth", `{"reviewer":true}`).status() == 200
-  ruth
-}
-
-// Returns an irreversible step that Remy has refused.
-fn Studio.refused_step(self) -> Text {
-  id = @propose(["sky"], false)
-  expect @remy.put("{@step_path(id)}/approval", approval_json(false)).status() == 200
-  id
-}
-
-fn expect_waits_for_approval(report: Reply) {
-  expect report.text_at("status") == "waiting" and report.json_at("approvals") == "\{}"
-  expect report.json_at("waiting_for")
-    == `{"owner_consent":false,"reviewer_approval":true,"compatibility_with":[]}`
-}
 
 test "a refused step that's made reversible still needs a reviewer, in each revision"
     with scenarios {
@@ -717,36 +604,6 @@ test "a canceled step is never cleared, and takes no more decisions" with scenar
 
 // ## Beginning work
 
-fn begin_json(revision: Int = 1) -> Text { json.object().put("revision", revision).finish() }
-
-fn Studio.begin(self, id: Str) -> Reply { @cora.post("{@step_path(id)}/begin", begin_json()) }
-
-// Returns a reversible step that Olga has consented to.
-fn Studio.consented_step(self, regions: [Str] = ["sky"]) -> Text {
-  id = @propose(regions)
-  expect @consent(id).status() == 200
-  id
-}
-
-fn Studio.begun_step(self, regions: [Str] = ["sky"]) -> Text {
-  id = @consented_step(regions)
-  expect @begin(id).text_at("status") == "in_progress"
-  id
-}
-
-// Carl joins the team as a second conservator.
-fn Studio.add_carl(self) -> TestClient {
-  carl = sign_up("carl")
-  expect @olga.put("{@path}/team/carl", `{"conservator":true}`).status() == 200
-  carl
-}
-
-fn Studio.history(self) -> Reply { @olga.get("{@path}/history?limit=100") }
-
-fn expect_conflict(reply: Reply, code: Str) {
-  expect reply.status() == 409 and reply.text_at("error") == code
-}
-
 test "any conservator begins a cleared step, once, and a refusal then halts it" with scenarios {
   with_server(() => {
     studio = new_studio()
@@ -838,15 +695,6 @@ test "a withdrawal or a decline halts work, which can then be stopped but not co
   })
 }
 
-// The step has this status, and lacks a review against just these others.
-fn Studio.expect_held_up(self, id: Str, status: Str, others: [Text]) {
-  shown = @cora.get(@step_path(id))
-  expect shown.text_at("status") == status
-  expect List.filled_by(shown.int_at("waiting_for.compatibility_with.size"), i => {
-    shown.text_at("waiting_for.compatibility_with.{i}.step")
-  }) == others
-}
-
 test "only a neighbor that has begun can halt work" with scenarios {
   with_server(() => {
     studio = new_studio()
@@ -872,14 +720,6 @@ test "only a neighbor that has begun can halt work" with scenarios {
 }
 
 // ## Ending work
-
-fn end_json(completed: Bool, note: Str = "Grime removed") -> Text {
-  json.object().put("completed", completed).put("note", note).finish()
-}
-
-fn Studio.end(self, id: Str, completed: Bool = true, note: Str = "Grime removed") -> Reply {
-  @cora.post("{@step_path(id)}/end", end_json(completed, note))
-}
 
 test "an ending has to say how the work ended, and what was done" with scenarios {
   with_server(() => {
@@ -1009,18 +849,8 @@ test "what counts is when a step was first proposed, whatever the clock says" wi
 
 // ## Handing a step over
 
-fn name_json(name: Str) -> Text { json.object().put("name", name).finish() }
-
-fn Studio.hand_over(self, id: Str, name: Str) -> Reply {
-  @olga.put("{@step_path(id)}/proposer", name_json(name))
-}
-
 fn Studio.handover_count(self) -> Int {
   summarize(@history()).count(line => line.contains("step_handed_over"))
-}
-
-fn expect_forbidden(reply: Reply, code: Str) {
-  expect reply.status() == 403 and reply.text_at("error") == code
 }
 
 test "a step is handed on when its proposer has left, and the history shows who wrote what"
@@ -1161,12 +991,6 @@ test "someone who joins with an email address is admitted, seated and handed a s
 
 // ## Approving a step that has been handed over
 
-fn Studio.give_both_roles(self, names: [Str]) {
-  for name in names {
-    expect @olga.put("{@path}/team/{name}", `{"conservator":true,"reviewer":true}`).status() == 200
-  }
-}
-
 test "whoever wrote any revision of a step can't approve it once it's handed on" with scenarios {
   with_server(() => {
     studio = new_studio()
@@ -1252,10 +1076,6 @@ test "handing a step to the reviewer who refused it doesn't get round the refusa
 
 // ## Filtering the steps
 
-fn ids_in(listed: Reply) -> List<Text> {
-  List.filled_by(listed.int_at("items.size"), i => listed.text_at("items.{i}.id"))
-}
-
 test "steps are listed by status and region, alone or together" with scenarios {
   with_server(() => {
     studio = new_studio()
@@ -1295,10 +1115,6 @@ test "an unknown status or region is refused, but an outsider can't tell which r
 }
 
 // ## Idempotency keys
-
-fn with_key(person: TestClient, key: Str) -> TestClient {
-  person.with_header("idempotency-key", key)
-}
 
 test "a withdrawal is carried out whatever its key, and a repeated consent isn't" with scenarios {
   with_server(() => {
@@ -1412,14 +1228,6 @@ test "the history says who did what, and leaves out a request that changed nothi
     expect listed.json_at("items.3.event") == `{"type":"region_added","name":"sky"}`
     expect listed.json_at("items.6.event") == `{"type":"member_dismissed","name":"remy"}`
     expect listed.int_at("items.6.number") == 7 and listed.text_at("items.6.by") == "olga"
-  })
-}
-
-// Each entry as "who what", with a star if it's void.
-fn summarize(listed: Reply) -> List<Text> {
-  List.filled_by(listed.int_at("items.size"), i => {
-    star = if listed.json_at("items.{i}.void") == "true" { "*" } else { "" }
-    "{listed.text_at("items.{i}.by")} {listed.text_at("items.{i}.event.type")}{star}"
   })
 }
 
@@ -2151,14 +1959,6 @@ test "an owner is told if their withdrawal can't be saved, and can send it again
 
 // ## What outsiders can tell
 // Each scene is played in two worlds, and every route has to give outsiders the same reply in both.
-
-// Returns the path of a new artwork with a sky, whose owner has every role.
-fn one_person_studio(owner: TestClient) -> Text {
-  path = "/artworks/{owner.post("/artworks", `{"title":"Harbor"}`).text_at("id")}"
-  _ = owner.put("{path}/team/{owner.name}", `{"conservator":true,"reviewer":true}`)
-  expect owner.post("{path}/regions", `{"name":"sky"}`).status() == 201
-  path
-}
 
 test "someone who has left the team can't tell what its record holds now" with scenarios {
   set_time_limit(5m)
