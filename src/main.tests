@@ -15,7 +15,8 @@ import ./scenes/bodies {
 import ./scenes/clients { join, log_in, sign_up, with_key }
 import ./model { Action, every_role, Finish, Model, Move, Person, Plan, Turn, Which }
 import ./scenes/replies {
-  expect_conflict, expect_forbidden, expect_waits_for_approval, ids_in, summarize,
+  expect_bad_request, expect_conflict, expect_forbidden, expect_waits_for_approval, ids_in,
+  summarize,
 }
 import ./scenes/studio { new_studio, one_person_studio, Studio }
 
@@ -34,8 +35,7 @@ test "an account works only while the registrar has admitted it" with scenarios 
     expect olga.put("/admissions/twin", "").status() == 403
     expect registrar.put("/admissions/nobody", "").status() == 404
     for method in ["PUT", "DELETE"] {
-      refusal = registrar.call(method, "/admissions/registrar", "")
-      expect refusal.status() == 403 and refusal.text_at("error") == "outranked"
+      expect_forbidden(registrar.call(method, "/admissions/registrar", ""), "outranked")
     }
 
     expect olga.post("/artworks", `{"title":"Harbor"}`).status() == 201
@@ -163,7 +163,7 @@ test "the owner and conservators add regions, and no two have the same name" wit
     expect olga.post("{path}/regions", `{"name":"Café","description":"lower left"}`).status() == 201
     expect remy.post("{path}/regions", `{"name":"frame"}`).status() == 403
     for same in [`{"name":"Café"}`, `{"name":" CAFÉ "}`, `{"name":"cafe\u0301"}`] {
-      expect cora.post("{path}/regions", same).text_at("error") == "region_exists"
+      expect_conflict(cora.post("{path}/regions", same), "region_exists")
     }
 
     listed = remy.get("{path}/regions")
@@ -194,7 +194,7 @@ test "a scope has to be complete, and name the artwork's regions" with scenarios
   with_server(() => {
     Studio { path, cora, .. } = new_studio()
     steps = "{path}/steps"
-    expect cora.post(steps, scope_json(["sky", "frame"])).text_at("error") == "unknown_region"
+    expect_bad_request(cora.post(steps, scope_json(["sky", "frame"])), "unknown_region")
     expect cora.post(steps, scope_json([])).text_at("field") == "regions"
     expect cora.post(steps, scope_json(["sky"], method: " ")).text_at("field") == "method"
     expect cora.post(steps, `{"method":"Wax","materials":[],"regions":["sky"]}`).text_at("field")
@@ -229,13 +229,13 @@ test "only the owner consents, in so many words, and to a revision that exists" 
     id = studio.propose(["sky"])
     consent = "{studio.step_path(id)}/consent"
     for other in [studio.cora, studio.remy] {
-      expect other.put(consent, consent_json(true)).text_at("error") == "not_owner"
-      expect other.delete(consent).text_at("error") == "not_owner"
+      expect_forbidden(other.put(consent, consent_json(true)), "not_owner")
+      expect_forbidden(other.delete(consent), "not_owner")
     }
 
     expect studio.olga.put(consent, `{"revision":1}`).status() == 400
     expect studio.olga.put(consent, `{"consents":true}`).status() == 400
-    expect studio.consent(id, revision: 2).text_at("error") == "wrong_revision"
+    expect_conflict(studio.consent(id, revision: 2), "wrong_revision")
     expect studio.status(id) == "waiting"
   })
 }
@@ -307,7 +307,7 @@ test "an irreversible step needs both the owner and a reviewer, in either order"
 
     expect studio.approve(second).text_at("status") == "waiting"
     expect studio.consent(second).text_at("status") == "cleared"
-    expect studio.approve(studio.propose(["boat"])).text_at("error") == "reversible"
+    expect_conflict(studio.approve(studio.propose(["boat"])), "reversible")
   })
 }
 
@@ -318,9 +318,9 @@ test "neither the owner nor the proposer can be the reviewer who approves" with 
     approval = "{studio.step_path(id)}/approval"
     _ = studio.consent(id)
     for person in [studio.olga, studio.cora] {
-      expect person.put(approval, approval_json(true)).text_at("error") == "not_reviewer"
+      expect_forbidden(person.put(approval, approval_json(true)), "not_reviewer")
       _ = studio.olga.put("{studio.path}/team/{person.name}", `{"reviewer":true}`)
-      expect person.put(approval, approval_json(true)).text_at("error") == "not_independent"
+      expect_forbidden(person.put(approval, approval_json(true)), "not_independent")
     }
 
     expect studio.status(id) == "waiting"
@@ -378,7 +378,7 @@ test "a region's name that was pasted with an unseen character is still that reg
 
     ids = [studio.propose(["upper sky"]), studio.propose([pasted])]
     for id in ids { expect studio.consent(id).text_at("status") == "waiting" }
-    expect added.text_at("error") == "region_exists"
+    expect_conflict(added, "region_exists")
   })
 }
 
@@ -430,11 +430,11 @@ test "only a reviewer judges compatibility, and only of steps that overlap" with
     (sky, same, sea) = (studio.propose(["sky"]), studio.propose(["sky"]), studio.propose(["sea"]))
     for other in [studio.olga, studio.cora] {
       reply = other.put("{studio.step_path(sky)}/compatibility", compatibility_json(same, true))
-      expect reply.text_at("error") == "not_reviewer"
+      expect_forbidden(reply, "not_reviewer")
     }
 
-    expect studio.review(sky, sea).text_at("error") == "no_overlap"
-    expect studio.review(sky, sky).text_at("error") == "no_overlap"
+    expect_conflict(studio.review(sky, sea), "no_overlap")
+    expect_conflict(studio.review(sky, sky), "no_overlap")
     expect studio.review(sky, new_studio("other").propose(["sky"])).status() == 404
   })
 }
@@ -479,7 +479,7 @@ test "nobody can decide on a scope that has changed since they saw it" with scen
       studio.review(id, other),
       studio.review(other, id),
     ] {
-      expect reply.text_at("error") == "wrong_revision"
+      expect_conflict(reply, "wrong_revision")
     }
   })
 }
@@ -492,9 +492,9 @@ test "the same scope again voids nothing, and only the proposer can send one" wi
     expect same.int_at("revision") == 1 and same.text_at("status") == "cleared"
 
     _ = studio.olga.put("{studio.path}/team/remy", `{"conservator":true}`)
-    expect studio.remy.put(path, scope_json(["sky"])).text_at("error") == "not_proposer"
+    expect_forbidden(studio.remy.put(path, scope_json(["sky"])), "not_proposer")
     _ = studio.olga.put("{studio.path}/team/cora", `{}`)
-    expect studio.cora.put(path, scope_json(["sky"])).text_at("error") == "not_conservator"
+    expect_forbidden(studio.cora.put(path, scope_json(["sky"])), "not_conservator")
   })
 }
 
@@ -516,8 +516,7 @@ test "a refused step that's made reversible still needs a reviewer, in each revi
     expect summarize(studio.olga.get("{studio.path}/history")).has("remy approval_refused*")
 
     _ = studio.olga.put("{studio.path}/team/cora", `{"conservator":true,"reviewer":true}`)
-    own = studio.cora.put(approval, approval_json(true, 2))
-    expect own.status() == 403 and own.text_at("error") == "not_independent"
+    expect_forbidden(studio.cora.put(approval, approval_json(true, 2)), "not_independent")
     expect ruth.put(approval, approval_json(true, 2)).text_at("status") == "cleared"
     refusal = studio.remy.put(approval, approval_json(false, 2))
     expect refusal.status() == 200 and refusal.text_at("status") == "waiting"
@@ -558,8 +557,7 @@ test "a refusal that became a yes, a decline and an objection don't outlast a re
     }
 
     expect studio.consent(id, revision: 2).text_at("status") == "cleared"
-    needless = studio.approve(id, revision: 2)
-    expect needless.status() == 409 and needless.text_at("error") == "reversible"
+    expect_conflict(studio.approve(id, revision: 2), "reversible")
   })
 }
 
@@ -597,7 +595,7 @@ test "a canceled step is never cleared, and takes no more decisions" with scenar
 
     revised = studio.cora.put(studio.step_path(id), scope_json(["boat"]))
     for reply in [revised, studio.consent(id), studio.approve(id), studio.review(other, id)] {
-      expect reply.text_at("error") == "canceled"
+      expect_conflict(reply, "canceled")
     }
   })
 }
@@ -2014,7 +2012,7 @@ test "a repeated write shows nothing to someone who has since been dismissed" wi
     keyed = with_key(cora, "k")
     expect keyed.post("{path}/steps", scope_json(["sky"])).status() == 201
     expect olga.delete("{path}/team/cora").status() == 204
-    expect keyed.post("{path}/steps", scope_json(["sky"])).text_at("error") == "already_done"
+    expect_conflict(keyed.post("{path}/steps", scope_json(["sky"])), "already_done")
   })
 }
 

@@ -1,13 +1,13 @@
 // Ways to read and check the server's replies.
 import server/scenarios { Reply }
 
-pub fn expect_forbidden(reply: Reply, code: Str) {
-  expect reply.status() == 403 and reply.text_at("error") == code
+fn expect_error(reply: Reply, status: Int, code: Str) {
+  expect reply.status() == status and reply.text_at("error") == code
 }
 
-pub fn expect_conflict(reply: Reply, code: Str) {
-  expect reply.status() == 409 and reply.text_at("error") == code
-}
+pub fn expect_bad_request(reply: Reply, code: Str) { expect_error(reply, 400, code) }
+pub fn expect_forbidden(reply: Reply, code: Str) { expect_error(reply, 403, code) }
+pub fn expect_conflict(reply: Reply, code: Str) { expect_error(reply, 409, code) }
 
 pub fn expect_waits_for_approval(report: Reply) {
   expect report.text_at("status") == "waiting" and report.json_at("approvals") == "\{}"
