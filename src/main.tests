@@ -10,7 +10,8 @@ import server/scenarios {
 import server/two_worlds
 import ./report
 import ./scenes/bodies {
-  approval_json, begin_json, compatibility_json, consent_json, end_json, name_json, scope_json,
+  approval_json, begin_json, both_roles, compatibility_json, consent_json, conservator, end_json,
+  name_json, no_roles, reviewer, scope_json,
 }
 import ./scenes/clients { join, log_in, sign_up, with_key }
 import ./model { Action, every_role, Finish, Model, Move, Person, Plan, Turn, Which }
@@ -84,7 +85,7 @@ test "whatever name is accepted at joining finds that person on every route" (pa
     (admission, seat) =
       ("/admissions/{name.percent_encode()}", "{studio.path}/team/{name.percent_encode()}")
     expect registrar.put(admission, "").status() == 204
-    expect studio.olga.put(seat, `{"conservator":true}`).status() == 200
+    expect studio.olga.put(seat, conservator).status() == 200
     expect person.get(studio.path).status() == 200
     expect studio.hand_over(studio.propose(["sky"]), name).text_at("proposed_by") == name
 
@@ -114,10 +115,10 @@ test "only the team sees an artwork, and only its owner changes the team" with s
     expect cora.get("/artworks").text_at("items.0.title") == "Harbor"
     expect stranger.get(path).status() == 404
     expect stranger.get("/artworks").int_at("items.size") == 0
-    expect stranger.put("{path}/team/sam", `{"reviewer":true}`).status() == 404
-    expect cora.put("{path}/team/cora", `{"reviewer":true}`).status() == 403
+    expect stranger.put("{path}/team/sam", reviewer).status() == 404
+    expect cora.put("{path}/team/cora", reviewer).status() == 403
     expect cora.delete("{path}/team/remy").status() == 403
-    expect olga.put("{path}/team/nobody", `{}`).status() == 404
+    expect olga.put("{path}/team/nobody", no_roles).status() == 404
     expect olga.delete("{path}/team/sam").status() == 404
     expect olga.delete("{path}/team/olga").status() == 409
 
@@ -131,10 +132,10 @@ test "dismissing someone again succeeds, but naming someone who was never on the
     with scenarios {
   with_server(() => {
     studio = new_studio()
-    (Studio { path, olga, .. }, carl) = (studio, studio.add_carl())
+    (Studio { path, olga, .. }, carl) = (studio, studio.add_member("carl", conservator))
     _ = sign_up("xena")
     elsewhere = "{one_person_studio(olga)}/team/xena"
-    expect olga.put(elsewhere, `{}`).status() == 200 and olga.delete(elsewhere).status() == 204
+    expect olga.put(elsewhere, no_roles).status() == 200 and olga.delete(elsewhere).status() == 204
 
     for _ in 0..2 {
       for name in ["cora", "CORA"] { expect olga.delete("{path}/team/{name}").status() == 204 }
@@ -209,14 +210,13 @@ test "a reversible step is cleared while its owner consents" with scenarios {
   with_server(() => {
     studio = new_studio()
     id = studio.propose(["sky"])
-    consent = "{studio.step_path(id)}/consent"
     expect studio.status(id) == "waiting"
     expect studio.cora.get(studio.step_path(id)).json_at("waiting_for.owner_consent") == "true"
 
-    expect studio.olga.put(consent, consent_json(false)).text_at("status") == "declined"
-    expect studio.olga.delete(consent).text_at("status") == "declined"
+    expect studio.decline(id).text_at("status") == "declined"
+    expect studio.withdraw(id).text_at("status") == "declined"
     expect studio.consent(id).text_at("status") == "cleared"
-    expect studio.olga.delete(consent).text_at("consent") == "withdrawn"
+    expect studio.withdraw(id).text_at("consent") == "withdrawn"
     expect studio.status(id) == "waiting"
     expect studio.consent(id).json_at("waiting_for.owner_consent") == "false"
     expect studio.status(id) == "cleared"
@@ -230,7 +230,7 @@ test "only the owner consents, in so many words, and to a revision that exists" 
     consent = "{studio.step_path(id)}/consent"
     for other in [studio.cora, studio.remy] {
       expect_forbidden(other.put(consent, consent_json(true)), "not_owner")
-      expect_forbidden(other.delete(consent), "not_owner")
+      expect_forbidden(studio.withdraw(id, by: other), "not_owner")
     }
 
     expect studio.olga.put(consent, `{"revision":1}`).status() == 400
@@ -245,12 +245,11 @@ test "a suspended owner can withdraw their consent, but can't give it or read th
   with_server(() => {
     (studio, registrar) = (new_studio(), log_in("registrar"))
     id = studio.propose(["sky"])
-    consent = "{studio.step_path(id)}/consent"
     _ = studio.consent(id)
     expect registrar.delete("/admissions/olga").status() == 204
     expect studio.status(id) == "cleared"
 
-    expect studio.olga.delete(consent).status() == 204
+    expect studio.withdraw(id).status() == 204
     expect studio.consent(id).status() == 403
     expect studio.olga.get(studio.step_path(id)).status() == 403
     expect studio.status(id) == "waiting"
@@ -258,7 +257,7 @@ test "a suspended owner can withdraw their consent, but can't give it or read th
     expect history.last() == "olga consent_withdrawn"
 
     expect registrar.put("/admissions/olga", "").status() == 204
-    expect studio.olga.delete(consent).text_at("status") == "waiting"
+    expect studio.withdraw(id).text_at("status") == "waiting"
   })
 }
 
@@ -268,7 +267,7 @@ test "a withdrawal shows nothing of a record to someone who isn't admitted" with
     id = studio.propose(["sky"])
     consent = "{studio.step_path(id)}/consent"
     keyed = with_key(studio.olga, "k")
-    expect keyed.delete(consent).contains("sky")
+    expect studio.withdraw(id, by: keyed).contains("sky")
     expect keyed.put(consent, consent_json(true)).contains("sky")
     for name in ["olga", "cora"] {
       expect registrar.delete("/admissions/{name}").status() == 204
@@ -289,7 +288,7 @@ test "a withdrawal shows nothing of a record to someone who isn't admitted" with
     expect studio.remy.get(studio.step_path(id)).text_at("status") == "cleared"
 
     expect keyed.put(consent, consent_json(true)).body == usual
-    again = keyed.delete(consent)
+    again = studio.withdraw(id, by: keyed)
     expect again.status() == 204 and again.body == ""
     expect studio.remy.get(studio.step_path(id)).text_at("status") == "waiting"
   })
@@ -319,7 +318,7 @@ test "neither the owner nor the proposer can be the reviewer who approves" with 
     _ = studio.consent(id)
     for person in [studio.olga, studio.cora] {
       expect_forbidden(person.put(approval, approval_json(true)), "not_reviewer")
-      _ = studio.olga.put("{studio.path}/team/{person.name}", `{"reviewer":true}`)
+      studio.appoint(person.name, reviewer)
       expect_forbidden(person.put(approval, approval_json(true)), "not_independent")
     }
 
@@ -330,17 +329,16 @@ test "neither the owner nor the proposer can be the reviewer who approves" with 
 test "one reviewer's refusal stands against another's approval, even once they've left"
     with scenarios {
   with_server(() => {
-    (studio, ruth) = (new_studio(), sign_up("ruth"))
-    id = studio.propose(["sky"], false)
-    (approval, seat) = ("{studio.step_path(id)}/approval", "{studio.path}/team/ruth")
+    studio = new_studio()
+    (ruth, id) = (studio.add_member("ruth", reviewer), studio.propose(["sky"], false))
+    approval = "{studio.step_path(id)}/approval"
     _ = studio.consent(id)
-    _ = studio.olga.put(seat, `{"reviewer":true}`)
     _ = ruth.put(approval, approval_json(false))
     expect studio.approve(id).json_at("approvals") == `{"ruth":false,"remy":true}`
-    expect studio.olga.delete(seat).status() == 204
+    expect studio.dismiss("ruth").status() == 204
     expect studio.status(id) == "waiting"
 
-    _ = studio.olga.put(seat, `{"reviewer":true}`)
+    studio.appoint("ruth", reviewer)
     expect ruth.put(approval, approval_json(true)).text_at("status") == "cleared"
   })
 }
@@ -491,9 +489,9 @@ test "the same scope again voids nothing, and only the proposer can send one" wi
     same = studio.cora.put(path, scope_json(["Sea", "sky"], false))
     expect same.int_at("revision") == 1 and same.text_at("status") == "cleared"
 
-    _ = studio.olga.put("{studio.path}/team/remy", `{"conservator":true}`)
+    studio.appoint("remy", conservator)
     expect_forbidden(studio.remy.put(path, scope_json(["sky"])), "not_proposer")
-    _ = studio.olga.put("{studio.path}/team/cora", `{}`)
+    studio.appoint("cora", no_roles)
     expect_forbidden(studio.cora.put(path, scope_json(["sky"])), "not_conservator")
   })
 }
@@ -504,7 +502,7 @@ test "a refused step that's made reversible still needs a reviewer, in each revi
     with scenarios {
   with_server(() => {
     studio = new_studio()
-    (ruth, id) = (studio.add_ruth(), studio.refused_step())
+    (ruth, id) = (studio.add_member("ruth", reviewer), studio.refused_step())
     (path, approval) = (studio.step_path(id), "{studio.step_path(id)}/approval")
     _ = studio.cora.put(path, scope_json(["sky"]))
     expect_waits_for_approval(studio.consent(id, revision: 2))
@@ -515,10 +513,10 @@ test "a refused step that's made reversible still needs a reviewer, in each revi
     expect_waits_for_approval(studio.olga.get(path))
     expect summarize(studio.olga.get("{studio.path}/history")).has("remy approval_refused*")
 
-    _ = studio.olga.put("{studio.path}/team/cora", `{"conservator":true,"reviewer":true}`)
+    studio.appoint("cora", both_roles)
     expect_forbidden(studio.cora.put(approval, approval_json(true, 2)), "not_independent")
     expect ruth.put(approval, approval_json(true, 2)).text_at("status") == "cleared"
-    refusal = studio.remy.put(approval, approval_json(false, 2))
+    refusal = studio.refuse(id, revision: 2)
     expect refusal.status() == 200 and refusal.text_at("status") == "waiting"
 
     expect studio.approve(id, revision: 2).text_at("status") == "cleared"
@@ -530,7 +528,7 @@ test "a refused step that's made reversible still needs a reviewer, in each revi
 test "neither another's approval nor a revision in between gets round a refusal" with scenarios {
   with_server(() => {
     studio = new_studio()
-    (ruth, id) = (studio.add_ruth(), studio.refused_step())
+    (ruth, id) = (studio.add_member("ruth", reviewer), studio.refused_step())
     path = studio.step_path(id)
     expect ruth.put("{path}/approval", approval_json(true)).status() == 200
     for reversible in [false, true] {
@@ -548,10 +546,10 @@ test "a refusal that became a yes, a decline and an objection don't outlast a re
     (id, other) = (studio.refused_step(), studio.propose(["sky"]))
     for reply in [
       studio.approve(id),
-      studio.olga.put("{studio.step_path(id)}/consent", consent_json(false)),
+      studio.decline(id),
       studio.review(id, other, compatible: false),
       studio.cora.put(studio.step_path(id), scope_json(["sky"])),
-      studio.cora.post("{studio.step_path(other)}/cancel", ""),
+      studio.cancel(other),
     ] {
       expect reply.status() == 200
     }
@@ -564,7 +562,7 @@ test "a refusal that became a yes, a decline and an objection don't outlast a re
 test "a refused step that's canceled and proposed again starts afresh" with scenarios {
   with_server(() => {
     studio = new_studio()
-    _ = studio.cora.post("{studio.step_path(studio.refused_step())}/cancel", "")
+    _ = studio.cancel(studio.refused_step())
     expect studio.consent(studio.propose(["sky"])).text_at("status") == "cleared"
   })
 }
@@ -575,13 +573,13 @@ test "a declined step holds up its neighbor until it's canceled" with scenarios 
   with_server(() => {
     studio = new_studio()
     (wanted, unwanted) = (studio.propose(["sky"]), studio.propose(["sky"]))
-    path = studio.step_path(unwanted)
     _ = studio.consent(wanted)
-    _ = studio.olga.put("{path}/consent", consent_json(false))
+    _ = studio.decline(unwanted)
     expect studio.status(wanted) == "waiting"
 
-    expect studio.remy.post("{path}/cancel", "").status() == 403
-    expect each(studio.olga, studio.cora).post("{path}/cancel", "").text_at("status") == "canceled"
+    expect studio.cancel(unwanted, by: studio.remy).status() == 403
+    expect studio.cancel(unwanted, by: each(studio.olga, studio.cora)).text_at("status")
+      == "canceled"
     expect studio.status(wanted) == "cleared"
   })
 }
@@ -590,7 +588,7 @@ test "a canceled step is never cleared, and takes no more decisions" with scenar
   with_server(() => {
     studio = new_studio()
     (id, other) = studio.cleared_pair()
-    canceled = studio.cora.post("{studio.step_path(id)}/cancel", "")
+    canceled = studio.cancel(id)
     expect canceled.text_at("status") == "canceled" and not canceled.contains("waiting_for")
 
     revised = studio.cora.put(studio.step_path(id), scope_json(["boat"]))
@@ -605,7 +603,7 @@ test "a canceled step is never cleared, and takes no more decisions" with scenar
 test "any conservator begins a cleared step, once, and a refusal then halts it" with scenarios {
   with_server(() => {
     studio = new_studio()
-    (carl, id) = (studio.add_carl(), studio.propose(["sky"], false))
+    (carl, id) = (studio.add_member("carl", conservator), studio.propose(["sky"], false))
     (path, begin) = (studio.step_path(id), "{studio.step_path(id)}/begin")
     expect not studio.consent(id).contains("begun")
     expect_conflict(studio.begin(id), "not_cleared")
@@ -640,9 +638,9 @@ test "any conservator begins a cleared step, once, and a refusal then halts it" 
       expect_conflict(studio.cora.put(path, scope_json([region], false)), "begun")
     }
 
-    expect_conflict(studio.olga.post("{path}/cancel", ""), "begun")
+    expect_conflict(studio.cancel(id, by: studio.olga), "begun")
 
-    refused = studio.remy.put("{path}/approval", approval_json(false))
+    refused = studio.refuse(id)
     expect refused.text_at("status") == "halted"
     expect refused.json_at("waiting_for.reviewer_approval") == "true"
     expect studio.approve(id).text_at("status") == "in_progress"
@@ -653,7 +651,7 @@ test "a canceled step can't be begun" with scenarios {
   with_server(() => {
     studio = new_studio()
     id = studio.consented_step()
-    _ = studio.cora.post("{studio.step_path(id)}/cancel", "")
+    _ = studio.cancel(id)
     expect_conflict(studio.begin(id), "not_cleared")
     expect_conflict(
       studio.cora.post("{studio.step_path(id)}/begin", begin_json(2)),
@@ -668,7 +666,7 @@ test "a withdrawal or a decline halts work, which can then be stopped but not co
     studio = new_studio()
     id = studio.begun_step()
     path = studio.step_path(id)
-    expect studio.olga.delete("{path}/consent").text_at("status") == "halted"
+    expect studio.withdraw(id).text_at("status") == "halted"
     for _ in 0..2 {
       shown = studio.cora.get(path)
       expect shown.text_at("status") == "halted"
@@ -680,7 +678,7 @@ test "a withdrawal or a decline halts work, which can then be stopped but not co
     }
 
     expect studio.consent(id).text_at("status") == "in_progress"
-    declined = studio.olga.put("{path}/consent", consent_json(false))
+    declined = studio.decline(id)
     expect declined.text_at("status") == "halted" and declined.text_at("consent") == "declined"
 
     expect studio.olga.post("{path}/end", end_json(true)).status() == 403
@@ -740,7 +738,7 @@ test "an ending has to say how the work ended, and what was done" with scenarios
 test "an ending is final, though the owner can still withdraw" with scenarios {
   with_server(() => {
     studio = new_studio()
-    (carl, id) = (studio.add_carl(), studio.begun_step())
+    (carl, id) = (studio.add_member("carl", conservator), studio.begun_step())
     path = studio.step_path(id)
     wait(1m)
     completed = studio.end(id)
@@ -754,18 +752,18 @@ test "an ending is final, though the owner can still withdraw" with scenarios {
       studio.end(id, note: "Varnish removed"),
       studio.end(id, completed: false),
       studio.consent(id),
-      studio.olga.put("{path}/consent", consent_json(false)),
+      studio.decline(id),
       studio.approve(id),
-      studio.remy.put("{path}/approval", approval_json(false)),
+      studio.refuse(id),
     ] {
       expect_conflict(reply, "ended")
     }
 
     expect_conflict(studio.begin(id), "not_cleared")
     expect_conflict(studio.cora.put(path, scope_json(["sea"])), "begun")
-    expect_conflict(studio.cora.post("{path}/cancel", ""), "begun")
+    expect_conflict(studio.cancel(id), "begun")
 
-    withdrawn = studio.olga.delete("{path}/consent")
+    withdrawn = studio.withdraw(id)
     expect withdrawn.status() == 200 and withdrawn.text_at("status") == "completed"
     expect withdrawn.text_at("consent") == "withdrawn"
 
@@ -840,7 +838,7 @@ test "what counts is when a step was first proposed, whatever the clock says" wi
 
     _ = studio.cora.put(studio.step_path(earlier), scope_json(["sky"]))
     studio.expect_held_up(earlier, "waiting", [x, later])
-    _ = studio.cora.post("{studio.step_path(earlier)}/cancel", "")
+    _ = studio.cancel(earlier)
     studio.expect_held_up(studio.consented_step(), "waiting", [later])
   })
 }
@@ -855,9 +853,9 @@ test "a step is handed on when its proposer has left, and the history shows who 
     with scenarios {
   with_server(() => {
     studio = new_studio()
-    (carl, id) = (studio.add_carl(), studio.propose(["sky"]))
+    (carl, id) = (studio.add_member("carl", conservator), studio.propose(["sky"]))
     (path, scope) = (studio.step_path(id), scope_json(["sky"], method: "Scrape"))
-    expect studio.olga.delete("{studio.path}/team/cora").status() == 204
+    expect studio.dismiss("cora").status() == 204
     expect_forbidden(carl.put(path, scope), "not_proposer")
     expect_conflict(studio.hand_over(id, "cora"), "no_such_conservator")
 
@@ -887,7 +885,8 @@ test "a step is handed on when its proposer has left, and the history shows who 
 test "a handover voids nothing" with scenarios {
   with_server(() => {
     studio = new_studio()
-    (carl, x, y) = (studio.add_carl(), studio.propose(["sky"], false), studio.propose(["sky"]))
+    carl = studio.add_member("carl", conservator)
+    (x, y) = (studio.propose(["sky"], false), studio.propose(["sky"]))
     _ = studio.consent(x)
     _ = studio.approve(x)
     (cleared, other) = (studio.review(x, y), carl.get(studio.step_path(y)))
@@ -904,23 +903,24 @@ test "a handover voids nothing" with scenarios {
 test "only whoever has a step can revise or cancel it, and it can be handed back" with scenarios {
   with_server(() => {
     studio = new_studio()
-    (carl, id) = (studio.add_carl(), studio.propose(["sky"]))
-    (path, cancel) = (studio.step_path(id), "{studio.step_path(id)}/cancel")
+    (carl, id) = (studio.add_member("carl", conservator), studio.propose(["sky"]))
+    path = studio.step_path(id)
     expect studio.hand_over(id, "carl").status() == 200
     expect_forbidden(studio.cora.put(path, scope_json(["sea"])), "not_proposer")
-    expect_forbidden(studio.cora.post(cancel, ""), "not_proposer")
+    expect_forbidden(studio.cancel(id), "not_proposer")
 
     expect studio.hand_over(id, "carl").status() == 200 and studio.handover_count() == 1
     expect studio.hand_over(id, "cora").status() == 200 and studio.handover_count() == 2
-    expect_forbidden(carl.post(cancel, ""), "not_proposer")
-    expect studio.cora.post(cancel, "").status() == 200
+    expect_forbidden(studio.cancel(id, by: carl), "not_proposer")
+    expect studio.cancel(id).status() == 200
   })
 }
 
 test "only the owner hands a step over, and only to a conservator on the team" with scenarios {
   with_server(() => {
     studio = new_studio()
-    (carl, xena, id) = (studio.add_carl(), sign_up("xena"), studio.propose(["sky"]))
+    (carl, xena, id) =
+      (studio.add_member("carl", conservator), sign_up("xena"), studio.propose(["sky"]))
     proposer = "{studio.step_path(id)}/proposer"
     for name in ["carl", "nobody"] {
       for other in [studio.cora, carl, studio.remy] {
@@ -937,7 +937,7 @@ test "only the owner hands a step over, and only to a conservator on the team" w
     }
 
     expect studio.olga.put(proposer, `{}`).status() == 400
-    expect studio.olga.delete("{studio.path}/team/carl").status() == 204
+    expect studio.dismiss("carl").status() == 204
     expect_conflict(studio.hand_over(id, "carl"), "no_such_conservator")
     expect studio.olga.get(studio.step_path(id)).text_at("proposed_by") == "cora"
     expect studio.handover_count() == 0
@@ -947,9 +947,9 @@ test "only the owner hands a step over, and only to a conservator on the team" w
 test "a step that's canceled or has begun can't be handed over" with scenarios {
   with_server(() => {
     studio = new_studio()
-    _ = studio.add_carl()
+    _ = studio.add_member("carl", conservator)
     (x, name) = (studio.propose(["sky"]), each("carl", "cora", "nobody"))
-    _ = studio.cora.post("{studio.step_path(x)}/cancel", "")
+    _ = studio.cancel(x)
     expect_conflict(studio.hand_over(x, name), "canceled")
 
     y = studio.begun_step()
@@ -962,7 +962,7 @@ test "a step that's canceled or has begun can't be handed over" with scenarios {
 test "a handover doesn't free a step from a review against work that has ended" with scenarios {
   with_server(() => {
     studio = new_studio()
-    _ = studio.add_carl()
+    _ = studio.add_member("carl", conservator)
     (x, y) = (studio.begun_step(), studio.consented_step())
     expect studio.end(x).text_at("status") == "completed"
     expect studio.hand_over(y, "carl").status() == 200
@@ -977,7 +977,7 @@ test "someone who joins with an email address is admitted, seated and handed a s
     (studio, registrar, dora) = (new_studio(), log_in("registrar"), join("dora@museum.org"))
     (id, seat) = (studio.propose(["sky"]), "{studio.path}/team/dora@museum.org")
     expect registrar.put("/admissions/Dora@Museum.org", "").status() == 204
-    expect studio.olga.put(seat, `{"conservator":true}`).status() == 200
+    expect studio.olga.put(seat, conservator).status() == 200
     expect studio.hand_over(id, "dora@museum.org").text_at("proposed_by") == "dora@museum.org"
     expect dora.put(studio.step_path(id), scope_json(["sea"])).status() == 200
 
@@ -992,9 +992,9 @@ test "someone who joins with an email address is admitted, seated and handed a s
 test "whoever wrote any revision of a step can't approve it once it's handed on" with scenarios {
   with_server(() => {
     studio = new_studio()
-    (carl, id) = (studio.add_carl(), studio.propose(["sky"], false))
+    (carl, id) = (studio.add_member("carl", conservator), studio.propose(["sky"], false))
     (path, approval) = (studio.step_path(id), "{studio.step_path(id)}/approval")
-    studio.give_both_roles(["cora", "carl", "remy"])
+    for name in ["cora", "carl", "remy"] { studio.appoint(name, both_roles) }
     _ = studio.hand_over(id, "carl")
     for person in [studio.cora, carl] {
       expect_forbidden(person.put(approval, approval_json(true)), "not_independent")
@@ -1004,7 +1004,7 @@ test "whoever wrote any revision of a step can't approve it once it's handed on"
     _ = studio.hand_over(id, "remy")
     expect_forbidden(studio.approve(id, revision: 2), "not_independent")
 
-    studio.give_both_roles(["olga"])
+    studio.appoint("olga", both_roles)
     expect studio.hand_over(id, "olga").text_at("proposed_by") == "olga"
     kill()
     start([])
@@ -1022,9 +1022,9 @@ test "someone who proposed a step that was handed on is told why they can't appr
     with scenarios {
   with_server(() => {
     studio = new_studio()
-    _ = studio.add_carl()
+    _ = studio.add_member("carl", conservator)
     id = studio.propose(["sky"], false)
-    studio.give_both_roles(["cora"])
+    studio.appoint("cora", both_roles)
     expect studio.hand_over(id, "carl").status() == 200
 
     refusal = studio.cora.put("{studio.step_path(id)}/approval", approval_json(true))
@@ -1036,9 +1036,9 @@ test "someone who proposed a step that was handed on is told why they can't appr
 test "an approval doesn't count while its author has the step" with scenarios {
   with_server(() => {
     studio = new_studio()
-    (ruth, id) = (studio.add_ruth(), studio.refused_step())
+    (ruth, id) = (studio.add_member("ruth", reviewer), studio.refused_step())
     path = studio.step_path(id)
-    studio.give_both_roles(["remy"])
+    studio.appoint("remy", both_roles)
     _ = studio.cora.put(path, scope_json(["sky"], each(false, true), method: "Scrape"))
     _ = studio.consent(id, revision: 2)
     cleared = studio.approve(id, revision: 2)
@@ -1059,9 +1059,9 @@ test "an approval doesn't count while its author has the step" with scenarios {
 test "handing a step to the reviewer who refused it doesn't get round the refusal" with scenarios {
   with_server(() => {
     studio = new_studio()
-    (ruth, id) = (studio.add_ruth(), studio.refused_step())
+    (ruth, id) = (studio.add_member("ruth", reviewer), studio.refused_step())
     path = studio.step_path(id)
-    studio.give_both_roles(["remy"])
+    studio.appoint("remy", both_roles)
     _ = studio.consent(id)
     _ = ruth.put("{path}/approval", approval_json(true))
     expect studio.hand_over(id, "remy").text_at("status") == "waiting"
@@ -1121,13 +1121,13 @@ test "a withdrawal is carried out whatever its key, and a repeated consent isn't
     consent = "{studio.step_path(id)}/consent"
     (with_a, with_b) = (with_key(studio.olga, "a"), with_key(studio.olga, "b"))
     first = with_a.put(consent, consent_json(true))
-    expect with_b.delete(consent).status() == 200
+    expect studio.withdraw(id, by: with_b).status() == 200
     expect with_a.put(consent, consent_json(true)).body == first.body
     expect studio.status(id) == "waiting"
 
     for keyed in [with_b, with_a] {
       expect studio.consent(id).text_at("status") == "cleared"
-      withdrawn = keyed.delete(consent)
+      withdrawn = studio.withdraw(id, by: keyed)
       expect withdrawn.status() == 200 and withdrawn.text_at("consent") == "withdrawn"
       expect studio.status(id) == "waiting"
       expect_conflict(studio.begin(id), "not_cleared")
@@ -1142,7 +1142,7 @@ test "a withdrawal is carried out even if its key is malformed" with scenarios {
     studio = new_studio()
     id = studio.consented_step()
     keyed = with_key(studio.olga, each("", "a b", "é", "k".repeat(5_000)))
-    expect keyed.delete("{studio.step_path(id)}/consent").status() == 200
+    expect studio.withdraw(id, by: keyed).status() == 200
     expect studio.status(id) == "waiting"
   })
 }
@@ -1176,9 +1176,9 @@ test "a decline, a refusal and an objection are carried out again under the same
 test "a dismissal and a suspension are carried out again under the same key" with scenarios {
   with_server(() => {
     studio = new_studio()
-    carl = studio.add_carl()
+    carl = studio.add_member("carl", conservator)
     (person, path, yes, refusal) = each(
-      (studio.olga, "{studio.path}/team/carl", `{"conservator":true}`, 404),
+      (studio.olga, "{studio.path}/team/carl", conservator, 404),
       (log_in("registrar"), "/admissions/carl", "", 403),
     )
 
@@ -1215,7 +1215,7 @@ test "a proposal is made once for its key, even if its reply is too long to stor
 test "the history says who did what, and leaves out a request that changed nothing" with scenarios {
   with_server(() => {
     Studio { path, olga, cora, .. } = new_studio()
-    expect olga.put("{path}/team/cora", `{"conservator":true}`).status() == 200
+    expect olga.put("{path}/team/cora", conservator).status() == 200
     expect olga.delete("{path}/team/remy").status() == 204
 
     listed = cora.get("{path}/history")
@@ -1255,15 +1255,14 @@ test "each kind of no is recorded once" with scenarios {
   with_server(() => {
     studio = new_studio()
     (id, other) = studio.cleared_pair()
-    path = studio.step_path(id)
     for _ in 0..2 {
-      _ = studio.olga.delete("{path}/consent")
-      _ = studio.olga.put("{path}/consent", consent_json(false))
-      _ = studio.remy.put("{path}/approval", approval_json(false))
+      _ = studio.withdraw(id)
+      _ = studio.decline(id)
+      _ = studio.refuse(id)
       _ = studio.review(id, other, compatible: false)
     }
 
-    for _ in 0..2 { _ = studio.cora.post("{path}/cancel", "") }
+    for _ in 0..2 { _ = studio.cancel(id) }
 
     listed = studio.olga.get("{studio.path}/history")
     expect summarize(listed)[13..] == [
@@ -1303,12 +1302,10 @@ data Cast {
 fn new_cast() -> Cast {
   Studio { path, olga, cora, remy } = new_studio()
   people: List<TestClient> = [olga, cora, remy, sign_up("ruth")]
-  for person in people {
-    _ = olga.put("{path}/team/{person.name}", `{"conservator":true,"reviewer":true}`)
-  }
+  for person in people { _ = olga.put("{path}/team/{person.name}", both_roles) }
 
   reader = sign_up("ivan")
-  _ = olga.put("{path}/team/ivan", `{}`)
+  _ = olga.put("{path}/team/ivan", no_roles)
   entries_before = reader.get("{path}/history").int_at("items.size")
   Cast { path, people, registrar: log_in("registrar"), reader, entries_before }
 }
@@ -1447,13 +1444,13 @@ fn Cast.expect_same_after_restart(self) {
 // Random turns seldom clear a step, so each run starts and ends with every yes that there could be.
 fn Cast.all_agree(edit self) {
   for step in 0..3 {
-    reviewer: Person = if @model.is_independent(:remy, step) { :remy } else { :ruth }
+    judge: Person = if @model.is_independent(:remy, step) { :remy } else { :ruth }
     for action in [
       Action.consent(step, true),
       :approve(step, true),
       :review(step, (step + 1) % 3, true),
     ] {
-      @play_usual(reviewer, :on_step(action))
+      @play_usual(judge, :on_step(action))
     }
   }
 }
@@ -1726,8 +1723,8 @@ test "whatever has happened to an owner or their steps, they can take their cons
     for (person, action) in actions { cast.play_usual(person, :on_step(action)) }
 
     // The changes to her standing add up, and she consents again wherever she still can.
-    no_roles = model.Roles { conservator: false, reviewer: false }
-    for change in [Move.appoint(:olga, no_roles), :dismiss(:olga), :admit(:olga, false)] {
+    read_only = model.Roles { conservator: false, reviewer: false }
+    for change in [Move.appoint(:olga, read_only), :dismiss(:olga), :admit(:olga, false)] {
       cast.all_agree()
       cast.play_usual(:olga, change)
       for step in 0..2 {
@@ -1827,7 +1824,7 @@ test "a beginning that races with a withdrawal is either refused or halted" with
     studio = new_studio()
     id = studio.consented_step()
     replies = simulate(only: [], () => tasks.map_index(2, i => {
-      if i == 0 { studio.begin(id) } else { studio.olga.delete("{studio.step_path(id)}/consent") }
+      if i == 0 { studio.begin(id) } else { studio.withdraw(id) }
     }))
 
     expect replies[1].status() == 200
@@ -1849,7 +1846,7 @@ test "of two endings that race with a withdrawal, just one is saved" with scenar
     statuses = simulate(only: [], () => tasks.map_index(3, i => match i {
       0 => studio.end(id).status()
       1 => studio.olga.post("{studio.step_path(id)}/end", end_json(false)).status()
-      else => studio.olga.delete("{studio.step_path(id)}/consent").status()
+      else => studio.withdraw(id).status()
     }))
 
     entries = summarize(studio.history())
@@ -1867,11 +1864,11 @@ test "a handover that races with a dismissal and a revision goes by which came f
     with scenarios {
   with_server(() => {
     studio = new_studio()
-    _ = studio.add_carl()
+    _ = studio.add_member("carl", conservator)
     id = studio.propose(["sky"])
     statuses = simulate(only: [], () => tasks.map_index(3, i => match i {
       0 => studio.hand_over(id, "carl").status()
-      1 => studio.olga.delete("{studio.path}/team/carl").status()
+      1 => studio.dismiss("carl").status()
       else => studio.cora.put(studio.step_path(id), scope_json(["sea"])).status()
     }))
 
@@ -1898,7 +1895,7 @@ test "whatever fails, an acknowledged withdrawal holds, and the history agrees w
     studio = new_studio()
     id = studio.propose(["sky"])
     _ = studio.consent(id)
-    reply = simulate(() => studio.olga.delete("{studio.step_path(id)}/consent"))
+    reply = simulate(() => studio.withdraw(id))
 
     is_recorded = studio.olga.get("{studio.path}/history").contains("consent_withdrawn")
     expect studio.status(id) == if is_recorded { "waiting" } else { "cleared" }
@@ -1912,13 +1909,13 @@ test "of repeats that race, the withdrawal is carried out and the consent isn't"
     id = studio.propose(["sky"])
     consent = "{studio.step_path(id)}/consent"
     (yes, no) = (with_key(studio.olga, "a"), with_key(studio.olga, "b"))
-    _ = no.delete(consent)
+    _ = studio.withdraw(id, by: no)
     _ = yes.put(consent, consent_json(true))
     statuses = simulate(only: [], () => tasks.map_index(3, i => {
       if i == 0 {
         yes.put(consent, consent_json(true)).status()
       } else {
-        no.delete(consent).status()
+        studio.withdraw(id, by: no).status()
       }
     }))
 
@@ -1945,12 +1942,12 @@ test "an owner is told if their withdrawal can't be saved, and can send it again
     id = studio.propose(["sky"])
     _ = studio.consent(id)
     set_disk_fault(:full)
-    expect studio.olga.delete("{studio.step_path(id)}/consent").status() == 507
+    expect studio.withdraw(id).status() == 507
     expect studio.status(id) == "cleared"
 
     set_disk_fault(:ok)
     wait(1m)
-    expect studio.olga.delete("{studio.step_path(id)}/consent").status() == 200
+    expect studio.withdraw(id).status() == 200
     expect studio.status(id) == "waiting"
   })
 }
@@ -1963,7 +1960,7 @@ test "someone who has left the team can't tell what its record holds now" with s
   two_worlds.run(with_server, worlds => {
     (olga, dora) = (sign_up("olga"), sign_up("dora"))
     (path, own) = (one_person_studio(olga), one_person_studio(dora))
-    _ = olga.put("{path}/team/dora", `{"conservator":true}`)
+    _ = olga.put("{path}/team/dora", conservator)
     left = dora.post("{path}/steps", scope_json(["sky"])).text_at("id")
     own_step = dora.post("{own}/steps", scope_json(["sky"])).text_at("id")
     _ = olga.delete("{path}/team/dora")
@@ -2028,9 +2025,7 @@ fn set_up_customer(name: Str) -> Customer {
   studio = new_studio(name)
   Studio { path, olga, cora, remy } = studio
   (spare, unadmitted) = (sign_up("{name}spare"), join("{name}twin"))
-  for person in [spare, unadmitted] {
-    _ = olga.put("{path}/team/{person.name}", `{"conservator":true,"reviewer":true}`)
-  }
+  for person in [spare, unadmitted] { _ = olga.put("{path}/team/{person.name}", both_roles) }
 
   cleaning =
     cora.post("{path}/steps", scope_json(["sky", "sea"], method: "Clean for {name}")).text_at("id")

@@ -1,6 +1,11 @@
 // The JSON that a scene sends.
 import json
 
+pub const no_roles = `{}`
+pub const conservator = `{"conservator":true}`
+pub const reviewer = `{"reviewer":true}`
+pub const both_roles = `{"conservator":true,"reviewer":true}`
+
 pub fn name_json(name: Str) -> Text { json.object().put("name", name).finish() }
 
 pub fn scope_json(regions: [Str], reversible: Bool = true, method: Str = "Surface clean") -> Text {

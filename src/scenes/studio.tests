@@ -2,7 +2,8 @@
 import json
 import server/scenarios { Reply, TestClient }
 import ./bodies {
-  approval_json, begin_json, compatibility_json, consent_json, end_json, name_json, scope_json,
+  approval_json, begin_json, both_roles, compatibility_json, consent_json, conservator, end_json,
+  name_json, reviewer, scope_json,
 }
 import ./clients { sign_up }
 
@@ -14,45 +15,36 @@ pub data Studio { path: Text, olga: TestClient, cora: TestClient, remy: TestClie
 pub fn new_studio(prefix: Str = "") -> Studio {
   (olga, cora, remy) = (sign_up("{prefix}olga"), sign_up("{prefix}cora"), sign_up("{prefix}remy"))
   id = olga.post("/artworks", json.object().put("title", "{prefix}Harbor").finish()).text_at("id")
-  path = "/artworks/{id}"
-  expect olga.put("{path}/team/{prefix}cora", `{"conservator":true}`).status() == 200
-  expect olga.put("{path}/team/{prefix}remy", `{"reviewer":true}`).status() == 200
-  for name in ["sky", "sea", "boat"] {
-    expect cora.post("{path}/regions", json.object().put("name", name).finish()).status() == 201
-  }
+  studio = Studio { path: "/artworks/{id}", olga, cora, remy }
+  studio.appoint(cora.name, conservator)
+  studio.appoint(remy.name, reviewer)
+  for name in ["sky", "sea", "boat"] { expect studio.add_region(name).status() == 201 }
 
-  Studio { path, olga, cora, remy }
+  studio
 }
 
 // Returns the path of a new artwork with a sky, whose owner has every role.
 pub fn one_person_studio(owner: TestClient) -> Text {
   path = "/artworks/{owner.post("/artworks", `{"title":"Harbor"}`).text_at("id")}"
-  _ = owner.put("{path}/team/{owner.name}", `{"conservator":true,"reviewer":true}`)
+  _ = owner.put("{path}/team/{owner.name}", both_roles)
   expect owner.post("{path}/regions", `{"name":"sky"}`).status() == 201
   path
 }
 
 // ## The team and the regions
 
-// Ruth joins the team as a second reviewer.
-pub fn Studio.add_ruth(self) -> TestClient {
-  ruth = sign_up("ruth")
-  expect @olga.put("{@path}/team/ruth", `{"reviewer":true}`).status() == 200
-  ruth
+pub fn Studio.appoint(self, name: Str, roles: Str) {
+  expect @olga.put("{@path}/team/{name}", roles).status() == 200
 }
 
-// Carl joins the team as a second conservator.
-pub fn Studio.add_carl(self) -> TestClient {
-  carl = sign_up("carl")
-  expect @olga.put("{@path}/team/carl", `{"conservator":true}`).status() == 200
-  carl
+// Someone new signs up, and is put on the team.
+pub fn Studio.add_member(self, name: Str, roles: Str) -> TestClient {
+  person = sign_up(name)
+  @appoint(name, roles)
+  person
 }
 
-pub fn Studio.give_both_roles(self, names: [Str]) {
-  for name in names {
-    expect @olga.put("{@path}/team/{name}", `{"conservator":true,"reviewer":true}`).status() == 200
-  }
-}
+pub fn Studio.dismiss(self, name: Str) -> Reply { @olga.delete("{@path}/team/{name}") }
 
 pub fn Studio.add_region(self, name: Str) -> Reply {
   @cora.post("{@path}/regions", name_json(name))
@@ -71,12 +63,30 @@ pub fn Studio.hand_over(self, id: Str, name: Str) -> Reply {
   @olga.put("{@step_path(id)}/proposer", name_json(name))
 }
 
+// Cora cancels, unless `by` is someone else.
+pub fn Studio.cancel(self, id: Str, by: TestClient? = none) -> Reply {
+  (by else @cora).post("{@step_path(id)}/cancel", "")
+}
+
 pub fn Studio.consent(self, id: Str, revision: Int = 1) -> Reply {
   @olga.put("{@step_path(id)}/consent", consent_json(true, revision))
 }
 
+pub fn Studio.decline(self, id: Str) -> Reply {
+  @olga.put("{@step_path(id)}/consent", consent_json(false))
+}
+
+// Olga withdraws, unless `by` is someone else.
+pub fn Studio.withdraw(self, id: Str, by: TestClient? = none) -> Reply {
+  (by else @olga).delete("{@step_path(id)}/consent")
+}
+
 pub fn Studio.approve(self, id: Str, revision: Int = 1) -> Reply {
   @remy.put("{@step_path(id)}/approval", approval_json(true, revision))
+}
+
+pub fn Studio.refuse(self, id: Str, revision: Int = 1) -> Reply {
+  @remy.put("{@step_path(id)}/approval", approval_json(false, revision))
 }
 
 pub fn Studio.review(
@@ -107,7 +117,7 @@ pub fn Studio.consented_step(self, regions: [Str] = ["sky"]) -> Text {
 // Returns an irreversible step that Remy has refused.
 pub fn Studio.refused_step(self) -> Text {
   id = @propose(["sky"], false)
-  expect @remy.put("{@step_path(id)}/approval", approval_json(false)).status() == 200
+  expect @refuse(id).status() == 200
   id
 }
 
