@@ -1,27 +1,22 @@
 // These tests run the real server on a simulated network, disk and clock.
-import codec
 import json
 import tasks
 import server/access_test { Customer }
 import server/request_search
-import server/scenarios {
-  anonymous, as_user, kill, move_clock, Reply, set_disk_fault, start, TestClient, wait,
-}
+import server/scenarios { anonymous, as_user, kill, move_clock, set_disk_fault, start, wait }
 import server/two_worlds
-import ./report
 import ./scenes/bodies {
   approval_json, begin_json, both_roles, compatibility_json, consent_json, conservator, end_json,
   name_json, no_roles, reviewer, scope_json,
 }
 import ./scenes/clients { join, log_in, sign_up, with_key }
-import ./model { Action, every_role, Finish, Model, Move, Person, Plan, Turn, Which }
 import ./scenes/replies {
   expect_bad_request, expect_conflict, expect_forbidden, expect_waits_for_approval, ids_in,
   summarize,
 }
 import ./scenes/studio { new_studio, one_person_studio, Studio }
 
-fn with_server(scenario: fn()) {
+pub fn with_server(scenario: fn()) {
   registrar = ["REGISTRAR_NAME=registrar", "REGISTRAR_PASSWORD=registrar password"]
   scenarios.run(main, settings: registrar, scenario)
 }
@@ -1274,507 +1269,6 @@ test "each kind of no is recorded once" with scenarios {
     ]
     expect listed.text_at("items.13.event.step") == id
     expect listed.text_at("items.16.event.second.step") == other
-  })
-}
-
-// ## Against a plain model
-
-fn plan_json(plan: Plan) -> Text {
-  match plan.area {
-    :sky => scope_json(["sky"], plan.is_reversible)
-    :sea => scope_json(["sea"], plan.is_reversible)
-    :both => scope_json(["sky", "sea"], plan.is_reversible)
-  }
-}
-
-// The server and the model, side by side. `people` are in the order of `Person`, and `reader` is on
-// the team throughout. A step that hasn't been proposed has an id that doesn't exist.
-data Cast {
-  path: Text,
-  people: List<TestClient>,
-  registrar: TestClient,
-  reader: TestClient,
-  entries_before: Int,
-  ids: List<Text> = ["missing0", "missing1", "missing2"],
-  model: Model = Model {},
-}
-
-fn new_cast() -> Cast {
-  Studio { path, olga, cora, remy } = new_studio()
-  people: List<TestClient> = [olga, cora, remy, sign_up("ruth")]
-  for person in people { _ = olga.put("{path}/team/{person.name}", both_roles) }
-
-  reader = sign_up("ivan")
-  _ = olga.put("{path}/team/ivan", no_roles)
-  entries_before = reader.get("{path}/history").int_at("items.size")
-  Cast { path, people, registrar: log_in("registrar"), reader, entries_before }
-}
-
-fn Cast.step_path(self, step: Which) -> Text { "{@path}/steps/{@ids[step]}" }
-
-fn Cast.sender_of(self, turn: Turn) -> TestClient {
-  if turn.move is :admit(_, _) { @registrar } else { @people[Int(turn.by)] }
-}
-
-// Returns the reply, and the status that it should have if it's accepted.
-fn Cast.send(self, turn: Turn, key: Text? = none) -> (Reply, Int) {
-  client = @sender_of(turn)
-  sender = if key is some(text) { with_key(client, text) } else { client }
-  lag = if turn.is_late { 1 } else { 0 }
-  match turn.move {
-    :admit(person, true) => (sender.put("/admissions/{person.name}", ""), 204)
-    :admit(person, false) => (sender.delete("/admissions/{person.name}"), 204)
-    :appoint(person, roles) => {
-      body = json.object().put("conservator", roles.conservator).put("reviewer", roles.reviewer)
-      (sender.put("{@path}/team/{person.name}", body.finish()), 200)
-    }
-    :dismiss(person) => (sender.delete("{@path}/team/{person.name}"), 204)
-    :on_step(:describe(step, plan)) if @model.revision(step) == 0 =>
-      (sender.post("{@path}/steps", plan_json(plan)), 201)
-    :on_step(:describe(step, plan)) => (sender.put(@step_path(step), plan_json(plan)), 200)
-    :on_step(:hand_over(step, person)) =>
-      (sender.put("{@step_path(step)}/proposer", name_json(person.name)), 200)
-    :on_step(:cancel(step)) => (sender.post("{@step_path(step)}/cancel", ""), 200)
-    :on_step(:withdraw(step)) => {
-      accepted = if @model.suspended.has(turn.by) { 204 } else { 200 }
-      (sender.delete("{@step_path(step)}/consent"), accepted)
-    }
-    :on_step(:consent(step, answer)) => {
-      body = consent_json(answer, @model.revision(step) - lag)
-      (sender.put("{@step_path(step)}/consent", body), 200)
-    }
-    :on_step(:approve(step, answer)) => {
-      body = approval_json(answer, @model.revision(step) - lag)
-      (sender.put("{@step_path(step)}/approval", body), 200)
-    }
-    :on_step(:review(one, other, answer)) => {
-      body = compatibility_json(
-        @ids[other],
-        answer,
-        (@model.revision(one), @model.revision(other) - lag),
-      )
-      (sender.put("{@step_path(one)}/compatibility", body), 200)
-    }
-    :on_step(:begin(step)) =>
-      (sender.post("{@step_path(step)}/begin", begin_json(@model.revision(step) - lag)), 200)
-    :on_step(:end(step, finish)) =>
-      (sender.post("{@step_path(step)}/end", end_json(finish.is_completed, finish.note.name)), 200)
-  }
-}
-
-fn Cast.play(edit self, turn: Turn, key: Text? = none) {
-  (reply, accepted) = @send(turn, key)
-  refusals = @model.refusals(turn)
-  if @model.skips(turn, key) {
-    // Whatever it's told, the reports below show that it did nothing.
-    expect reply.status() < 500
-  } else if refusals.is_empty() {
-    expect reply.status() == accepted
-    @model.apply(turn, key)
-    if turn.move is :on_step(:describe(step, _)) { @ids[step] = reply.text_at("id") }
-  } else {
-    expect refusals.has(reply.status())
-  }
-
-  for step in 0..3 { @expect_report(step) }
-  if turn.move is not :on_step(_) { @expect_access() }
-}
-
-// A move by the person whose job it is, or by `other` if that could be anyone.
-fn Cast.usual_turn(self, other: Person, move: Move) -> Turn {
-  by: Person = match move {
-    :on_step(:describe(step, _) | :cancel(step)) => @model.proposer(step) else other
-    :on_step(:approve(_, _) | :review(_, _, _) | :begin(_) | :end(_, _)) => other
-    else => :olga
-  }
-
-  Turn { by, move }
-}
-
-fn Cast.play_usual(edit self, other: Person, move: Move) { @play(@usual_turn(other, move)) }
-
-fn Cast.expect_report(self, step: Which) {
-  (some(proposer), some(plan)) = (@model.proposer(step), @model.plan(step)) else return
-  shown = @reader.get(@step_path(step))
-  expect shown.text_at("status") == @model.status(step)
-  expect shown.int_at("revision") == @model.revision(step)
-  expect shown.text_at("proposed_by") == proposer.name
-  expect shown.json_at("scope") == plan_json(plan)
-  expect shown.text_at("consent") == @model.consent(step)
-  expect shown.json_at("approvals") == json.encode(@model.approvals(step))
-  expect shown.contains("begun_by") == (@model.beginner(step) is not none)
-  if @model.beginner(step) is some(person) { expect shown.text_at("work.begun_by") == person.name }
-  expect shown.contains("ended_by") == (@model.ending(step) is not none)
-  if @model.ending(step) is some((person, finish)) {
-    expect shown.text_at("work.ended_by") == person.name
-    expect shown.text_at("work.note") == finish.note.name
-  }
-
-  expect shown.contains("waiting_for") == @model.is_open(step)
-  if not @model.is_open(step) { return }
-
-  expect shown.json_at("waiting_for.owner_consent") == "{@model.consent(step) != "given"}"
-  expect shown.json_at("waiting_for.reviewer_approval") == "{@model.lacks_approval(step)}"
-  clashes = @model.clashes(step)
-  expect shown.int_at("waiting_for.compatibility_with.size") == clashes.size
-  for i, other in clashes {
-    overlap = "waiting_for.compatibility_with.{i}"
-    expect shown.text_at("{overlap}.step") == @ids[other]
-    expect shown.int_at("{overlap}.revision") == @model.revision(other)
-    expect shown.json_at("{overlap}.reviews") == json.encode(@model.reviews(step, other))
-  }
-}
-
-fn Cast.expect_access(self) {
-  for person in Person.all {
-    client = @people[Int(person)]
-    expect client.get(@path).status() == @model.access(person)
-    expect client.get("/artworks").contains("Harbor") == (@model.access(person) == 200)
-  }
-}
-
-fn Cast.expect_same_after_restart(self) {
-  kill()
-  start([])
-  for step in 0..3 { @expect_report(step) }
-  @expect_access()
-  expect summarize(@reader.get("{@path}/history?limit=100"))[@entries_before..] == @model.history()
-}
-
-// Random turns seldom clear a step, so each run starts and ends with every yes that there could be.
-fn Cast.all_agree(edit self) {
-  for step in 0..3 {
-    judge: Person = if @model.is_independent(:remy, step) { :remy } else { :ruth }
-    for action in [
-      Action.consent(step, true),
-      :approve(step, true),
-      :review(step, (step + 1) % 3, true),
-    ] {
-      @play_usual(judge, :on_step(action))
-    }
-  }
-}
-
-type Actions = List<(Person, Action)> where it.size <= 20
-
-test "the server agrees with the model, even after a restart" (plans: [Plan; 3], actions: Actions)
-    with scenarios {
-  set_time_limit(5m)
-  with_server(() => {
-    var cast = new_cast()
-    for step in 0..3 {
-      cast.play_usual(:cora, :on_step(:describe(step, plans[step])))
-    }
-
-    cast.all_agree()
-    for (person, action) in actions { cast.play_usual(person, :on_step(action)) }
-    cast.all_agree()
-    cast.expect_same_after_restart()
-  })
-}
-
-// A step gets a new scope, each reviewer answers any number of times, and anything else happens.
-data Draft { plan: Plan, by_remy: Answers, by_ruth: Answers, other: (Person, Action) }
-type Answers = List<Bool> where it.size <= 2
-
-test "the server agrees with the model while a step is reviewed and revised" (drafts: [Draft; 4])
-    with scenarios {
-  set_time_limit(5m)
-  with_server(() => {
-    var cast = new_cast()
-    for draft in drafts {
-      cast.play_usual(:cora, :on_step(:describe(0, draft.plan)))
-      cast.play_usual(:olga, :on_step(:consent(0, true)))
-      for answer in draft.by_remy { cast.play_usual(:remy, :on_step(:approve(0, answer))) }
-      for answer in draft.by_ruth { cast.play_usual(:ruth, :on_step(:approve(0, answer))) }
-      cast.play_usual(draft.other.0, :on_step(draft.other.1))
-    }
-
-    cast.expect_same_after_restart()
-  })
-}
-
-// Olga hands a step over, it may be revised, some people approve it, and anything else happens.
-data Stint { successor: Person, plan: Plan?, approvers: [Person; 2], other: (Person, Action) }
-
-// This doesn't go by the model. Work that can't be undone is cleared only with a yes from someone
-// who isn't the owner or the proposer, and whom the history doesn't show writing any scope.
-fn Cast.expect_second_opinion(self) {
-  shown = @reader.get(@step_path(0))
-  if shown.text_at("status") != "cleared" or shown.json_at("scope.reversible") == "true" { return }
-
-  entries = summarize(@reader.get("{@path}/history?limit=100"))
-  expect ["cora", "remy", "ruth"].any(name => {
-    shown.json_at("approvals").contains("\"{name}\":true")
-      and shown.text_at("proposed_by") != name
-      and not entries.has("{name} step_proposed")
-      and not entries.has("{name} step_revised")
-  })
-}
-
-test "the server agrees with the model while a step changes hands" (stints: [Stint; 5])
-    with scenarios {
-  set_time_limit(5m)
-  with_server(() => {
-    var cast = new_cast()
-    cast.play_usual(:cora, :on_step(:describe(0, Plan { area: :sky, is_reversible: false })))
-    for Stint { successor, plan, approvers, other: (person, action) } in stints {
-      cast.play_usual(:olga, :on_step(:hand_over(0, successor)))
-      cast.expect_second_opinion()
-      if plan is some(next) { cast.play_usual(successor, :on_step(:describe(0, next))) }
-      cast.play_usual(:olga, :on_step(:consent(0, true)))
-      for approver in approvers { cast.play_usual(approver, :on_step(:approve(0, true))) }
-      cast.expect_second_opinion()
-
-      // Only step 0 is ever proposed, so that every scope in the history is its own.
-      if action is not :describe(1 | 2, _) { cast.play_usual(person, :on_step(action)) }
-    }
-
-    cast.expect_same_after_restart()
-  })
-}
-
-// Takes a step one stage further, with every yes that it needs.
-fn Cast.advance(edit self, step: Which, plan: Plan, finish: Finish) {
-  if @model.revision(step) == 0 { return @play_usual(:cora, :on_step(:describe(step, plan))) }
-  if @model.beginner(step) is not none { return @play_usual(:ruth, :on_step(:end(step, finish))) }
-
-  @play_usual(:olga, :on_step(:consent(step, true)))
-  @play_usual(:remy, :on_step(:approve(step, true)))
-  for other in @model.clashes(step) { @play_usual(:remy, :on_step(:review(step, other, true))) }
-  @play_usual(:cora, :on_step(:begin(step)))
-}
-
-fn Cast.ids_with(self, status: Str) -> List<Text> {
-  ids_in(@reader.get("{@path}/steps?status={status}"))
-}
-
-fn Cast.expect_lists(self) {
-  proposed = [Which(0), 1, 2].filter(step => @model.revision(step) > 0)
-  for status in report.Status.all {
-    expect @ids_with(status.name)
-      == proposed
-        .filter(step => @model.status(step) == status.name)
-        .map(step => @ids[step])
-        .sorted()
-  }
-}
-
-// One step gets further, Remy may object to it and another, and then anyone tries anything.
-data Shift { step: Which, plan: Plan, finish: Finish, rival: Which?, other: (Person, Action) }
-
-test "the server agrees with the model while work begins and ends" (shifts: [Shift; 10])
-    with scenarios {
-  set_time_limit(5m)
-  with_server(() => {
-    var cast = new_cast()
-    for Shift { step, plan, finish, rival, other: (person, action) } in shifts {
-      halted = cast.ids_with("halted")
-      cast.advance(step, plan, finish)
-
-      // This doesn't go by the model. Nobody has said no, so no more work is halted.
-      expect cast.ids_with("halted").all(id => halted.has(id))
-
-      if rival is some(which) {
-        cast.play_usual(:remy, :on_step(:review(step, which, false)))
-      }
-
-      cast.play_usual(person, :on_step(action))
-    }
-
-    cast.expect_lists()
-    cast.expect_same_after_restart()
-  })
-}
-
-// Someone's standing changes, they try something, and then anyone tries anything.
-data Round { person: Person, change: Change, action: Action, other_turn: Turn }
-type Change = give(model.Roles) | dismiss | suspend | readmit
-type Rounds = List<Round> where it.size <= 8
-
-test "the server agrees with the model while the team changes" (
-  proposals: [(Person, Plan); 2],
-  rounds: Rounds,
-) with scenarios {
-  set_time_limit(5m)
-  with_server(() => {
-    var cast = new_cast()
-    for step in 0..2 {
-      (proposer, plan) = proposals[step]
-      cast.play_usual(proposer, :on_step(:describe(step, plan)))
-    }
-
-    cast.all_agree()
-    for round in rounds {
-      cast.play_usual(:olga, match round.change {
-        :give(roles) => :appoint(round.person, roles)
-        :dismiss => :dismiss(round.person)
-        :suspend => :admit(round.person, false)
-        :readmit => :admit(round.person, true)
-      })
-
-      cast.play(Turn { by: round.person, move: :on_step(round.action) })
-      cast.play(round.other_turn)
-    }
-
-    for person in Person.all {
-      cast.play_usual(:olga, :admit(person, true))
-      cast.play_usual(:olga, :appoint(person, every_role))
-    }
-
-    cast.all_agree()
-    cast.expect_same_after_restart()
-  })
-}
-
-// Something that can be given and taken back.
-type Matter = consent | withdrawal | approval | compatibility | seat | admission
-
-fn Matter.turn(self, is_yes: Bool) -> Turn {
-  (by, move): (Person, Move) = match self {
-    :withdrawal if not is_yes => (:olga, :on_step(:withdraw(0)))
-    :consent | :withdrawal => (:olga, :on_step(:consent(0, is_yes)))
-    :approval => (:remy, :on_step(:approve(0, is_yes)))
-    :compatibility => (:remy, :on_step(:review(0, 1, is_yes)))
-    :seat => (:olga, if is_yes { :appoint(:ruth, every_role) } else { :dismiss(:ruth) })
-    :admission => (:olga, :admit(:ruth, is_yes))
-  }
-
-  Turn { by, move }
-}
-
-// How a client chooses its idempotency key.
-type Keying = no_key | always_the_same | from_the_request
-
-fn Keying.key_for(self, turn: Turn) -> Text? {
-  match self {
-    :no_key => none
-    :always_the_same => "k"
-    :from_the_request => codec.hex("{turn.move}")
-  }
-}
-
-// Someone says yes and no in any order, and then anyone tries anything.
-data Wavering { matter: Matter, answers: [(Bool, Keying); 5], other: (Turn, Keying) }
-
-test "the server agrees with the model whatever keys are sent" (waverings: [Wavering; 4])
-    with scenarios {
-  set_time_limit(5m)
-  with_server(() => {
-    var cast = new_cast()
-    for step in 0..2 {
-      cast.play_usual(:cora, :on_step(:describe(step, Plan { area: :sky, is_reversible: false })))
-    }
-
-    cast.all_agree()
-    for Wavering { matter, answers, other } in waverings {
-      for (is_yes, keying) in answers {
-        turn = matter.turn(is_yes)
-        cast.play(turn, keying.key_for(turn))
-      }
-
-      cast.play(other.0, other.1.key_for(other.0))
-    }
-
-    cast.expect_same_after_restart()
-  })
-}
-
-test "whatever has just succeeded succeeds again, and adds nothing to the history" (
-  moves: [(Person, Move); 16],
-) with scenarios {
-  set_time_limit(5m)
-  with_server(() => {
-    var cast = new_cast()
-    for step in 0..2 {
-      cast.play_usual(:cora, :on_step(:describe(step, Plan { area: :sky, is_reversible: false })))
-    }
-
-    cast.all_agree()
-    history = "{cast.path}/history?limit=100"
-    for (person, move) in moves {
-      turn = cast.usual_turn(person, move)
-      is_accepted = cast.model.refusals(turn).is_empty()
-      cast.play(turn)
-      if not is_accepted { continue }
-
-      // The model doesn't say how this is answered. A proposal is sent again as a revision.
-      before = cast.reader.get(history).body
-      (again, accepted) = cast.send(turn)
-      expect again.status() == accepted and cast.reader.get(history).body == before
-    }
-  })
-}
-
-type FewActions = List<(Person, Action)> where it.size <= 4
-
-test "whatever has happened to an owner or their steps, they can take their consent back" (
-  plans: [Plan; 2],
-  actions: FewActions,
-) with scenarios {
-  set_time_limit(5m)
-  with_server(() => {
-    var cast = new_cast()
-    for step in 0..2 {
-      cast.play_usual(:cora, :on_step(:describe(step, plans[step])))
-    }
-
-    cast.all_agree()
-    for (person, action) in actions { cast.play_usual(person, :on_step(action)) }
-
-    // The changes to her standing add up, and she consents again wherever she still can.
-    read_only = model.Roles { conservator: false, reviewer: false }
-    for change in [Move.appoint(:olga, read_only), :dismiss(:olga), :admit(:olga, false)] {
-      cast.all_agree()
-      cast.play_usual(:olga, change)
-      for step in 0..2 {
-        cast.play_usual(:olga, :on_step(:withdraw(step)))
-
-        // This doesn't go by the model, which could share a mistake with the server.
-        shown = cast.reader.get(cast.step_path(step))
-        expect shown.text_at("consent") != "given"
-          and shown.text_at("status") is not "cleared" | "in_progress"
-      }
-    }
-  })
-}
-
-// Random rounds may miss some of these.
-test "whoever loses a role or their place can do no more, and what they did stands" with scenarios {
-  set_time_limit(5m)
-  with_server(() => {
-    var cast = new_cast()
-    plan = Plan { area: :sky, is_reversible: false }
-    cast.play_usual(:cora, :on_step(:describe(0, plan)))
-    cast.play_usual(:remy, :on_step(:describe(1, plan)))
-    cast.all_agree()
-    expect cast.model.status(0) == "cleared" and cast.model.status(1) == "cleared"
-
-    // Remy has proposed one step, approved the other, and found them compatible.
-    cast.play_usual(
-      :olga,
-      each(
-        Move.appoint(:remy, model.Roles { conservator: false, reviewer: false }),
-        :appoint(:remy, model.Roles { conservator: true, reviewer: false }),
-        :appoint(:remy, model.Roles { conservator: false, reviewer: true }),
-        :dismiss(:remy),
-        :admit(:remy, false),
-      ),
-    )
-    expect cast.model.status(0) == "cleared" and cast.model.status(1) == "cleared"
-
-    for action in [
-      Action.approve(0, false),
-      :review(0, 1, false),
-      :describe(1, Plan { ..plan, area: :both }),
-      :describe(2, plan),
-      :cancel(1),
-      :begin(0),
-    ] {
-      cast.play(Turn { by: :remy, move: :on_step(action) })
-    }
-
-    cast.expect_same_after_restart()
   })
 }
 

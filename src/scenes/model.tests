@@ -1,5 +1,5 @@
-// A slow, plain reading of the spec, which main.tests compares the server with. It only keeps the
-// turns that changed something, and works out each answer by going through them.
+// A slow, plain reading of the spec, which against_model.tests compares the server with. It only
+// keeps the turns that changed something, and works out each answer by going through them.
 
 // Olga is the owner. All four start as both conservators and reviewers.
 pub type Person = olga | cora | remy | ruth
