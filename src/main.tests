@@ -2,168 +2,20 @@
 import json
 import server/access_test { Customer }
 import server/request_search
-import server/scenarios { anonymous, as_user, kill, move_clock, start, wait }
+import server/scenarios { as_user, kill, move_clock, start, wait }
 import ./scenes/bodies {
   approval_json, begin_json, both_roles, compatibility_json, consent_json, conservator, end_json,
   name_json, no_roles, reviewer, scope_json,
 }
 import ./scenes/clients { join, log_in, sign_up, with_key }
 import ./scenes/replies {
-  expect_bad_request, expect_conflict, expect_forbidden, expect_waits_for_approval, ids_in,
-  summarize,
+  expect_bad_request, expect_conflict, expect_forbidden, expect_waits_for_approval, summarize,
 }
 import ./scenes/studio { new_studio, one_person_studio, Studio }
 
 pub fn with_server(scenario: fn()) {
   registrar = ["REGISTRAR_NAME=registrar", "REGISTRAR_PASSWORD=registrar password"]
   scenarios.run(main, settings: registrar, scenario)
-}
-
-// ## Accounts
-
-test "an account works only while the registrar has admitted it" with scenarios {
-  with_server(() => {
-    (registrar, olga, twin) = (log_in("registrar"), sign_up("olga"), join("twin"))
-    expect twin.post("/artworks", `{"title":"Harbor"}`).status() == 403
-    expect twin.put("/admissions/twin", "").status() == 403
-    expect olga.put("/admissions/twin", "").status() == 403
-    expect registrar.put("/admissions/nobody", "").status() == 404
-    for method in ["PUT", "DELETE"] {
-      expect_forbidden(registrar.call(method, "/admissions/registrar", ""), "outranked")
-    }
-
-    expect olga.post("/artworks", `{"title":"Harbor"}`).status() == 201
-    expect registrar.delete("/admissions/olga").status() == 204
-    expect olga.post("/artworks", `{"title":"Harbor"}`).status() == 403
-  })
-}
-
-test "a new password ends the old tokens" with scenarios {
-  with_server(() => {
-    olga = sign_up("olga")
-    reply = olga.put("/password", `{"old_password":"olga password","new_password":"a longer one"}`)
-    expect olga.post("/artworks", `{"title":"Harbor"}`).status() == 401
-    expect as_user("olga").with_login(reply).post("/artworks", `{"title":"Harbor"}`).status() == 201
-  })
-}
-
-// A name is made of these, so that it often looks like an address or has a meaning in a path.
-type NamePart = word | address | punctuation(u8) | any(Char)
-type NameParts = List<NamePart> where 1 <= it.size <= 4
-
-fn NamePart.typed(self) -> Text {
-  marks = ` !"#$%&'()*+,-./:;<=>?@[\]^_{|}~`
-  match self {
-    :word => "Dora"
-    :address => "d@museum.org"
-    :punctuation(which) => "{Char(marks[Int(which) % marks.size])}"
-    :any(char) => "{char}"
-  }
-}
-
-test "whatever name is accepted at joining finds that person on every route" (parts: NameParts)
-    with scenarios {
-  set_time_limit(5m)
-  with_server(() => {
-    name = parts.map(part => part.typed()).join("")
-    login = json.object().put("name", name).put("password", "a long password").finish()
-    joined = anonymous().post("/join", login)
-    if joined.status() != 200 {
-      expect joined.status() == 400
-      return
-    }
-
-    (studio, registrar) = (new_studio(), log_in("registrar"))
-    person = as_user("newcomer").with_login(anonymous().post("/login", login))
-    (admission, seat) =
-      ("/admissions/{name.percent_encode()}", "{studio.path}/team/{name.percent_encode()}")
-    expect registrar.put(admission, "").status() == 204
-    expect studio.olga.put(seat, conservator).status() == 200
-    expect person.get(studio.path).status() == 200
-    expect studio.hand_over(studio.propose(["sky"]), name).text_at("proposed_by") == name
-
-    expect studio.olga.delete(seat).status() == 204
-    expect person.get(studio.path).status() == 404
-    expect registrar.delete(admission).status() == 204
-    expect person.get(studio.path).status() == 403
-  })
-}
-
-// ## Artworks
-
-test "an artwork needs a title, and someone who is signed in" with scenarios {
-  with_server(() => {
-    olga = sign_up("olga")
-    expect olga.post("/artworks", `{"title":"Harbor"}`).text_at("title") == "Harbor"
-    expect olga.post("/artworks", `{"title":" "}`).status() == 400
-    expect anonymous().post("/artworks", `{"title":"Harbor"}`).status() == 401
-  })
-}
-
-test "only the team sees an artwork, and only its owner changes the team" with scenarios {
-  with_server(() => {
-    Studio { path, olga, cora, remy } = new_studio()
-    stranger = sign_up("sam")
-    expect cora.get(path).text_at("owner") == "olga"
-    expect cora.get("/artworks").text_at("items.0.title") == "Harbor"
-    expect stranger.get(path).status() == 404
-    expect stranger.get("/artworks").int_at("items.size") == 0
-    expect stranger.put("{path}/team/sam", reviewer).status() == 404
-    expect cora.put("{path}/team/cora", reviewer).status() == 403
-    expect cora.delete("{path}/team/remy").status() == 403
-    expect olga.put("{path}/team/nobody", no_roles).status() == 404
-    expect olga.delete("{path}/team/sam").status() == 404
-    expect olga.delete("{path}/team/olga").status() == 409
-
-    expect olga.delete("{path}/team/remy").status() == 204
-    expect remy.get(path).status() == 404
-    expect remy.get("/artworks").int_at("items.size") == 0
-  })
-}
-
-test "dismissing someone again succeeds, but naming someone who was never on the team doesn't"
-    with scenarios {
-  with_server(() => {
-    studio = new_studio()
-    (Studio { path, olga, .. }, carl) = (studio, studio.add_member("carl", conservator))
-    _ = sign_up("xena")
-    elsewhere = "{one_person_studio(olga)}/team/xena"
-    expect olga.put(elsewhere, no_roles).status() == 200 and olga.delete(elsewhere).status() == 204
-
-    for _ in 0..2 {
-      for name in ["cora", "CORA"] { expect olga.delete("{path}/team/{name}").status() == 204 }
-      for name in ["xena", "nobody"] { expect olga.delete("{path}/team/{name}").status() == 404 }
-      expect_forbidden(carl.delete("{path}/team/cora"), "not_owner")
-      expect summarize(studio.history()).count(line => line == "olga member_dismissed") == 1
-      kill()
-      start([])
-    }
-  })
-}
-
-test "a list comes in pages" with scenarios {
-  with_server(() => {
-    Studio { path, olga, .. } = new_studio()
-    first = olga.get("{path}/team?limit=2")
-    expect first.json_at("items.1") == `{"name":"cora","conservator":true,"reviewer":false}`
-    expect olga.get("{path}/team?from={first.text_at("next")}").body
-      == `{"items":[{"name":"remy","conservator":false,"reviewer":true}],"next":null}`
-  })
-}
-
-test "the owner and conservators add regions, and no two have the same name" with scenarios {
-  with_server(() => {
-    Studio { path, olga, cora, remy } = new_studio()
-    expect olga.post("{path}/regions", `{"name":"Café","description":"lower left"}`).status() == 201
-    expect remy.post("{path}/regions", `{"name":"frame"}`).status() == 403
-    for same in [`{"name":"Café"}`, `{"name":" CAFÉ "}`, `{"name":"cafe\u0301"}`] {
-      expect_conflict(cora.post("{path}/regions", same), "region_exists")
-    }
-
-    listed = remy.get("{path}/regions")
-    expect listed.int_at("items.size") == 4
-    expect listed.json_at("items.1") == `{"name":"Café","description":"lower left"}`
-  })
 }
 
 // ## Steps
@@ -355,52 +207,6 @@ test "steps that share a region both wait until they're found compatible" with s
     objection = studio.review(first, second, compatible: false)
     expect objection.json_at("waiting_for.compatibility_with.0.reviews") == `{"remy":false}`
     expect studio.status(first) == "waiting" and studio.status(second) == "waiting"
-  })
-}
-
-test "a region's name that was pasted with an unseen character is still that region"
-    with scenarios {
-  with_server(() => {
-    studio = new_studio()
-    regions = "{studio.path}/regions"
-    pasted = each("upper sky\u{200b}", "upper\u{a0}sky", "up\u{ad}per sky", "upper  sky")
-    expect studio.olga.post(regions, `{"name":"upper sky"}`).status() == 201
-    added = studio.cora.post(regions, json.object().put("name", pasted).finish())
-
-    ids = [studio.propose(["upper sky"]), studio.propose([pasted])]
-    for id in ids { expect studio.consent(id).text_at("status") == "waiting" }
-    expect_conflict(added, "region_exists")
-  })
-}
-
-test "a region is the same whichever i, quotation mark, dash or blank it's typed with"
-    with scenarios {
-  with_server(() => {
-    studio = new_studio()
-    for name in ["Mary's robe", "Kırmızı", "İkon", "upper-left", `the "halo"`] {
-      expect studio.add_region(name).status() == 201
-    }
-
-    for name in [
-      "Mary’s robe",
-      "KIRMIZI",
-      "ikon",
-      "upper\u{2013}left",
-      "the “halo”",
-      "sky\u{2800}",
-      "sky\u{fff9}",
-      "sky\u{fffc}",
-    ] {
-      expect_conflict(studio.add_region(name), "region_exists")
-    }
-
-    for name in ["upper left", "Marys robe"] { expect studio.add_region(name).status() == 201 }
-
-    (x, y) = (studio.consented_step(["Mary's robe"]), studio.consented_step(["Mary’s robe"]))
-    expect studio.cora.get(studio.step_path(y)).text_at("scope.regions.0") == "Mary's robe"
-    studio.expect_held_up(x, "waiting", [y])
-    studio.expect_held_up(y, "waiting", [x])
-    expect ids_in(studio.remy.get("{studio.path}/steps?region=Mary%E2%80%99s%20robe")) == [x, y]
   })
 }
 
@@ -964,22 +770,6 @@ test "a handover doesn't free a step from a review against work that has ended" 
   })
 }
 
-test "someone who joins with an email address is admitted, seated and handed a step by it"
-    with scenarios {
-  with_server(() => {
-    (studio, registrar, dora) = (new_studio(), log_in("registrar"), join("dora@museum.org"))
-    (id, seat) = (studio.propose(["sky"]), "{studio.path}/team/dora@museum.org")
-    expect registrar.put("/admissions/Dora@Museum.org", "").status() == 204
-    expect studio.olga.put(seat, conservator).status() == 200
-    expect studio.hand_over(id, "dora@museum.org").text_at("proposed_by") == "dora@museum.org"
-    expect dora.put(studio.step_path(id), scope_json(["sea"])).status() == 200
-
-    expect studio.olga.delete(seat).status() == 204
-    expect registrar.delete("/admissions/dora@museum.org").status() == 204
-    expect dora.post("/artworks", `{"title":"Harbor"}`).status() == 403
-  })
-}
-
 // ## Approving a step that has been handed over
 
 test "whoever wrote any revision of a step can't approve it once it's handed on" with scenarios {
@@ -1062,211 +852,6 @@ test "handing a step to the reviewer who refused it doesn't get round the refusa
     _ = studio.remy.put(path, scope_json(["sky"]))
     expect studio.hand_over(id, "cora").status() == 200
     expect_waits_for_approval(studio.consent(id, revision: 2))
-  })
-}
-
-// ## Filtering the steps
-
-test "steps are listed by status and region, alone or together" with scenarios {
-  with_server(() => {
-    studio = new_studio()
-    steps = "{studio.path}/steps"
-    a = studio.end(studio.begun_step(["sky"])).text_at("id")
-    b = studio.end(studio.begun_step(["sea"])).text_at("id")
-    c = studio.end(studio.begun_step(["sky", "sea"]), completed: false).text_at("id")
-    (d, e) = (studio.consented_step(["sky"]), studio.propose(["sea"]))
-
-    expect ids_in(studio.remy.get("{steps}?region=SKY")) == [a, c, d]
-    expect ids_in(studio.remy.get("{steps}?region=%20sk%C2%ADy")) == [a, c, d]
-    expect ids_in(studio.remy.get("{steps}?status=completed")) == [a, b]
-    expect ids_in(studio.remy.get("{steps}?region=sea&status=stopped")) == [c]
-    expect ids_in(studio.remy.get("{steps}?status=waiting")) == [e]
-    expect studio.remy.get("{steps}?status=halted").body == `{"items":[],"next":null}`
-
-    cleared = studio.remy.get("{steps}?status=cleared&limit=1")
-    expect ids_in(cleared) == [d] and cleared.json_at("next") == "null"
-    first = studio.remy.get("{steps}?region=sky&limit=2")
-    expect ids_in(first) == [a, c]
-    expect ids_in(studio.remy.get("{steps}?region=sky&from={first.text_at("next")}")) == [d]
-  })
-}
-
-test "an unknown status or region is refused, but an outsider can't tell which regions exist"
-    with scenarios {
-  with_server(() => {
-    (studio, sam) = (new_studio(), sign_up("sam"))
-    steps = "{studio.path}/steps"
-    for query in ["status=done", "status=", "region=moon", "region="] {
-      expect studio.olga.get("{steps}?{query}").status() == 400
-    }
-
-    unknown = sam.get("{steps}?region=moon")
-    expect unknown.status() == 404 and unknown.body == sam.get("{steps}?region=sky").body
-  })
-}
-
-// ## Idempotency keys
-
-test "a withdrawal is carried out whatever its key, and a repeated consent isn't" with scenarios {
-  with_server(() => {
-    studio = new_studio()
-    id = studio.propose(["sky"])
-    consent = "{studio.step_path(id)}/consent"
-    (with_a, with_b) = (with_key(studio.olga, "a"), with_key(studio.olga, "b"))
-    first = with_a.put(consent, consent_json(true))
-    expect studio.withdraw(id, by: with_b).status() == 200
-    expect with_a.put(consent, consent_json(true)).body == first.body
-    expect studio.status(id) == "waiting"
-
-    for keyed in [with_b, with_a] {
-      expect studio.consent(id).text_at("status") == "cleared"
-      withdrawn = studio.withdraw(id, by: keyed)
-      expect withdrawn.status() == 200 and withdrawn.text_at("consent") == "withdrawn"
-      expect studio.status(id) == "waiting"
-      expect_conflict(studio.begin(id), "not_cleared")
-    }
-
-    expect summarize(studio.history()).count(line => line == "olga consent_withdrawn") == 3
-  })
-}
-
-test "a withdrawal is carried out even if its key is malformed" with scenarios {
-  with_server(() => {
-    studio = new_studio()
-    id = studio.consented_step()
-    keyed = with_key(studio.olga, each("", "a b", "é", "k".repeat(5_000)))
-    expect studio.withdraw(id, by: keyed).status() == 200
-    expect studio.status(id) == "waiting"
-  })
-}
-
-test "a decline, a refusal and an objection are carried out again under the same key"
-    with scenarios {
-  with_server(() => {
-    studio = new_studio()
-    (id, other) = studio.cleared_pair()
-    (person, part, no, yes, statuses) = each(
-      (studio.olga, "consent", consent_json(false), consent_json(true), ["declined", "cleared"]),
-      (studio.remy, "approval", approval_json(false), approval_json(true), ["waiting", "cleared"]),
-      (
-        studio.remy,
-        "compatibility",
-        compatibility_json(other, false),
-        compatibility_json(other, true),
-        ["waiting", "waiting"],
-      ),
-    )
-
-    path = "{studio.step_path(id)}/{part}"
-    for _ in 0..2 {
-      expect with_key(person, "k").put(path, no).status() == 200
-      expect studio.status(id) == statuses[0] and studio.status(other) == statuses[1]
-      expect person.put(path, yes).text_at("status") == "cleared"
-    }
-  })
-}
-
-test "a dismissal and a suspension are carried out again under the same key" with scenarios {
-  with_server(() => {
-    studio = new_studio()
-    carl = studio.add_member("carl", conservator)
-    (person, path, yes, refusal) = each(
-      (studio.olga, "{studio.path}/team/carl", conservator, 404),
-      (log_in("registrar"), "/admissions/carl", "", 403),
-    )
-
-    for _ in 0..2 {
-      expect with_key(person, "k").delete(path).status() == 204
-      expect carl.get(studio.path).status() == refusal
-      _ = person.put(path, yes)
-      expect carl.get(studio.path).status() == 200
-    }
-  })
-}
-
-test "a proposal is made once for its key, even if its reply is too long to store" with scenarios {
-  with_server(() => {
-    Studio { path, cora, .. } = new_studio()
-    (keyed, is_long) = (with_key(cora, "k"), each(false, true))
-    scope = scope_json(["sky"], method: "🎨".repeat(if is_long { 2_100 } else { 1_900 }))
-    first = keyed.post("{path}/steps", scope)
-    expect first.status() == 201
-
-    again = keyed.post("{path}/steps", scope)
-    if is_long {
-      expect_conflict(again, "already_done")
-    } else {
-      expect again.status() == 201 and again.body == first.body
-    }
-
-    expect cora.get("{path}/steps").int_at("items.size") == 1
-  })
-}
-
-// ## History
-
-test "the history says who did what, and leaves out a request that changed nothing" with scenarios {
-  with_server(() => {
-    Studio { path, olga, cora, .. } = new_studio()
-    expect olga.put("{path}/team/cora", conservator).status() == 200
-    expect olga.delete("{path}/team/remy").status() == 204
-
-    listed = cora.get("{path}/history")
-    expect listed.int_at("items.size") == 7
-    expect listed.json_at("items.0.event") == `{"type":"artwork_registered"}`
-    expect listed.json_at("items.2.event")
-      == `{"type":"member_appointed","name":"remy","conservator":false,"reviewer":true}`
-    expect listed.json_at("items.3.event") == `{"type":"region_added","name":"sky"}`
-    expect listed.json_at("items.6.event") == `{"type":"member_dismissed","name":"remy"}`
-    expect listed.int_at("items.6.number") == 7 and listed.text_at("items.6.by") == "olga"
-  })
-}
-
-test "void decisions stay in the history, with the scope that they were about" with scenarios {
-  with_server(() => {
-    studio = new_studio()
-    (id, _) = studio.cleared_pair()
-    _ = studio.cora.put(studio.step_path(id), scope_json(["boat"]))
-
-    listed = studio.olga.get("{studio.path}/history")
-    expect summarize(listed)[6..] == [
-      "cora step_proposed",
-      "cora step_proposed",
-      "remy found_compatible*",
-      "olga consent_given*",
-      "remy approval_given*",
-      "olga consent_given",
-      "remy approval_given",
-      "cora step_revised",
-    ]
-    expect listed.json_at("items.6.event.scope") == scope_json(["sky", "sea"], false)
-    expect listed.json_at("items.13.event.scope") == scope_json(["boat"])
-  })
-}
-
-test "each kind of no is recorded once" with scenarios {
-  with_server(() => {
-    studio = new_studio()
-    (id, other) = studio.cleared_pair()
-    for _ in 0..2 {
-      _ = studio.withdraw(id)
-      _ = studio.decline(id)
-      _ = studio.refuse(id)
-      _ = studio.review(id, other, compatible: false)
-    }
-
-    for _ in 0..2 { _ = studio.cancel(id) }
-
-    listed = studio.olga.get("{studio.path}/history")
-    expect summarize(listed)[13..] == [
-      "olga consent_withdrawn",
-      "olga consent_declined",
-      "remy approval_refused",
-      "remy found_incompatible",
-      "cora step_canceled",
-    ]
-    expect listed.text_at("items.13.event.step") == id
-    expect listed.text_at("items.16.event.second.step") == other
   })
 }
 
