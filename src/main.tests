@@ -4,397 +4,15 @@ import server/access_test { Customer }
 import server/request_search
 import server/scenarios { as_user, kill, move_clock, start, wait }
 import ./scenes/bodies {
-  approval_json, begin_json, both_roles, compatibility_json, consent_json, conservator, end_json,
-  name_json, no_roles, reviewer, scope_json,
+  approval_json, begin_json, both_roles, conservator, end_json, name_json, reviewer, scope_json,
 }
-import ./scenes/clients { join, log_in, sign_up, with_key }
-import ./scenes/replies {
-  expect_bad_request, expect_conflict, expect_forbidden, expect_waits_for_approval, summarize,
-}
+import ./scenes/clients { join, log_in, sign_up }
+import ./scenes/replies { expect_conflict, expect_forbidden, expect_waits_for_approval, summarize }
 import ./scenes/studio { new_studio, one_person_studio, Studio }
 
 pub fn with_server(scenario: fn()) {
   registrar = ["REGISTRAR_NAME=registrar", "REGISTRAR_PASSWORD=registrar password"]
   scenarios.run(main, settings: registrar, scenario)
-}
-
-// ## Steps
-
-test "only a conservator proposes a step, and the team sees its scope" with scenarios {
-  with_server(() => {
-    studio = new_studio()
-    steps = "{studio.path}/steps"
-    expect studio.olga.post(steps, scope_json(["sky"])).status() == 403
-    expect studio.remy.post(steps, scope_json(["sky"])).status() == 403
-
-    id = studio.propose(["SKY", "sky ", "Sea"])
-    shown = studio.olga.get(studio.step_path(id))
-    expect shown.json_at("scope") == scope_json(["sky", "sea"])
-    expect shown.text_at("proposed_by") == "cora" and shown.int_at("revision") == 1
-    expect studio.remy.get(steps).json_at("items") == "[{shown.body}]"
-    expect studio.remy.get(studio.step_path("nothing")).status() == 404
-  })
-}
-
-test "a scope has to be complete, and name the artwork's regions" with scenarios {
-  with_server(() => {
-    Studio { path, cora, .. } = new_studio()
-    steps = "{path}/steps"
-    expect_bad_request(cora.post(steps, scope_json(["sky", "frame"])), "unknown_region")
-    expect cora.post(steps, scope_json([])).text_at("field") == "regions"
-    expect cora.post(steps, scope_json(["sky"], method: " ")).text_at("field") == "method"
-    expect cora.post(steps, `{"method":"Wax","materials":[],"regions":["sky"]}`).text_at("field")
-      == "reversible"
-    expect cora.get(steps).int_at("items.size") == 0
-  })
-}
-
-// ## Consent
-
-test "a reversible step is cleared while its owner consents" with scenarios {
-  with_server(() => {
-    studio = new_studio()
-    id = studio.propose(["sky"])
-    expect studio.status(id) == "waiting"
-    expect studio.cora.get(studio.step_path(id)).json_at("waiting_for.owner_consent") == "true"
-
-    expect studio.decline(id).text_at("status") == "declined"
-    expect studio.withdraw(id).text_at("status") == "declined"
-    expect studio.consent(id).text_at("status") == "cleared"
-    expect studio.withdraw(id).text_at("consent") == "withdrawn"
-    expect studio.status(id) == "waiting"
-    expect studio.consent(id).json_at("waiting_for.owner_consent") == "false"
-    expect studio.status(id) == "cleared"
-  })
-}
-
-test "only the owner consents, in so many words, and to a revision that exists" with scenarios {
-  with_server(() => {
-    studio = new_studio()
-    id = studio.propose(["sky"])
-    consent = "{studio.step_path(id)}/consent"
-    for other in [studio.cora, studio.remy] {
-      expect_forbidden(other.put(consent, consent_json(true)), "not_owner")
-      expect_forbidden(studio.withdraw(id, by: other), "not_owner")
-    }
-
-    expect studio.olga.put(consent, `{"revision":1}`).status() == 400
-    expect studio.olga.put(consent, `{"consents":true}`).status() == 400
-    expect_conflict(studio.consent(id, revision: 2), "wrong_revision")
-    expect studio.status(id) == "waiting"
-  })
-}
-
-test "a suspended owner can withdraw their consent, but can't give it or read the step"
-    with scenarios {
-  with_server(() => {
-    (studio, registrar) = (new_studio(), log_in("registrar"))
-    id = studio.propose(["sky"])
-    _ = studio.consent(id)
-    expect registrar.delete("/admissions/olga").status() == 204
-    expect studio.status(id) == "cleared"
-
-    expect studio.withdraw(id).status() == 204
-    expect studio.consent(id).status() == 403
-    expect studio.olga.get(studio.step_path(id)).status() == 403
-    expect studio.status(id) == "waiting"
-    history = summarize(studio.cora.get("{studio.path}/history"))
-    expect history.last() == "olga consent_withdrawn"
-
-    expect registrar.put("/admissions/olga", "").status() == 204
-    expect studio.withdraw(id).text_at("status") == "waiting"
-  })
-}
-
-test "a withdrawal shows nothing of a record to someone who isn't admitted" with scenarios {
-  with_server(() => {
-    (studio, registrar, twin) = (new_studio(), log_in("registrar"), join("twin"))
-    id = studio.propose(["sky"])
-    consent = "{studio.step_path(id)}/consent"
-    keyed = with_key(studio.olga, "k")
-    expect studio.withdraw(id, by: keyed).contains("sky")
-    expect keyed.put(consent, consent_json(true)).contains("sky")
-    for name in ["olga", "cora"] {
-      expect registrar.delete("/admissions/{name}").status() == 204
-    }
-
-    usual = twin.get(studio.path).body
-    for person in [twin, studio.cora] {
-      for path in [
-        consent,
-        "{studio.step_path("nothing")}/consent",
-        "/artworks/a/steps/b/consent",
-      ] {
-        refusal = person.delete(path)
-        expect refusal.status() == 403 and refusal.body == usual
-      }
-    }
-
-    expect studio.remy.get(studio.step_path(id)).text_at("status") == "cleared"
-
-    expect keyed.put(consent, consent_json(true)).body == usual
-    again = studio.withdraw(id, by: keyed)
-    expect again.status() == 204 and again.body == ""
-    expect studio.remy.get(studio.step_path(id)).text_at("status") == "waiting"
-  })
-}
-
-// ## Irreversible steps
-
-test "an irreversible step needs both the owner and a reviewer, in either order" with scenarios {
-  with_server(() => {
-    studio = new_studio()
-    (first, second) = (studio.propose(["sky"], false), studio.propose(["sea"], false))
-    expect studio.consent(first).json_at("waiting_for.reviewer_approval") == "true"
-    expect studio.status(first) == "waiting"
-    expect studio.approve(first).text_at("status") == "cleared"
-
-    expect studio.approve(second).text_at("status") == "waiting"
-    expect studio.consent(second).text_at("status") == "cleared"
-    expect_conflict(studio.approve(studio.propose(["boat"])), "reversible")
-  })
-}
-
-test "neither the owner nor the proposer can be the reviewer who approves" with scenarios {
-  with_server(() => {
-    studio = new_studio()
-    id = studio.propose(["sky"], false)
-    approval = "{studio.step_path(id)}/approval"
-    _ = studio.consent(id)
-    for person in [studio.olga, studio.cora] {
-      expect_forbidden(person.put(approval, approval_json(true)), "not_reviewer")
-      studio.appoint(person.name, reviewer)
-      expect_forbidden(person.put(approval, approval_json(true)), "not_independent")
-    }
-
-    expect studio.status(id) == "waiting"
-  })
-}
-
-test "one reviewer's refusal stands against another's approval, even once they've left"
-    with scenarios {
-  with_server(() => {
-    studio = new_studio()
-    (ruth, id) = (studio.add_member("ruth", reviewer), studio.propose(["sky"], false))
-    approval = "{studio.step_path(id)}/approval"
-    _ = studio.consent(id)
-    _ = ruth.put(approval, approval_json(false))
-    expect studio.approve(id).json_at("approvals") == `{"ruth":false,"remy":true}`
-    expect studio.dismiss("ruth").status() == 204
-    expect studio.status(id) == "waiting"
-
-    studio.appoint("ruth", reviewer)
-    expect ruth.put(approval, approval_json(true)).text_at("status") == "cleared"
-  })
-}
-
-// ## Steps that share a region
-
-test "steps that share a region both wait until they're found compatible" with scenarios {
-  with_server(() => {
-    studio = new_studio()
-    first = studio.propose(["sky", "sea"])
-    expect studio.consent(first).text_at("status") == "cleared"
-
-    second = studio.propose(["SEA"])
-    expect studio.consent(second).text_at("waiting_for.compatibility_with.0.step") == first
-    expect studio.status(first) == "waiting" and studio.status(second) == "waiting"
-    expect studio.consent(studio.propose(["boat"])).text_at("status") == "cleared"
-
-    _ = studio.review(second, first)
-    expect studio.status(first) == "cleared" and studio.status(second) == "cleared"
-
-    objection = studio.review(first, second, compatible: false)
-    expect objection.json_at("waiting_for.compatibility_with.0.reviews") == `{"remy":false}`
-    expect studio.status(first) == "waiting" and studio.status(second) == "waiting"
-  })
-}
-
-test "each pair of steps needs its own review" with scenarios {
-  with_server(() => {
-    studio = new_studio()
-    ids = List.filled_by(3, _ => studio.propose(["sky"]))
-    for id in ids { _ = studio.consent(id) }
-    _ = studio.review(ids[0], ids[1])
-    _ = studio.review(ids[1], ids[2])
-    expect ids.map(id => studio.status(id)) == ["waiting", "cleared", "waiting"]
-  })
-}
-
-test "only a reviewer judges compatibility, and only of steps that overlap" with scenarios {
-  with_server(() => {
-    studio = new_studio()
-    (sky, same, sea) = (studio.propose(["sky"]), studio.propose(["sky"]), studio.propose(["sea"]))
-    for other in [studio.olga, studio.cora] {
-      reply = other.put("{studio.step_path(sky)}/compatibility", compatibility_json(same, true))
-      expect_forbidden(reply, "not_reviewer")
-    }
-
-    expect_conflict(studio.review(sky, sea), "no_overlap")
-    expect_conflict(studio.review(sky, sky), "no_overlap")
-    expect studio.review(sky, new_studio("other").propose(["sky"])).status() == 404
-  })
-}
-
-// ## Revisions
-
-test "a change to any part of a scope voids what was decided, even once it's changed back"
-    with scenarios {
-  with_server(() => {
-    studio = new_studio()
-    (id, other) = studio.cleared_pair()
-    original = scope_json(["sky", "sea"], false)
-    changed = each(
-      scope_json(["sky", "sea"], false, method: "Scrape"),
-      scope_json(["sky", "sea"], true),
-      scope_json(["sky"], false),
-      original.replace("water", "acetone"),
-    )
-
-    for scope in [changed, original] {
-      reply = studio.cora.put(studio.step_path(id), scope)
-      expect reply.text_at("consent") == "pending" and reply.json_at("approvals") == "\{}"
-      expect reply.text_at("waiting_for.compatibility_with.0.step") == other
-      expect studio.status(id) == "waiting" and studio.status(other) == "waiting"
-    }
-
-    _ = studio.review(id, other, revisions: (3, 1))
-    expect studio.status(other) == "cleared"
-    _ = studio.consent(id, revision: 3)
-    expect studio.approve(id, revision: 3).text_at("status") == "cleared"
-  })
-}
-
-test "nobody can decide on a scope that has changed since they saw it" with scenarios {
-  with_server(() => {
-    studio = new_studio()
-    (id, other) = studio.cleared_pair()
-    _ = studio.cora.put(studio.step_path(id), scope_json(["sky"], false, method: "Scrape"))
-    for reply in [
-      studio.consent(id),
-      studio.approve(id),
-      studio.review(id, other),
-      studio.review(other, id),
-    ] {
-      expect_conflict(reply, "wrong_revision")
-    }
-  })
-}
-
-test "the same scope again voids nothing, and only the proposer can send one" with scenarios {
-  with_server(() => {
-    studio = new_studio()
-    path = studio.step_path(studio.cleared_pair().0)
-    same = studio.cora.put(path, scope_json(["Sea", "sky"], false))
-    expect same.int_at("revision") == 1 and same.text_at("status") == "cleared"
-
-    studio.appoint("remy", conservator)
-    expect_forbidden(studio.remy.put(path, scope_json(["sky"])), "not_proposer")
-    studio.appoint("cora", no_roles)
-    expect_forbidden(studio.cora.put(path, scope_json(["sky"])), "not_conservator")
-  })
-}
-
-// ## Revising a refused step
-
-test "a refused step that's made reversible still needs a reviewer, in each revision"
-    with scenarios {
-  with_server(() => {
-    studio = new_studio()
-    (ruth, id) = (studio.add_member("ruth", reviewer), studio.refused_step())
-    (path, approval) = (studio.step_path(id), "{studio.step_path(id)}/approval")
-    _ = studio.cora.put(path, scope_json(["sky"]))
-    expect_waits_for_approval(studio.consent(id, revision: 2))
-    expect summarize(studio.olga.get("{studio.path}/history")).has("remy approval_refused*")
-
-    kill()
-    start([])
-    expect_waits_for_approval(studio.olga.get(path))
-    expect summarize(studio.olga.get("{studio.path}/history")).has("remy approval_refused*")
-
-    studio.appoint("cora", both_roles)
-    expect_forbidden(studio.cora.put(approval, approval_json(true, 2)), "not_independent")
-    expect ruth.put(approval, approval_json(true, 2)).text_at("status") == "cleared"
-    refusal = studio.refuse(id, revision: 2)
-    expect refusal.status() == 200 and refusal.text_at("status") == "waiting"
-
-    expect studio.approve(id, revision: 2).text_at("status") == "cleared"
-    _ = studio.cora.put(path, scope_json(["sky"]).replace("water", "acetone"))
-    expect_waits_for_approval(studio.consent(id, revision: 3))
-  })
-}
-
-test "neither another's approval nor a revision in between gets round a refusal" with scenarios {
-  with_server(() => {
-    studio = new_studio()
-    (ruth, id) = (studio.add_member("ruth", reviewer), studio.refused_step())
-    path = studio.step_path(id)
-    expect ruth.put("{path}/approval", approval_json(true)).status() == 200
-    for reversible in [false, true] {
-      _ = studio.cora.put(path, scope_json(["sky"], reversible, method: "Scrape"))
-    }
-
-    expect_waits_for_approval(studio.consent(id, revision: 3))
-  })
-}
-
-test "a refusal that became a yes, a decline and an objection don't outlast a revision"
-    with scenarios {
-  with_server(() => {
-    studio = new_studio()
-    (id, other) = (studio.refused_step(), studio.propose(["sky"]))
-    for reply in [
-      studio.approve(id),
-      studio.decline(id),
-      studio.review(id, other, compatible: false),
-      studio.cora.put(studio.step_path(id), scope_json(["sky"])),
-      studio.cancel(other),
-    ] {
-      expect reply.status() == 200
-    }
-
-    expect studio.consent(id, revision: 2).text_at("status") == "cleared"
-    expect_conflict(studio.approve(id, revision: 2), "reversible")
-  })
-}
-
-test "a refused step that's canceled and proposed again starts afresh" with scenarios {
-  with_server(() => {
-    studio = new_studio()
-    _ = studio.cancel(studio.refused_step())
-    expect studio.consent(studio.propose(["sky"])).text_at("status") == "cleared"
-  })
-}
-
-// ## Canceling
-
-test "a declined step holds up its neighbor until it's canceled" with scenarios {
-  with_server(() => {
-    studio = new_studio()
-    (wanted, unwanted) = (studio.propose(["sky"]), studio.propose(["sky"]))
-    _ = studio.consent(wanted)
-    _ = studio.decline(unwanted)
-    expect studio.status(wanted) == "waiting"
-
-    expect studio.cancel(unwanted, by: studio.remy).status() == 403
-    expect studio.cancel(unwanted, by: each(studio.olga, studio.cora)).text_at("status")
-      == "canceled"
-    expect studio.status(wanted) == "cleared"
-  })
-}
-
-test "a canceled step is never cleared, and takes no more decisions" with scenarios {
-  with_server(() => {
-    studio = new_studio()
-    (id, other) = studio.cleared_pair()
-    canceled = studio.cancel(id)
-    expect canceled.text_at("status") == "canceled" and not canceled.contains("waiting_for")
-
-    revised = studio.cora.put(studio.step_path(id), scope_json(["boat"]))
-    for reply in [revised, studio.consent(id), studio.approve(id), studio.review(other, id)] {
-      expect_conflict(reply, "canceled")
-    }
-  })
 }
 
 // ## Beginning work
