@@ -3,7 +3,7 @@
 import json
 import server/access_test { Customer }
 import server/request_search
-import server/scenarios { as_user }
+import server/scenarios { anonymous, as_user }
 import ./scenes/bodies { both_roles, scope_json }
 import ./scenes/clients { join, log_in, sign_up }
 import ./scenes/studio { new_studio, Studio }
@@ -11,6 +11,10 @@ import ./scenes/studio { new_studio, Studio }
 pub fn with_server(scenario: fn()) {
   registrar = ["REGISTRAR_NAME=registrar", "REGISTRAR_PASSWORD=registrar password"]
   scenarios.run(main, settings: registrar, scenario)
+}
+
+test "anyone can ask whether the server is up" with scenarios {
+  with_server(() => { expect anonymous().get("/healthz").status() == 200 })
 }
 
 // ## Every route

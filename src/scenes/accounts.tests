@@ -1,6 +1,6 @@
 // Joining, signing in and being admitted.
 import json
-import server/scenarios { anonymous, as_user }
+import server/scenarios { anonymous, as_user, kill, start }
 import ../main { with_server }
 import ./bodies { conservator, scope_json }
 import ./clients { join, log_in, sign_up }
@@ -30,6 +30,20 @@ test "a new password ends the old tokens" with scenarios {
     reply = olga.put("/password", `{"old_password":"olga password","new_password":"a longer one"}`)
     expect olga.post("/artworks", `{"title":"Harbor"}`).status() == 401
     expect as_user("olga").with_login(reply).post("/artworks", `{"title":"Harbor"}`).status() == 201
+  })
+}
+
+test "signing out ends just the token that was sent, even after a restart" with scenarios {
+  with_server(() => {
+    studio = new_studio()
+    (first, second) = (studio.cora, log_in("cora"))
+    expect first.post("/logout", "").status() == 204
+    for _ in 0..2 {
+      expect first.get(studio.path).status() == 401
+      expect second.get(studio.path).status() == 200
+      kill()
+      start([])
+    }
   })
 }
 

@@ -8,10 +8,15 @@ pub const both_roles = `{"conservator":true,"reviewer":true}`
 
 pub fn name_json(name: Str) -> Text { json.object().put("name", name).finish() }
 
-pub fn scope_json(regions: [Str], reversible: Bool = true, method: Str = "Surface clean") -> Text {
+pub fn scope_json(
+  regions: [Str],
+  reversible: Bool = true,
+  method: Str = "Surface clean",
+  materials: List<Text> = ["water"],
+) -> Text {
   json.object()
     .put("method", method)
-    .put("materials", ["water"])
+    .put("materials", materials)
     .put("regions", regions)
     .put("reversible", reversible)
     .finish()

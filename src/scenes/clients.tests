@@ -18,6 +18,8 @@ pub fn sign_up(name: Str) -> TestClient {
   person
 }
 
+// A test client leaves out a header that's empty. HTTP trims a value, so a space sends an empty
+// key.
 pub fn with_key(person: TestClient, key: Str) -> TestClient {
-  person.with_header("idempotency-key", key)
+  person.with_header("idempotency-key", if key.is_empty() { " " } else { key })
 }

@@ -4,7 +4,7 @@ import ../main { with_server }
 import ./bodies {
   approval_json, begin_json, both_roles, conservator, name_json, reviewer, scope_json,
 }
-import ./clients { sign_up }
+import ./clients { join, log_in, sign_up }
 import ./replies { expect_conflict, expect_forbidden, expect_waits_for_approval, summarize }
 import ./studio { new_studio, one_person_studio, Studio }
 
@@ -104,6 +104,22 @@ test "only the owner hands a step over, and only to a conservator on the team" w
     expect_conflict(studio.hand_over(id, "carl"), "no_such_conservator")
     expect studio.olga.get(studio.step_path(id)).text_at("proposed_by") == "cora"
     expect studio.handover_count() == 0
+  })
+}
+
+test "someone who isn't admitted can be handed a step, and can revise it once they are"
+    with scenarios {
+  with_server(() => {
+    (studio, dora) = (new_studio(), join("dora"))
+    id = studio.propose(["sky"])
+    (path, scope) = (studio.step_path(id), scope_json(["sky"], method: "Scrape"))
+    studio.appoint("dora", conservator)
+    expect studio.hand_over(id, "dora").status() == 200
+    expect dora.put(path, scope).status() == 403
+
+    expect log_in("registrar").put("/admissions/dora", "").status() == 204
+    revised = dora.put(path, scope)
+    expect revised.status() == 200 and revised.int_at("revision") == 2
   })
 }
 

@@ -1,9 +1,11 @@
 // What an idempotency key does to a write.
 import server/scenarios
 import ../main { with_server }
-import ./bodies { approval_json, compatibility_json, consent_json, conservator, scope_json }
+import ./bodies {
+  approval_json, compatibility_json, consent_json, conservator, no_roles, scope_json,
+}
 import ./clients { log_in, with_key }
-import ./replies { expect_conflict, summarize }
+import ./replies { expect_bad_request, expect_conflict, expect_forbidden, summarize }
 import ./studio { new_studio, Studio }
 
 test "a withdrawal is carried out whatever its key, and a repeated consent isn't" with scenarios {
@@ -80,6 +82,38 @@ test "a dismissal and a suspension are carried out again under the same key" wit
       _ = person.put(path, yes)
       expect carl.get(studio.path).status() == 200
     }
+  })
+}
+
+test "a consent is refused if its key is empty, or was used for another step" with scenarios {
+  with_server(() => {
+    studio = new_studio()
+    (x, y) = (studio.step_path(studio.propose(["sky"])), studio.step_path(studio.propose(["sky"])))
+    (keyed, yes) = (with_key(studio.olga, "a"), consent_json(true))
+    expect keyed.put("{x}/consent", yes).status() == 200
+
+    expect_conflict(keyed.put("{y}/consent", yes), "key_reused")
+    expect_bad_request(with_key(studio.olga, "").put("{y}/consent", yes), "odd_key")
+    expect studio.olga.get(y).text_at("consent") == "pending"
+  })
+}
+
+test "a role is taken away once for each key" with scenarios {
+  with_server(() => {
+    studio = new_studio()
+    (seat, steps) = ("{studio.path}/team/cora", "{studio.path}/steps")
+    first = with_key(studio.olga, "b").put(seat, no_roles)
+    expect_forbidden(studio.cora.post(steps, scope_json(["sky"])), "not_conservator")
+
+    studio.appoint("cora", conservator)
+    history = studio.history()
+    again = with_key(studio.olga, "b").put(seat, no_roles)
+    expect again.status() == 200 and again.body == first.body
+    expect studio.history().body == history.body
+    expect studio.cora.post(steps, scope_json(["sky"])).status() == 201
+
+    expect with_key(studio.olga, "c").put(seat, no_roles).status() == 200
+    expect_forbidden(studio.cora.post(steps, scope_json(["sky"])), "not_conservator")
   })
 }
 

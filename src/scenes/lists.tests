@@ -15,6 +15,23 @@ test "a list comes in pages" with scenarios {
   })
 }
 
+test "a page has 50 items, unless the client asks for 1 to 100" with scenarios {
+  with_server(() => {
+    studio = new_studio()
+    regions = "{studio.path}/regions"
+    for i in 3..61 { expect studio.add_region("patch {i}").status() == 201 }
+
+    first = studio.olga.get(regions)
+    rest = studio.olga.get("{regions}?from={first.text_at("next")}")
+    expect first.int_at("items.size") == 50
+    expect rest.int_at("items.size") == 11 and rest.json_at("next") == "null"
+    expect studio.olga.get("{regions}?limit=100").int_at("items.size") == 61
+    for limit in ["0", "101", "x"] {
+      expect studio.olga.get("{regions}?limit={limit}").status() == 400
+    }
+  })
+}
+
 test "steps are listed by status and region, alone or together" with scenarios {
   with_server(() => {
     studio = new_studio()
@@ -50,5 +67,16 @@ test "an unknown status or region is refused, but an outsider can't tell which r
 
     unknown = sam.get("{steps}?region=moon")
     expect unknown.status() == 404 and unknown.body == sam.get("{steps}?region=sky").body
+  })
+}
+
+test "a misspelled filter is ignored" with scenarios {
+  with_server(() => {
+    studio = new_studio()
+    id = studio.propose(["sky"])
+    expect ids_in(studio.olga.get("{studio.path}/steps?status=cleared")).is_empty()
+
+    listed = studio.olga.get("{studio.path}/steps?staus=cleared")
+    expect listed.status() == 200 and ids_in(listed) == [id]
   })
 }

@@ -2,7 +2,7 @@
 import json
 import server/scenarios { kill, move_clock, start, wait }
 import ../main { with_server }
-import ./bodies { begin_json, conservator, end_json, scope_json }
+import ./bodies { approval_json, begin_json, conservator, end_json, reviewer, scope_json }
 import ./clients { sign_up }
 import ./replies { expect_conflict, summarize }
 import ./studio { new_studio }
@@ -97,6 +97,26 @@ test "a withdrawal or a decline halts work, which can then be stopped but not co
     expect stopped.text_at("work.begun_by") == "cora" and stopped.text_at("work.ended_by") == "olga"
     expect stopped.text_at("work.note") == "Left half cleaned"
     expect summarize(studio.history()).last() == "olga work_stopped"
+  })
+}
+
+test "a dismissed reviewer's refusal keeps work halted until they come back and change it"
+    with scenarios {
+  with_server(() => {
+    studio = new_studio()
+    (ruth, id) = (studio.add_member("ruth", reviewer), studio.propose(["sky"], false))
+    approval = "{studio.step_path(id)}/approval"
+    _ = studio.consent(id)
+    _ = studio.approve(id)
+    expect studio.begin(id).text_at("status") == "in_progress"
+
+    expect ruth.put(approval, approval_json(false)).status() == 200
+    expect studio.dismiss("ruth").status() == 204
+    expect studio.status(id) == "halted"
+    expect_conflict(studio.end(id), "halted")
+
+    studio.appoint("ruth", reviewer)
+    expect ruth.put(approval, approval_json(true)).text_at("status") == "in_progress"
   })
 }
 
