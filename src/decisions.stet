@@ -1,5 +1,4 @@
-// The decisions that people make about a step. Like the other changes, each refuses a caller who
-// may not make it, and is recorded unless it was already so.
+// The decisions that people make about a step.
 part of state
 
 // Returns the step that someone is deciding about, provided that they saw it as it is now.

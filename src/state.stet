@@ -1,6 +1,15 @@
 // The stored data. Rows are kept in memory, and each change is synced to disk before its response
 // is sent. The tables are private, so that handlers can't skip a check of who is asking.
-part access, backed, changes, clearance, decisions, recorded, refusals, rules, work
+
+// Reading a record.
+part access, clearance
+
+// Changing one. Each change refuses a caller who may not make it, and adds to the history. Asking
+// for what is already so changes nothing, and isn't recorded.
+part decisions, entries, proposals, regions, team, work
+
+// What every change has to obey, and what's proved from that.
+part backed, recorded, refusals, rules
 
 import error
 import system

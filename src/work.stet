@@ -1,5 +1,4 @@
-// The record of the work itself. Like the other changes, each refuses a caller who may not make it,
-// and is recorded unless it was already so.
+// The record of the work itself.
 part of state
 
 pub fn State.begin(edit self, edit tx: Tx, viewer: Viewer, seen: Version) {
