@@ -1,30 +1,6 @@
 // The decisions that people make about a step.
 part of state
 
-// Returns the step that someone is deciding about, provided that they saw it as it is now.
-fn State.step_as_seen(self, viewer: Viewer, seen: Version) -> Step {
-  step = @uncanceled_step(viewer, seen.step)
-  check_is_current(step, seen)
-  step
-}
-
-// The same for a consent or an approval, which comes too late once the work has ended.
-fn State.open_step_as_seen(self, viewer: Viewer, seen: Version) -> Step {
-  step = @uncanceled_step(viewer, seen.step)
-  check_has_not_ended(step)
-  check_is_current(step, seen)
-  step
-}
-
-fn check_is_current(step: Step, seen: Version) {
-  if step.revision != seen.revision {
-    fail error.conflict(
-      "That isn't the step's current revision. Read it again.",
-      code: "wrong_revision",
-    )
-  }
-}
-
 // ## The owner's consent
 
 pub fn State.decide_consent(edit self, edit tx: Tx, viewer: Viewer, seen: Version, consents: Bool) {

@@ -156,7 +156,7 @@ pub fn State.hand_over(edit self, edit tx: Tx, viewer: Viewer, id: Str, person: 
   viewer.check_is_owner()
   step = @uncanceled_step(viewer, id)
   check_has_not_begun(step)
-  if person is not some(successor) or not @is_conservator(viewer.artwork, successor) {
+  if person is not some(successor) or not @has_conservator(viewer, successor) {
     fail error.conflict("No conservator on the team has that name.", code: "no_such_conservator")
   }
 
@@ -202,21 +202,6 @@ pub fn State.cancel(edit self, edit tx: Tx, viewer: Viewer, id: Str) {
   @steps.put((viewer.artwork, id), Step { ..step, is_canceled: true })
   canceled = Event.step_canceled(Version { step: id, revision: step.revision })
   @record(edit tx, viewer.artwork, canceled, stops_something: step.consent == :given)
-}
-
-fn State.uncanceled_step(self, viewer: Viewer, id: Str) -> Step {
-  step = @step(viewer, id)
-  if step.is_canceled {
-    fail error.conflict("The step has been canceled.", code: "canceled")
-  }
-
-  step
-}
-
-fn check_has_not_begun(step: Step) {
-  if step.has_begun() {
-    fail error.conflict("Work on the step has begun.", code: "begun")
-  }
 }
 
 // ## Terms for the claims above

@@ -302,6 +302,9 @@ spec fn State.is_unreviewed(self, artwork: Str, step: Str, revision: Int) -> Boo
   }
 }
 
+// ## Helpers for the rules alone
+// The changes don't use these, so that one slip can't get into both a change and its rule.
+
 // The step as it was before a change, unless the change made a new revision, which starts afresh.
 fn same_revision(was: Step?, now: Step) -> Step? {
   if was is some(earlier) and earlier.revision == now.revision { earlier } else { none }

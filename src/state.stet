@@ -6,7 +6,7 @@ part access, clearance
 
 // Changing one. Each change refuses a caller who may not make it, and adds to the history. Asking
 // for what is already so changes nothing, and isn't recorded.
-part decisions, entries, proposals, regions, team, work
+part decisions, entries, proposals, regions, step_checks, team, work
 
 // What every change has to obey, and what's proved from that.
 part backed, recorded, refusals, rules

@@ -76,6 +76,10 @@ fn State.has_dismissed(self, artwork: Str, person: Str) -> Bool {
   @history.count_by(it => it.dismissed, (artwork, name)) > 0
 }
 
+fn State.has_conservator(self, viewer: Viewer, person: Str) -> Bool {
+  @seats.get((viewer.artwork, person))?.is_conservator == true
+}
+
 fn State.keep_name(edit self, person: Str, name: Str) {
   if not @names.has(person) { @names.insert(person, name) }
 }

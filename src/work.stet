@@ -106,12 +106,6 @@ pub fn State.end(edit self, edit tx: Tx, viewer: Viewer, id: Str, is_completed: 
   )
 }
 
-fn check_has_not_ended(step: Step) {
-  if step.has_ended() {
-    fail error.conflict("Work on the step has ended.", code: "ended")
-  }
-}
-
 // ## Harm that must never happen
 // Every change keeps these true (see the end of `State.rules`). None of this runs.
 
