@@ -24,10 +24,6 @@ fn State.viewer_as(self, person: Str, artwork: Str) -> Viewer {
   Viewer { artwork, person, is_owner: owner == person, seat }
 }
 
-pub spec fn State.is_on_team(self, person: Str, artwork: Str) -> Bool {
-  @seats.row((artwork, person)) is not none
-}
-
 pub fn State.is_owner(self, person: Str, artwork: Str) -> Bool {
   @seats.has((artwork, person)) and @artworks.get(artwork)?.owner == person
 }

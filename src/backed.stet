@@ -210,8 +210,6 @@ spec fn keeps_history_in_step(before: State, after: State) -> Bool {
     and follows_new_entries(before, after)
 }
 
-spec fn State.next_number(self, artwork: Str) -> Int { @history.count_in(:under(artwork)) + 1 }
-
 spec fn adds_at_end(before: State, after: State) -> Bool {
   every key: (Text, Int) {
     identical(after.history.row(key), before.history.row(key))

@@ -99,10 +99,6 @@ fn can_hold_up(neighbor: Step, step: Step) -> Bool {
 // Only claims use these. They share nothing with the code above, so that one slip can't change
 // both.
 
-pub spec fn State.saved_step(self, viewer: Viewer, id: Str) -> Step? {
-  @steps.row((viewer.artwork, id))
-}
-
 spec fn is_under_review(step: Step) -> Bool {
   not step.scope.is_reversible or step.was_revised_over_refusal
 }

@@ -180,20 +180,11 @@ pub fn State.decide_compatibility(
 
 // ## Terms for the claims above
 
-pub spec fn State.consent_to(self, artwork: Str, step: Str) -> Consent? {
-  @steps.row((artwork, step))?.consent
-}
-
 // Whether `seen` is the current revision of a step that hasn't been canceled.
 spec fn State.is_as_seen(self, viewer: Viewer, seen: Version) -> Bool {
   @steps.row((viewer.artwork, seen.step)) is some(step)
     and step.revision == seen.revision
     and not step.is_canceled
-}
-
-// The figure is the one in NOTES.md, so that a slip in the code's own limit is caught.
-spec fn State.is_within_quota(self, person: Str) -> Bool {
-  @history.sum_by(it => it.bytes, person) < 100_000_000
 }
 
 spec fn State.may_consent(self, viewer: Viewer, seen: Version) -> Bool {
@@ -246,11 +237,4 @@ spec fn State.reviews_of(self, viewer: Viewer, pair: Pair) -> Verdicts {
 spec fn review_key(artwork: Str, pair: Pair) -> PairKey {
   Pair { first, second } = pair
   if first.step < second.step { (artwork, first, second) } else { (artwork, second, first) }
-}
-
-// Whether no step but `id` differs, and no compatibility review.
-spec fn State.changes_only_step(self, before: State, viewer: Viewer, id: Str) -> Bool {
-  identical(@compatibility, before.compatibility) and every key: (Text, Text) {
-    if key != (viewer.artwork, id) { identical(@steps.row(key), before.steps.row(key)) }
-  }
 }

@@ -214,3 +214,11 @@ spec fn State.may_revise(self, viewer: Viewer, id: Str, sent: Scope) -> Bool {
     and step.work is none
     and @knows_regions(viewer, sent)
 }
+
+spec fn State.is_unreviewed(self, artwork: Str, step: Str, revision: Int) -> Bool {
+  own = Version { step, revision }
+  every other: Version {
+    @compatibility.row((artwork, own, other)) is none
+      and @compatibility.row((artwork, other, own)) is none
+  }
+}

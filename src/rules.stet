@@ -279,29 +279,6 @@ pub State is saved_state.Stored {
   }
 }
 
-// No compatibility review is about a revision that's still to come, so a new one starts with none.
-spec fn State.has_no_early_reviews(self) -> Bool {
-  every key: PairKey {
-    if @compatibility.row(key) is not none {
-      @has_reached(key.0, key.1) and @has_reached(key.0, key.2)
-    }
-  }
-}
-
-pub proof fn new_state_has_no_early_reviews() { claim State {}.has_no_early_reviews() }
-
-spec fn State.has_reached(self, artwork: Str, version: Version) -> Bool {
-  @steps.row((artwork, version.step)) is some(step) and version.revision <= step.revision
-}
-
-spec fn State.is_unreviewed(self, artwork: Str, step: Str, revision: Int) -> Bool {
-  own = Version { step, revision }
-  every other: Version {
-    @compatibility.row((artwork, own, other)) is none
-      and @compatibility.row((artwork, other, own)) is none
-  }
-}
-
 // ## Helpers for the rules alone
 // The changes don't use these, so that one slip can't get into both a change and its rule.
 

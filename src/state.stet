@@ -9,7 +9,7 @@ part access, clearance
 part decisions, entries, proposals, regions, step_checks, team, work
 
 // What every change has to obey, and what's proved from that.
-part backed, recorded, refusals, rules
+part backed, recorded, refusals, rules, terms
 
 import error
 import system

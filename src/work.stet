@@ -107,7 +107,7 @@ pub fn State.end(edit self, edit tx: Tx, viewer: Viewer, id: Str, is_completed: 
 }
 
 // ## Harm that must never happen
-// Every change keeps these true (see the end of `State.rules`). None of this runs.
+// Every change keeps this true (see the end of `State.rules`). None of this runs.
 
 // Work that lacked nothing is halted by no change but one whose entry is someone's no.
 spec fn only_a_no_halts(before: State, after: State) -> Bool {
@@ -124,15 +124,3 @@ spec fn only_a_no_halts(before: State, after: State) -> Bool {
     }
   }
 }
-
-// Each step's proposal and ending come before the next entry, and so before any that's to come.
-spec fn State.has_no_early_entries(self) -> Bool {
-  every key: (Text, Text) {
-    if @steps.row(key) is some(step) {
-      step.proposal_entry < @next_number(key.0)
-        and if step.work?.ending is some(ending) { ending.entry < @next_number(key.0) }
-    }
-  }
-}
-
-pub proof fn new_state_has_no_early_entries() { claim State {}.has_no_early_entries() }
