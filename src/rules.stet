@@ -10,6 +10,8 @@ pub State is saved_state.Stored {
     State { names, artworks, seats, regions, steps, compatibility, history } = after
     user = tx.user_id
 
+    // ## Artworks, teams and regions
+
     kept_artworks = tx.keeps_rule(
       "an artwork is registered by its owner, and never changes",
       artworks.all_changes(before.artworks, (_, was, now) => was is none and now?.owner == user),
@@ -35,6 +37,8 @@ pub State is saved_state.Stored {
       }),
     )
     proved require kept_new_regions
+
+    // ## Proposals
 
     kept_proposals = tx.keeps_rule(
       "a conservator proposes a step in their own name, and it's never removed",
@@ -123,6 +127,8 @@ pub State is saved_state.Stored {
     )
     proved require kept_cancellations
 
+    // ## Decisions
+
     kept_consent = tx.keeps_rule(
       "only the owner gives, declines or withdraws consent",
       steps.all_changes(before.steps, ((artwork, _), was, now) => {
@@ -159,6 +165,8 @@ pub State is saved_state.Stored {
       }),
     )
     proved require kept_compatibility
+
+    // ## The work
 
     kept_beginnings = tx.keeps_rule(
       "a conservator begins a step in their own name, and only while it's cleared",
@@ -200,6 +208,8 @@ pub State is saved_state.Stored {
       }),
     )
     proved require kept_endings
+
+    // ## The history
 
     kept_order = tx.keeps_rule(
       "a step's proposal and ending keep their true places in the history",
@@ -248,6 +258,8 @@ pub State is saved_state.Stored {
     kept_names =
       tx.keeps_rule("a person's name never changes", names.all_old_rows(before.names, _ => false))
     proved require kept_names
+
+    // ## What is only proved, and never runs
 
     if not tx.skips_proof {
       proved require if before.has_no_early_reviews() { after.has_no_early_reviews() }
