@@ -13,29 +13,38 @@ pub fn State.add_region(edit self, edit tx: Tx, viewer: Viewer, region: Region) 
     fail error.conflict("The artwork already has a region of that name.", code: "region_exists")
   }
 
-  @regions.insert((viewer.artwork, unicode.name_key(region.name)), region)
+  @regions.insert((viewer.artwork, key_ignoring_case(region.name)), region)
   added = NewRegion { name: region.name }
   @record(edit tx, viewer.artwork, :region_added(added), other_bytes: region.description.size)
 }
 
-// The region that's spelled this way, or else one whose name reads the same. If saved data has
-// several of those, a stray space doesn't turn the name of one into another's.
+// The region that has this name, apart from case, or else one whose name looks like it.
 fn State.region_named(self, viewer: Viewer, name: Str) -> Region? {
   claim (result is not none) == any key: Text { @region_at(viewer, key, name) is not none }
   claim if result is not none {
     any key: Text { @region_at(viewer, key, name) == result }
   }
 
-  key = unicode.name_key(name)
+  key = key_ignoring_case(name)
   if @regions.get((viewer.artwork, key)) is some(region) { return region }
 
-  alike = @regions.all_with_key(it => it.reading, (viewer.artwork, as_read(key))).keys()
-  spelling = as_spelled(key)
-  @regions.get(try (alike.first_where(it => as_spelled(it.1) == spelling) else alike.first()))
+  look_alikes = @regions
+    .all_with_key(it => it.look_alikes, (viewer.artwork, key_ignoring_look_alikes(key)))
+    .keys()
+  if look_alikes.size > 1 { return @regions.get(try closest(look_alikes, key)) }
+
+  @regions.get(try look_alikes.first())
 }
 
-// How the artwork spells a region, which is also how each scope that has it does.
-pub fn State.spelling_of(self, viewer: Viewer, name: Str) -> Name {
+// Chooses among the keys of several regions that look alike, which only an older build can have
+// saved. A stray space mustn't turn the name of one into another's.
+fn closest(look_alikes: [(Text, Text)], key: Str) -> (Text, Text)? {
+  wanted = key_ignoring_spacing(key)
+  look_alikes.first_where(it => key_ignoring_spacing(it.1) == wanted) else look_alikes.first()
+}
+
+// A region's name exactly as the artwork has it, which is also how each scope has it.
+pub fn State.exact_region_name(self, viewer: Viewer, name: Str) -> Name {
   region = @region_named(viewer, name)
     else fail error.bad_request("Add each region to the artwork first.", code: "unknown_region")
   region.name
@@ -46,7 +55,7 @@ fn State.with_known_regions(self, viewer: Viewer, sent: Scope) -> Scope {
   claim succeeds == @knows_regions(viewer, sent)
   claim if succeeds { @is_as_sent(viewer, result, sent) }
 
-  names = sent.regions.map(name => @spelling_of(viewer, name))
+  names = sent.regions.map(name => @exact_region_name(viewer, name))
 
   Scope { ..sent, regions: Set.of(names) }
 }
@@ -54,11 +63,12 @@ fn State.with_known_regions(self, viewer: Viewer, sent: Scope) -> Scope {
 // ## Terms for the claims above
 
 // The artwork's region that's saved under `key`, provided that `name` may stand for it. A name
-// stands for the region that it spells, and only if there's none, for one that reads the same.
+// stands for the region that's saved under its own key, and only if there's none, for a look-alike.
 spec fn State.region_at(self, viewer: Viewer, key: Str, name: Str) -> Region? {
-  spelled = unicode.name_key(name)
-  is_meant = key == spelled
-    or (@regions.row((viewer.artwork, spelled)) is none and as_read(key) == as_read(spelled))
+  own_key = unicode.name_key(name)
+  is_meant = key == own_key
+    or (@regions.row((viewer.artwork, own_key)) is none
+      and key_ignoring_look_alikes(key) == key_ignoring_look_alikes(own_key))
   if is_meant { @regions.row((viewer.artwork, key)) } else { none }
 }
 

@@ -22,22 +22,23 @@ import ./event {
   Appointment, Dismissal, Entry, Event, Handover, NewRegion, Outcome, Pair, Proposal,
 }
 import ./paging { Paging }
+import ./region_names { key_ignoring_case, key_ignoring_look_alikes, key_ignoring_spacing }
 import ./step { Consent, Ending, Note, Scope, Step, Version, Work }
 import ./verdicts { Verdicts }
-import ./words { as_read, as_spelled, Description, Name }
+import ./words { Description, Name }
 
 pub data Artwork { owner: Text, title: Name, description: Description }
 
 // A region never changes, since that would change the scope of every step that names it.
 pub data Region { name: Name, description: Description }
 
-// `reading` finds an artwork's region by how its name reads. It isn't unique, since saved data may
-// have two regions that read the same.
-pub data RegionIndexes { reading: store.Index<(Text, Text)> }
+// `look_alikes` finds an artwork's region by any name that means it. It isn't unique, since an
+// older build may have saved two regions whose names look alike.
+pub data RegionIndexes { look_alikes: store.Index<(Text, Text)> }
 
 pub RegionIndexes is store.Indexes<(Text, Text), Region> {
   fn add_keys(edit self, key: (Text, Text), _region: Region) {
-    @reading.add((key.0, as_read(key.1)))
+    @look_alikes.add((key.0, key_ignoring_look_alikes(key.1)))
   }
 }
 
@@ -89,7 +90,7 @@ pub type State {
   names: store.Table<Text, Text> = store.Table(),  // of everyone who has ever had a seat
   artworks: store.Table<Text, Artwork> = store.Table(),
   seats: store.Table<(Text, Text), Seat, store.InMemory, SeatIndexes> = store.Table(),
-  // by `unicode.name_key`
+  // by `key_ignoring_case`
   regions: store.Table<(Text, Text), Region, store.InMemory, RegionIndexes> = store.Table(),
   steps: store.Table<(Text, Text), Step, store.InMemory, StepIndexes> = store.Table(),
   compatibility: store.Table<PairKey, Verdicts> = store.Table(),

@@ -2,6 +2,7 @@
 // would notice if a rule were weakened or removed.
 
 import bytes
+import ./region_names { alike }
 
 fn artwork_of(owner: Str) -> Artwork { Artwork { owner, title: "Harbor", description: "" } }
 fn region_named(name: Name) -> Region { Region { name, description: "" } }
@@ -578,14 +579,6 @@ table spelling(word: Word, is_other_way: Bool) -> Str {
   :hyphenated | _     => "up-per"
 }
 
-// The characters in each of these are one letter or one mark.
-const alike: List<Text> = [
-  "iI\u{131}\u{130}",
-  "'\u{2018}\u{2019}\u{2bc}",
-  "\"\u{201c}\u{201d}",
-  "-\u{2010}\u{2011}\u{2012}\u{2013}\u{2014}\u{2015}\u{2212}",
-]
-
 fn one_like(char: Char, choice: u8) -> Char {
   choices = (alike.first_where(group => group.char_list().has(char)) else return char).char_list()
   choices[Int(choice) % choices.size]
@@ -651,53 +644,6 @@ test "two steps hold each other up exactly when their regions read the same" (
   expect holds_up(state, ids[0], ids[2]) == (other_word == words[1])
 }
 
-fn chars_with(property: Str) -> List<Char> {
-  bounds = unicode.property_ranges(property) else panic("Unicode has that property")
-  var chars = List<Char>()
-  for range in bounds.chunks(2) {
-    for code in range[0]..=range[1] {
-      chars.push(Char.of(u32(code)) else panic("it's a character"))
-    }
-  }
-
-  chars
-}
-
-test "every letter reads the same in either case, and every format character reads as nothing" {
-  for letter in chars_with("Lu") + chars_with("Ll") + chars_with("Lt") {
-    for other in [unicode.upper("{letter}"), unicode.lower("{letter}")] {
-      expect as_read(other) == as_read("{letter}")
-    }
-  }
-
-  for char in chars_with("Cf") { expect as_read("s{char}ky") == "sky" }
-}
-
-test "an accent makes another region, and it's the same accent on any i" {
-  for accent in chars_with("Mn").filter(char => not unicode.is_default_ignorable(char)) {
-    expect as_read("z{accent}") != as_read("z")
-    for letter in alike[0].chars { expect as_read("{letter}{accent}") == as_read("i{accent}") }
-
-    // An I with a dot above is İ.
-    expect (as_read("i{accent}") == as_read("i")) == (accent == '\u{307}')
-  }
-
-  expect as_read("\u{ed}\u{307}") != as_read("\u{ed}")
-}
-
-test "two punctuation marks or symbols read the same only if they're listed as alike" {
-  var first_to_read = Map<Text, Char>()
-  for char in chars_with("P") + chars_with("S") + chars_with("Lm") {
-    first = first_to_read.get_or_insert(as_read("a{char}z"), char)
-    expect unicode.name_key("{char}") == unicode.name_key("{first}")
-      or alike.any(group => group.char_list().has(char) and group.char_list().has(first))
-  }
-
-  for group in alike {
-    expect Set.of(group.char_list().map(char => as_read("a{char}z"))).size == 1
-  }
-}
-
 test "saved regions that read the same can each still be named" {
   var state = sample_state(), tx = tx_of("cora")
   state.regions.put(("a", "sky\u{200b}"), region_named("Sky\u{200b}"))
@@ -743,7 +689,7 @@ test "regions that were saved with different marks stay two, each found by its o
     step = state.step(cora, ids[i])
     expect step.scope.regions == Set.of([name]) and state.has_all_it_needs(cora, ids[i], step)
     for typed in [name, name.replace("robe", "ROBE"), name.replace(" ", "  "), "{name}\u{200b}"] {
-      expect state.spelling_of(cora, typed) == name
+      expect state.exact_region_name(cora, typed) == name
     }
   }
 }

@@ -60,7 +60,7 @@ pub fn read_steps(
   paging: Paging,
 ) -> Listing<StepReport> {
   viewer = state.viewer(caller, artwork)
-  region = filter.region.map(name => state.spelling_of(viewer, name))
+  region = filter.region.map(name => state.exact_region_name(viewer, name))
   Listing(state.steps_page<StepReport>(viewer, paging, (id, step) => {
     if region is some(name) and not step.scope.regions.has(name) { return none }
     if filter.status is some(wanted) and not has_status(state, viewer, id, step, wanted) {
