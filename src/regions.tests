@@ -1,6 +1,8 @@
 // Which names are one region, and what that means for the steps that use them.
 import ./region_names { alike }
 
+// ## Ways to type a name
+
 type Word = sky | upper | cafe | rays | two | red | icon | marys | quoted | hyphenated
 
 table spelling(word: Word, is_other_way: Bool) -> Str {
@@ -59,11 +61,12 @@ fn Typing.of(self, word: Word) -> Text {
   typed
 }
 
-// Cora adds a region, unless the artwork has it, and proposes a step for it. Returns the step's id.
+// Cora adds a region, unless the artwork has it, and proposes a reversible step for it. Returns the
+// step's id.
 fn propose_for(edit state: State, edit tx: Tx, name: Name) -> Text {
   cora = state.writer(tx, "a")
   state.add_region(edit tx, cora, region_named(name)) catch error.Error { status: 409, .. } {}
-  state.propose(edit tx, cora, step_by("cora", name).scope)
+  state.propose(edit tx, cora, Scope { ..step_by("cora", name).scope, is_reversible: true })
 }
 
 test "two steps hold each other up exactly when their regions read the same" (
@@ -82,43 +85,26 @@ test "two steps hold each other up exactly when their regions read the same" (
   expect holds_up(state, ids[0], ids[2]) == (other_word == words[1])
 }
 
-test "saved regions that read the same can each still be named" {
-  var state = sample_state(), tx = tx_of("cora")
-  state.regions.put(("a", "sky\u{200b}"), region_named("Sky\u{200b}"))
-  name: Name = each("Sky", "Sky\u{200b}")
-  id = propose_for(edit state, edit tx, name)
-  expect state.step(state.writer(tx, "a"), id).scope.regions == Set.of([name])
-}
+// ## Look-alikes that an older build saved
 
-test "a step that's proposed for a saved look-alike, or revised to it, keeps that spelling" {
-  var state = sample_state(), tx = tx_of("cora")
-  cora = state.writer(tx, "a")
-  names: List<Name> = ["upper sky", "upper  sky"]
-  for name in names {
-    state.regions.insert(("a", unicode.name_key(name)), region_named(name))
-  }
+test "saved look-alikes stay two regions, each found by its own name" {
+  (one, other, differ_in_marks): (Name, Name, Bool) = each(
+    ("blue robe", "blue robe\u{200b}", false),
+    ("blue robe", "blue  robe", false),
+    ("blue robe", "blue robe\u{2800}", true),
+    ("Mary's robe", "Mary’s robe", true),
+    ("Kırmızı robe", "KIRMIZI robe", true),
+  )
 
-  (first, second) = each((names[0], names[1]), (names[1], names[0]))
-  id = state.propose(edit tx, cora, step_by("cora", first).scope)
-  expect state.step(cora, id).scope.regions == Set.of([first])
-  state.revise(edit tx, cora, id, step_by("cora", second).scope)
-  expect state.step(cora, id).scope.regions == Set.of([second])
-}
-
-test "regions that were saved with different marks stay two, each found by its own spelling" {
   var state = sample_state(), tx = tx_of("cora"), owner_tx = tx_of("olga")
   (cora, olga) = (state.writer(tx, "a"), state.writer(owner_tx, "a"))
-  names: List<Name> = each(
-    ["Mary's robe", "Mary’s robe"],
-    ["Kırmızı robe", "KIRMIZI robe"],
-    ["upper sky", "upper sky\u{2800}"],
-  )
+  names: List<Name> = each([one, other], [other, one])
   for name in names {
     state.regions.insert(("a", unicode.name_key(name)), region_named(name))
   }
 
   ids = names.map(name => {
-    id = state.propose(edit tx, cora, Scope { ..step_by("cora", name).scope, is_reversible: true })
+    id = propose_for(edit state, edit tx, name)
     state.decide_consent(edit owner_tx, olga, version(id), true)
     id
   })
@@ -126,8 +112,16 @@ test "regions that were saved with different marks stay two, each found by its o
   for i, name in names {
     step = state.step(cora, ids[i])
     expect step.scope.regions == Set.of([name]) and state.has_all_it_needs(cora, ids[i], step)
-    for typed in [name, name.replace("robe", "ROBE"), name.replace(" ", "  "), "{name}\u{200b}"] {
-      expect state.exact_region_name(cora, typed) == name
+    expect state.exact_region_name(cora, name.replace("robe", "ROBE")) == name
+
+    // If spacing isn't what tells the two apart, a slip in it makes no difference.
+    if differ_in_marks {
+      for typed in [name.replace(" ", "  "), "{name}\u{200b}"] {
+        expect state.exact_region_name(cora, typed) == name
+      }
     }
   }
+
+  state.revise(edit tx, cora, ids[0], step_by("cora", names[1]).scope)
+  expect state.step(cora, ids[0]).scope.regions == Set.of([names[1]])
 }

@@ -34,6 +34,13 @@ fn proposal(id: Str, step: Step) -> Proposal {
   Proposal { step: id, revision: step.revision, scope: step.scope }
 }
 
+// The same step in a second revision, which adds a material.
+fn revision_of(step: Step) -> Step {
+  var revised = Step { ..step, revision: 2 }
+  revised.scope.materials.push("acetone")
+  revised
+}
+
 // ## Artworks, teams and regions
 
 test "an artwork is registered by its owner, and never changes" {
@@ -144,8 +151,7 @@ test "a step remembers who has written it, and nobody else" {
     edit_step(edit before, step => give_to(edit step, to))
   }
 
-  var revised = Step { ..proposed, proposer: "carl", revision: 2 }
-  revised.scope.materials.push("acetone")
+  revised = revision_of(Step { ..proposed, proposer: "carl" })
   expect broken_on_step(before, "carl", :step_revised(proposal("1", revised)), step => {
     step = copy revised
   }) == if not is_inherited and names_cora_alone { "" } else { rule }
@@ -159,8 +165,7 @@ test "a step names its regions exactly as its artwork does" {
 
 test "a change of scope is its proposer's, and makes a new revision with no consent or approval" {
   rule = "a change of scope is its proposer's, and makes a new revision with no consent or approval"
-  var revised = Step { ..step_by("cora"), revision: 2 }
-  revised.scope.materials.push("acetone")
+  revised = revision_of(step_by("cora"))
   event = Event.step_revised(proposal("1", revised))
   expect broken_with("cora", event, state => state.steps.put(("a", "1"), revised)) == ""
   expect broken_by("olga", state => edit_step(edit state, step => step = copy revised)) == rule
@@ -301,8 +306,7 @@ test "a conservator begins a step in their own name, and only while it's cleared
 
 test "a step that has begun keeps its scope and its beginning, and isn't canceled" {
   rule = "a step that has begun keeps its scope and its beginning, and isn't canceled"
-  var revised = Step { ..step_by("cora"), revision: 2, work: work_by("cora") }
-  revised.scope.materials.push("acetone")
+  revised = revision_of(Step { ..step_by("cora"), work: work_by("cora") })
   expect broken_from(begun_state(), "cora", state => state.steps.put(("a", "1"), revised)) == rule
   expect broken_from(begun_state(), "cora", cancel_step) == rule
   for work in [none, some(work_by("olga"))] {
@@ -366,8 +370,7 @@ test "a step's proposal and ending keep their true places in the history" {
   misplaced = Step { ..step_by("cora"), proposal_entry: wrong }
   expect broken_by("cora", state => state.steps.put(("a", "3"), misplaced)) == rule
 
-  var revised = Step { ..misplaced, revision: 2 }
-  revised.scope.materials.push("acetone")
+  revised = revision_of(misplaced)
   expect broken_by("cora", state => state.steps.put(("a", "1"), revised)) == rule
 
   ending = Ending { ..ending_by("cora", true), entry: wrong }
@@ -439,8 +442,7 @@ test "an entry that misstates a step, a region or a seat doesn't record it" {
     expect broken_with("cora", event, state => state.steps.put(("a", "3"), step)) == rule
   }
 
-  var revised = Step { ..step, revision: 2 }
-  revised.scope.materials.push("acetone")
+  revised = revision_of(step)
   as_before = Event.step_revised(Proposal { step: "1", revision: 2, scope: step.scope })
   expect broken_with("cora", as_before, state => state.steps.put(("a", "1"), revised)) == rule
   expect broken_with("cora", :step_canceled(version("2")), cancel_step) == rule
