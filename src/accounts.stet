@@ -10,6 +10,7 @@ import server/http { Anyone, NoLimit, Request, Response, SignedIn }
 import server/members
 import server/saved_state { Tx }
 import server/verbs { Verbs }
+import ./noes { No }
 import ./retries
 import ./state { database }
 
@@ -75,12 +76,13 @@ fn suspend(registrar: Registrar, request: Request, name: Str) -> Response {
 }
 
 fn set_role(registrar: Registrar, request: Request, name: Str, role: Int) -> Response {
-  is_suspension = role == waiting_role
-  database.write(request, retries.sender(registrar.caller, is_a_no: is_suspension), (_, tx) => {
+  no: No? = if role == waiting_role { :suspension } else { none }
+  database.write(request, retries.sender(registrar.caller, no), (_, tx) => {
     member = error.found(named(tx, name))
     if member.role >= registrar_role { fail error.forbidden("outranked", code: "outranked") }
 
-    if is_suspension { tx.allow_when_full() }
+    // This is in no artwork's history, so it doesn't go through `State.record` or count in a quota.
+    if no?.uses_reserve == :always { tx.allow_when_full() }
     members.set_role(edit tx, member.id, role, members.allowed_by_app(), database)
     http.empty(204)
   })

@@ -88,7 +88,7 @@ fn appoint(by: Admitted, request: Request, artwork: Str, name: Str, roles: Roles
 }
 
 fn dismiss(by: Admitted, request: Request, artwork: Str, name: Str) -> Response {
-  database.write(request, retries.sender(by.caller, is_a_no: true), (state, tx) => {
+  database.write(request, retries.sender(by.caller, :dismissal), (state, tx) => {
     viewer = state.writer(tx, artwork)
     member = error.found(accounts.named(tx, name))
     state.dismiss(edit tx, viewer, member.id)

@@ -34,7 +34,7 @@ pub fn State.decide_consent(edit self, edit tx: Tx, viewer: Viewer, seen: Versio
     edit tx,
     viewer.artwork,
     if consents { :consent_given(seen) } else { :consent_declined(seen) },
-    stops_something: not consents and step.consent == :given,
+    is_against_a_yes: not consents and step.consent == :given,
   )
 }
 
@@ -59,7 +59,7 @@ pub fn State.withdraw_consent(edit self, edit tx: Tx, viewer: Viewer, id: Str) {
 
   @steps.put((viewer.artwork, id), Step { ..step, consent: :withdrawn })
   withdrawn = Event.consent_withdrawn(Version { step: id, revision: step.revision })
-  @record(edit tx, viewer.artwork, withdrawn, stops_something: true)
+  @record(edit tx, viewer.artwork, withdrawn)
 }
 
 // ## Reviews
@@ -113,7 +113,7 @@ pub fn State.decide_approval(
     edit tx,
     viewer.artwork,
     if approves { :approval_given(seen) } else { :approval_refused(seen) },
-    stops_something: is_against_a_yes,
+    is_against_a_yes: is_against_a_yes,
   )
 }
 
@@ -174,7 +174,7 @@ pub fn State.decide_compatibility(
     edit tx,
     viewer.artwork,
     if are_compatible { :found_compatible(seen) } else { :found_incompatible(seen) },
-    stops_something: is_against_a_yes,
+    is_against_a_yes: is_against_a_yes,
   )
 }
 

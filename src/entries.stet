@@ -3,20 +3,20 @@ part of state
 
 const max_bytes_per_person = 100_000_000
 
-// `stops_something` is for a no that ends a consent, opposes a yes or dismisses someone. The little
-// room that a nearly full store keeps back is for those alone, or other noes would use it up.
+// `is_against_a_yes` only matters for some kinds of no, which noes.stet lists.
 fn State.record(
   edit self,
   edit tx: Tx,
   artwork: Str,
   event: Event,
   other_bytes: Size = 0,
-  stops_something: Bool = false,
+  is_against_a_yes: Bool = false,
 ) {
-  if stops_something {
-    tx.allow_when_full()
-  } else if not event.is_allowed_past_quota()
-      and @history.sum_by(it => it.bytes, tx.user_id) >= max_bytes_per_person {
+  no = event.as_no()
+  if no is some(kind) and kind.uses_reserve.applies(is_against_a_yes) { tx.allow_when_full() }
+
+  passes_quota = no is some(kind) and kind.passes_quota.applies(is_against_a_yes)
+  if not passes_quota and @history.sum_by(it => it.bytes, tx.user_id) >= max_bytes_per_person {
     fail error.conflict("You have stored as much as one person may.", code: "over_quota")
   }
 

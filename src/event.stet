@@ -1,5 +1,6 @@
 // What an artwork's history records. The team is shown all of each event.
 import json { Json }
+import ./noes { No }
 import ./step { Scope, Version }
 
 pub type Event =
@@ -32,15 +33,15 @@ pub data Handover { step: Text, revision: Int, from: Text, to: Text }
 pub data Pair { first: Version, second: Version }
 pub data Outcome { step: Text, revision: Int, note: Text }
 
-// Whether this may be saved past its author's quota, even if it stops nothing. That's so of every
-// no but an objection, since a few steps make very many pairs.
-pub fn Event.is_allowed_past_quota(self) -> Bool {
+// The kind of no that this records, if it's one.
+pub fn Event.as_no(self) -> No? {
   match self {
-    :member_dismissed(_)
-      | :step_canceled(_)
-      | :consent_declined(_)
-      | :consent_withdrawn(_)
-      | :approval_refused(_) => true
+    :consent_withdrawn(_) => :withdrawal
+    :member_dismissed(_) => :dismissal
+    :consent_declined(_) => :decline
+    :approval_refused(_) => :refusal
+    :found_incompatible(_) => :objection
+    :step_canceled(_) => :cancellation
     :artwork_registered
       | :member_appointed(_)
       | :region_added(_)
@@ -50,10 +51,9 @@ pub fn Event.is_allowed_past_quota(self) -> Bool {
       | :consent_given(_)
       | :approval_given(_)
       | :found_compatible(_)
-      | :found_incompatible(_)
       | :work_begun(_)
       | :work_completed(_)
-      | :work_stopped(_) => false
+      | :work_stopped(_) => none
   }
 }
 

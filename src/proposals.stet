@@ -201,7 +201,7 @@ pub fn State.cancel(edit self, edit tx: Tx, viewer: Viewer, id: Str) {
 
   @steps.put((viewer.artwork, id), Step { ..step, is_canceled: true })
   canceled = Event.step_canceled(Version { step: id, revision: step.revision })
-  @record(edit tx, viewer.artwork, canceled, stops_something: step.consent == :given)
+  @record(edit tx, viewer.artwork, canceled, is_against_a_yes: step.consent == :given)
 }
 
 // ## Terms for the claims above

@@ -6,6 +6,7 @@ import server/saved_state { Tx }
 import server/verbs { Verbs }
 import ./accounts { Admitted, admitted_role }
 import ./event { Pair }
+import ./noes { No }
 import ./paging { Listing, Paging }
 import ./report { has_status, Status, StepReport }
 import ./retries
@@ -105,7 +106,7 @@ fn hand_over(
 }
 
 fn cancel(by: Admitted, request: Request, artwork: Str, step: Str) -> Response {
-  database.write(request, by.caller, (state, tx) => {
+  database.write(request, retries.sender(by.caller, :cancellation), (state, tx) => {
     viewer = state.writer(tx, artwork)
     state.cancel(edit tx, viewer, step)
     http.json_of(200, StepReport(state, viewer, step))
@@ -124,7 +125,8 @@ fn decide_consent(
   step: Str,
   sent: ConsentSent,
 ) -> Response {
-  database.write(request, retries.sender(by.caller, is_a_no: not sent.consents), (state, tx) => {
+  no: No? = if sent.consents { none } else { :decline }
+  database.write(request, retries.sender(by.caller, no), (state, tx) => {
     viewer = state.writer(tx, artwork)
     state.decide_consent(edit tx, viewer, Version { step, revision: sent.revision }, sent.consents)
     http.json_of(200, StepReport(state, viewer, step))
@@ -133,7 +135,7 @@ fn decide_consent(
 
 // This alone doesn't ask for an admitted caller, or a suspension would keep a consent in force.
 fn withdraw_consent(caller: SignedIn<Text>, request: Request, artwork: Str, step: Str) -> Response {
-  database.write(request, retries.sender(caller, is_a_no: true), (state, tx) => {
+  database.write(request, retries.sender(caller, :withdrawal), (state, tx) => {
     report = withdraw(edit state, edit tx, artwork, step) else return http.empty(204)
     http.json_of(200, report)
   })
@@ -167,7 +169,8 @@ fn decide_approval(
   step: Str,
   sent: ApprovalSent,
 ) -> Response {
-  database.write(request, retries.sender(by.caller, is_a_no: not sent.approves), (state, tx) => {
+  no: No? = if sent.approves { none } else { :refusal }
+  database.write(request, retries.sender(by.caller, no), (state, tx) => {
     viewer = state.writer(tx, artwork)
     state.decide_approval(edit tx, viewer, Version { step, revision: sent.revision }, sent.approves)
     http.json_of(200, StepReport(state, viewer, step))
@@ -183,7 +186,8 @@ fn decide_compatibility(
   step: Str,
   sent: CompatibilitySent,
 ) -> Response {
-  database.write(request, retries.sender(by.caller, is_a_no: not sent.compatible), (state, tx) => {
+  no: No? = if sent.compatible { none } else { :objection }
+  database.write(request, retries.sender(by.caller, no), (state, tx) => {
     viewer = state.writer(tx, artwork)
     seen = Pair { first: Version { step, revision: sent.revision }, second: sent.other }
     state.decide_compatibility(edit tx, viewer, seen, sent.compatible)

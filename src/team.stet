@@ -62,12 +62,7 @@ pub fn State.dismiss(edit self, edit tx: Tx, viewer: Viewer, person: Str) {
   }
 
   @seats.remove((viewer.artwork, person))
-  @record(
-    edit tx,
-    viewer.artwork,
-    :member_dismissed(Dismissal { name: @name_of(person) }),
-    stops_something: true,
-  )
+  @record(edit tx, viewer.artwork, :member_dismissed(Dismissal { name: @name_of(person) }))
   tx.withhold_stored_responses(person)
 }
 

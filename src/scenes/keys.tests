@@ -85,6 +85,16 @@ test "a dismissal and a suspension are carried out again under the same key" wit
   })
 }
 
+test "a cancellation uses up its key, unlike the other noes" with scenarios {
+  with_server(() => {
+    studio = new_studio()
+    (keyed, x, y) = (with_key(studio.cora, "k"), studio.propose(["sky"]), studio.propose(["sea"]))
+    expect studio.cancel(x, by: keyed).status() == 200
+    expect_conflict(studio.cancel(y, by: keyed), "key_reused")
+    expect studio.status(y) == "waiting"
+  })
+}
+
 test "a consent is refused if its key is empty, or was used for another step" with scenarios {
   with_server(() => {
     studio = new_studio()
