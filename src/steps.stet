@@ -10,7 +10,7 @@ import ./noes { No }
 import ./paging { Listing, Paging }
 import ./report { has_status, Status, StepReport }
 import ./retries
-import ./state { database, State }
+import ./state { database, State, Viewer }
 import ./step { Note, Scope, Version }
 import ./words { Name }
 
@@ -80,11 +80,25 @@ pub fn read_step(state: State, caller: SignedIn<Text>, artwork: Str, step: Str) 
   StepReport(state, state.viewer(caller, artwork), step)
 }
 
-fn revise(by: Admitted, request: Request, artwork: Str, step: Str, scope: Scope) -> Response {
-  database.write(request, by.caller, (state, tx) => {
+// Makes one change to a step, and responds with its report. `no` is the kind of no that it is.
+fn change_step(
+  by: Admitted,
+  request: Request,
+  artwork: Str,
+  step: Str,
+  no: No?,
+  change: pure fn(edit State, edit Tx, Viewer) fails error.Error,
+) -> Response {
+  database.write(request, retries.sender(by.caller, no), (state, tx) => {
     viewer = state.writer(tx, artwork)
-    state.revise(edit tx, viewer, step, scope)
+    change(edit state, edit tx, viewer)
     http.json_of(200, StepReport(state, viewer, step))
+  })
+}
+
+fn revise(by: Admitted, request: Request, artwork: Str, step: Str, scope: Scope) -> Response {
+  change_step(by, request, artwork, step, no: none, (state, tx, viewer) => {
+    state.revise(edit tx, viewer, step, scope)
   })
 }
 
@@ -97,19 +111,15 @@ fn hand_over(
   step: Str,
   sent: HandoverSent,
 ) -> Response {
-  database.write(request, by.caller, (state, tx) => {
-    viewer = state.writer(tx, artwork)
+  change_step(by, request, artwork, step, no: none, (state, tx, viewer) => {
     person = accounts.named(tx, sent.name)?.id
     state.hand_over(edit tx, viewer, step, person)
-    http.json_of(200, StepReport(state, viewer, step))
   })
 }
 
 fn cancel(by: Admitted, request: Request, artwork: Str, step: Str) -> Response {
-  database.write(request, retries.sender(by.caller, :cancellation), (state, tx) => {
-    viewer = state.writer(tx, artwork)
+  change_step(by, request, artwork, step, no: :cancellation, (state, tx, viewer) => {
     state.cancel(edit tx, viewer, step)
-    http.json_of(200, StepReport(state, viewer, step))
   })
 }
 
@@ -126,10 +136,8 @@ fn decide_consent(
   sent: ConsentSent,
 ) -> Response {
   no: No? = if sent.consents { none } else { :decline }
-  database.write(request, retries.sender(by.caller, no), (state, tx) => {
-    viewer = state.writer(tx, artwork)
+  change_step(by, request, artwork, step, no, (state, tx, viewer) => {
     state.decide_consent(edit tx, viewer, Version { step, revision: sent.revision }, sent.consents)
-    http.json_of(200, StepReport(state, viewer, step))
   })
 }
 
@@ -170,10 +178,8 @@ fn decide_approval(
   sent: ApprovalSent,
 ) -> Response {
   no: No? = if sent.approves { none } else { :refusal }
-  database.write(request, retries.sender(by.caller, no), (state, tx) => {
-    viewer = state.writer(tx, artwork)
+  change_step(by, request, artwork, step, no, (state, tx, viewer) => {
     state.decide_approval(edit tx, viewer, Version { step, revision: sent.revision }, sent.approves)
-    http.json_of(200, StepReport(state, viewer, step))
   })
 }
 
@@ -187,11 +193,9 @@ fn decide_compatibility(
   sent: CompatibilitySent,
 ) -> Response {
   no: No? = if sent.compatible { none } else { :objection }
-  database.write(request, retries.sender(by.caller, no), (state, tx) => {
-    viewer = state.writer(tx, artwork)
+  change_step(by, request, artwork, step, no, (state, tx, viewer) => {
     seen = Pair { first: Version { step, revision: sent.revision }, second: sent.other }
     state.decide_compatibility(edit tx, viewer, seen, sent.compatible)
-    http.json_of(200, StepReport(state, viewer, step))
   })
 }
 
@@ -200,19 +204,15 @@ fn decide_compatibility(
 data BeginningSent is Json { revision: Int }
 
 fn begin(by: Admitted, request: Request, artwork: Str, step: Str, sent: BeginningSent) -> Response {
-  database.write(request, by.caller, (state, tx) => {
-    viewer = state.writer(tx, artwork)
+  change_step(by, request, artwork, step, no: none, (state, tx, viewer) => {
     state.begin(edit tx, viewer, Version { step, revision: sent.revision })
-    http.json_of(200, StepReport(state, viewer, step))
   })
 }
 
 data EndingSent is Json { completed: Bool, note: Note }
 
 fn end(by: Admitted, request: Request, artwork: Str, step: Str, sent: EndingSent) -> Response {
-  database.write(request, by.caller, (state, tx) => {
-    viewer = state.writer(tx, artwork)
+  change_step(by, request, artwork, step, no: none, (state, tx, viewer) => {
     state.end(edit tx, viewer, step, sent.completed, sent.note)
-    http.json_of(200, StepReport(state, viewer, step))
   })
 }
