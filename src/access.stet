@@ -46,6 +46,15 @@ fn Viewer.check_is_reviewer(self) {
   }
 }
 
+fn Viewer.check_is_independent(self, step: Step) {
+  if @is_owner or not step.is_independent_of(@person) {
+    fail error.forbidden(
+      "The reviewer can't be the owner, the step's proposer, or anyone who proposed the step or wrote a revision of it.",
+      code: "not_independent",
+    )
+  }
+}
+
 pub fn State.name_of(self, person: Str) -> Text {
   @names.get(person) else panic("a name is saved with each seat")
 }

@@ -93,13 +93,7 @@ pub fn State.decide_approval(
 
   viewer.check_is_reviewer()
   var step = @open_step_as_seen(viewer, seen)
-  if viewer.is_owner or viewer.person == step.proposer or step.earlier_authors.has(viewer.person) {
-    fail error.forbidden(
-      "The reviewer can't be the owner, the step's proposer, or anyone who proposed the step or wrote a revision of it.",
-      code: "not_independent",
-    )
-  }
-
+  viewer.check_is_independent(step)
   if not step.needs_approval() {
     fail error.conflict("A reversible step needs no approval.", code: "reversible")
   }

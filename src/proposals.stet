@@ -100,19 +100,10 @@ pub fn State.revise(edit self, edit tx: Tx, viewer: Viewer, id: Str, sent: Scope
   scope = @with_known_regions(viewer, sent)
   if scope == step.scope { return }
 
-  revision = step.revision + 1
-  @steps.put((viewer.artwork, id), Step {
-    proposer: step.proposer,
-    scope,
-    revision,
-    was_revised_over_refusal: step.was_revised_over_refusal or step.approvals.have_a_no(),
-    proposal_entry: step.proposal_entry,
-    work: none,
-    is_inherited: false,
-    earlier_authors: step.earlier_authors,
-  })
-
-  @record(edit tx, viewer.artwork, :step_revised(Proposal { step: id, revision, scope }))
+  revised = step.revised_to(scope)
+  proposal = Proposal { step: id, revision: revised.revision, scope }
+  @steps.put((viewer.artwork, id), revised)
+  @record(edit tx, viewer.artwork, :step_revised(proposal))
 }
 
 // Puts a conservator in the proposer's place. `person` is none for a name that has no account.

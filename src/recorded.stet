@@ -61,7 +61,7 @@ fn State.tells_of_step(self, event: Event, user: Str, id: Str, was: Step?, now: 
 
   own = Version { step: id, revision: now.revision }
   if now.proposer != earlier.proposer {
-    return differ_only_in_proposer(earlier, now)
+    return differ_only_in_authorship(earlier, now)
       and event is :step_handed_over(Handover { step, revision, from, to })
       and own == Version { step, revision }
       and @names.get(earlier.proposer) == from

@@ -60,7 +60,7 @@ pub State is saved_state.Stored {
           and before.is_conservator(artwork, step.proposer)
           and not earlier.is_canceled
           and earlier.work is none
-          and differ_only_in_proposer(earlier, step)
+          and differ_only_in_authorship(earlier, step)
       }),
     )
     proved require kept_handovers
@@ -140,7 +140,7 @@ pub State is saved_state.Stored {
     proved require kept_consent
 
     kept_approvals = tx.keeps_rule(
-      "an approval is a reviewer's own, and never the owner's or the proposer's",
+      "an approval is a reviewer's own, and never the owner's, the proposer's or an author's",
       steps.all_changes(before.steps, ((artwork, _), was, now) => {
         step = now else return true
         earlier = same_revision(was, step)?.approvals else Verdicts {}
@@ -299,8 +299,8 @@ fn same_revision(was: Step?, now: Step) -> Step? {
   if was is some(earlier) and earlier.revision == now.revision { earlier } else { none }
 }
 
-// This leaves out who has written the step too, which has a rule of its own.
-fn differ_only_in_proposer(was: Step, now: Step) -> Bool {
+// Whether the two differ only in who has the step and who wrote it. Those have rules of their own.
+fn differ_only_in_authorship(was: Step, now: Step) -> Bool {
   now == Step {
     ..was,
     proposer: now.proposer,

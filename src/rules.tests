@@ -235,8 +235,8 @@ test "only the owner gives, declines or withdraws consent" {
   })) == rule
 }
 
-test "an approval is a reviewer's own, and never the owner's or the proposer's" {
-  rule = "an approval is a reviewer's own, and never the owner's or the proposer's"
+test "an approval is a reviewer's own, and never the owner's, the proposer's or an author's" {
+  rule = "an approval is a reviewer's own, and never the owner's, the proposer's or an author's"
   approved = Event.approval_given(version("1"))
   expect broken_with("remy", approved, state => approve_as(edit state, "remy")) == ""
   for other in ["olga", "cora", "ivan"] {
@@ -255,7 +255,7 @@ test "nobody approves a step that they wrote before it was handed over" {
     == if user == "remy" {
       ""
     } else {
-      "an approval is a reviewer's own, and never the owner's or the proposer's"
+      "an approval is a reviewer's own, and never the owner's, the proposer's or an author's"
     }
 }
 

@@ -30,9 +30,8 @@ pub data Ending { by: Text, at: Moment, entry: Int, is_completed: Bool, note: No
 // clock never goes back. A step that was saved before work was recorded has 0, which is rightly
 // before every ending.
 //
-// `proposer` is whoever has the step now, and `is_inherited` says that they haven't revised it
-// since it was handed to them. `earlier_authors` has everyone who wrote a revision before a
-// handover.
+// `proposer` is whoever has the step now, who may have written none of it. To ask who wrote it, use
+// `was_written_by` and not the last two fields.
 pub data Step {
   proposer: Text,
   scope: Scope,
@@ -43,15 +42,44 @@ pub data Step {
   was_revised_over_refusal: Bool = false,
   proposal_entry: Int = 0,
   work: Work? = none,
-  is_inherited: Bool = false,
-  earlier_authors: Set<Text> = Set(),
+  is_inherited: Bool = false,  // Its proposer hasn't revised it since it was handed to them.
+  earlier_authors: Set<Text> = Set(),  // those who wrote a revision before the last handover
+}
+
+// ## Who wrote it
+// Only its proposer can revise a step, so it just has to note each author as they hand it on.
+
+// Whether this person proposed the step, or wrote any revision of it.
+pub fn Step.was_written_by(self, person: Str) -> Bool {
+  @earlier_authors.has(person) or (person == @proposer and not @is_inherited)
+}
+
+// Whether this person can give a second opinion on the step, provided that they aren't its owner.
+pub fn Step.is_independent_of(self, person: Str) -> Bool {
+  person != @proposer and not @was_written_by(person)
 }
 
 pub fn Step.handed_to(self, successor: Str) -> Step {
   var step = Step { ..self, proposer: successor, is_inherited: true }
-  if not @is_inherited { step.earlier_authors.add(@proposer) }
+  if @was_written_by(@proposer) { step.earlier_authors.add(@proposer) }
   step
 }
+
+// The next revision, which its proposer has written and nobody has decided on.
+pub fn Step.revised_to(self, scope: Scope) -> Step {
+  Step {
+    proposer: @proposer,
+    scope,
+    revision: @revision + 1,
+    was_revised_over_refusal: @was_revised_over_refusal or @approvals.have_a_no(),
+    proposal_entry: @proposal_entry,
+    work: none,
+    is_inherited: false,
+    earlier_authors: @earlier_authors,
+  }
+}
+
+// ## How far it has got
 
 pub fn Step.has_begun(self) -> Bool { @work is not none }
 pub fn Step.has_ended(self) -> Bool { @work?.ending is not none }
@@ -70,6 +98,8 @@ pub fn Step.stage(self) -> Stage {
   ending = work.ending else return :under_way
   if ending.is_completed { :completed } else { :stopped }
 }
+
+// ## Approval
 
 // Its proposer says whether a step is reversible, so that mustn't get round a reviewer's refusal.
 pub fn Step.needs_approval(self) -> Bool { not @scope.is_reversible or @was_revised_over_refusal }
