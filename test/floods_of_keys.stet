@@ -20,11 +20,11 @@ pub fn is_stored(first: web.Response, again: web.Response) -> Bool {
 pub fn flood(person: Person, count: Int, path: Url, body: Str) -> Int {
   var accepted = 0, stored = 0
   for i in 0..count {
-    first = person.send_with_key("flood-{i}", "PUT", path, body)
+    first = person.ask("PUT", path, body, key: "flood-{i}")
     if first.status == 429 { continue }
     if first.status != 200 { panic("a write with a new key was refused") }
 
-    again = person.send_with_key("flood-{i}", "PUT", path, body)
+    again = person.ask("PUT", path, body, key: "flood-{i}")
     if is_stored(first, again) { stored += first.body.size }
     accepted += 1
     stored += bytes_per_key

@@ -28,8 +28,8 @@ fn main() {
   while dropped - kept > 1 {
     padding = (kept + dropped) / 2
     (path, key) = (padded_step(olga, padding), "try-{padding}")
-    first = olga.send_with_key(key, "PUT", path, consent)
-    if is_stored(first, olga.send_with_key(key, "PUT", path, consent)) {
+    first = olga.ask("PUT", path, consent, key: key)
+    if is_stored(first, olga.ask("PUT", path, consent, key: key)) {
       kept = padding
     } else {
       dropped = padding

@@ -12,7 +12,7 @@ fn main() {
     panic("fewer than 10,000 keys were allowed")
   }
 
-  withdrawal = olga.send_with_key("new", "DELETE", consent)
+  withdrawal = olga.ask("DELETE", consent, key: "new")
   if withdrawal.status != 200 or not withdrawal.text().contains(`"consent":"withdrawn"`) {
     panic("the owner couldn't withdraw")
   }

@@ -3,12 +3,8 @@
 // A full page of completed ones have that scope too, each with the longest note.
 import exec
 import json { Json }
-import settings
-import web
+import ./served { Person, sign_in, start }
 
-data Login is Json { name: Text, password: Text }
-data Session is Json { token: Text }
-data Created is Json { id: Text }
 data Scope is Json { method: Text, materials: List<Text>, regions: List<Text>, reversible: Bool }
 data Overlap { step: Text }
 data WaitingFor { compatibility_with: List<Overlap> }
@@ -28,51 +24,32 @@ data Work { note: Text }
 data Treatment { scope: Scope, work: Work }
 data Treatments is Json { items: List<Treatment>, next: Text? }
 
-const password: Literal = "a long password"
-
-fn start() -> exec.Child {
-  program = settings.program("PROGRAM") else panic("PROGRAM isn't set")
-  options = exec.Start {
-    output: :pipe,
-    error: :inherit,
-    overrides: exec.any_environment(),
-    settings: [
-      exec.EnvVar { name: "REGISTRAR_NAME", value: "rita" },
-      exec.EnvVar { name: "REGISTRAR_PASSWORD", value: "{password}" },
-    ],
-  }
-
-  :started(server) = exec.start(program, options) else panic("the server didn't start")
-  if Exec.stream(server, :output)?.next() is none { panic("the server didn't start") }
-  server
+// All of this has to fit, so a 507 fails the test too.
+fn write(person: Person, method: Literal, path: Url, body: Str) {
+  _ = person.send(method, path, body) else panic("the server is full")
 }
 
-fn put(api: web.Client, path: Url, body: Str) {
-  _ = api.request(path, web.Request { method: "PUT", body: :bytes("application/json", body) })
+fn propose(person: Person, artwork: Str, scope: Scope) -> Text {
+  person.create("/artworks/{artwork}/steps", json.encode(scope)) else panic("the server is full")
 }
 
-fn treat(api: web.Client, artwork: Str, scope: Scope, ending: Ending) {
-  step = api.post_json<Created>("/artworks/{artwork}/steps", json.encode(scope)).id
-  put(api, "/artworks/{artwork}/steps/{step}/consent", `{"revision":1,"consents":true}`)
-  _ = api.post_json<Created>("/artworks/{artwork}/steps/{step}/begin", `{"revision":1}`)
-  _ = api.post_json<Created>("/artworks/{artwork}/steps/{step}/end", json.encode(ending))
+fn treat(person: Person, artwork: Str, scope: Scope, ending: Ending) {
+  step = propose(person, artwork, scope)
+  write(person, "PUT", "/artworks/{artwork}/steps/{step}/consent", `{"revision":1,"consents":true}`)
+  write(person, "POST", "/artworks/{artwork}/steps/{step}/begin", `{"revision":1}`)
+  write(person, "POST", "/artworks/{artwork}/steps/{step}/end", json.encode(ending))
 }
 
 fn main() {
-  url = settings.url("URL") else panic("URL isn't set")
-  var api = web.Client { site: web.site(url) }, server = start()
-  token = api.post_json<Session>("/login", json.encode(Login { name: "rita", password })).token
-  api.auth = web.bearer_from_secret(copy token, url)
-  artwork = api.post_json<Created>("/artworks", `{"title":"Harbor"}`).id
-  put(api, "/artworks/{artwork}/team/rita", `{"conservator":true}`)
+  var server = start("data", log: :inherit)
+  rita = sign_in("/login", "rita")
+  artwork = rita.create("/artworks", `{"title":"Harbor"}`) else panic("the server is full")
+  write(rita, "PUT", "/artworks/{artwork}/team/rita", `{"conservator":true}`)
 
   // Each of these characters takes four bytes.
   regions = List.filled_by(100, i => "🎨".repeat(198) + i.zero_pad(2))
   for name in regions {
-    _ = api.post_json<json.Tree>(
-      "/artworks/{artwork}/regions",
-      json.object().put("name", name).finish(),
-    )
+    write(rita, "POST", "/artworks/{artwork}/regions", json.object().put("name", name).finish())
   }
 
   largest = Scope {
@@ -83,41 +60,42 @@ fn main() {
   }
 
   ending = Ending { completed: true, note: "🎨".repeat(4_000) }
-  for _ in 0..100 { treat(api, artwork, largest, ending) }
+  for _ in 0..100 { treat(rita, artwork, largest, ending) }
 
-  step = api.post_json<Created>("/artworks/{artwork}/steps", json.encode(largest)).id
-  put(api, "/artworks/{artwork}/steps/{step}/consent", `{"revision":1,"consents":true}`)
-  if api.get_json<Report>("/artworks/{artwork}/steps/{step}").status != "cleared" {
+  step = propose(rita, artwork, largest)
+  write(rita, "PUT", "/artworks/{artwork}/steps/{step}/consent", `{"revision":1,"consents":true}`)
+  if rita.api.get_json<Report>("/artworks/{artwork}/steps/{step}").status != "cleared" {
     panic("the step isn't cleared")
   }
 
   for i in 1..1_000 {
     small = Scope { method: "Dust", materials: [], regions: [regions[i % 100]], reversible: true }
-    _ = api.post_json<Created>("/artworks/{artwork}/steps", json.encode(small))
+    _ = propose(rita, artwork, small)
   }
 
-  _ = api.post_json<Session>("/join", json.encode(Login { name: "carl", password }))
-  put(api, "/artworks/{artwork}/team/carl", `{"conservator":true}`)
-  put(api, "/artworks/{artwork}/steps/{step}/proposer", `{"name":"carl"}`)
+  _ = sign_in("/join", "carl")
+  write(rita, "PUT", "/artworks/{artwork}/team/carl", `{"conservator":true}`)
+  write(rita, "PUT", "/artworks/{artwork}/steps/{step}/proposer", `{"name":"carl"}`)
 
   // It's all really on the disk.
   _ = exec.stop(server, :kill, 0s)
-  server = start()
-  treatments = api.get_json<Treatments>("/artworks/{artwork}/steps?region={regions[0]}&limit=100")
+  server = start("data", log: :inherit)
+  treatments =
+    rita.api.get_json<Treatments>("/artworks/{artwork}/steps?region={regions[0]}&limit=100")
   if treatments.items
       != List.filled(100, Treatment { scope: largest, work: Work { note: ending.note } }) {
     panic("the page doesn't have all of the treatments")
   }
 
   next = treatments.next else panic("the open steps aren't listed")
-  first = api.get_json<Reports>("/artworks/{artwork}/steps?from={next}&limit=100").items[0]
+  first = rita.api.get_json<Reports>("/artworks/{artwork}/steps?from={next}&limit=100").items[0]
   if first.scope != largest or first.consent != "given" { panic("the step is lost") }
   if first.proposed_by != "carl" { panic("the handover is lost") }
   if first.status != "waiting" or first.waiting_for.compatibility_with.size != 999 {
     panic("the step isn't waiting for all of the others")
   }
 
-  if not api.get_json<Reports>("/artworks/{artwork}/steps?status=cleared").items.is_empty() {
+  if not rita.api.get_json<Reports>("/artworks/{artwork}/steps?status=cleared").items.is_empty() {
     panic("a waiting step is listed as cleared")
   }
 
