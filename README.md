@@ -168,78 +168,32 @@ A title, a region's name or a material has up to 200 characters, and a descripti
 
 ## What's proved
 
-The rules' numbers are those in NOTES.md. "Where the proofs stop", below, applies to all of them.
+`stet prove` shows that these hold for every input, with the exceptions under "Where the proofs stop".
 
-**Rules 1 to 3, 7, 9 and 17: what's cleared.** A step needs three things:
-1. Its owner's consent.
-2. An approval, if it's irreversible or was ever revised over a refusal. That takes a yes from a reviewer who doesn't have the step, and no reviewer's no.
-3. A finding that it's compatible with each step that shares a region, as both are now. That takes a reviewer's yes, and no reviewer's no. Canceled steps don't count, and nor do those that ended before it was proposed. Once it has begun, only steps that have also begun count.
-
-These are proved:
-- Until a step is begun or canceled, it's `cleared` exactly when it has all three, and `declined` exactly when its owner has declined it. It's shown as `canceled` exactly when it is.
-- Work under way is `in_progress` when it has all three, and otherwise `halted`.
-- `waiting_for` lists what's missing, and nothing else.
-- Once a step is revised over a refusal, it needs approval for good. No other reversible step needs it.
-- An irreversible step is cleared or in progress only with an independent yes to its current revision. So is a step with a refusal in its history, unless that reviewer changed it to a yes before the next revision. An independent reviewer isn't the owner, doesn't have the step, and wrote no revision of it.
-- Only the owner consents or changes the team. Only a conservator proposes or revises a step. Only the owner or a conservator adds a region. A reviewer records only their own answers, and approves only if they're independent.
-- A consent, an approval or a compatibility review is accepted from anyone who may give it, unless an ending rules it out. The answer that was sent is saved, and no other. Only a yes, or an objection to a pair with no yes in force, can be refused for a quota.
-- A valid proposal, revision or cancellation is accepted, within the quota and the limit of 1,000 steps. A scope is saved as it was sent, with each region spelled as the artwork spells it. If two saved regions read the same, a name gets the one that it spells, apart from case and surrounding spaces. Which of them any other name gets is only tested.
-- A signed-in owner can withdraw from a step in any state, even when suspended or past their quota, and that leaves it without consent. A suspended owner doesn't get the report back.
-
-**Rule 4: a yes covers what was seen.**
-- A report shows the scope of the revision that it names. Any decision but a withdrawal is accepted only if it names the current revision.
-- A change of scope makes a new revision, with no consent, approval or compatibility review.
-
-**Rule 5: the history.**
-- The history only grows at its end. Each entry has its real author and time, and an author's name never changes.
-- Each change to a record adds an entry that says what changed, and no entry is added without a change. An entry leaves out an artwork's title, and any description.
-- Each step's scope is in the history, and so is each consent, approval and review that's in force. So a step is cleared or in progress only if the history has each yes that it needs, as its author's last word on that question.
-- An entry is shown as it was saved, and is `void` exactly when it's a decision about a revision that's no longer current.
-
-**Rule 6: only the team.**
-- Only someone on an artwork's team changes its record.
-- The owner can dismiss anyone else who is on the team, or whom its history shows dismissed, and nobody besides. They're then off the team.
-- Anyone off the team who is admitted gets the same 404, whatever the record holds and whether or not the artwork exists. That's proved of each GET that src/privacy.stet lists, and of the check that each write begins with. It says nothing of how long a reply takes.
-
-**Rule 8: room for a withdrawal.** Only part of this rule is proved.
-- A change to a record may use the room that a full server keeps back exactly when it's one of the noes that NOTES.md lists as stopping something.
-- That this leaves room for a withdrawal is only tested. The tests fill a 64 MB server with objections, declines and cancellations that stop nothing, and with the registrar's objections.
-
-**Rules 10 to 12: the work.**
-- Only a conservator begins work, and only on a step that's cleared at that moment. Only a conservator completes it, and only while it lacks nothing. Only a conservator or the owner stops it. Each is saved with its real author and time.
-- A step that has begun keeps its scope and its beginning, and can't be canceled. An ending never changes.
-- Only a withdrawal, a decline, a refusal or an objection halts work. A step whose consent is withdrawn is never shown as cleared or in progress.
-- An ending that those rules allow is accepted, and so is a beginning that names the current revision. Past the sender's quota, only a repeat is.
-- A report shows the times and the note that were saved, and is `completed` or `stopped` as the ending said.
-- Ending a step doesn't change what holds up any other, and no step that has ended holds up a new proposal.
-- The `status` filter judges a step as its report does.
-
-**Rules 13 and 14: handing over.**
-- Only the owner hands a step over, and only to someone who's a conservator on the team at that moment. A step that has begun or is canceled can't be handed over.
-- A handover that those rules allow is accepted, and gives the step to the person who was named. Past the owner's quota, it's accepted only if they already have the step.
-- A handover changes no scope, revision, consent, approval or compatibility review. Its entry names both people, and each revision's entry keeps its real author.
-- Each step that was cleared still is, unless it was handed to someone who had approved it.
+- **Clearance.** A step is reported as cleared, or as in progress once it has begun, exactly when it's neither canceled nor ended and has the three things that it needs. `waiting_for` lists all that it lacks, and nothing else.
+- **Who may act.** Only the team changes an artwork's record. Only the owner consents, changes the team or hands a step over. Only a conservator proposes, revises, begins or completes a step. Only an independent reviewer approves one.
+- **A yes covers what was seen.** It's accepted only for the current revision, and a new revision has no consent, approval or review. A handover changes no scope or decision.
+- **Withdrawing.** A signed-in owner can withdraw from any step, even when suspended or past their quota, and it's then neither cleared nor in progress.
+- **Refusals.** A step that was revised over a refusal needs an approval in every later revision.
+- **The work.** A step begins only while it's cleared, and is completed only while it lacks nothing. Once it has begun, it can't be revised or canceled, and only a no halts it. An ending never changes.
+- **Valid requests succeed.** Within the limits above, a valid proposal, revision, cancellation, handover, decision, beginning or ending is accepted, and what was sent is saved.
+- **The history.** It only grows. Each change to a record adds an entry with its real author and time, and each yes that clears a step is there.
+- **Privacy.** An admitted person who isn't on the team gets the same 404 from each GET about an artwork, whether or not it exists.
 
 **Where the proofs stop.**
-- **"Shares a region" means that both steps name the same saved region.** Telling that two typed names are one region is only tested, and rule 3 depends on it. The tests cover each difference that's listed under "Regions", and go through all of Unicode's cased letters, accents, punctuation and format characters.
-- **"Accepted" and "can withdraw" assume that the server can save the change.** They don't rule out a panic, a failed disk or a lack of room. Even a withdrawal gets 507 if the disk takes no writes or the room that's kept back is gone, and has to be sent again. An owner who has lost their password can't sign in to withdraw.
-- **Some proofs cover only data that this build has written from the start,** and not data from an older build or data that was edited by hand. They're the proofs that what's in force is in the history, that no refusal is got round, that an approval is from none of a step's authors, that a new revision has no review, and of what an ending means for other steps. A step that an older build revised over a refusal really can be cleared with no approval.
-- Who may change what is proved for every route. What a request gets back is proved of the function that its route calls. That leaves out reading the request, idempotency keys and writing the JSON.
-- The store and sign-in libraries are taken on trust, and each account is taken to be one person.
+- They assume that the server can save the change. Even a withdrawal gets 507 if the disk takes no writes or the room that's kept back is gone, and has to be sent again. An owner who has lost their password can't sign in to withdraw.
+- Some cover only data that this build has written from the start. They're the proofs that each yes is in the history, that an approval is from none of a step's authors, that no refusal is got round, that a new revision has no review, and of what an ending means for other steps.
+- They leave out reading a request, idempotency keys, writing the JSON and how long a reply takes. They trust the store and sign-in libraries, and take each account to be one person.
 
-**Checked at each change:** that a step spells its regions as its artwork does, which is how a shared region is recognized.
+## What's only tested
 
-**Only tested:**
-- Rule 15: that each of the six noes is carried out whatever its key, and that any other write is done once for each key.
-- Rule 16: that any name which is accepted at joining finds its person on each route. The tests draw names from words, addresses, punctuation and any other character.
-- That one account's keys and stored replies stay under 250 MB. The tests add up the replies that repeats get back, and the memory was measured by hand.
-- That only the registrar admits and suspends, and can't suspend a registrar.
-- That an account that isn't admitted can withdraw its own consent, and gets 403 for anything else about an artwork.
-- That each route passes on the real caller and what they sent, that a name finds the right person, and that a person is shown by their account's name.
-- Which error a refused request gets, apart from an outsider's 404.
-- Who a report says began and ended the work, and the names and answers under `approvals` and `reviews`.
-- That a list has all of the right rows and no others, including `GET /artworks`, the `region` filter and paging.
-- That nothing an outsider does with their own artwork reveals another's. Those tests play a scene with and without a secret, and compare the outsiders' replies from every route.
-- That an owner's appointments to the team are accepted, that the quota counts what's stored, and that a saved decision survives a crash.
+These aren't proved:
+- Two names that differ only as "Regions" says are one region. Finding a step's neighbors depends on this, and on each step spelling its regions as its artwork does, which is checked at each change.
+- Only the registrar admits and suspends, and an account that isn't admitted can do nothing with an artwork but withdraw. A name finds the right person, and an owner's appointments are accepted.
+- Each route passes on its real caller and what they sent, and a refused request gets the right error.
+- A list has the right rows, and a report has the right names and reviewers' answers.
+- Idempotency keys work as described, and one account's stay under 250 MB.
+- A quota counts what's stored, a full server leaves room for a withdrawal, and a saved decision survives a crash.
+- Nothing that an outsider does with their own artwork reveals another's.
 
-The tests also compare the server with a plain model of the spec, while people lose roles, leave, are suspended and reuse keys. They race decisions against a revision, a withdrawal against a beginning or an ending, and a handover against a dismissal and a revision. They also make the disk fail.
+The tests run the real server against a plain model of the rules, race requests against each other, and make the disk fail. `stet test --scripts` runs them all. The figures for memory and speed above were measured by hand.
