@@ -97,7 +97,7 @@ ART is `/artworks/:artwork`, and STEP is `ART/steps/:step`. An artwork is a 404 
 | `POST STEP/end` | a conservator. An owner who isn't one can only stop it | `completed` (false stops it), and a `note` of what was done |
 | `GET /healthz` | anyone | |
 
-A list is `{"items": […], "next": …}`. Pass `?from=NEXT` until `next` is null, and optionally a `limit` of up to 100. An error is `{"error": CODE, "message": …}`. Asking for what is already so succeeds and adds nothing to the history, as when an owner withdraws a consent that isn't in force.
+A list is `{"items": […], "next": …}`. Pass `?from=NEXT` until `next` is null, and optionally a `limit` of up to 100. An error is `{"error": CODE, "message": …}`. Asking for what is already so succeeds and adds nothing to the history, as when an owner withdraws a consent that isn't in force. NOTES.md lists the few exceptions.
 
 **Reports.** A step's `status` is `cleared`, `waiting`, `declined` or `canceled` until work begins. Then it's `in_progress`, or `halted` while it lacks any of the three things, and at last it's `completed` or `stopped`. Unless the step is canceled or has ended, `waiting_for` says what's missing. Its `compatibility_with` lists each neighbor that holds the step up, as in `{"step": "…", "revision": 2, "reviews": {"remy": false}}`.
 
@@ -181,7 +181,7 @@ A title, a region's name or a material has up to 200 characters, and a descripti
 - **Privacy.** An admitted person who isn't on the team gets the same 404 from each GET about an artwork, whether or not it exists.
 
 **Where the proofs stop.**
-- They assume that the server can save the change. Even a withdrawal gets 507 if the disk takes no writes or the room that's kept back is gone, and has to be sent again. An owner who has lost their password can't sign in to withdraw.
+- They assume that the server doesn't panic, and can save the change. Even a withdrawal gets 507 if the disk takes no writes or the room that's kept back is gone, and has to be sent again. An owner who has lost their password can't sign in to withdraw.
 - Some cover only data that this build has written from the start. They're the proofs that each yes is in the history, that an approval is from none of a step's authors, that no refusal is got round, that a new revision has no review, and of what an ending means for other steps.
 - They leave out reading a request, idempotency keys, writing the JSON and how long a reply takes. They trust the store and sign-in libraries, and take each account to be one person.
 

@@ -1,5 +1,5 @@
 // A record of the treatments proposed for artworks, and of the consent and reviews that each needs.
-// NOTES.md lists what must always hold, and README.md says what checks it.
+// NOTES.md lists what must always hold, and README.md says what's proved and what's only tested.
 import cores
 import settings
 import system

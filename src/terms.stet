@@ -14,7 +14,7 @@ pub spec fn State.consent_to(self, artwork: Str, step: Str) -> Consent? {
   @steps.row((artwork, step))?.consent
 }
 
-// The figure is the one in NOTES.md, so that a slip in the code's own limit is caught.
+// The figure is the one in README.md, so that a slip in the code's own limit is caught.
 spec fn State.is_within_quota(self, person: Str) -> Bool {
   @history.sum_by(it => it.bytes, person) < 100_000_000
 }
